@@ -1,0 +1,29 @@
+// What the coach knows about one athlete.
+
+// Every time is a whole number of hundredths, so what's shown is what's added.
+pub type Seconds = Decimal(2)
+
+// A time for 100 m. The range is far wider than any child's running, and catches a misplaced point.
+pub type RunTime = Seconds where 5 <= it <= 60
+
+pub type Name = Text where is_name(it), "a name can't be blank or have control characters"
+
+fn is_name(text: Str) -> Bool {
+  text.chars.any(char => not char.is_space())
+    and not text.chars.any(char => char.is_unsafe_to_print())
+}
+
+// The hand in which an athlete likes to carry the baton.
+pub type Hand = right | left | either
+
+pub const usual_event_limit = 2
+
+pub data Athlete {
+  name: Name,
+  straight: RunTime,       // from a flying start
+  bend: RunTime? = none,   // from a flying start
+  start: RunTime? = none,  // around the bend, from a standing start
+  hand: Hand = :either,
+  event_limit: Size = usual_event_limit,
+  other_events: Size = 0,  // those that aren't on this board, such as the long jump
+} where other_events <= event_limit, "the other events are over the event limit"

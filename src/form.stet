@@ -1,0 +1,87 @@
+// The forms in which the coach types, and how their text is read.
+import unicode
+import ./athlete { Athlete, Hand, Name, RunTime, Seconds, usual_event_limit }
+import ./squad { AthleteId }
+
+pub table Field | title: Str     | hint: Str {
+  name          | "Name"         | ""
+  straight      | "Straight"     | "100 m, flying start, as in 12.85"
+  bend          | "Bend"         | "100 m, flying start; blank to estimate"
+  start         | "Start"        | "100 m bend, standing; blank to estimate"
+  hand          | "Hand"         | "r or l; blank for either"
+  event_limit   | "Event limit"  | "most events at this meet; blank for 2"
+  other_events  | "Other events" | "those not on this board; blank for 0"
+}
+
+// What a form changes when it's accepted.
+pub type Subject = new_athlete | athlete(AthleteId)
+
+pub data Problem { field: Field, message: Text }
+
+pub data Form { title: Text, subject: Subject, typed: Map<Field, Text>, problem: Problem? = none }
+
+pub fn for_new_athlete() -> Form {
+  fields: List<Field> = [:name, :straight, :bend, :start, :hand, :event_limit, :other_events]
+  Form { title: "New athlete", subject: :new_athlete, typed: Map.of(fields, field => (field, "")) }
+}
+
+pub fn for_athlete(id: AthleteId, current: Athlete) -> Form {
+  var typed = Map<Field, Text>()
+  typed[:name] = current.name
+  typed[:straight] = current.straight.text()
+  typed[:bend] = current.bend?.text() else ""
+  typed[:start] = current.start?.text() else ""
+  typed[:hand] = current.hand.name
+  typed[:event_limit] = "{current.event_limit}"
+  typed[:other_events] = "{current.other_events}"
+  Form { title: "Edit {current.name}", subject: :athlete(id), typed }
+}
+
+fn Form.text(self, field: Field) -> Str { unicode.trim(@typed[field]) }
+
+pub fn Form.name(self) -> Name {
+  Name.of(@text(:name)) else fail Problem { field: :name, message: "Type a name, in plain text." }
+}
+
+pub fn Form.athlete(self) -> Athlete {
+  name = @name()
+  straight = @run_time(:straight)
+    else fail Problem { field: :straight, message: "Every athlete needs a time for the straight." }
+  bend = @run_time(:bend)
+  start = @run_time(:start)
+  hand = @hand()
+  event_limit = @count(:event_limit) else usual_event_limit
+  other_events = @count(:other_events) else 0
+  if other_events > event_limit {
+    fail Problem { field: :other_events, message: "That's over the event limit of {event_limit}." }
+  }
+
+  Athlete { name, straight, bend, start, hand, event_limit, other_events }
+}
+
+// Returns none if the field is blank, as the other readers do.
+fn Form.seconds(self, field: Field) -> Seconds? {
+  if @text(field).is_empty() { return none }
+  Seconds.read(@text(field))
+    else fail Problem { field, message: "Type seconds, with at most two decimal places." }
+}
+
+fn Form.run_time(self, field: Field) -> RunTime? {
+  RunTime.of(try @seconds(field))
+    else fail Problem { field, message: "A time for 100 m is from 5 to 60 seconds." }
+}
+
+fn Form.count(self, field: Field) -> Size? {
+  if @text(field).is_empty() { return none }
+  if @text(field).to_int() is some(number) and Size.of(number) is some(count) { return count }
+  fail Problem { field, message: "Type a whole number, such as 2." }
+}
+
+fn Form.hand(self) -> Hand {
+  match @text(:hand).lower_ascii()[..] {
+    "r" | "right" => :right
+    "l" | "left" => :left
+    "" | "e" | "either" => :either
+    else => fail Problem { field: :hand, message: "Type r for right, l for left or e for either." }
+  }
+}

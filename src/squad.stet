@@ -1,0 +1,50 @@
+// The school's athletes.
+import unicode
+import ./athlete { Athlete }
+
+pub type AthleteId = distinct Int
+
+pub type Squad { pub readonly athletes: Map<AthleteId, Athlete> = Map(), next_id: Int = 0 }
+  claim every id, _ in @athletes { Int(id) < @next_id }
+
+pub data NameTaken { name: Text }
+
+pub fn Squad.new() -> Squad { Squad {} }
+
+pub fn Squad.athlete(self, id: AthleteId) -> read Athlete {
+  @athletes.get(id) else panic("an id is dropped along with its athlete")
+}
+
+// Finds an athlete by name, whatever its case.
+pub fn Squad.find(self, name: Str) -> AthleteId? {
+  key = unicode.name_key(name)
+  for id, each in @athletes {
+    if unicode.name_key(each.name) == key { return id }
+  }
+
+  none
+}
+
+// Returns everyone in the order of their names.
+pub fn Squad.roll(self) -> List<AthleteId> {
+  var keyed = @athletes.map((id, each) => (unicode.name_key(each.name), id))
+  keyed.sort_by(entry => entry.0[..])
+  keyed.map(entry => entry.1)
+}
+
+pub fn Squad.add(edit self, take newcomer: Athlete) -> AthleteId {
+  if @find(newcomer.name) is not none { fail NameTaken { name: newcomer.name } }
+  id = AthleteId(@next_id)
+  @next_id += 1
+  @athletes[id] = newcomer
+  id
+}
+
+pub fn Squad.update(edit self, id: AthleteId, take changed: Athlete) {
+  require @athletes.has(id)
+
+  if @find(changed.name) is some(holder) and holder != id { fail NameTaken { name: changed.name } }
+  @athletes[id] = changed
+}
+
+pub fn Squad.remove(edit self, id: AthleteId) { @athletes.retain((each, _) => each != id) }

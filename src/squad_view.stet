@@ -1,0 +1,48 @@
+// The screen on which athletes are entered.
+import extra/term_ui as ui
+import ./app { App }
+import ./athlete { Athlete }
+import ./form
+
+const columns = [
+  ui.TableColumn { title: "Name" },
+  ui.TableColumn { title: "Straight", width: :fixed(8), align: :right },
+  ui.TableColumn { title: "Bend", width: :fixed(6), align: :right },
+  ui.TableColumn { title: "Start", width: :fixed(6), align: :right },
+  ui.TableColumn { title: "Hand", width: :fixed(7), align: :right },
+  ui.TableColumn { title: "Events", width: :fixed(8), align: :right },
+]
+
+pub fn show(edit state: App) {
+  roll = state.squad.roll()
+  ui.panel("Squad", height: :fill, padding: (1, 0), () => {
+    if roll.is_empty() {
+      return ui.text("Nobody is here yet. Press a to add an athlete.")
+    }
+
+    state.athlete_row = ui.table_list(
+      "squad",
+      columns,
+      roll.size,
+      state.athlete_row,
+      (row, column) => {
+        ui.label(cell(state.squad.athlete(roll[row]), column), align: columns[column].align)
+      },
+    )
+  })
+
+  if ui.is_pressed(:char('a'), help: "add") { state.form = form.for_new_athlete() }
+  if ui.is_pressed(:enter, help: "edit") { state.edit_athlete() }
+  if ui.is_pressed(:char('d'), help: "delete") { state.remove_athlete() }
+}
+
+fn cell(runner: Athlete, column: Size) -> Text {
+  match column {
+    0 => runner.name
+    1 => runner.straight.text()
+    2 => runner.bend?.text() else "-"
+    3 => runner.start?.text() else "-"
+    4 => runner.hand.name
+    else => "{runner.other_events} of {runner.event_limit}"
+  }
+}

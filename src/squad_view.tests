@@ -1,0 +1,47 @@
+import ./driver { Driver, clear_field, down, escape, save_form, up }
+
+test "an athlete is entered field by field" {
+  var coach = Driver.new()
+  expect coach.press("").contains("Press a to add an athlete")
+  expect coach.press("aKerry-Ann\r12.5\r12.81\r13\rL\r3\r1\r")
+    .contains("Kerry-Ann 12.50 12.81 13.00 left 1 of 3")
+}
+
+test "only a name and a straight are needed" {
+  var coach = Driver.new()
+  expect coach.press("a Zoë \r14{save_form}").contains("Zoë 14.00 - - either 0 of 2")
+}
+
+test "a mistake keeps the form open, at the field that has it" {
+  (keys, field, message) = each(
+    (" \r12", "name", "Type a name"),
+    ("Ann", "straight", "needs a time for the straight"),
+    ("Ann\r12.345", "straight", "at most two decimal places"),
+    ("Ann\r4.99", "straight", "from 5 to 60"),
+    ("Ann\r12\r60.01", "bend", "from 5 to 60"),
+    ("Ann\r12\r\rfast", "start", "Type seconds"),
+    ("Ann\r12\r\r\rx", "hand", "r for right"),
+    ("Ann\r12\r\r\r\r-1", "event_limit", "whole number"),
+    ("Ann\r12\r\r\r\r1\r2", "other_events", "over the event limit of 1"),
+  )
+  var coach = Driver.new()
+  expect coach.press("a{keys}{save_form}").contains(message)
+  expect coach.session.focused_name() == field and coach.state.squad.athletes.is_empty()
+}
+
+test "two athletes can't have one name" {
+  var coach = Driver.new()
+  _ = coach.press("aAnn\r12{save_form}aBev\r13{save_form}")
+  expect coach.press("aANN\r14{save_form}").contains("The name ANN is taken.")
+  _ = coach.press(escape)
+  expect coach.press("\r{clear_field}ann{save_form}").contains("The name ann is taken.")
+}
+
+test "the selected athlete is edited or deleted" {
+  var coach = Driver.new()
+  _ = coach.press("aBev\r13\r13.3\r14\rr\r4\r1\raAnn\r12{save_form}")
+  expect coach.press("{down}\r\r{clear_field}12.9{save_form}")
+    .contains("Bev 12.90 13.30 14.00 right 1 of 4")
+  screen = coach.press("{up}d")
+  expect screen.contains("Bev") and not screen.contains("Ann")
+}

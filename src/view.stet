@@ -1,0 +1,46 @@
+// What every screen has, and the form that opens above it.
+import extra/term_ui as ui
+import extra/tui { Style }
+import ./app { App }
+import ./form
+import ./squad_view
+
+// This runs again after every key or timer, so the state is changed only inside handlers.
+pub fn show(edit state: App) {
+  ui.label(" Relay Legs", style: Style { color: :green, bold: true })
+  squad_view.show(edit state)
+  if ui.is_pressed(:char('q'), help: "quit") { ui.quit() }
+  ui.key_help()
+  form_dialog(edit state)
+}
+
+fn form_dialog(edit state: App) {
+  title = state.form?.title else return
+  ui.dialog("form", title, width: :fixed(60), () => {
+    is_finished = edit state.form is some(open) and form_fields(edit open)
+    if ui.is_pressed(:char('s'), mods: :ctrl) or is_finished {
+      state.submit_form()
+      if state.form?.problem is some(problem) { ui.focus(problem.field.name) }
+    }
+
+    if ui.is_pressed(:escape) { state.form = none }
+  })
+}
+
+// Returns true when Enter is pressed in the last field.
+fn form_fields(edit open: form.Form) -> Bool {
+  fields = open.typed.keys()
+  var is_finished = false
+  for index, field in fields {
+    ui.row(gap: 1, () => {
+      ui.label(field.title, style: Style { bold: true }, align: :right, width: :fixed(13))
+      if ui.text_input(field.name, edit open.typed[field], placeholder: field.hint) {
+        if fields.get(index + 1) is some(next) { ui.focus(next.name) } else { is_finished = true }
+      }
+    })
+  }
+
+  ui.text(open.problem?.message else " ", style: ui.theme().error)
+  ui.label("Enter next, then save   Ctrl-S save   Esc cancel", style: ui.theme().muted)
+  is_finished
+}
