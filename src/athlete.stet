@@ -6,6 +6,9 @@ pub type Seconds = Decimal(2)
 // A time for 100 m. The range is far wider than any child's running, and catches a misplaced point.
 pub type RunTime = Seconds where 5 <= it <= 60
 
+// How long the baton takes to pass through the 30 m exchange zone.
+pub type ZoneTime = Seconds where 1 <= it <= 20
+
 pub type Name = Text where is_name(it), "a name can't be blank or have control characters"
 
 fn is_name(text: Str) -> Bool {

@@ -1,10 +1,17 @@
-// The school's athletes.
+// The school's athletes, and the exchanges that have been timed between them.
 import unicode
-import ./athlete { Athlete }
+import ./athlete { Athlete, ZoneTime }
 
 pub type AthleteId = distinct Int
 
-pub type Squad { pub readonly athletes: Map<AthleteId, Athlete> = Map(), next_id: Int = 0 }
+// The order matters, since giving the baton and taking it are different skills.
+pub data Pair { giver: AthleteId, receiver: AthleteId }
+
+pub type Squad {
+  pub readonly athletes: Map<AthleteId, Athlete> = Map(),
+  pub readonly zone_times: Map<Pair, ZoneTime> = Map(),
+  next_id: Int = 0,
+}
   claim every id, _ in @athletes { Int(id) < @next_id }
 
 pub data NameTaken { name: Text }
@@ -47,4 +54,15 @@ pub fn Squad.update(edit self, id: AthleteId, take changed: Athlete) {
   @athletes[id] = changed
 }
 
-pub fn Squad.remove(edit self, id: AthleteId) { @athletes.retain((each, _) => each != id) }
+pub fn Squad.remove(edit self, id: AthleteId) {
+  @athletes.retain((each, _) => each != id)
+  @zone_times.retain((pair, _) => pair.giver != id and pair.receiver != id)
+}
+
+// Replaces the pair's time. With none, the pair goes back to being untimed.
+pub fn Squad.set_zone_time(edit self, pair: Pair, time: ZoneTime?) {
+  require @athletes.has(pair.giver) and @athletes.has(pair.receiver)
+  require pair.giver != pair.receiver
+
+  if time is some(taken) { @zone_times[pair] = taken } else { _ = @zone_times.swap_remove(pair) }
+}

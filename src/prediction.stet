@@ -1,0 +1,94 @@
+// Predicts a team's time from four legs and three exchanges.
+import arrays
+import ./athlete { Athlete, Seconds, ZoneTime }
+import ./lineup { Leg, Lineup, Run, Stage, Zone, stages }
+import ./squad { Pair, Squad }
+
+// What's assumed where the coach has no time.
+const bend_allowance: Seconds = 0.25
+const standing_start_allowance: Seconds = 0.9
+const untimed_exchange_loss: Seconds = 0.4
+const other_hand_loss: Seconds = 0.1
+
+pub type Basis = timed | estimate
+
+// One line of a prediction. For an exchange it's the time that's lost, which is negative for a
+// gain.
+pub data Part { time: Seconds, basis: Basis }
+
+// `parts` has one for each of the `stages`, or none where a runner is missing.
+pub data Prediction { parts: [Part?; 7], total: Seconds? }
+
+pub fn predict(team: Squad, runners: Lineup) -> Prediction {
+  // **Exact sum.** There's a total just when every leg has a runner, and it's the sum of the parts.
+  claim (result.total is none) == runners.runners.has(none)
+  claim if result.total is some(total) {
+    result.parts.all(part => part is not none)
+      and total.units == result.parts.sum(part => part?.time.units else 0)
+  }
+
+  // **Honest estimates.** An exchange is an estimate just when that pair has no time, in that
+  // order.
+  claim every zone in 0..3 {
+    if runners.runners[zone] is some(giver) and runners.runners[zone + 1] is some(receiver) {
+      result.parts[2 * zone + 1] is some(part)
+        and (part.basis == :estimate) == not team.zone_times.has(Pair { giver, receiver })
+    }
+  }
+
+  parts = arrays.map(stages, stage => stage_part(team, runners, stage))
+  Prediction { parts, total: total_of(parts) }
+}
+
+pub fn Prediction.has_estimate(self) -> Bool { @parts.any(part => part?.basis == :estimate) }
+
+fn total_of(parts: [Part?; 7]) -> Seconds? {
+  var total: Seconds = 0
+  for part in parts { total += (try part).time }
+  total
+}
+
+fn stage_part(team: Squad, runners: Lineup, stage: Stage) -> Part? {
+  match stage {
+    :leg(leg) => run_part(team.athlete(try runners.runner(leg)), leg.run)
+    :exchange(zone) => exchange_part(team, try runners.pair(zone), zone)
+  }
+}
+
+pub fn run_part(runner: Athlete, run: Run) -> Part {
+  bend = timed_or(runner.bend, runner.straight + bend_allowance)
+  match run {
+    :straight => Part { time: runner.straight, basis: :timed }
+    :bend => bend
+    :start => timed_or(runner.start, bend.time + standing_start_allowance)
+  }
+}
+
+fn timed_or(timed: Seconds?, estimate: Seconds) -> Part {
+  time = timed else return Part { time: estimate, basis: :estimate }
+  Part { time, basis: :timed }
+}
+
+// Hands count only in an estimate, since a real time already shows how the pair copes.
+pub fn exchange_part(team: Squad, pair: Pair, zone: Zone) -> Part {
+  giver = team.athlete(pair.giver)
+  receiver = team.athlete(pair.receiver)
+  if team.zone_times.get(pair) is some(time) {
+    return Part { time: exchange_loss(giver, receiver, time), basis: :timed }
+  }
+
+  var time = untimed_exchange_loss
+  if uses_other_hand(giver, zone.incoming) { time += other_hand_loss }
+  if uses_other_hand(receiver, zone.outgoing) { time += other_hand_loss }
+  Part { time, basis: :estimate }
+}
+
+// The legs' times already cover the whole lap, with 20 m of each zone in the giver's leg and 10 m
+// in the receiver's. So an exchange adds only what it takes beyond that, at their flying pace.
+pub fn exchange_loss(giver: Athlete, receiver: Athlete, time: ZoneTime) -> Seconds {
+  time - (giver.straight * 2 + receiver.straight).div(10, :half_up)
+}
+
+pub fn uses_other_hand(runner: Athlete, leg: Leg) -> Bool {
+  runner.hand != :either and runner.hand != leg.hand
+}
