@@ -1,4 +1,5 @@
 // The shape of a 4 x 100 m relay.
+import arrays
 import ./athlete { Hand }
 import ./squad { AthleteId, Pair }
 
@@ -42,3 +43,7 @@ pub fn Lineup.pair(self, zone: Zone) -> Pair? {
 }
 
 pub fn Lineup.open_legs(self) -> Size { @runners.count(runner => runner is none) }
+
+pub fn Lineup.without(self, id: AthleteId) -> Lineup {
+  Lineup { runners: arrays.map(@runners, runner => if runner == id { none } else { runner }) }
+}

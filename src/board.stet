@@ -1,0 +1,109 @@
+// The squad and its races at one meet. Every change to a team goes through here.
+import ./athlete { Athlete, Name, ZoneTime }
+import ./race { Race, Spot }
+import ./squad { AthleteId, Pair, Squad }
+
+pub type Board { pub readonly squad: Squad = Squad.new(), pub readonly races: List<Race> = [] }
+  // Whoever has a leg is in the squad.
+  claim every entered in @races { runners_are_in(entered, @squad) }
+
+  // **Event limits.** Nobody's relays and other events add up to more than their limit.
+  claim every id, runner in @squad.athletes {
+    runner.other_events + @races.count(entered => entered.has(id)) <= runner.event_limit
+  }
+
+spec fn runners_are_in(entered: Race, team: Squad) -> Bool {
+  every id: AthleteId {
+    if entered.has(id) { team.athletes.has(id) }
+  }
+}
+
+// Why an athlete can't be given a leg in a race.
+pub table Obstacle | reason: Str {
+  running          | "already runs in this race"
+  sitting_out      | "is sitting this race out"
+  at_limit         | "has no events left"
+}
+
+pub data Refused { name: Text, obstacle: Obstacle }
+pub data LimitTooLow { events: Int }
+
+pub fn Board.new() -> Board { Board {} }
+
+pub fn Board.relays(self, id: AthleteId) -> Size { @races.count(entered => entered.has(id)) }
+
+pub fn Board.events(self, id: AthleteId) -> Int { @squad.athlete(id).other_events + @relays(id) }
+
+pub fn Board.obstacle(self, race_at: Size, id: AthleteId) -> Obstacle? {
+  if @races[race_at].has(id) { return :running }
+  if @races[race_at].sitting_out.has(id) { return :sitting_out }
+  if @events(id) >= @squad.athlete(id).event_limit { return :at_limit }
+  none
+}
+
+// Returns everyone who has no leg in the race, in the order of their names.
+pub fn Board.reserves(self, race_at: Size) -> List<AthleteId> {
+  @squad.roll().filter(id => not @races[race_at].has(id))
+}
+
+// Returns the reserves who could be given a leg.
+pub fn Board.available(self, race_at: Size) -> List<AthleteId> {
+  @squad.roll().filter(id => @obstacle(race_at, id) is none)
+}
+
+pub fn Board.add_athlete(edit self, take newcomer: Athlete) -> AthleteId { @squad.add(newcomer) }
+
+pub fn Board.update_athlete(edit self, id: AthleteId, take changed: Athlete) {
+  events = changed.other_events + @relays(id)
+  if events > changed.event_limit { fail LimitTooLow { events } }
+  @squad.update(id, changed)
+}
+
+// Their legs become open.
+pub fn Board.remove_athlete(edit self, id: AthleteId) {
+  for edit entered in @races { entered.withdraw(id) }
+  @squad.remove(id)
+}
+
+pub fn Board.set_zone_time(edit self, pair: Pair, time: ZoneTime?) {
+  @squad.set_zone_time(pair, time)
+}
+
+pub fn Board.add_race(edit self, take name: Name) { @races.push(Race.new(name)) }
+
+pub fn Board.rename_race(edit self, race_at: Size, take name: Name) { @races[race_at].name = name }
+
+pub fn Board.remove_race(edit self, race_at: Size) { @races.remove(race_at) }
+
+pub fn Board.add_team(edit self, race_at: Size) { @races[race_at].add_team() }
+
+pub fn Board.remove_team(edit self, race_at: Size, team: Size) { @races[race_at].remove_team(team) }
+
+// Gives a reserve the leg. Whoever had it becomes a reserve.
+pub fn Board.place(edit self, race_at: Size, spot: Spot, id: AthleteId) {
+  claim if succeeds { @races[race_at].runner(spot) == id }
+  claim if fails { identical(self, old self) }
+
+  if @obstacle(race_at, id) is some(obstacle) {
+    fail Refused { name: @squad.athlete(id).name, obstacle }
+  }
+
+  @races[race_at].put(spot, id)
+}
+
+pub fn Board.open_leg(edit self, race_at: Size, spot: Spot) { @races[race_at].put(spot, none) }
+
+pub fn Board.swap(edit self, race_at: Size, one: Spot, other: Spot) {
+  @races[race_at].swap(one, other)
+}
+
+pub fn Board.set_sitting_out(edit self, race_at: Size, id: AthleteId, is_out: Bool) {
+  require @squad.athletes.has(id)
+
+  if @races[race_at].has(id) {
+    fail Refused { name: @squad.athlete(id).name, obstacle: :running }
+  }
+
+  edit absent = @races[race_at].sitting_out
+  if is_out { _ = absent.add(id) } else { _ = absent.swap_remove(id) }
+}
