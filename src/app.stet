@@ -1,17 +1,49 @@
 // The state of the interface, and what the coach can do to it. Nothing here draws or uses a port.
+import ./board { Board, LimitTooLow }
 import ./form { Form, Problem }
-import ./squad { AthleteId, NameTaken, Squad }
+import ./squad { AthleteId, NameTaken, Pair }
 
-pub data App { squad: Squad = Squad.new(), athlete_row: Size = 0, form: Form? = none }
+pub table Screen | key: Char | title: Str {
+  squad          | '1'       | "Squad"
+  exchanges      | '2'       | "Exchanges"
+}
 
-pub fn App.selected_athlete(self) -> AthleteId? { @squad.roll().get(@athlete_row) }
+// A line below the screen, which stays until the next key.
+pub data Notice { text: Text, is_warning: Bool = false }
+
+pub data App {
+  board: Board = Board.new(),
+  screen: Screen = :squad,
+  // The selected athlete, who is the giver on the screen of exchanges.
+  athlete_row: Size = 0,
+  receiver_row: Size = 0,
+  form: Form? = none,
+  notice: Notice? = none,
+}
+
+pub fn App.tell(edit self, take text: Text) { @notice = Notice { text } }
+
+// Every change to the board goes through here. One that fails changes nothing.
+fn App.change<E>(edit self, step: fn(edit Board) fails E) {
+  var next = copy @board
+  step(edit next)
+  @board = next
+}
+
+pub fn App.selected_athlete(self) -> AthleteId? { @board.squad.roll().get(@athlete_row) }
 
 pub fn App.edit_athlete(edit self) {
   id = @selected_athlete() else return
-  @form = form.for_athlete(id, @squad.athlete(id))
+  @form = form.for_athlete(id, @board.squad.athlete(id))
 }
 
-pub fn App.remove_athlete(edit self) { @squad.remove(@selected_athlete() else return) }
+pub fn App.remove_athlete(edit self) {
+  id = @selected_athlete() else return
+  @tell("Deleted {@board.squad.athlete(id).name}.")
+  @change((edit next) => next.remove_athlete(id))
+}
+
+pub fn App.time_exchange(edit self, pair: Pair) { @form = form.for_exchange(@board.squad, pair) }
 
 // Closes the form if what's in it can be used. If not, it stays open and says why.
 pub fn App.submit_form(edit self) {
@@ -20,6 +52,10 @@ pub fn App.submit_form(edit self) {
     problem = match e {
       Problem(problem) => problem
       NameTaken(taken) => Problem { field: :name, message: "The name {taken.name} is taken." }
+      LimitTooLow(low) => Problem {
+        field: :event_limit,
+        message: "With relays, that makes {low.events.with_noun("event", "events")}. Free a leg first.",
+      }
     }
 
     @form = Form { ..filled, problem }
@@ -31,14 +67,19 @@ pub fn App.submit_form(edit self) {
 
 fn App.apply(edit self, filled: Form) {
   match filled.subject {
-    :new_athlete => @select_athlete(@squad.add(filled.athlete()))
-    :athlete(id) => {
-      @squad.update(id, filled.athlete())
-      @select_athlete(id)
+    :new_athlete => {
+      @change((edit next) => { _ = next.add_athlete(filled.athlete()) })
+      @select_athlete(filled.name())
     }
+    :athlete(id) => {
+      @change((edit next) => next.update_athlete(id, filled.athlete()))
+      @select_athlete(filled.name())
+    }
+    :exchange(pair) => @change((edit next) => next.set_zone_time(pair, filled.zone_time()))
   }
 }
 
-fn App.select_athlete(edit self, id: AthleteId) {
-  @athlete_row = @squad.roll().find(id) else panic("everyone is on the roll")
+fn App.select_athlete(edit self, name: Str) {
+  id = @board.squad.find(name) else panic("that name was just entered")
+  @athlete_row = @board.squad.roll().find(id) else panic("everyone is on the roll")
 }

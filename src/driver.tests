@@ -6,6 +6,8 @@ import ./view
 
 pub const up = "\x1b[A"
 pub const down = "\x1b[B"
+pub const right = "\x1b[C"
+pub const left = "\x1b[D"
 pub const escape = "\x1b"
 pub const clear_field = "\x15"
 pub const save_form = "\x13"

@@ -1,7 +1,7 @@
 // The forms in which the coach types, and how their text is read.
 import unicode
-import ./athlete { Athlete, Hand, Name, RunTime, Seconds, usual_event_limit }
-import ./squad { AthleteId }
+import ./athlete { Athlete, Hand, Name, RunTime, Seconds, ZoneTime, usual_event_limit }
+import ./squad { AthleteId, Pair, Squad }
 
 pub table Field | title: Str     | hint: Str {
   name          | "Name"         | ""
@@ -11,10 +11,11 @@ pub table Field | title: Str     | hint: Str {
   hand          | "Hand"         | "r or l; blank for either"
   event_limit   | "Event limit"  | "most events at this meet; blank for 2"
   other_events  | "Other events" | "those not on this board; blank for 0"
+  zone_time     | "Time in zone" | "baton through the 30 m; blank if untimed"
 }
 
 // What a form changes when it's accepted.
-pub type Subject = new_athlete | athlete(AthleteId)
+pub type Subject = new_athlete | athlete(AthleteId) | exchange(Pair)
 
 pub data Problem { field: Field, message: Text }
 
@@ -37,6 +38,14 @@ pub fn for_athlete(id: AthleteId, current: Athlete) -> Form {
   Form { title: "Edit {current.name}", subject: :athlete(id), typed }
 }
 
+pub fn for_exchange(team: Squad, pair: Pair) -> Form {
+  Form {
+    title: "{team.athlete(pair.giver).name} to {team.athlete(pair.receiver).name}",
+    subject: :exchange(pair),
+    typed: Map.of_pairs([(Field.zone_time, team.zone_times.get(pair)?.text() else "")]),
+  }
+}
+
 fn Form.text(self, field: Field) -> Str { unicode.trim(@typed[field]) }
 
 pub fn Form.name(self) -> Name {
@@ -57,6 +66,11 @@ pub fn Form.athlete(self) -> Athlete {
   }
 
   Athlete { name, straight, bend, start, hand, event_limit, other_events }
+}
+
+pub fn Form.zone_time(self) -> ZoneTime? {
+  ZoneTime.of(try @seconds(:zone_time))
+    else fail Problem { field: :zone_time, message: "A time in the zone is from 1 to 20 seconds." }
 }
 
 // Returns none if the field is blank, as the other readers do.

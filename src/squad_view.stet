@@ -1,8 +1,9 @@
 // The screen on which athletes are entered.
 import extra/term_ui as ui
 import ./app { App }
-import ./athlete { Athlete }
+import ./board { Board }
 import ./form
+import ./squad { AthleteId }
 
 const columns = [
   ui.TableColumn { title: "Name" },
@@ -14,7 +15,7 @@ const columns = [
 ]
 
 pub fn show(edit state: App) {
-  roll = state.squad.roll()
+  roll = state.board.squad.roll()
   ui.panel("Squad", height: :fill, padding: (1, 0), () => {
     if roll.is_empty() {
       return ui.text("Nobody is here yet. Press a to add an athlete.")
@@ -26,7 +27,7 @@ pub fn show(edit state: App) {
       roll.size,
       state.athlete_row,
       (row, column) => {
-        ui.label(cell(state.squad.athlete(roll[row]), column), align: columns[column].align)
+        ui.label(cell(state.board, roll[row], column), align: columns[column].align)
       },
     )
   })
@@ -36,13 +37,14 @@ pub fn show(edit state: App) {
   if ui.is_pressed(:char('d'), help: "delete") { state.remove_athlete() }
 }
 
-fn cell(runner: Athlete, column: Size) -> Text {
+fn cell(meet: Board, id: AthleteId, column: Size) -> Text {
+  runner = meet.squad.athlete(id)
   match column {
     0 => runner.name
     1 => runner.straight.text()
     2 => runner.bend?.text() else "-"
     3 => runner.start?.text() else "-"
     4 => runner.hand.name
-    else => "{runner.other_events} of {runner.event_limit}"
+    else => "{meet.events(id)} of {runner.event_limit}"
   }
 }

@@ -26,7 +26,7 @@ test "a mistake keeps the form open, at the field that has it" {
   )
   var coach = Driver.new()
   expect coach.press("a{keys}{save_form}").contains(message)
-  expect coach.session.focused_name() == field and coach.state.squad.athletes.is_empty()
+  expect coach.session.focused_name() == field and coach.state.board.squad.athletes.is_empty()
 }
 
 test "two athletes can't have one name" {
@@ -43,5 +43,7 @@ test "the selected athlete is edited or deleted" {
   expect coach.press("{down}\r\r{clear_field}12.9{save_form}")
     .contains("Bev 12.90 13.30 14.00 right 1 of 4")
   screen = coach.press("{up}d")
-  expect screen.contains("Bev") and not screen.contains("Ann")
+  expect screen.contains("Bev")
+    and not screen.contains("Ann 12.00")
+    and screen.contains("Deleted Ann.")
 }

@@ -1,17 +1,45 @@
 // What every screen has, and the form that opens above it.
 import extra/term_ui as ui
 import extra/tui { Style }
-import ./app { App }
+import ./app { App, Notice, Screen }
+import ./exchanges_view
 import ./form
 import ./squad_view
 
 // This runs again after every key or timer, so the state is changed only inside handlers.
 pub fn show(edit state: App) {
-  ui.label(" Relay Legs", style: Style { color: :green, bold: true })
-  squad_view.show(edit state)
+  ui.intercept_keys(_ => {
+    state.notice = none
+    false
+  })
+
+  title_bar(edit state)
+  ui.component(state.screen.name, () => match state.screen {
+    :squad => squad_view.show(edit state)
+    :exchanges => exchanges_view.show(edit state)
+  })
+
+  notice_line(state.notice)
   if ui.is_pressed(:char('q'), help: "quit") { ui.quit() }
   ui.key_help()
   form_dialog(edit state)
+}
+
+fn title_bar(edit state: App) {
+  ui.row(gap: 3, () => {
+    ui.label(" Relay Legs", style: Style { color: :green, bold: true })
+    for screen in Screen.all {
+      is_open = screen == state.screen
+      style = Style { bold: is_open, underline: is_open, dim: not is_open }
+      ui.label("{screen.key} {screen.title}", style: style)
+      if ui.is_pressed(:char(screen.key)) { state.screen = screen }
+    }
+  })
+}
+
+fn notice_line(notice: Notice?) {
+  shown = notice else return ui.label("")
+  ui.label(shown.text, style: if shown.is_warning { ui.theme().error } else { Style {} })
 }
 
 fn form_dialog(edit state: App) {
