@@ -1,11 +1,16 @@
 // The state of the interface, and what the coach can do to it. Nothing here draws or uses a port.
+part app_teams
+
 import ./board { Board, LimitTooLow }
 import ./form { Form, Problem }
+import ./lineup { Lineup, stages }
+import ./race { Race, team_name }
 import ./squad { AthleteId, NameTaken, Pair }
 
 pub table Screen | key: Char | title: Str {
   squad          | '1'       | "Squad"
   exchanges      | '2'       | "Exchanges"
+  teams          | '3'       | "Teams"
 }
 
 // A line below the screen, which stays until the next key.
@@ -17,17 +22,21 @@ pub data App {
   // The selected athlete, who is the giver on the screen of exchanges.
   athlete_row: Size = 0,
   receiver_row: Size = 0,
+  cursor: Cursor = Cursor {},
   form: Form? = none,
   notice: Notice? = none,
 }
 
 pub fn App.tell(edit self, take text: Text) { @notice = Notice { text } }
 
+pub fn App.warn(edit self, take text: Text) { @notice = Notice { text, is_warning: true } }
+
 // Every change to the board goes through here. One that fails changes nothing.
 fn App.change<E>(edit self, step: fn(edit Board) fails E) {
   var next = copy @board
   step(edit next)
   @board = next
+  @settle_cursor()
 }
 
 pub fn App.selected_athlete(self) -> AthleteId? { @board.squad.roll().get(@athlete_row) }
@@ -76,6 +85,11 @@ fn App.apply(edit self, filled: Form) {
       @select_athlete(filled.name())
     }
     :exchange(pair) => @change((edit next) => next.set_zone_time(pair, filled.zone_time()))
+    :new_race => {
+      @change((edit next) => next.add_race(filled.name()))
+      @cursor = Cursor { race_at: @board.races.size - 1 }
+    }
+    :race(race_at) => @change((edit next) => next.rename_race(race_at, filled.name()))
   }
 }
 

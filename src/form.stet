@@ -15,7 +15,7 @@ pub table Field | title: Str     | hint: Str {
 }
 
 // What a form changes when it's accepted.
-pub type Subject = new_athlete | athlete(AthleteId) | exchange(Pair)
+pub type Subject = new_athlete | athlete(AthleteId) | exchange(Pair) | new_race | race(Size)
 
 pub data Problem { field: Field, message: Text }
 
@@ -43,6 +43,18 @@ pub fn for_exchange(team: Squad, pair: Pair) -> Form {
     title: "{team.athlete(pair.giver).name} to {team.athlete(pair.receiver).name}",
     subject: :exchange(pair),
     typed: Map.of_pairs([(Field.zone_time, team.zone_times.get(pair)?.text() else "")]),
+  }
+}
+
+pub fn for_new_race() -> Form {
+  Form { title: "New race", subject: :new_race, typed: Map.of_pairs([(Field.name, "")]) }
+}
+
+pub fn for_race(race_at: Size, name: Str) -> Form {
+  Form {
+    title: "Rename race",
+    subject: :race(race_at),
+    typed: Map.of_pairs([(Field.name, "{name}")]),
   }
 }
 

@@ -1,7 +1,65 @@
-// The words for times and exchanges, which are the same wherever they're shown.
+// A team's prediction in words and figures. The screen and the cards both show these lines.
 import ./athlete { Seconds }
+import ./lineup { Leg, Lineup, Stage, stages }
+import ./prediction { Part, Prediction }
+import ./squad { Squad }
 
 pub const never_practiced = "never practiced"
+
+// `basis` and `time` are blank where a runner is missing.
+pub data Line { title: Text, detail: Text, basis: Text, time: Text, is_estimate: Bool }
+
+// There's a line for each of the `stages`.
+pub data Sheet { lines: List<Line>, total: Line }
+
+pub fn sheet_for(team: Squad, runners: Lineup) -> Sheet {
+  predicted = prediction.predict(team, runners)
+  Sheet {
+    lines: List.filled_by(
+      stages.size,
+      at => stage_line(team, runners, stages[at], predicted.parts[at]),
+    ),
+    total: total_line(predicted, runners),
+  }
+}
+
+fn stage_line(team: Squad, runners: Lineup, stage: Stage, part: Part?) -> Line {
+  (title, detail, time) = match stage {
+    :leg(leg) => ("{leg.number} {leg.run}", runner_name(team, runners, leg), part?.time.text())
+    :exchange(zone) =>
+      ("  baton", practice(team, runners, zone), part.map(known => signed(known.time)))
+  }
+
+  Line {
+    title,
+    detail,
+    basis: part?.basis.name else "",
+    time: time else "",
+    is_estimate: part?.basis == :estimate,
+  }
+}
+
+fn runner_name(team: Squad, runners: Lineup, leg: Leg) -> Text {
+  team.athlete(runners.runner(leg) else return "(open)").name
+}
+
+fn practice(team: Squad, runners: Lineup, zone: lineup.Zone) -> Text {
+  pair = runners.pair(zone) else return ""
+  time = team.zone_times.get(pair) else return never_practiced
+  "{time} in the zone"
+}
+
+fn total_line(predicted: Prediction, runners: Lineup) -> Line {
+  title = "Predicted"
+  total = predicted.total else {
+    detail = "{runners.open_legs().with_noun("leg", "legs")} open"
+    return Line { title, detail, basis: "", time: "", is_estimate: false }
+  }
+
+  is_estimate = predicted.has_estimate()
+  basis = if is_estimate { "estimate" } else { "" }
+  Line { title, detail: "", basis, time: total.text(), is_estimate }
+}
 
 pub fn signed(time: Seconds) -> Text {
   if time < 0 { time.text() } else { "+{time}" }

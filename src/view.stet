@@ -5,6 +5,7 @@ import ./app { App, Notice, Screen }
 import ./exchanges_view
 import ./form
 import ./squad_view
+import ./teams_view
 
 // This runs again after every key or timer, so the state is changed only inside handlers.
 pub fn show(edit state: App) {
@@ -17,6 +18,7 @@ pub fn show(edit state: App) {
   ui.component(state.screen.name, () => match state.screen {
     :squad => squad_view.show(edit state)
     :exchanges => exchanges_view.show(edit state)
+    :teams => teams_view.show(edit state)
   })
 
   notice_line(state.notice)

@@ -1,0 +1,50 @@
+// A small meet for the tests to start from.
+import ./athlete { Athlete }
+import ./board { Board }
+import ./lineup { Leg }
+import ./race { Spot }
+import ./squad { AthleteId, Pair }
+
+pub fn id_of(meet: Board, name: Str) -> AthleteId {
+  meet.squad.find(name) else panic("{name} isn't in the squad")
+}
+
+pub fn pair_of(meet: Board, giver: Str, receiver: Str) -> Pair {
+  Pair { giver: id_of(meet, giver), receiver: id_of(meet, receiver) }
+}
+
+// Returns the names on a team's legs, with a dash for one that's open.
+pub fn names(meet: Board, race_at: Size, team: Size) -> Text {
+  meet.races[race_at].teams[team].runners
+    .map(runner => if runner is some(id) { "{meet.squad.athlete(id).name}" } else { "-" })
+    .join(" ")
+}
+
+// Six athletes, and one race with an empty team. Only Ann to Bev has been timed.
+pub fn empty_teams() -> Board {
+  var meet = Board.new()
+  for runner in [
+    Athlete { name: "Ann", straight: 12, bend: 12.3, start: 13.1, hand: :right },
+    Athlete { name: "Bev", straight: 12.55, hand: :right },
+    Athlete { name: "Cas", straight: 13, bend: 13.11, hand: :left },
+    Athlete { name: "Dee", straight: 11.9 },
+    Athlete { name: "Eve", straight: 13.2, bend: 13.4, start: 14, event_limit: 1 },
+    Athlete { name: "Fay", straight: 14 },
+  ] {
+    _ = meet.add_athlete(runner)
+  }
+
+  meet.set_zone_time(pair_of(meet, "Ann", "Bev"), 3.8)
+  meet.add_race("Class 2")
+  meet
+}
+
+// The same, with Ann, Bev, Cas and Dee in the team.
+pub fn one_team() -> Board {
+  var meet = empty_teams()
+  for at, name in ["Ann", "Bev", "Cas", "Dee"] {
+    meet.place(0, Spot { team: 0, leg: Leg.all[at] }, id_of(meet, name))
+  }
+
+  meet
+}

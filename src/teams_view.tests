@@ -1,0 +1,43 @@
+import ./driver { Driver, clear_field, down, page_down }
+import ./samples
+
+test "a team is shown part by part, with its estimates labeled" {
+  var coach = Driver.at_teams(samples.one_team())
+  screen = coach.press("")
+  for line in [
+    "1 start Ann timed 13.10",
+    "baton 3.80 in the zone timed +0.14",
+    "2 straight Bev timed 12.55",
+    "baton never practiced estimate +0.60",
+    "3 bend Cas timed 13.11",
+    "baton never practiced estimate +0.50",
+    "4 straight Dee timed 11.90",
+    "Predicted estimate 51.90",
+  ] {
+    expect screen.contains(line)
+  }
+}
+
+test "races are added, renamed, turned through and deleted" {
+  var coach = Driver.new()
+  expect coach.press("3").contains("There's no race yet")
+  expect coach.press("nClass 1\rnClass 2\r").contains("Race 2 of 2: Class 2")
+  expect coach.press("]e{clear_field}Open\r").contains("Race 1 of 2: Open")
+  expect coach.press("[D").contains("Race 1 of 1: Open")
+  expect coach.press("D").contains("There's no race yet")
+}
+
+test "teams are added and deleted, but a race keeps one" {
+  var coach = Driver.at_teams(samples.one_team())
+  screen = coach.press("t")
+  expect screen.contains("Team A 1 of 2") and screen.contains("Predicted 4 legs open")
+  expect coach.press("dd").contains("That's the race's only team")
+  expect samples.names(coach.state.board, 0, 0) == "Ann Bev Cas Dee"
+}
+
+test "the page of teams follows the cursor" {
+  var coach = Driver.at_teams(samples.one_team())
+  screen = coach.press("tt]{page_down}{down.repeat(6)}")
+  expect screen.contains("Team B") and not screen.contains("Team C")
+  expect coach.press(down).contains("Team C 3 of 3")
+}
