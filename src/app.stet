@@ -1,10 +1,11 @@
 // The state of the interface, and what the coach can do to it. Nothing here draws or uses a port.
 part app_teams
 
-import ./board { Board, LimitTooLow }
+import ./board { Board, LimitTooLow, Refused }
 import ./form { Form, Problem }
-import ./lineup { Lineup, stages }
-import ./race { Race, team_name }
+import ./lineup { Leg, Lineup, stages }
+import ./moves { Move }
+import ./race { Race, Spot, team_name }
 import ./squad { AthleteId, NameTaken, Pair }
 
 pub table Screen | key: Char | title: Str {
@@ -23,6 +24,9 @@ pub data App {
   athlete_row: Size = 0,
   receiver_row: Size = 0,
   cursor: Cursor = Cursor {},
+  reserve_row: Size = 0,
+  // The leg whose runner has been picked up, to be put down on another.
+  held: Spot? = none,
   form: Form? = none,
   notice: Notice? = none,
 }
@@ -36,8 +40,11 @@ fn App.change<E>(edit self, step: fn(edit Board) fails E) {
   var next = copy @board
   step(edit next)
   @board = next
+  @held = none
   @settle_cursor()
 }
+
+pub fn App.open(edit self, screen: Screen) { (@screen, @held) = (screen, none) }
 
 pub fn App.selected_athlete(self) -> AthleteId? { @board.squad.roll().get(@athlete_row) }
 

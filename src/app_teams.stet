@@ -9,6 +9,17 @@ pub fn App.race(self) -> read Race { @board.races[@cursor.race_at] }
 
 pub fn App.lineup(self) -> Lineup { @race().teams[@cursor.team] }
 
+// Returns the leg at the cursor, or at an exchange the leg that leads into it.
+pub fn App.spot(self) -> Spot {
+  Spot { team: @cursor.team, leg: Leg.all[@cursor.stage_at / 2] }
+}
+
+// A runner can be put down only on a leg, so while one is held this skips the exchanges.
+pub fn App.step_cursor(edit self, direction: Int) {
+  @move_cursor(direction)
+  if @held is not none and stages[@cursor.stage_at] is :exchange(_) { @move_cursor(direction) }
+}
+
 // Moves by so many rows through all of the race's teams, and stops at either end.
 pub fn App.move_cursor(edit self, rows: Int) {
   row = @cursor.team * stages.size + @cursor.stage_at + rows
@@ -20,7 +31,67 @@ pub fn App.move_cursor(edit self, rows: Int) {
 
 // The races go around in a ring.
 pub fn App.turn_to_race(edit self, offset: Int) {
+  @held = none
   @cursor = Cursor { race_at: (@cursor.race_at + offset).floor_mod(@board.races.size) }
+}
+
+// Picks a runner up or puts one down, or asks for an exchange's time. Returns true if the leg is
+// open, and so the next thing to choose is a reserve.
+pub fn App.act_at_cursor(edit self) -> Bool {
+  if @held is some(from) {
+    _ = @make_move(:swap(from, @spot()))
+  } else if stages[@cursor.stage_at] is :exchange(zone) {
+    if @lineup().pair(zone) is some(pair) {
+      @time_exchange(pair)
+    } else {
+      @warn("Put a runner on each side of this exchange first.")
+    }
+  } else if @race().runner(@spot()) is none {
+    return true
+  } else {
+    @held = @spot()
+  }
+
+  false
+}
+
+pub fn App.send_to_reserves(edit self) {
+  if @held is none and stages[@cursor.stage_at] is :exchange(_) { return }
+  _ = @make_move(:to_reserves(@held else @spot()))
+}
+
+// Returns false if the move is refused.
+pub fn App.make_move(edit self, move: Move) -> Bool {
+  race_at = @cursor.race_at
+  before = copy @board
+  @change((edit next) => move.apply(edit next, race_at)) catch refused {
+    @warn(refusal(refused))
+    return false
+  }
+
+  @tell(moves.effect(before, @board, race_at))
+  true
+}
+
+// Says what the move would do, without making it.
+pub fn App.preview(self, move: Move) -> Text {
+  race_at = @cursor.race_at
+  var after = copy @board
+  move.apply(edit after, race_at) catch refused { return refusal(refused) }
+  id = after.races[race_at].runner(@spot()) else return ""
+  placing = "{after.squad.athlete(id).name} on leg {@spot().leg.number}"
+  effect = moves.effect(@board, after, race_at)
+  if effect.is_empty() { placing } else { "{placing}: {effect}" }
+}
+
+fn refusal(refused: Refused) -> Text { "{refused.name} {refused.obstacle.reason}." }
+
+pub fn App.toggle_sitting_out(edit self, id: AthleteId) {
+  race_at = @cursor.race_at
+  is_out = not @race().sitting_out.has(id)
+  @change((edit next) => next.set_sitting_out(race_at, id, is_out)) catch refused {
+    @warn(refusal(refused))
+  }
 }
 
 pub fn App.rename_race(edit self) { @form = form.for_race(@cursor.race_at, @race().name) }

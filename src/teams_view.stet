@@ -4,7 +4,9 @@ import extra/tui { Style }
 import ./app { App }
 import ./form
 import ./lineup { stages }
-import ./race { team_name }
+import ./prediction
+import ./race { Spot, team_name }
+import ./reserves_view
 import ./sheet { Line }
 
 // A heading, the stages and the total.
@@ -16,49 +18,89 @@ pub fn show(edit state: App) {
       ui.text("There's no race yet. Press n to add one, such as Class 2 Girls.")
     })
   } else {
-    race_panel(edit state)
+    ui.row(height: :fill, () => {
+      race_panel(edit state)
+      reserves_view.show(edit state)
+    })
+
     race_keys(edit state)
   }
 
   if ui.is_pressed(:char('n'), help: "new race") { state.form = form.for_new_race() }
 }
 
+// Says something about whatever is selected.
+pub fn hint(state: App) -> Text {
+  if state.board.races.is_empty() { return "" }
+  if ui.has_focus("reserves") { return reserves_view.hint(state) }
+  if state.held is some(from) {
+    if from == state.spot() { return "Move to another leg, and press Enter. Esc cancels." }
+    return state.preview(:swap(from, state.spot()))
+  }
+
+  :leg(leg) = stages[state.cursor.stage_at] else return ""
+  runner = state.board.squad.athlete(state.lineup().runner(leg) else return "")
+  wish = if prediction.uses_other_hand(runner, leg) {
+    ", but prefers the {runner.hand}"
+  } else {
+    ""
+  }
+
+  "{runner.name} carries the baton in the {leg.hand} hand{wish}."
+}
+
+fn enter_help(state: App) -> Str {
+  if state.held is not none { return "put down" }
+  if stages[state.cursor.stage_at] is :exchange(_) { return "time it" }
+  if state.race().runner(state.spot()) is none { "choose" } else { "pick up" }
+}
+
 fn race_keys(edit state: App) {
   if ui.is_pressed(:char('t'), help: "add team") { state.add_team() }
-  if ui.is_pressed(:char('d'), help: "delete team") { state.remove_team() }
+  if ui.is_pressed(:char('d')) { state.remove_team() }
   if ui.is_pressed(:char('[')) { state.turn_to_race(-1) }
   if ui.is_pressed(:char(']'), help: "next race") { state.turn_to_race(1) }
-  if ui.is_pressed(:char('e'), help: "rename") { state.rename_race() }
-  if ui.is_pressed(:char('D'), help: "delete race") { state.remove_race() }
+  if ui.is_pressed(:char('e')) { state.rename_race() }
+  if ui.is_pressed(:char('D')) { state.remove_race() }
 }
 
 fn race_panel(edit state: App) {
   title = "Race {state.cursor.race_at + 1} of {state.board.races.size}: {state.race().name}"
-  ui.panel(title, height: :fill, padding: (1, 0), () => {
-    ui.control("teams", height: :fill, _ => {
-      ui.with_size((_, rows) => visible_teams(state, rows))
-      if ui.is_pressed(:up) { state.move_cursor(-1) }
-      if ui.is_pressed(:down) { state.move_cursor(1) }
+  ui.panel(title, width: :weighted(3), padding: (1, 0), () => {
+    ui.control("teams", height: :fill, is_focused => {
+      ui.with_size((_, rows) => visible_teams(state, rows, is_focused))
+      if ui.is_pressed(:up) { state.step_cursor(-1) }
+      if ui.is_pressed(:down) { state.step_cursor(1) }
       if ui.is_pressed(:page_up) { state.move_cursor(-stages.size) }
       if ui.is_pressed(:page_down) { state.move_cursor(stages.size) }
+      if ui.is_pressed(:enter, help: enter_help(state)) and state.act_at_cursor() {
+        ui.focus("reserves")
+      }
+
+      if ui.is_pressed(:char('r'), help: "take off") { state.send_to_reserves() }
+      if ui.is_pressed(:escape) { state.held = none }
+      if ui.is_pressed(:right, help: "reserves") or ui.is_pressed(:tab) {
+        state.held = none
+        ui.focus("reserves")
+      }
     })
   })
 }
 
 // Teams are shown a page at a time, so that a total is never seen without all of its parts.
-fn visible_teams(state: App, rows: Size) {
+fn visible_teams(state: App, rows: Size, is_focused: Bool) {
   per_page = rows / team_height
   if per_page == 0 { return }
   first = state.cursor.team - state.cursor.team % per_page
   has_room_for_gaps = rows + 1 >= per_page * (team_height + 1)
   ui.column(gap: if has_room_for_gaps { 1 } else { 0 }, () => {
     for team in first..min(first + per_page, state.race().teams.size) {
-      ui.column(() => team_rows(state, team))
+      ui.column(() => team_rows(state, team, is_focused))
     }
   })
 }
 
-fn team_rows(state: App, team: Size) {
+fn team_rows(state: App, team: Size, is_focused: Bool) {
   teams = state.race().teams
   ui.row(() => {
     ui.label(team_name(team), style: Style { color: :green, bold: true }, width: :fill)
@@ -68,12 +110,21 @@ fn team_rows(state: App, team: Size) {
   })
 
   shown = sheet.sheet_for(state.board.squad, teams[team])
-  for stage_at, line in shown.lines {
-    is_selected = state.cursor.team == team and state.cursor.stage_at == stage_at
-    line_row(line, if is_selected { ui.theme().selection } else { Style {} })
+  for stage_at, line in shown.lines { line_row(line, row_style(state, team, stage_at, is_focused)) }
+  line_row(shown.total, Style { bold: true })
+}
+
+fn row_style(state: App, team: Size, stage_at: Size, is_focused: Bool) -> Style {
+  is_selected = is_focused and state.cursor.team == team and state.cursor.stage_at == stage_at
+  :leg(leg) = stages[stage_at] else return Style { reverse: is_selected }
+  spot = Spot { team, leg }
+  if state.held == spot {
+    return Style { color: :cyan, bold: true, underline: true, reverse: is_selected }
   }
 
-  line_row(shown.total, Style { bold: true })
+  // From the reserves, this marks the leg that one of them would take.
+  if not is_focused and state.spot() == spot { return ui.theme().inactive_selection }
+  Style { reverse: is_selected }
 }
 
 // Only the detail gives way in a narrow window, so a time and its label are always whole.

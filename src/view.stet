@@ -1,7 +1,7 @@
 // What every screen has, and the form that opens above it.
 import extra/term_ui as ui
 import extra/tui { Style }
-import ./app { App, Notice, Screen }
+import ./app { App, Screen }
 import ./exchanges_view
 import ./form
 import ./squad_view
@@ -21,9 +21,9 @@ pub fn show(edit state: App) {
     :teams => teams_view.show(edit state)
   })
 
-  notice_line(state.notice)
+  notice_line(state)
   if ui.is_pressed(:char('q'), help: "quit") { ui.quit() }
-  ui.key_help()
+  ui.column(height: :fixed(2), () => ui.key_help())
   form_dialog(edit state)
 }
 
@@ -34,13 +34,14 @@ fn title_bar(edit state: App) {
       is_open = screen == state.screen
       style = Style { bold: is_open, underline: is_open, dim: not is_open }
       ui.label("{screen.key} {screen.title}", style: style)
-      if ui.is_pressed(:char(screen.key)) { state.screen = screen }
+      if ui.is_pressed(:char(screen.key)) { state.open(screen) }
     }
   })
 }
 
-fn notice_line(notice: Notice?) {
-  shown = notice else return ui.label("")
+fn notice_line(state: App) {
+  shown = state.notice
+    else return ui.label(if state.screen == :teams { teams_view.hint(state) } else { "" })
   ui.label(shown.text, style: if shown.is_warning { ui.theme().error } else { Style {} })
 }
 

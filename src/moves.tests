@@ -1,0 +1,69 @@
+import ./driver { Driver, down, escape, left, right, up }
+import ./samples { names }
+
+test "a reserve takes a leg, after a preview, and its runner becomes a reserve" {
+  var coach = Driver.at_teams(samples.one_team())
+  screen = coach.press(right)
+  expect screen.contains("Eve 14.00") and screen.contains("Fay est 15.15")
+  expect screen.contains("Eve on leg 1: Team A 51.90 to 53.16 (estimate)")
+  screen_after = coach.press("\r")
+  expect screen_after.contains("Predicted estimate 53.16") and screen_after.contains("Ann 13.10")
+  expect names(coach.state.board, 0, 0) == "Eve Bev Cas Dee"
+}
+
+test "Enter on an open leg goes to the reserves, and back" {
+  var coach = Driver.at_teams(samples.empty_teams())
+  _ = coach.press("\r\r{down}{down}\r{down}\r")
+  expect names(coach.state.board, 0, 0) == "Ann Cas - -"
+}
+
+test "two runners change legs, which makes a timed exchange an estimate" {
+  var coach = Driver.at_teams(samples.one_team())
+
+  // 13.70 + 0.50 + 12.00 + 0.60 + 13.11 + 0.50 + 11.90
+  expect coach.press("\r{down}").contains("Ann on leg 2: Team A 51.90 to 52.31 (estimate)")
+  expect not coach.press("\r").contains("in the zone")
+  expect names(coach.state.board, 0, 0) == "Bev Ann Cas Dee"
+}
+
+test "a runner moves to another team, and from there to the reserves" {
+  var coach = Driver.at_teams(samples.one_team())
+  _ = coach.press("t{up}\r{down}{down}\r")
+  expect names(coach.state.board, 0, 0) == "Ann Bev Cas -"
+  expect names(coach.state.board, 0, 1) == "- Dee - -"
+  _ = coach.press("r")
+  expect names(coach.state.board, 0, 1) == "- - - -"
+}
+
+test "a runner who was picked up stays put if the coach turns to something else" {
+  var coach = Driver.at_teams(samples.one_team())
+  _ = coach.press("\r{down}")
+  _ = coach.press(each(escape, "]", "t", "13", "{right}{left}", "\t\t"))
+  expect coach.state.held is none and names(coach.state.board, 0, 0) == "Ann Bev Cas Dee"
+}
+
+test "a reserve who can't run is refused, with the reason" {
+  var coach = Driver.at_teams(samples.one_team())
+  expect coach.press("{right}\rnOpen\r{right}{down.repeat(4)}").contains("Eve at limit")
+  expect coach.press("\r").contains("Eve has no events left.")
+  expect coach.press("{down}s").contains("Fay sits out")
+  expect coach.press("\r").contains("Fay is sitting this race out.")
+  expect names(coach.state.board, 1, 0) == "- - - -"
+  _ = coach.press("s\r")
+  expect names(coach.state.board, 1, 0) == "Fay - - -"
+}
+
+test "an exchange is timed from the board" {
+  var coach = Driver.at_teams(samples.one_team())
+  expect coach.press("{down.repeat(3)}\r").contains("Bev to Cas")
+  screen = coach.press("4\r")
+  expect screen.contains("baton 4.00 in the zone timed +0.19")
+  expect screen.contains("Predicted estimate 51.49")
+}
+
+test "a leg says which hand it needs" {
+  var coach = Driver.at_teams(samples.one_team())
+  expect coach.press("").contains("Ann carries the baton in the right hand.")
+  expect coach.press("{down}{down}")
+    .contains("Bev carries the baton in the left hand, but prefers the right.")
+}

@@ -1,0 +1,47 @@
+// The athletes who have no leg in the race, beside its teams.
+import extra/term_ui as ui
+import extra/tui { Style }
+import ./app { App }
+import ./prediction
+import ./squad { AthleteId }
+
+pub fn show(edit state: App) {
+  reserves = state.board.reserves(state.cursor.race_at)
+  leg = state.spot().leg
+  ui.panel("Reserves: {leg.run} times", width: :weighted(2), padding: (1, 0), () => {
+    state.reserve_row = ui.list("reserves", reserves.size, state.reserve_row, row => {
+      reserve_row(state, reserves[row])
+    })
+
+    if ui.is_pressed(:left, help: "teams") or ui.is_pressed(:escape) { ui.focus("teams") }
+    selected = reserves.get(state.reserve_row) else return
+    if ui.is_pressed(:enter, help: "put on leg {leg.number}") {
+      if state.make_move(:from_reserves(selected, state.spot())) { ui.focus("teams") }
+    }
+
+    if ui.is_pressed(:char('s'), help: "sit out or not") { state.toggle_sitting_out(selected) }
+  })
+}
+
+// Says what Enter would do.
+pub fn hint(state: App) -> Text {
+  selected = state.board.reserves(state.cursor.race_at).get(state.reserve_row)
+    else return "This race has no reserves."
+  state.preview(:from_reserves(selected, state.spot()))
+}
+
+fn reserve_row(state: App, id: AthleteId) {
+  runner = state.board.squad.athlete(id)
+  obstacle = state.board.obstacle(state.cursor.race_at, id)
+  part = prediction.run_part(runner, state.spot().leg.run)
+  note = if obstacle is some(reason) {
+    if reason == :sitting_out { "sits out" } else { "at limit" }
+  } else {
+    "{if part.basis == :estimate { "est " } else { "" }}{part.time}"
+  }
+
+  ui.row(gap: 1, style: Style { dim: obstacle is not none }, () => {
+    ui.label(runner.name, width: :fill)
+    ui.label(note, align: :right, width: :fit)
+  })
+}
