@@ -2,6 +2,7 @@
 part app_teams
 
 import ./board { Board, LimitTooLow, Refused }
+import ./fill
 import ./form { Form, Problem }
 import ./lineup { Leg, Lineup, stages }
 import ./moves { Move }

@@ -86,6 +86,41 @@ pub fn App.preview(self, move: Move) -> Text {
 
 fn refusal(refused: Refused) -> Text { "{refused.name} {refused.obstacle.reason}." }
 
+pub fn App.fill_team(edit self) {
+  if @lineup().open_legs() == 0 { return @tell("{team_name(@cursor.team)} has no open legs.") }
+  @fill_teams(@cursor.team, @cursor.team + 1)
+}
+
+// Each team has its pick before the next, so Team A is as fast as it can be.
+pub fn App.fill_race(edit self) {
+  if @race().teams.all(team => team.open_legs() == 0) {
+    return @tell("This race has no open legs.")
+  }
+
+  @fill_teams(0, @race().teams.size)
+}
+
+// A team that can't be completed is left as it is, and the first such team is reported.
+fn App.fill_teams(edit self, first: Size, end: Size) {
+  race_at = @cursor.race_at
+  before = copy @board
+  var shortage: Text? = none
+  @change(
+    (edit next) => for team in first..end {
+      fill.fill_team(edit next, race_at, team) catch few {
+        open = few.needed.with_noun("open leg", "open legs")
+        able = few.available.with_noun("reserve", "reserves")
+        if shortage is none {
+          shortage = "{team_name(team)} has {open}, and {able} can run."
+        }
+      }
+    }
+  )
+
+  if shortage is some(message) { return @warn(message) }
+  @tell("Filled: {moves.effect(before, @board, race_at)}")
+}
+
 pub fn App.toggle_sitting_out(edit self, id: AthleteId) {
   race_at = @cursor.race_at
   is_out = not @race().sitting_out.has(id)

@@ -56,6 +56,8 @@ fn enter_help(state: App) -> Str {
 }
 
 fn race_keys(edit state: App) {
+  if ui.is_pressed(:char('f'), help: "fill team") { state.fill_team() }
+  if ui.is_pressed(:char('F')) { state.fill_race() }
   if ui.is_pressed(:char('t'), help: "add team") { state.add_team() }
   if ui.is_pressed(:char('d')) { state.remove_team() }
   if ui.is_pressed(:char('[')) { state.turn_to_race(-1) }
