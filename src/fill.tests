@@ -1,10 +1,7 @@
-import random
-import ./athlete { Athlete, Hand, RunTime, Seconds, ZoneTime }
-import ./driver { Driver, up }
-import ./lineup { Lineup }
+import ./athlete { Seconds }
+import ./driver { Driver }
 import ./prediction { predict }
 import ./samples { id_of, names, pair_of }
-import ./squad { AthleteId, Pair }
 
 test "the four fastest on the straight aren't always the fastest team" {
   var meet = samples.empty_teams()
@@ -48,48 +45,6 @@ test "someone who is at their limit or sitting out isn't suggested" {
   expect names(meet, 0, 0).words().list().sorted() == ["Ann", "Bev", "Cas", "Fay"]
 }
 
-fn run_time(edit rng: random.Rng, spread: Int) -> RunTime {
-  Seconds.units(1200 + rng.below(spread))
-}
-
-// Two races of two teams, with some legs taken. A small spread makes many ties, and a large one
-// makes stars who are the best choice for several legs at once.
-fn random_meet(seed: u64) -> Board {
-  var rng = random.new(seed), meet = Board.new()
-  spread = [2, 40, 400][rng.below(3)]
-  for number in 0..3 + rng.below(8) {
-    _ = meet.add_athlete(Athlete {
-      name: "Runner {number}",
-      straight: run_time(edit rng, spread),
-      bend: if rng.below(4) > 0 { run_time(edit rng, spread) } else { none },
-      start: if rng.below(4) > 0 { run_time(edit rng, spread) } else { none },
-      hand: Hand.all[rng.below(3)],
-      event_limit: 2 + rng.below(3),
-      other_events: rng.below(3),
-    })
-  }
-
-  ids = meet.squad.roll()
-  for giver in ids {
-    for receiver in ids {
-      if giver == receiver or rng.below(2) == 0 { continue }
-      meet.set_zone_time(Pair { giver, receiver }, Seconds.units(370 + rng.below(spread)))
-    }
-  }
-
-  for race_at in 0..2 {
-    meet.add_race("Race")
-    meet.add_team(race_at)
-    meet.set_sitting_out(race_at, ids[0], rng.below(4) == 0)
-    for _ in 0..rng.below(5) {
-      spot = Spot { team: rng.below(2), leg: Leg.all[rng.below(4)] }
-      meet.place(race_at, spot, ids[rng.below(ids.size)]) catch _ {}
-    }
-  }
-
-  meet
-}
-
 // Tries everyone on every open leg of the first team, and returns the best time.
 fn best_by_trying_all(meet: Board) -> Seconds? {
   runners = meet.races[0].teams[0]
@@ -106,7 +61,7 @@ fn best_by_trying_all(meet: Board) -> Seconds? {
 }
 
 test "no way to fill the open legs is faster, and it gives up only if there's none" (seed: u64) {
-  var meet = random_meet(seed)
+  var meet = samples.random_meet(seed)
   best = best_by_trying_all(meet)
   fill_team(edit meet, 0, 0) catch _ {}
   expect predict(meet.squad, meet.races[0].teams[0]).total == best

@@ -1,5 +1,6 @@
-// A small meet for the tests to start from.
-import ./athlete { Athlete }
+// Meets for the tests to start from.
+import random
+import ./athlete { Athlete, Hand, RunTime, Seconds }
 import ./board { Board }
 import ./lineup { Leg }
 import ./race { Spot }
@@ -44,6 +45,48 @@ pub fn one_team() -> Board {
   var meet = empty_teams()
   for at, name in ["Ann", "Bev", "Cas", "Dee"] {
     meet.place(0, Spot { team: 0, leg: Leg.all[at] }, id_of(meet, name))
+  }
+
+  meet
+}
+
+fn run_time(edit rng: random.Rng, spread: Int) -> RunTime {
+  Seconds.units(1200 + rng.below(spread))
+}
+
+// Two races of two teams, with some legs taken. A small spread makes many ties, and a large one
+// makes stars who are the best choice for several legs at once.
+pub fn random_meet(seed: u64) -> Board {
+  var rng = random.new(seed), meet = Board.new()
+  spread = [2, 40, 400][rng.below(3)]
+  for number in 0..3 + rng.below(8) {
+    _ = meet.add_athlete(Athlete {
+      name: "Runner {number}",
+      straight: run_time(edit rng, spread),
+      bend: if rng.below(4) > 0 { run_time(edit rng, spread) } else { none },
+      start: if rng.below(4) > 0 { run_time(edit rng, spread) } else { none },
+      hand: Hand.all[rng.below(3)],
+      event_limit: 2 + rng.below(3),
+      other_events: rng.below(3),
+    })
+  }
+
+  ids = meet.squad.roll()
+  for giver in ids {
+    for receiver in ids {
+      if giver == receiver or rng.below(2) == 0 { continue }
+      meet.set_zone_time(Pair { giver, receiver }, Seconds.units(370 + rng.below(spread)))
+    }
+  }
+
+  for race_at in 0..2 {
+    meet.add_race("Race")
+    meet.add_team(race_at)
+    meet.set_sitting_out(race_at, ids[0], rng.below(4) == 0)
+    for _ in 0..rng.below(5) {
+      spot = Spot { team: rng.below(2), leg: Leg.all[rng.below(4)] }
+      meet.place(race_at, spot, ids[rng.below(ids.size)]) catch _ {}
+    }
   }
 
   meet

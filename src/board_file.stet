@@ -1,0 +1,97 @@
+// The board as JSON. The file names athletes, so that a person can read it and edit it.
+import arrays
+import json { Json }
+import unicode
+import ./athlete { Athlete, Name, ZoneTime }
+import ./board { Board }
+import ./lineup { Leg }
+import ./race { Race, Spot }
+import ./squad { AthleteId, Pair, Squad }
+
+data SavedBoard {
+  athletes: List<Athlete>,
+  exchanges: List<SavedExchange> = [],
+  races: List<SavedRace> = [],
+}
+
+data SavedExchange { giver: Name, receiver: Name, zone_time: ZoneTime }
+data SavedRace { name: Name, teams: List<[Name?; 4]>, sitting_out: List<Name> = [] }
+
+SavedBoard is Json { is_saved = true }
+
+pub data Invalid { reason: Text }
+
+pub fn encode(meet: Board) -> Text {
+  team = meet.squad
+  saved = SavedBoard {
+    athletes: team.athletes.values(),
+    exchanges: team.zone_times.map((pair, zone_time) => SavedExchange {
+      giver: team.athlete(pair.giver).name,
+      receiver: team.athlete(pair.receiver).name,
+      zone_time,
+    }),
+    races: meet.races.map(entered => saved_race(team, entered)),
+  }
+
+  "{json.pretty(json.encode(saved))}\n"
+}
+
+fn saved_race(team: Squad, entered: Race) -> SavedRace {
+  SavedRace {
+    name: entered.name,
+    teams: entered.teams.map(lineup => {
+      arrays.map(lineup.runners, runner => runner.map(id => copy team.athlete(id).name))
+    }),
+    sitting_out: entered.sitting_out.map(id => copy team.athlete(id).name),
+  }
+}
+
+// Everything is entered again through the board, so a file that was edited by hand has to keep the
+// same rules as the coach does.
+pub fn decode(bytes: [u8]) -> Board {
+  saved = json.decode_saved<SavedBoard>(bytes) catch e { fail Invalid { reason: "{e}" } }
+  var meet = Board.new(), ids = Map<Text, AthleteId>()
+  for runner in saved.athletes {
+    ids[unicode.name_key(runner.name)] = meet.add_athlete(runner) catch _ {
+      fail Invalid { reason: "two athletes are named {runner.name}" }
+    }
+  }
+
+  for exchange in saved.exchanges { enter_exchange(edit meet, ids, exchange) }
+  for entered in saved.races {
+    enter_race(edit meet, ids, entered) catch board.Refused(refused) {
+      fail Invalid { reason: "in {entered.name}, {refused.name} {refused.obstacle.reason}" }
+    }
+  }
+
+  meet
+}
+
+fn id_of(ids: Map<Text, AthleteId>, name: Str) -> AthleteId {
+  ids.get(unicode.name_key(name)) else fail Invalid { reason: "no athlete is named {name}" }
+}
+
+fn enter_exchange(edit meet: Board, ids: Map<Text, AthleteId>, saved: SavedExchange) {
+  pair = Pair { giver: id_of(ids, saved.giver), receiver: id_of(ids, saved.receiver) }
+  if pair.giver == pair.receiver {
+    fail Invalid { reason: "{saved.giver} is on both sides of an exchange" }
+  }
+
+  if meet.squad.zone_times.has(pair) {
+    fail Invalid { reason: "{saved.giver} to {saved.receiver} has two times" }
+  }
+
+  meet.set_zone_time(pair, saved.zone_time)
+}
+
+fn enter_race(edit meet: Board, ids: Map<Text, AthleteId>, saved: SavedRace) {
+  race_at = meet.races.size
+  meet.add_race(saved.name)
+  for name in saved.sitting_out { meet.set_sitting_out(race_at, id_of(ids, name), true) }
+  for team, names in saved.teams {
+    if team > 0 { meet.add_team(race_at) }  // A new race already has its first.
+    for leg in Leg.all {
+      if names[Int(leg)] is some(name) { meet.place(race_at, Spot { team, leg }, id_of(ids, name)) }
+    }
+  }
+}
