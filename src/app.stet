@@ -30,6 +30,12 @@ pub data App {
   held: Spot? = none,
   form: Form? = none,
   notice: Notice? = none,
+  // Why the board isn't saved. Unlike a notice, this stays until it is.
+  save_problem: Text? = none,
+}
+
+pub fn App.new(take meet: Board) -> App {
+  App { screen: if meet.races.is_empty() { :squad } else { :teams }, board: meet }
 }
 
 pub fn App.tell(edit self, take text: Text) { @notice = Notice { text } }

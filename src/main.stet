@@ -1,4 +1,4 @@
-// relay-legs
+// relay-legs [FOLDER]
 //
 // A sprint coach's board for placing runners in relay teams.
 import cli
@@ -7,19 +7,51 @@ import screen_io { ScreenIo }
 import terminal
 import extra/term_ui as ui
 import ./app { App }
+import ./board { Board }
+import ./board_file
+import ./meet_folder
 import ./view
 
-// Places runners in relay teams.
-data Options is cli.Cli {}
+// A board that can't be read is never overwritten.
+claim before meet_folder.save_board(_, _) { meet_folder.load_board returned _ }
+
+// Places runners in relay teams. The meet is saved in FOLDER, or in ./meet if none is given.
+data Options { folder: cli.File? }
+
+Options is cli.Cli { folder as "FOLDER" }
 
 // How long the program has to finish after a signal such as SIGTERM.
 const time_to_stop = 5s
 
+// How soon a change is saved, and how often a save that failed is tried again.
+const save_delay = 200ms
+
+// `saved` is what the file holds. After a failed save that isn't known, and it's none.
+type State { app: App, saved: Board? }
+
+fn State.is_saved(self) -> Bool { @saved is some(saved) and saved == @app.board }
+
+fn State.save(edit self, folder: Path) {
+  @saved = none
+  meet_folder.save_board(folder, @app.board)
+  @saved = @app.board
+}
+
+fn autosave(folder: Path, edit state: State) {
+  if not state.is_saved() and ui.every("save", save_delay) {
+    state.app.save_problem = none
+    state.save(folder) catch e { state.app.save_problem = "Can't save {e}" }
+  }
+}
+
 // Takes over the terminal, runs the view until it ends, and then puts the terminal back.
-fn run_on_screen(edit app: App) -> ui.Ending {
+fn run_on_screen(folder: Path, edit state: State) -> ui.Ending {
+  // With Alt in use, a quick Esc and a letter would be read as one key.
+  options = ui.Options { uses_mouse: false, uses_alt: false }
   (ending, received) = terminal.full_screen(time_to_stop, screen => with ScreenIo = screen.io() {
-    ui.run(edit app, (edit draft, edit provider) => with ui.View = edit provider {
-      view.show(edit draft)
+    ui.run(edit state, options, (edit draft, edit provider) => with ui.View = edit provider {
+      view.show(edit draft.app)
+      autosave(folder, edit draft)
     })
   })
 
@@ -28,16 +60,28 @@ fn run_on_screen(edit app: App) -> ui.Ending {
   ending
 }
 
-fn main() -> u8 {
-  _ = cli.read<Options>("relay-legs") catch e { return cli.report(e) }
-  var app = App {}
-  ending = run_on_screen(edit app) catch e {
-    return io.report(1, "relay-legs: can't use the terminal: {e}")
-  }
-
-  // Save the user's work however it ended, but act on what they chose only after a quit.
-  match ending {
+fn run(folder: Path) -> u8 {
+  _lock = meet_folder.lock(folder)
+  meet = meet_folder.load_board(folder)
+  var state = State { app: App.new(meet), saved: meet }
+  code: u8 = match run_on_screen(folder, edit state) {
     :quit => 0
     :interrupted => 130  // as a shell reports Ctrl-C
+  } catch e {
+    io.report(1, "relay-legs: can't use the terminal: {e}")
   }
+
+  if state.is_saved() { return code }
+  state.save(folder) catch e {
+    Console.print(board_file.encode(state.app.board))
+    return io.report(1, "relay-legs: can't save the board, so it's printed above: {e}")
+  }
+
+  code
+}
+
+fn main() -> u8 {
+  options = cli.read<Options>("relay-legs") catch e { return cli.report(e) }
+  folder: Path = options.folder?.path() else "meet"
+  run(folder) catch e { io.report(1, "relay-legs: {e.message}") }
 }

@@ -1,37 +1,122 @@
-// These tests run the real main on a fake terminal. Time is simulated, so waiting takes no time.
-import sockets { FakeSignals }
-import system { FakeEnv, FakeLog, FakeStdin, FakeStdout }
-import unix { FakeTerminal }
-
-with Env = FakeEnv.new(),
-  Log = FakeLog.new(),
-  Signals = FakeSignals.new(),
-  Stdin = FakeStdin { input: [], stays_open: true },
-  Stdout, Console = FakeStdout.new(),
-  Terminal = FakeTerminal.new()
-
-test "q quits, and the terminal is put back" {
-  // If the q were lost, the program would rightly keep running.
-  run_as_written()
-  Stdin.after(2s, "q")
-  expect main() == 0 and Terminal.mode is :normal
-  expect Stdout.out.contains("Relay Legs")
+// These tests run the real main on a simulated machine, so waiting takes no time.
+import extra/tui
+import server/scenarios {
+  HostProcess, becomes_true, main_host, power_loss, read_file, run_command, start_command, wait,
+  write_file,
 }
 
-test "Ctrl-C isn't a success" {
-  run_as_written()
-  Stdin.after(1s, "\x03")
-  expect main() == 130
+const leave_full_screen = "\x1b[?1049l"
+const add_ann = "aAnn\r12.5\x13"
+
+fn screen(program: HostProcess) -> Text {
+  var pane = tui.Pane.new(80, 24, 0)
+  _ = pane.push(program.terminal_output().bytes)
+  pane.frame(0).text()
 }
 
-test "the terminal is put back after SIGTERM" {
-  run_as_written()  // If the signal were lost, the program would rightly keep running.
-  Signals.after(1s, :term)
-  _ = main()
-  expect Terminal.mode is :normal and Signals.exit_signal == :term
+// Types the keys, and waits for the screen to show the text.
+fn press(program: HostProcess, keys: Str, expected: Str) {
+  program.type_text(keys)
+  expect becomes_true(2s, () => screen(program).contains(expected))
 }
 
-test "it says so if there's no terminal" {
-  Terminal.attached = false
-  expect main() == 1 and Log.lines.any(line => line.contains("can't use the terminal"))
+fn launch(folder: Str = "") -> HostProcess {
+  program = start_command(folder, has_terminal: true)
+  press(program, "", "Relay Legs")
+  program
+}
+
+fn saved_names(folder: Str = "meet") -> List<Text> {
+  text = read_file("{folder}/board.json") else return []
+  board_file.decode(text).squad.athletes.map((_, runner) => "{runner.name}")
+}
+
+test "what was entered is there next time, however the program ended" with scenarios {
+  ending = each("q", "Ctrl-C", "SIGTERM", "SIGHUP")
+  scenarios.run(main, autostart: false, () => {
+    first = launch("champs")
+    press(first, add_ann, "12.50")
+    match ending {
+      "q" => first.type_text("q")
+      "Ctrl-C" => first.type_text("\x03")
+      "SIGTERM" => first.signal(:term)
+      else => first.signal(:hup)
+    }
+
+    code = first.wait_for_exit(10s)
+    if ending == "q" { expect code == 0 }
+    if ending == "Ctrl-C" { expect code == 130 }
+    expect first.terminal_output().contains(leave_full_screen)
+    expect saved_names("champs") == ["Ann"]
+    press(launch("champs"), "1", "12.50")
+  })
+}
+
+test "a change survives a power cut a second later" with scenarios {
+  scenarios.run(main, autostart: false, () => {
+    press(launch(), add_ann, "12.50")
+    wait(1s)
+    power_loss()
+    expect saved_names() == ["Ann"]
+  })
+}
+
+test "a power cut around a save leaves the old board or the new" with scenarios {
+  delay = save_delay + 1ms * each(-20..20)
+  scenarios.run(main, autostart: false, () => {
+    program = launch()
+    press(program, add_ann, "12.50")
+    wait(1s)
+    program.type_text("aBev\r13\x13")
+    wait(delay)
+    power_loss()
+    expect saved_names() == ["Ann"] or saved_names() == ["Ann", "Bev"]
+  })
+}
+
+test "a second copy can't open the same meet" with scenarios {
+  scenarios.run(main, autostart: false, () => {
+    first = launch()
+    second = run_command("meet")
+    expect second.exit_code == 1 and second.stderr.contains("open in another window")
+    press(first, add_ann, "12.50")
+    press(launch("other"), "", "Nobody is here yet")
+  })
+}
+
+test "a file that isn't a board is left alone" with scenarios {
+  scenarios.run(main, autostart: false, () => {
+    write_file("meet/board.json", "shopping list")
+    result = run_command("")
+    expect result.exit_code == 1 and result.stderr.contains("board.json isn't valid")
+    expect read_file("meet/board.json") == "shopping list"
+  })
+}
+
+test "a full disk is reported until a save works" with scenarios {
+  scenarios.run(main, autostart: false, () => {
+    program = launch()
+    main_host().edit_disk(disk => disk.free_bytes = 0)
+    press(program, add_ann, "NOT SAVED")
+    main_host().edit_disk(disk => disk.free_bytes = 1 << 20)
+    expect becomes_true(2s, () => not screen(program).contains("NOT SAVED"))
+    expect saved_names() == ["Ann"]
+  })
+}
+
+test "a board that can't be saved is printed at the end" with scenarios {
+  scenarios.run(main, autostart: false, () => {
+    program = launch()
+    main_host().edit_disk(disk => disk.free_bytes = 0)
+    program.type_text("{add_ann}q")
+    expect program.wait_for_exit(10s) == 1
+    expect program.terminal_output().contains(`"name": "Ann"`)
+  })
+}
+
+test "it says so if there's no terminal" with scenarios {
+  scenarios.run(main, autostart: false, () => {
+    result = run_command("")
+    expect result.exit_code == 1 and result.stderr.contains("can't use the terminal")
+  })
 }

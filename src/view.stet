@@ -36,13 +36,21 @@ fn title_bar(edit state: App) {
       ui.label("{screen.key} {screen.title}", style: style)
       if ui.is_pressed(:char(screen.key)) { state.open(screen) }
     }
+
+    if state.save_problem is not none {
+      ui.label(" NOT SAVED ", style: Style { color: :red, bold: true, reverse: true })
+    }
   })
 }
 
 fn notice_line(state: App) {
-  shown = state.notice
-    else return ui.label(if state.screen == :teams { teams_view.hint(state) } else { "" })
-  ui.label(shown.text, style: if shown.is_warning { ui.theme().error } else { Style {} })
+  if state.notice is some(notice) {
+    ui.label(notice.text, style: if notice.is_warning { ui.theme().error } else { Style {} })
+  } else if state.save_problem is some(problem) {
+    ui.label(problem, style: ui.theme().error)
+  } else {
+    ui.label(if state.screen == :teams { teams_view.hint(state) } else { "" })
+  }
 }
 
 fn form_dialog(edit state: App) {
