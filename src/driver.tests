@@ -25,7 +25,7 @@ pub fn Driver.at_teams(take meet: Board, size: (Int, Int) = (80, 24)) -> Driver 
 }
 
 pub fn Driver.frame(edit self) -> tui.Frame {
-  @session.render((edit provider) => with ui.View = edit provider { view.show(edit @state) })
+  @session.render((edit provider) => with ui.View = edit provider { _ = view.show(edit @state) })
 }
 
 // Types the keys, and returns the screen with each run of spaces made into one.

@@ -9,6 +9,7 @@ import extra/term_ui as ui
 import ./app { App }
 import ./board { Board }
 import ./board_file
+import ./cards
 import ./meet_folder
 import ./view
 
@@ -44,13 +45,24 @@ fn autosave(folder: Path, edit state: State) {
   }
 }
 
+fn save_cards(folder: Path, edit state: App) {
+  written = cards.all_cards(state.board)
+  if written.is_empty() {
+    return state.warn("No team has a runner yet, so there are no cards.")
+  }
+
+  meet_folder.save_cards(folder, written) catch e { return state.warn("Can't save {e}") }
+  count = written.size.with_noun("team card", "team cards")
+  state.tell("Saved {count} in {meet_folder.cards_path(folder).display()}")
+}
+
 // Takes over the terminal, runs the view until it ends, and then puts the terminal back.
 fn run_on_screen(folder: Path, edit state: State) -> ui.Ending {
   // With Alt in use, a quick Esc and a letter would be read as one key.
   options = ui.Options { uses_mouse: false, uses_alt: false }
   (ending, received) = terminal.full_screen(time_to_stop, screen => with ScreenIo = screen.io() {
     ui.run(edit state, options, (edit draft, edit provider) => with ui.View = edit provider {
-      view.show(edit draft.app)
+      if view.show(edit draft.app) == :save_cards { save_cards(folder, edit draft.app) }
       autosave(folder, edit draft)
     })
   })

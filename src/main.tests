@@ -4,6 +4,7 @@ import server/scenarios {
   HostProcess, becomes_true, main_host, power_loss, read_file, run_command, start_command, wait,
   write_file,
 }
+import ./samples
 
 const leave_full_screen = "\x1b[?1049l"
 const add_ann = "aAnn\r12.5\x13"
@@ -71,6 +72,22 @@ test "a power cut around a save leaves the old board or the new" with scenarios 
     wait(delay)
     power_loss()
     expect saved_names() == ["Ann"] or saved_names() == ["Ann", "Bev"]
+  })
+}
+
+test "c saves the team cards" with scenarios {
+  scenarios.run(main, autostart: false, () => {
+    write_file("meet/board.json", board_file.encode(samples.empty_teams()))
+    program = launch()
+    press(program, "c", "No team has a runner yet")
+    press(program, "fc", "Saved 1 team card in meet/team-cards.txt")
+    saved = read_file("meet/team-cards.txt") else panic("there are no cards")
+    expect saved.contains("51.69") and saved.contains("[ ] Eve to Dee")
+
+    wait(1s)
+    main_host().edit_disk(disk => disk.free_bytes = 0)
+    press(program, "c", "Can't save")
+    expect read_file("meet/team-cards.txt") == saved
   })
 }
 

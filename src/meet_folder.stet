@@ -33,3 +33,7 @@ pub fn load_board(folder: Path) -> Board {
 pub fn save_board(folder: Path, meet: Board) {
   io.save("{folder}/board.json", board_file.encode(meet))
 }
+
+pub fn cards_path(folder: Path) -> Path { "{folder}/team-cards.txt" }
+
+pub fn save_cards(folder: Path, cards: [Text]) { io.save(cards_path(folder), cards.join("\n\n")) }

@@ -7,8 +7,11 @@ import ./form
 import ./squad_view
 import ./teams_view
 
+// What the coach has asked for that needs a file, and so is left to the caller.
+pub type Request = save_cards
+
 // This runs again after every key or timer, so the state is changed only inside handlers.
-pub fn show(edit state: App) {
+pub fn show(edit state: App) -> Request? {
   ui.intercept_keys(_ => {
     state.notice = none
     false
@@ -22,9 +25,11 @@ pub fn show(edit state: App) {
   })
 
   notice_line(state)
+  wants_cards = ui.is_pressed(:char('c'), help: "cards")
   if ui.is_pressed(:char('q'), help: "quit") { ui.quit() }
   ui.column(height: :fixed(2), () => ui.key_help())
   form_dialog(edit state)
+  if wants_cards { :save_cards } else { none }
 }
 
 fn title_bar(edit state: App) {

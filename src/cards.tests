@@ -1,0 +1,48 @@
+import ./samples { id_of, pair_of }
+
+test "a card has the parts, the pairs to drill and the reserves who can run" {
+  var meet = samples.one_team()
+  meet.set_zone_time(pair_of(meet, "Bev", "Cas"), 4.8)
+  meet.set_sitting_out(0, id_of(meet, "Eve"), true)
+  meet.add_team(0)
+  expect all_cards(meet) == [
+    """
+      Class 2: Team A
+      ===============
+      1 start     Ann               right hand     timed  13.10
+        baton     3.80 in the zone                 timed  +0.14
+      2 straight  Bev               left hand      timed  12.55
+        baton     4.80 in the zone                 timed  +0.99
+      3 bend      Cas               right hand     timed  13.11
+        baton     never practiced               estimate  +0.50
+      4 straight  Dee               left hand      timed  11.90
+      Predicted                                 estimate  52.29
+
+      Pairs to drill
+        [ ] Cas to Dee (right hand to left): never practiced
+        [ ] Bev to Cas (left hand to right): loses 0.99
+
+      Reserves
+        Fay
+
+      """,
+  ]
+}
+
+test "a timed pair is drilled once it loses more than two tenths, the worst first" {
+  var meet = samples.one_team()
+  meet.set_zone_time(pair_of(meet, "Bev", "Cas"), 4.01)
+  meet.set_zone_time(pair_of(meet, "Cas", "Dee"), 3.99)
+  expect all_cards(meet)[0].contains("Pairs to drill\n  None\n")
+  expect not all_cards(meet)[0].contains("estimate")
+
+  meet.set_zone_time(pair_of(meet, "Bev", "Cas"), 4.02)
+  meet.set_zone_time(pair_of(meet, "Cas", "Dee"), 4.1)
+  expect drills(meet.squad, meet.races[0].teams[0]).map(drill => drill.part.time) == [0.31, 0.21]
+}
+
+test "an unfinished team has a card, with no total" {
+  var meet = samples.one_team()
+  meet.open_leg(0, race.Spot { team: 0, leg: :third })
+  expect all_cards(meet)[0].contains("Predicted   1 leg open\n\nPairs to drill\n  None so far\n")
+}
