@@ -18,8 +18,12 @@ pub table Screen | key: Char | title: Str {
 // A line below the screen, which stays until the next key.
 pub data Notice { text: Text, is_warning: Bool = false }
 
+// The board before a change, and where the coach was when they made it.
+pub data Checkpoint { board: Frozen<Board>, screen: Screen, athlete_row: Size, cursor: Cursor }
+
 pub data App {
   board: Board = Board.new(),
+  history: List<Checkpoint> = [],
   screen: Screen = :squad,
   // The selected athlete, who is the giver on the screen of exchanges.
   athlete_row: Size = 0,
@@ -29,6 +33,7 @@ pub data App {
   // The leg whose runner has been picked up, to be put down on another.
   held: Spot? = none,
   form: Form? = none,
+  is_help_open: Bool = false,
   notice: Notice? = none,
   // Why the board isn't saved. Unlike a notice, this stays until it is.
   save_problem: Text? = none,
@@ -46,9 +51,20 @@ pub fn App.warn(edit self, take text: Text) { @notice = Notice { text, is_warnin
 fn App.change<E>(edit self, step: fn(edit Board) fails E) {
   var next = copy @board
   step(edit next)
-  @board = next
   @held = none
+  if next == @board { return }
+  board = Frozen.of(replace(edit @board, next))
+  @history.push(Checkpoint { board, screen: @screen, athlete_row: @athlete_row, cursor: @cursor })
   @settle_cursor()
+}
+
+// Goes back to where the change was made, so that the coach sees what has been undone.
+pub fn App.undo(edit self) {
+  earlier = @history.pop() else return @tell("There's nothing to undo.")
+  @board = earlier.board.value
+  @open(earlier.screen)
+  (@athlete_row, @cursor) = (earlier.athlete_row, earlier.cursor)
+  @tell("Undone.")
 }
 
 pub fn App.open(edit self, screen: Screen) { (@screen, @held) = (screen, none) }
@@ -62,7 +78,7 @@ pub fn App.edit_athlete(edit self) {
 
 pub fn App.remove_athlete(edit self) {
   id = @selected_athlete() else return
-  @tell("Deleted {@board.squad.athlete(id).name}.")
+  @tell("Deleted {@board.squad.athlete(id).name}. Press u to undo.")
   @change((edit next) => next.remove_athlete(id))
 }
 

@@ -133,7 +133,7 @@ pub fn App.rename_race(edit self) { @form = form.for_race(@cursor.race_at, @race
 
 pub fn App.remove_race(edit self) {
   race_at = @cursor.race_at
-  @tell("Deleted {@race().name}.")
+  @tell("Deleted {@race().name}. Press u to undo.")
   @change((edit next) => next.remove_race(race_at))
 }
 

@@ -4,14 +4,33 @@ import extra/tui { Style }
 import ./app { App, Screen }
 import ./exchanges_view
 import ./form
+import ./help_view
 import ./squad_view
 import ./teams_view
+
+// In less room than this, a team's parts and their labels would be cut off.
+const min_columns = 60
+const min_rows = 15
 
 // What the coach has asked for that needs a file, and so is left to the caller.
 pub type Request = save_cards
 
 // This runs again after every key or timer, so the state is changed only inside handlers.
 pub fn show(edit state: App) -> Request? {
+  var request: Request? = none
+  ui.with_size((columns, rows) => {
+    if columns >= min_columns and rows >= min_rows {
+      request = whole_screen(edit state)
+    } else {
+      ui.text("Make the window at least {min_columns} by {min_rows}, or press q to quit.")
+      if ui.is_pressed(:char('q')) { ui.quit() }
+    }
+  })
+
+  request
+}
+
+fn whole_screen(edit state: App) -> Request? {
   ui.intercept_keys(_ => {
     state.notice = none
     false
@@ -25,10 +44,13 @@ pub fn show(edit state: App) -> Request? {
   })
 
   notice_line(state)
+  if ui.is_pressed(:char('u'), help: "undo") { state.undo() }
   wants_cards = ui.is_pressed(:char('c'), help: "cards")
+  if ui.is_pressed(:char('?'), help: "all keys") { state.is_help_open = true }
   if ui.is_pressed(:char('q'), help: "quit") { ui.quit() }
   ui.column(height: :fixed(2), () => ui.key_help())
   form_dialog(edit state)
+  if state.is_help_open { help_view.show(edit state) }
   if wants_cards { :save_cards } else { none }
 }
 

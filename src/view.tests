@@ -1,0 +1,136 @@
+// These check the rules on what the coach actually sees, by reading the screen's text.
+import ./athlete
+import ./board { Board }
+import ./board_file
+import ./cards
+import ./driver { Driver, down, escape, left, page_down, right, up }
+import ./lineup { Lineup }
+import ./samples
+import ./squad { Pair }
+
+// Adds up a team's seven lines as they're printed, and compares that with the eighth.
+fn check_lines(lines: [Text], meet: Board, runners: Lineup) {
+  words = lines.map(line => line.words().list())
+  expect words[7][0] == "Predicted"
+  for zone in 0..3 {
+    [some(giver), some(receiver)] = runners.runners[zone..zone + 2] else continue
+    is_timed = meet.squad.zone_times.has(Pair { giver, receiver })
+    expect words[2 * zone + 1].has("estimate") == not is_timed
+    if not is_timed and not runners.runners.has(none) { expect words[7].has("estimate") }
+  }
+
+  hundredths = words.map(line => line[line.size - 1].replace(".", "").to_int())
+  if runners.runners.has(none) {
+    expect hundredths[7] is none
+  } else {
+    expect hundredths[7] == hundredths[..7].sum(part => part else panic("a part isn't shown"))
+  }
+}
+
+// Checks each team that's on the screen, and returns how many there are.
+fn check_screen(edit coach: Driver) -> Int {
+  text = coach.frame().text()
+  state = coach.state
+  if state.screen != :teams or state.form is not none or state.is_help_open { return 0 }
+  lines = text.lines().map(line => "{line.split_text("│").get(1) else ""}")
+  var count = 0
+  for at, line in lines {
+    // A heading is "Team B   2 of 3", or just "Team A" if that's the only one.
+    heading = (line.strip_prefix(" Team ") else continue).words().list()
+    number = if heading.size == 1 { 1 } else { heading[1].to_int() else panic("it has no number") }
+    check_lines(lines[at + 1..at + 9], state.board, state.race().teams[number - 1])
+    count += 1
+  }
+
+  count
+}
+
+fn check_cards(meet: Board) {
+  teams = meet.races.flat_map(entered => entered.teams.filter(team => team != Lineup {}))
+  printed = cards.all_cards(meet)
+  expect printed.size == teams.size
+  for at, card in printed {
+    check_lines(card.lines()[2..10].map(line => "{line}"), meet, teams[at])
+  }
+}
+
+// Counts legs directly, without the board's own helpers.
+fn check_entries(meet: Board) {
+  for id, runner in meet.squad.athletes {
+    legs = meet.races.map(entered => entered.teams.sum(team => team.runners.count(on => on == id)))
+    expect legs.all(count => count <= 1) and legs.sum() + runner.other_events <= runner.event_limit
+  }
+}
+
+const keystrokes: List<Text> = [
+  up,
+  down,
+  down,
+  left,
+  right,
+  page_down,
+  "\r",
+  "\r",
+  "\r",
+  "\t",
+  escape,
+  "f",
+  "F",
+  "r",
+  "s",
+  "t",
+  "d",
+  "]",
+  "u",
+  "3",
+  "3",
+  "1",
+  "2",
+  "?",
+  "D",
+  "nOpen\r",
+  "aZed\r11\x13",
+  "\x153.9\r",
+]
+
+test "whatever is pressed, the rules hold and all of it can be undone" (
+  seed: u64,
+  choices: [u8; 30],
+) {
+  set_time_limit(120s)
+  start = samples.random_meet(seed)
+  var coach = Driver.at_teams(start)
+  for choice in choices {
+    coach.session.send_keys(keystrokes[choice % keystrokes.size])
+    _ = check_screen(edit coach)
+    check_entries(coach.state.board)
+  }
+
+  check_cards(coach.state.board)
+  saved = board_file.encode(coach.state.board)
+  expect board_file.encode(board_file.decode(saved)) == saved
+  while not coach.state.history.is_empty() { coach.state.undo() }
+  expect coach.state.board == start
+}
+
+test "a window of any size shows a team whole or not at all" (columns: u8, rows: u8) {
+  var meet = samples.one_team()
+  id = samples.id_of(meet, "Ann")
+  meet.update_athlete(id, athlete.Athlete { name: "Shelly-Ann ".repeat(30), straight: 60 })
+  var coach = Driver.at_teams(meet, (Int(columns), Int(rows)))
+  expect check_screen(edit coach) == if columns >= 60 and rows >= 15 { 1 } else { 0 }
+  for keys in ["?", escape, "2", "1", "a"] { _ = coach.press(keys) }
+}
+
+test "a window that's too small says so" {
+  var coach = Driver.at_teams(samples.one_team(), each((59, 24), (80, 14)))
+  expect coach.press("D").contains("at least 60 by 15") and coach.state.board.races.size == 1
+  _ = coach.press("q")
+  expect coach.session.has_quit()
+}
+
+test "? lists the keys" {
+  var coach = Driver.new()
+  expect coach.press("?").contains("add, rename or delete a race")
+  expect not coach.press(escape).contains("add, rename or delete a race")
+}
