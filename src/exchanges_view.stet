@@ -49,7 +49,7 @@ fn receivers(edit state: App, giver: AthleteId, others: [AthleteId]) {
   )
 
   if ui.is_pressed(:left, help: "givers") { ui.focus("givers") }
-  if ui.is_pressed(:enter, help: "enter a time") {
+  if ui.is_pressed(:enter, help: "time it") {
     state.time_exchange(Pair { giver, receiver: others[state.receiver_row] })
   }
 }

@@ -8,7 +8,7 @@ import ./squad { AthleteId }
 pub fn show(edit state: App) {
   reserves = state.board.reserves(state.cursor.race_at)
   leg = state.spot().leg
-  ui.panel("Reserves: {leg.run} times", width: :weighted(2), padding: (1, 0), () => {
+  ui.panel("Reserves, for the {leg.run}", width: :weighted(2), padding: (1, 0), () => {
     state.reserve_row = ui.list("reserves", reserves.size, state.reserve_row, row => {
       reserve_row(state, reserves[row])
     })

@@ -26,7 +26,7 @@ pub fn show(edit state: App) {
     race_keys(edit state)
   }
 
-  if ui.is_pressed(:char('n'), help: "new race") { state.form = form.for_new_race() }
+  if ui.is_pressed(:char('n')) { state.form = form.for_new_race() }
 }
 
 // Says something about whatever is selected.
@@ -61,7 +61,7 @@ fn race_keys(edit state: App) {
   if ui.is_pressed(:char('t'), help: "add team") { state.add_team() }
   if ui.is_pressed(:char('d')) { state.remove_team() }
   if ui.is_pressed(:char('[')) { state.turn_to_race(-1) }
-  if ui.is_pressed(:char(']'), help: "next race") { state.turn_to_race(1) }
+  if ui.is_pressed(:char(']')) { state.turn_to_race(1) }
   if ui.is_pressed(:char('e')) { state.rename_race() }
   if ui.is_pressed(:char('D')) { state.remove_race() }
 }

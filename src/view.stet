@@ -9,7 +9,7 @@ import ./squad_view
 import ./teams_view
 
 // In less room than this, a team's parts and their labels would be cut off.
-const min_columns = 60
+const min_columns = 72
 const min_rows = 15
 
 // What the coach has asked for that needs a file, and so is left to the caller.
@@ -44,11 +44,11 @@ fn whole_screen(edit state: App) -> Request? {
   })
 
   notice_line(state)
-  if ui.is_pressed(:char('u'), help: "undo") { state.undo() }
-  wants_cards = ui.is_pressed(:char('c'), help: "cards")
-  if ui.is_pressed(:char('?'), help: "all keys") { state.is_help_open = true }
-  if ui.is_pressed(:char('q'), help: "quit") { ui.quit() }
-  ui.column(height: :fixed(2), () => ui.key_help())
+  if ui.is_pressed(:char('u')) { state.undo() }
+  wants_cards = ui.is_pressed(:char('c'))
+  if ui.is_pressed(:char('?')) { state.is_help_open = true }
+  if ui.is_pressed(:char('q')) { ui.quit() }
+  key_lines(state.screen)
   form_dialog(edit state)
   if state.is_help_open { help_view.show(edit state) }
   if wants_cards { :save_cards } else { none }
@@ -78,6 +78,27 @@ fn notice_line(state: App) {
   } else {
     ui.label(if state.screen == :teams { teams_view.hint(state) } else { "" })
   }
+}
+
+// The first line changes with what's selected. The height doesn't, or the teams would jump about.
+fn key_lines(screen: Screen) {
+  ui.column(height: :fixed(1), () => ui.key_help())
+  var keys: List<(Str, Str)> = [
+    ("?", "all keys"),
+    ("q", "quit"),
+    ("u", "undo"),
+    ("c", "save cards"),
+  ]
+  if screen == :teams { keys.append([("n", "new race"), ("[ ]", "other races")]) }
+  ui.row(
+    gap: 2,
+    () => for (key, action) in keys {
+      ui.row(gap: 1, () => {
+        ui.label(key)
+        ui.label(action, style: ui.theme().muted)
+      })
+    },
+  )
 }
 
 fn form_dialog(edit state: App) {

@@ -118,13 +118,13 @@ test "a window of any size shows a team whole or not at all" (columns: u8, rows:
   id = samples.id_of(meet, "Ann")
   meet.update_athlete(id, athlete.Athlete { name: "Shelly-Ann ".repeat(30), straight: 60 })
   var coach = Driver.at_teams(meet, (Int(columns), Int(rows)))
-  expect check_screen(edit coach) == if columns >= 60 and rows >= 15 { 1 } else { 0 }
+  expect check_screen(edit coach) == if columns >= 72 and rows >= 15 { 1 } else { 0 }
   for keys in ["?", escape, "2", "1", "a"] { _ = coach.press(keys) }
 }
 
 test "a window that's too small says so" {
-  var coach = Driver.at_teams(samples.one_team(), each((59, 24), (80, 14)))
-  expect coach.press("D").contains("at least 60 by 15") and coach.state.board.races.size == 1
+  var coach = Driver.at_teams(samples.one_team(), each((71, 24), (80, 14)))
+  expect coach.press("D").contains("at least 72 by 15") and coach.state.board.races.size == 1
   _ = coach.press("q")
   expect coach.session.has_quit()
 }
