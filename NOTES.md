@@ -22,3 +22,23 @@ SPEC.md is a brief, so these were decided here. The owner may want them otherwis
 4. Nobody is entered in more events than their limit.
 5. Filling a team never moves a runner I placed, and gives the fastest team that can be made.
 6. What I entered is there when I come back, and a file that can't be read is never overwritten.
+
+## Other rules
+- A time for 100 m is from 5 to 60 seconds, and one in the zone from 1 to 20, so that a misplaced
+  point is caught. A third decimal place is refused, and not rounded.
+- Two athletes can't share a name, whatever its case.
+- An event limit is 2 unless another is given, and can't be set below the events already entered.
+- A pair has one time. A new one replaces it, and a blank erases it.
+- A total is labeled as an estimate if any of its parts is.
+- A team with too few reserves to complete it isn't partly filled.
+- `F` makes Team A as fast as it can be, then Team B, and doesn't keep anyone back for another race.
+  So fill the race that matters most first.
+- A card's pairs to drill are those that never practiced, then those that lose more than 0.20, the
+  worst first. Its reserves are those who could be given a leg. A team with no runners has no card.
+- The cards are replaced each time `c` is pressed, and not when the board changes.
+- Deleting an athlete opens their legs and erases their exchanges. Deleting a team reletters those
+  after it. Nothing asks first, since undo goes back to when the program started.
+- Only one copy of the program can have a meet open. Edit board.json only while none has.
+- A save that fails shows NOT SAVED and is tried again. If it still fails at the end, the board is
+  printed and the exit code is 1.
+- The window has to be at least 72 by 15.
