@@ -1,10 +1,9 @@
 // The board as JSON. The file names athletes, so that a person can read it and edit it.
-import arrays
 import json { Json }
 import unicode
 import ./athlete { Athlete, Name, ZoneTime }
 import ./board { Board }
-import ./lineup { Leg }
+import ./lineup { Leg, Lineup }
 import ./race { Race, Spot }
 import ./squad { AthleteId, Pair, Squad }
 
@@ -39,11 +38,18 @@ pub fn encode(meet: Board) -> Text {
 fn saved_race(team: Squad, entered: Race) -> SavedRace {
   SavedRace {
     name: entered.name,
-    teams: entered.teams.map(lineup => {
-      arrays.map(lineup.runners, runner => runner.map(id => copy team.athlete(id).name))
-    }),
+    teams: entered.teams.map(runners => runner_names(team, runners)),
     sitting_out: entered.sitting_out.map(id => copy team.athlete(id).name),
   }
+}
+
+fn runner_names(team: Squad, runners: Lineup) -> [Name?; 4] {
+  var names: [Name?; 4] = [none, none, none, none]
+  for leg in Leg.all {
+    if runners.runner(leg) is some(id) { names[Int(leg)] = team.athlete(id).name }
+  }
+
+  names
 }
 
 // Everything is entered again through the board, so a file that was edited by hand has to keep the

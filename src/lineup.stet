@@ -1,5 +1,4 @@
 // The shape of a 4 x 100 m relay.
-import arrays
 import ./athlete { Hand }
 import ./squad { AthleteId, Pair }
 
@@ -45,5 +44,10 @@ pub fn Lineup.pair(self, zone: Zone) -> Pair? {
 pub fn Lineup.open_legs(self) -> Size { @runners.count(runner => runner is none) }
 
 pub fn Lineup.without(self, id: AthleteId) -> Lineup {
-  Lineup { runners: arrays.map(@runners, runner => if runner == id { none } else { runner }) }
+  var rest = self
+  for edit runner in rest.runners {
+    if runner == id { runner = none }
+  }
+
+  rest
 }

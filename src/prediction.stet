@@ -1,5 +1,4 @@
 // Predicts a team's time from four legs and three exchanges.
-import arrays
 import ./athlete { Athlete, Seconds, ZoneTime }
 import ./lineup { Leg, Lineup, Run, Stage, Zone, stages }
 import ./squad { Pair, Squad }
@@ -36,7 +35,8 @@ pub fn predict(team: Squad, runners: Lineup) -> Prediction {
     }
   }
 
-  parts = arrays.map(stages, stage => stage_part(team, runners, stage))
+  var parts: [Part?; 7] = [none; 7]
+  for at, stage in stages { parts[at] = stage_part(team, runners, stage) }
   Prediction { parts, total: total_of(parts) }
 }
 

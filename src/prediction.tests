@@ -1,4 +1,3 @@
-import arrays
 import ./squad { AthleteId }
 
 fn squad_of(athletes: [Athlete]) -> Squad {
@@ -17,7 +16,9 @@ fn four() -> Squad {
 }
 
 fn lineup_of(numbers: [Int; 4]) -> Lineup {
-  Lineup { runners: arrays.map(numbers, number => some(AthleteId(number))) }
+  var runners = Lineup {}
+  for at, number in numbers { runners.runners[at] = AthleteId(number) }
+  runners
 }
 
 fn pair_of(giver: Int, receiver: Int) -> Pair {
