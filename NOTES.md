@@ -1,19 +1,7 @@
 # Notes
 
 ## Open questions
-SPEC.md is a brief, so these were decided here. The owner may want them otherwise.
-
-- **Which relay?** Only the 4 x 100 m, since that's where bends, starts and hands matter.
-- **What does the coach time?** Three runs of 100 m (a flying straight, a flying bend, and a bend
-  from a standing start), and the baton's time through the 30 m exchange zone.
-- **How big is an estimate?** The sizes in README.md are judgment, and not fitted to any data.
-- **Is "never practiced" the same as "untimed"?** Yes. An exchange counts as practiced once it has a
-  time. Ann to Bev is not Bev to Ann, but one time serves for a pair in all three zones.
-- **What counts toward an event limit?** Each relay race in which the athlete has a leg, plus the
-  other events that the coach enters for them. Being a reserve doesn't count.
-- **May the coach break a limit by hand?** No. The rules for suggested teams hold for every team.
-- **Who may run in which race?** The brief has no age classes or sexes. Everyone is a reserve for
-  every race, until the coach has them sit that race out.
+None.
 
 ## Rules that must always hold
 1. A predicted time is exactly the sum of the parts shown with it, in hundredths of a second.
@@ -24,6 +12,17 @@ SPEC.md is a brief, so these were decided here. The owner may want them otherwis
 6. What I entered is there when I come back, and a file that can't be read is never overwritten.
 
 ## Other rules
+- The only relay is the 4 x 100 m.
+- The coach times three runs of 100 m (a flying straight, a flying bend, and a bend from a standing
+  start), and the baton's time through the 30 m exchange zone.
+- Estimates have the sizes in README.md, which are judgment, and not fitted to any data.
+- An exchange counts as practiced once it has a time. Ann to Bev is not Bev to Ann, but one time
+  serves for a pair in all three zones.
+- An athlete's events are each relay race in which they have a leg, plus the other events that the
+  coach enters for them. Being a reserve doesn't count.
+- The coach can't break a limit by hand. The rules for suggested teams hold for every team.
+- There are no age classes or sexes. Everyone is a reserve for every race, until the coach has them
+  sit that race out.
 - A time for 100 m is from 5 to 60 seconds, and one in the zone from 1 to 20, so that a misplaced
   point is caught. A third decimal place is refused, and not rounded.
 - Two athletes can't share a name, whatever its case.
