@@ -14,6 +14,8 @@ pub const escape = "\x1b"
 pub const clear_field = "\x15"
 pub const save_form = "\x13"
 
+const punctuation = ascii_set("(),.")
+
 pub data Driver { state: App, session: ui.Session }
 
 pub fn Driver.new(take state: App = App {}, size: (Int, Int) = (80, 24)) -> Driver {
@@ -32,4 +34,27 @@ pub fn Driver.frame(edit self) -> tui.Frame {
 pub fn Driver.press(edit self, keys: Str) -> Text {
   @session.send_keys(keys)
   @frame().text().lines().map(line => line.words().list().join(" ")).join("\n")
+}
+
+// Returns the line below the board, which has the two lines of keys under it.
+pub fn Driver.line_below(edit self) -> Text {
+  lines = @frame().text().lines().map(line => "{line.trim_end()}")
+  lines[lines.size - 3]
+}
+
+// Types the keys, and reads the times below the board, each as "A 52.10" or "A 52.50 est".
+pub fn Driver.times_after(edit self, keys: Str) -> List<Text> {
+  @session.send_keys(keys)
+  line = @line_below()
+  words = line.words().map(word => "{word.trim_chars(punctuation)}")
+  var times = List<Text>(), team = ""
+  for at, word in words {
+    next = words.get(at + 1) else ""
+    if word == "Team" { team = next }
+    if word.contains(".") {
+      times.push("{team} {word}{if next == "est" or next == "estimate" { " est" } else { "" }}")
+    }
+  }
+
+  times
 }

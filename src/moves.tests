@@ -67,3 +67,13 @@ test "a leg says which hand it needs" {
   expect coach.press("{down}{down}")
     .contains("Bev carries the baton in the left hand, but prefers the right.")
 }
+
+test "the times before and after a move each have their own label" {
+  var meet = samples.example_meet()
+  meet.set_zone_time(samples.pair_of(meet, "Alecia Grant", "Deandra Williams"), 3.9)
+  var coach = Driver.at_teams(meet)
+
+  // Jodi-Ann Clarke takes leg 1, and then Brianna Campbell is the first reserve.
+  for keys in [right, "\r"] { expect coach.times_after(keys) == ["A 52.50 est", "A 52.10"] }
+  for keys in [right, "\r"] { expect coach.times_after(keys) == ["A 52.10", "A 52.50 est"] }
+}

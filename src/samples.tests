@@ -2,6 +2,7 @@
 import random
 import ./athlete { Athlete, Hand, RunTime, Seconds }
 import ./board { Board }
+import ./board_file
 import ./lineup { Leg }
 import ./race { Spot }
 import ./squad { AthleteId, Pair }
@@ -20,6 +21,10 @@ pub fn names(meet: Board, race_at: Size, team: Size) -> Text {
     .map(runner => if runner is some(id) { "{meet.squad.athlete(id).name}" } else { "-" })
     .join(" ")
 }
+
+const example_file: Str = embed "../example/board.json"
+
+pub fn example_meet() -> Board { board_file.decode(example_file) }
 
 // Six athletes, and one race with an empty team. Only Ann to Bev has been timed.
 pub fn empty_teams() -> Board {
