@@ -96,3 +96,30 @@ pub fn random_meet(seed: u64) -> Board {
 
   meet
 }
+
+// One race with no runners yet. Most runs and exchanges are timed, so that some teams' times are
+// estimates and some aren't. Names may be long, and times may be over 100 seconds.
+pub fn varied_meet(edit rng: random.Rng, teams: Size, athletes: Size) -> Board {
+  var meet = Board.new()
+  spread = [40, 400, 4800][rng.below(3)]
+  for number in 0..athletes {
+    _ = meet.add_athlete(Athlete {
+      name: "{["Jo ", "Shelly-Ann ", "Zoë ", "陸上"][rng.below(4)].repeat(1 + rng.below(8))}{number}",
+      straight: run_time(edit rng, spread),
+      bend: if rng.below(8) > 0 { run_time(edit rng, spread) } else { none },
+      start: if rng.below(8) > 0 { run_time(edit rng, spread) } else { none },
+    })
+  }
+
+  ids = meet.squad.roll()
+  for giver in ids {
+    for receiver in ids {
+      if giver == receiver or rng.below(6) == 0 { continue }
+      meet.set_zone_time(Pair { giver, receiver }, Seconds.units(370 + rng.below(100)))
+    }
+  }
+
+  meet.add_race("Race")
+  for _ in 1..teams { meet.add_team(0) }
+  meet
+}

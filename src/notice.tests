@@ -1,0 +1,71 @@
+// These check the times below the board, by reading the screen's text.
+import random
+import ./board { Board }
+import ./driver { Driver, right }
+import ./lineup { Leg }
+import ./prediction { predict }
+import ./race { Spot, team_name }
+import ./samples
+import ./squad { Pair }
+
+// What the coach should read for a team. Its label is worked out from what they have timed.
+fn expected_time(meet: Board, team: Size) -> Text? {
+  runners = meet.races[0].teams[team]
+  if runners.open_legs() > 0 { return none }
+  ids = runners.runners.filter_map(runner => runner)
+  is_timed = meet.squad.athlete(ids[0]).start is not none
+    and meet.squad.athlete(ids[2]).bend is not none
+    and [0, 1, 2].all(at => meet.squad.zone_times.has(Pair {
+      giver: ids[at],
+      receiver: ids[at + 1],
+    }))
+
+  time = predict(meet.squad, runners).parts.sum(part => part?.time else panic("it's complete"))
+  "{team_name(team).trim_prefix("Team ")} {time}{if is_timed { "" } else { " est" }}"
+}
+
+// Each team that changed and is complete has its old time, if it had one, and then its new one.
+fn expected_times(before: Board, after: Board) -> List<Text> {
+  var times = List<Text>()
+  for team, runners in after.races[0].teams {
+    if runners == before.races[0].teams[team] { continue }
+    now = expected_time(after, team) else continue
+    if expected_time(before, team) is some(was) { times.push(was) }
+    times.push(now)
+  }
+
+  times
+}
+
+// Sets up a race whose last two teams are complete or nearly so, and brings the coach to where
+// Enter would make a move in them.
+fn before_a_move(seed: u64, size: (Int, Int)) -> Driver {
+  var rng = random.new(seed)
+  teams = [2, 27, 120][rng.below(3)]
+  var meet = samples.varied_meet(edit rng, teams, 10)
+  ids = meet.squad.roll()
+  var spots = List.filled_by(8, at => Spot { team: teams - 2 + at / 4, leg: Leg.all[at % 4] })
+  for at, spot in spots { meet.place(0, spot, ids[at]) }
+  from = spots.remove(rng.below(8))
+  if rng.below(4) == 0 { meet.open_leg(0, spots[rng.below(7)]) }
+  to = spots[rng.below(7)]
+
+  var coach = Driver.at_teams(meet, size)
+  coach.go_to(from)
+  _ = coach.press(if rng.below(4) == 0 { right } else { "\r" })
+  coach.go_to(to)
+  coach
+}
+
+fn Driver.go_to(edit self, spot: Spot) {
+  (@state.cursor.team, @state.cursor.stage_at) = (spot.team, 2 * Int(spot.leg))
+}
+
+test "any move's preview and report have its times, each with its own label" (seed: u64) {
+  var coach = before_a_move(seed, (200, 24))
+  before = copy coach.state.board
+  previewed = coach.times_after("")
+  reported = coach.times_after("\r")
+  expect coach.state.board != before
+  expect previewed == expected_times(before, coach.state.board) and reported == previewed
+}
