@@ -49,7 +49,7 @@ test "someone who is at their limit or sitting out isn't suggested" {
 fn best_by_trying_all(meet: Board) -> Seconds? {
   runners = meet.races[0].teams[0]
   open = Leg.all.first_where(leg => runners.runner(leg) is none)
-    else return predict(meet.squad, runners).total
+    else return predict(meet.squad, runners).total?.time
 
   meet.squad.roll()
     .filter_map(id => {
@@ -64,5 +64,5 @@ test "no way to fill the open legs is faster, and it gives up only if there's no
   var meet = samples.random_meet(seed)
   best = best_by_trying_all(meet)
   fill_team(edit meet, 0, 0) catch _ {}
-  expect predict(meet.squad, meet.races[0].teams[0]).total == best
+  expect predict(meet.squad, meet.races[0].teams[0]).total?.time == best
 }

@@ -21,12 +21,9 @@ pub fn effect(before: Board, after: Board, race_at: Size) -> Text {
   for team, runners in after.races[race_at].teams {
     earlier = before.races[race_at].teams[team]
     if runners == earlier { continue }
-    now = predict(after.squad, runners)
-    total = now.total else continue
-    was = predict(before.squad, earlier)
-    change = if was.total is some(old_total) { "{old_total} to {total}" } else { total.text() }
-    is_estimate = now.has_estimate() or (was.total is not none and was.has_estimate())
-    phrases.push("{team_name(team)} {change}{if is_estimate { " (estimate)" } else { "" }}")
+    now = predict(after.squad, runners).total else continue
+    from = if predict(before.squad, earlier).total is some(was) { "{was} to " } else { "" }
+    phrases.push("{team_name(team)} {from}{now}")
   }
 
   phrases.join(", ")

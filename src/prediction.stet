@@ -15,15 +15,24 @@ pub type Basis = timed | estimate
 // gain.
 pub data Part { time: Seconds, basis: Basis }
 
+// A team's predicted time. It carries its label, so that printing one can't leave that out.
+pub data Total { time: Seconds, is_estimate: Bool }
+
+pub Total is Shown {
+  fn text(self) -> Text {
+    if @is_estimate { "{@time} est" } else { @time.text() }
+  }
+}
+
 // `parts` has one for each of the `stages`, or none where a runner is missing.
-pub data Prediction { parts: [Part?; 7], total: Seconds? }
+pub data Prediction { parts: [Part?; 7], total: Total? }
 
 pub fn predict(team: Squad, runners: Lineup) -> Prediction {
   // **Exact sum.** There's a total just when every leg has a runner, and it's the sum of the parts.
   claim (result.total is none) == runners.runners.has(none)
   claim if result.total is some(total) {
     result.parts.all(part => part is not none)
-      and total.units == result.parts.sum(part => part?.time.units else 0)
+      and total.time.units == result.parts.sum(part => part?.time.units else 0)
   }
 
   // **Honest estimates.** An exchange is an estimate just when that pair has no time, in that
@@ -35,17 +44,20 @@ pub fn predict(team: Squad, runners: Lineup) -> Prediction {
     }
   }
 
+  // **Honest totals.** A total is an estimate just when one of its own parts is.
+  claim if result.total is some(total) {
+    total.is_estimate == any part in result.parts { part?.basis == :estimate }
+  }
+
   var parts: [Part?; 7] = [none; 7]
   for at, stage in stages { parts[at] = stage_part(team, runners, stage) }
   Prediction { parts, total: total_of(parts) }
 }
 
-pub fn Prediction.has_estimate(self) -> Bool { @parts.any(part => part?.basis == :estimate) }
-
-fn total_of(parts: [Part?; 7]) -> Seconds? {
-  var total: Seconds = 0
-  for part in parts { total += (try part).time }
-  total
+fn total_of(parts: [Part?; 7]) -> Total? {
+  var time: Seconds = 0
+  for part in parts { time += (try part).time }
+  Total { time, is_estimate: parts.any(part => part?.basis == :estimate) }
 }
 
 fn stage_part(team: Squad, runners: Lineup, stage: Stage) -> Part? {

@@ -39,7 +39,7 @@ test "a prediction, worked by hand" {
   predicted = predict(team, lineup_of([0, 1, 2, 3]))
   expect predicted.summary()
     == "13.10 timed, 0.14 timed, 12.55 timed, 0.60 estimate, 13.11 timed, 0.50 estimate, 11.90 timed"
-  expect predicted.total == 51.9 and predicted.has_estimate()
+  expect predicted.total == Total { time: 51.9, is_estimate: true }
 }
 
 test "a missing bend comes from the straight, and a missing start from the bend" {

@@ -1,7 +1,7 @@
 // A team's prediction in words and figures. The screen and the cards both show these lines.
 import ./athlete { Seconds }
 import ./lineup { Leg, Lineup, Stage, stages }
-import ./prediction { Part, Prediction }
+import ./prediction { Part, Prediction, Total }
 import ./squad { Squad }
 
 pub const never_practiced = "never practiced"
@@ -51,14 +51,13 @@ fn practice(team: Squad, runners: Lineup, zone: lineup.Zone) -> Text {
 
 fn total_line(predicted: Prediction, runners: Lineup) -> Line {
   title = "Predicted"
-  total = predicted.total else {
+  Total { time, is_estimate } = predicted.total else {
     detail = "{runners.open_legs().with_noun("leg", "legs")} open"
     return Line { title, detail, basis: "", time: "", is_estimate: false }
   }
 
-  is_estimate = predicted.has_estimate()
   basis = if is_estimate { "estimate" } else { "" }
-  Line { title, detail: "", basis, time: total.text(), is_estimate }
+  Line { title, detail: "", basis, time: time.text(), is_estimate }
 }
 
 pub fn signed(time: Seconds) -> Text {
