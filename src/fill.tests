@@ -1,4 +1,4 @@
-import ./athlete { Seconds }
+import ./athlete { Athlete, Seconds }
 import ./driver { Driver }
 import ./prediction { predict }
 import ./samples { id_of, names, pair_of }
@@ -34,6 +34,20 @@ test "F fills the teams in order, and says where it ran out" {
   expect coach.press("tF").contains("Team B has 4 open legs, and 2 reserves can run.")
   expect not names(coach.state.board, 0, 0).contains("-")
   expect names(coach.state.board, 0, 1) == "- - - -"
+}
+
+test "a fill reports the teams that fit, and counts the rest" {
+  var meet = Board.new()
+  for at in 0..20 {
+    _ = meet.add_athlete(Athlete { name: "Runner {at}", straight: Seconds.units(1200 + 10 * at) })
+  }
+
+  meet.add_race("Open")
+  for _ in 1..5 { meet.add_team(0) }
+  times: List<Text> = ["A 51.20 est", "B 52.80 est", "C 54.40 est", "D 56.00 est", "E 57.60 est"]
+  var wide = Driver.at_teams(meet, (200, 24)), narrow = Driver.at_teams(meet, (72, 15))
+  expect wide.times_after("F") == times
+  expect narrow.times_after("F") == times[..3] and narrow.line_below().ends_with("and 2 more")
 }
 
 test "someone who is at their limit or sitting out isn't suggested" {

@@ -1,4 +1,5 @@
-import ./driver { Driver, down, escape, left, right, up }
+import ./athlete { Athlete }
+import ./driver { Driver, down, escape, left, page_down, right, up }
 import ./samples { names }
 
 test "a reserve takes a leg, after a preview, and its runner becomes a reserve" {
@@ -76,4 +77,25 @@ test "the times before and after a move each have their own label" {
   // Jodi-Ann Clarke takes leg 1, and then Brianna Campbell is the first reserve.
   for keys in [right, "\r"] { expect coach.times_after(keys) == ["A 52.50 est", "A 52.10"] }
   for keys in [right, "\r"] { expect coach.times_after(keys) == ["A 52.10", "A 52.50 est"] }
+}
+
+test "a swap between two teams has all four times, before it's made and after" {
+  (keys, times) = each(
+    ("{down}{down}", "A 52.82 est, A 53.76 est, B 53.77 est, B 52.54 est"),
+    ("", "A 52.82 est, A 52.42 est, B 53.77 est, B 53.88 est"),
+  )
+
+  var coach = Driver.at_teams(samples.example_meet(), each((80, 24), (72, 15)))
+  expect coach.times_after("F{keys}\r{page_down}").join(", ") == times
+  expect coach.times_after("\r").join(", ") == times
+}
+
+test "a reserve's long name gives way to the times" {
+  var meet = samples.example_meet()
+  id = samples.id_of(meet, "Kemesha Brown")
+  name = "Kemesha Shelly-Ann Brown-Thompson"
+  meet.update_athlete(id, Athlete { ..meet.squad.athlete(id), name })
+  var coach = Driver.at_teams(meet, (72, 15))
+  expect coach.times_after("{right}{down}") == ["A 52.82 est", "A 53.18 est"]
+  expect coach.line_below().contains("Kemesha Shelly-Ann")
 }
