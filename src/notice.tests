@@ -61,11 +61,52 @@ fn Driver.go_to(edit self, spot: Spot) {
   (@state.cursor.team, @state.cursor.stage_at) = (spot.team, 2 * Int(spot.leg))
 }
 
-test "any move's preview and report have its times, each with its own label" (seed: u64) {
-  var coach = before_a_move(seed, (200, 24))
+test "any move's preview and report have its times, whole and each with its own label" (
+  seed: u64,
+  extra_columns: u8,
+) {
+  size = (72 + Int(extra_columns), 15)
+  var coach = before_a_move(seed, size)
   before = copy coach.state.board
-  previewed = coach.times_after("")
-  reported = coach.times_after("\r")
+  previews = coach.times_at_sizes([size, (72, 15)])
+  coach.session.resize(size)
+  _ = coach.press("\r")
   expect coach.state.board != before
-  expect previewed == expected_times(before, coach.state.board) and reported == previewed
+  for times in previews + coach.times_at_sizes([size, (72, 15)]) {
+    expect times == expected_times(before, coach.state.board)
+  }
+}
+
+fn Driver.times_at_sizes(edit self, sizes: [(Int, Int)]) -> List<List<Text>> {
+  sizes.map(size => {
+    @session.resize(size)
+    @times_after("")
+  })
+}
+
+test "any fill's report has the teams that fit, in order, and counts the rest" (
+  seed: u64,
+  extra_columns: u8,
+) {
+  var rng = random.new(seed)
+  teams = 1 + rng.below(7)
+  before = samples.varied_meet(edit rng, teams, 4 * teams)
+  var coach = Driver.at_teams(before, (72 + Int(extra_columns), 15))
+  _ = coach.press("F")
+  filled = expected_times(before, coach.state.board)
+  for columns in [72 + Int(extra_columns), 72 + rng.below(60), 72] {
+    coach.session.resize((columns, 15))
+    shown = coach.times_after("")
+    line = coach.line_below()
+    expect shown == filled.first_items(shown.size) and not line.contains("…")
+    if shown.size == filled.size {
+      expect not line.contains("more")
+    } else {
+      expect line.contains(" {filled.size - shown.size} more")
+
+      // The next team wouldn't fit. If it's the last, it could also have the room of the count.
+      freed = if shown.size + 1 == filled.size { ", and 1 more".size } else { 0 }
+      expect line.size - freed + ", Team {filled[shown.size]}".size > columns
+    }
+  }
 }
