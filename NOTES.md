@@ -10,8 +10,9 @@ None.
 4. Nobody is entered in more events than their limit.
 5. Filling a team never moves a runner I placed, and gives the fastest team that can be made.
 6. What I entered is there when I come back, and a file that can't be read is never overwritten.
-7. Wherever a team's predicted time appears, it's labeled as an estimate just when one of its own
-   parts is.
+7. Wherever a team's predicted time appears, it's whole, and it's labeled as an estimate just when
+   one of its own parts is.
+8. I can read what a move does to both teams before I make it.
 
 ## Other rules
 - The only relay is the 4 x 100 m.
@@ -30,6 +31,9 @@ None.
 - Two athletes can't share a name, whatever its case.
 - An event limit is 2 unless another is given, and can't be set below the events already entered.
 - A pair has one time. A new one replaces it, and a blank erases it.
+- A move's preview and its report give the new time of each team that it changes and leaves
+  complete, after the old time if there was one. The athlete's name is shortened to make room.
+- A fill's report gives as many teams as fit the window, in order, and says how many more there are.
 - A team with too few reserves to complete it isn't partly filled.
 - `F` makes Team A as fast as it can be, then Team B, and doesn't keep anyone back for another race.
   So fill the race that matters most first.

@@ -6,6 +6,7 @@ import ./fill
 import ./form { Form, Problem }
 import ./lineup { Leg, Lineup, stages }
 import ./moves { Move }
+import ./notice { Notice }
 import ./race { Race, Spot, team_name }
 import ./squad { AthleteId, NameTaken, Pair }
 
@@ -14,9 +15,6 @@ pub table Screen | key: Char | title: Str {
   exchanges      | '2'       | "Exchanges"
   teams          | '3'       | "Teams"
 }
-
-// A line below the screen, which stays until the next key.
-pub data Notice { text: Text, is_warning: Bool = false }
 
 // The board before a change, and where the coach was when they made it.
 pub data Checkpoint { board: Frozen<Board>, screen: Screen, athlete_row: Size, cursor: Cursor }
@@ -34,6 +32,7 @@ pub data App {
   held: Spot? = none,
   form: Form? = none,
   is_help_open: Bool = false,
+  // This stays until the next key.
   notice: Notice? = none,
   // Why the board isn't saved. Unlike a notice, this stays until it is.
   save_problem: Text? = none,
@@ -43,9 +42,9 @@ pub fn App.new(take meet: Board) -> App {
   App { screen: if meet.races.is_empty() { :squad } else { :teams }, board: meet }
 }
 
-pub fn App.tell(edit self, take text: Text) { @notice = Notice { text } }
+pub fn App.tell(edit self, take text: Text) { @notice = :message(text) }
 
-pub fn App.warn(edit self, take text: Text) { @notice = Notice { text, is_warning: true } }
+pub fn App.warn(edit self, take text: Text) { @notice = :warning(text) }
 
 // Every change to the board goes through here. One that fails changes nothing.
 fn App.change<E>(edit self, step: fn(edit Board) fails E) {

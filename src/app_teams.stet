@@ -69,19 +69,20 @@ pub fn App.make_move(edit self, move: Move) -> Bool {
     return false
   }
 
-  @tell(moves.effect(before, @board, race_at))
+  @notice = :moved(moves.effect(before, @board, race_at))
   true
 }
 
 // Says what the move would do, without making it.
-pub fn App.preview(self, move: Move) -> Text {
+pub fn App.preview(self, move: Move) -> Notice {
   race_at = @cursor.race_at
   var after = copy @board
-  move.apply(edit after, race_at) catch refused { return refusal(refused) }
-  id = after.races[race_at].runner(@spot()) else return ""
-  placing = "{after.squad.athlete(id).name} on leg {@spot().leg.number}"
-  effect = moves.effect(@board, after, race_at)
-  if effect.is_empty() { placing } else { "{placing}: {effect}" }
+  move.apply(edit after, race_at) catch refused { return :message(refusal(refused)) }
+  id = after.races[race_at].runner(@spot()) else return :message("")
+
+  // The name comes last, since it's the end that gives way in a narrow window.
+  placing = "Leg {@spot().leg.number} {after.squad.athlete(id).name}"
+  :preview(placing, moves.effect(@board, after, race_at))
 }
 
 fn refusal(refused: Refused) -> Text { "{refused.name} {refused.obstacle.reason}." }
@@ -118,7 +119,7 @@ fn App.fill_teams(edit self, first: Size, end: Size) {
   )
 
   if shortage is some(message) { return @warn(message) }
-  @tell("Filled: {moves.effect(before, @board, race_at)}")
+  @notice = :filled(moves.effect(before, @board, race_at))
 }
 
 pub fn App.toggle_sitting_out(edit self, id: AthleteId) {

@@ -1,7 +1,7 @@
 // The ways to move an athlete within a race, and what each does to the predicted times.
 import ./board { Board }
-import ./prediction { predict }
-import ./race { Spot, team_name }
+import ./prediction { Total, predict }
+import ./race { Spot }
 import ./squad { AthleteId }
 
 pub type Move = from_reserves(AthleteId, Spot) | to_reserves(Spot) | swap(Spot, Spot)
@@ -14,17 +14,19 @@ pub fn Move.apply(self, edit meet: Board, race_at: Size) {
   }
 }
 
-// Describes the time of each complete team whose runners differ. The race has to have the same
+// A team's time before and after its runners changed. It had none if a leg was open.
+pub data Change { team: Size, before: Total?, after: Total }
+
+// Returns a change for each complete team whose runners differ. The race has to have the same
 // number of teams on both boards.
-pub fn effect(before: Board, after: Board, race_at: Size) -> Text {
-  var phrases = List<Text>()
+pub fn effect(before: Board, after: Board, race_at: Size) -> List<Change> {
+  var changes = List<Change>()
   for team, runners in after.races[race_at].teams {
     earlier = before.races[race_at].teams[team]
     if runners == earlier { continue }
-    now = predict(after.squad, runners).total else continue
-    from = if predict(before.squad, earlier).total is some(was) { "{was} to " } else { "" }
-    phrases.push("{team_name(team)} {from}{now}")
+    total = predict(after.squad, runners).total else continue
+    changes.push(Change { team, before: predict(before.squad, earlier).total, after: total })
   }
 
-  phrases.join(", ")
+  changes
 }

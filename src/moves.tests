@@ -6,7 +6,7 @@ test "a reserve takes a leg, after a preview, and its runner becomes a reserve" 
   var coach = Driver.at_teams(samples.one_team())
   screen = coach.press(right)
   expect screen.contains("Eve 14.00") and screen.contains("Fay est 15.15")
-  expect screen.contains("Eve on leg 1: Team A 51.90 est to 53.16 est")
+  expect screen.contains("Leg 1 Eve: Team A 51.90 est to 53.16 est")
   screen_after = coach.press("\r")
   expect screen_after.contains("Predicted estimate 53.16") and screen_after.contains("Ann 13.10")
   expect names(coach.state.board, 0, 0) == "Eve Bev Cas Dee"
@@ -22,7 +22,7 @@ test "two runners change legs, which makes a timed exchange an estimate" {
   var coach = Driver.at_teams(samples.one_team())
 
   // 13.70 + 0.50 + 12.00 + 0.60 + 13.11 + 0.50 + 11.90
-  expect coach.press("\r{down}").contains("Ann on leg 2: Team A 51.90 est to 52.31 est")
+  expect coach.press("\r{down}").contains("Leg 2 Ann: Team A 51.90 est to 52.31 est")
   expect not coach.press("\r").contains("in the zone")
   expect names(coach.state.board, 0, 0) == "Bev Ann Cas Dee"
 }

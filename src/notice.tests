@@ -110,3 +110,12 @@ test "any fill's report has the teams that fit, in order, and counts the rest" (
     }
   }
 }
+
+test "the slowest times of two teams fit in the smallest window" {
+  slow = prediction.Total { time: 259.75, is_estimate: true }
+  changes = List.filled(2, Change { team: 119, before: slow, after: slow })
+  times = "Team 120 259.75 est to 259.75 est, Team 120 259.75 est to 259.75 est"
+  expect Notice.preview("Leg 1 Ann", changes).text(72) == "L…: {times}"
+  expect Notice.preview("Leg 1 Ann", changes).text(70) == times
+  expect Notice.moved(changes).text(72) == times
+}

@@ -2,6 +2,7 @@
 import extra/term_ui as ui
 import extra/tui { Style }
 import ./app { App }
+import ./notice { Notice }
 import ./prediction
 import ./squad { AthleteId }
 
@@ -24,9 +25,9 @@ pub fn show(edit state: App) {
 }
 
 // Says what Enter would do.
-pub fn hint(state: App) -> Text {
+pub fn hint(state: App) -> Notice {
   selected = state.board.reserves(state.cursor.race_at).get(state.reserve_row)
-    else return "This race has no reserves."
+    else return :message("This race has no reserves.")
   state.preview(:from_reserves(selected, state.spot()))
 }
 

@@ -4,6 +4,7 @@ import extra/tui { Style }
 import ./app { App }
 import ./form
 import ./lineup { stages }
+import ./notice { Notice }
 import ./prediction
 import ./race { Spot, team_name }
 import ./reserves_view
@@ -30,14 +31,18 @@ pub fn show(edit state: App) {
 }
 
 // Says something about whatever is selected.
-pub fn hint(state: App) -> Text {
-  if state.board.races.is_empty() { return "" }
+pub fn hint(state: App) -> Notice {
+  if state.board.races.is_empty() { return :message("") }
   if ui.has_focus("reserves") { return reserves_view.hint(state) }
-  if state.held is some(from) {
-    if from == state.spot() { return "Move to another leg, and press Enter. Esc cancels." }
-    return state.preview(:swap(from, state.spot()))
+  from = state.held else return :message(hand_hint(state))
+  if from == state.spot() {
+    return :message("Move to another leg, and press Enter. Esc cancels.")
   }
 
+  state.preview(:swap(from, state.spot()))
+}
+
+fn hand_hint(state: App) -> Text {
   :leg(leg) = stages[state.cursor.stage_at] else return ""
   runner = state.board.squad.athlete(state.lineup().runner(leg) else return "")
   wish = if prediction.uses_other_hand(runner, leg) {

@@ -5,6 +5,7 @@ import ./app { App, Screen }
 import ./exchanges_view
 import ./form
 import ./help_view
+import ./notice { Notice }
 import ./squad_view
 import ./teams_view
 
@@ -20,7 +21,7 @@ pub fn show(edit state: App) -> Request? {
   var request: Request? = none
   ui.with_size((columns, rows) => {
     if columns >= min_columns and rows >= min_rows {
-      request = whole_screen(edit state)
+      request = whole_screen(edit state, columns)
     } else {
       ui.text("Make the window at least {min_columns} by {min_rows}, or press q to quit.")
       if ui.is_pressed(:char('q')) { ui.quit() }
@@ -30,7 +31,7 @@ pub fn show(edit state: App) -> Request? {
   request
 }
 
-fn whole_screen(edit state: App) -> Request? {
+fn whole_screen(edit state: App, columns: Size) -> Request? {
   ui.intercept_keys(_ => {
     state.notice = none
     false
@@ -43,7 +44,7 @@ fn whole_screen(edit state: App) -> Request? {
     :teams => teams_view.show(edit state)
   })
 
-  notice_line(state)
+  notice_line(state, columns)
   if ui.is_pressed(:char('u')) { state.undo() }
   wants_cards = ui.is_pressed(:char('c'))
   if ui.is_pressed(:char('?')) { state.is_help_open = true }
@@ -70,14 +71,18 @@ fn title_bar(edit state: App) {
   })
 }
 
-fn notice_line(state: App) {
-  if state.notice is some(notice) {
-    ui.label(notice.text, style: if notice.is_warning { ui.theme().error } else { Style {} })
-  } else if state.save_problem is some(problem) {
-    ui.label(problem, style: ui.theme().error)
-  } else {
-    ui.label(if state.screen == :teams { teams_view.hint(state) } else { "" })
-  }
+fn notice_line(state: App, columns: Size) {
+  shown = current_notice(state)
+  ui.label(
+    shown.text(columns),
+    style: if shown is :warning(_) { ui.theme().error } else { Style {} },
+  )
+}
+
+fn current_notice(state: App) -> Notice {
+  if state.notice is some(latest) { return latest }
+  if state.save_problem is some(problem) { return :warning(problem) }
+  if state.screen == :teams { teams_view.hint(state) } else { :message("") }
 }
 
 // The first line changes with what's selected. The height doesn't, or the teams would jump about.

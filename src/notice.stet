@@ -1,0 +1,50 @@
+// The line below the board. It's put into words only when the window's width is known, so that a
+// time is never cut off or parted from its label.
+import extra/tui
+import ./moves { Change }
+import ./race { team_name }
+
+pub type Notice =
+  | message(Text)
+  | warning(Text)
+  | preview(placing: Text, changes: List<Change>)
+  | moved(List<Change>)
+  | filled(List<Change>)
+
+// A notice that has times fits in the columns. Any other is left for the view to cut.
+pub fn Notice.text(self, columns: Size) -> Text {
+  match self {
+    :message(text) | :warning(text) => text
+    :preview(placing, changes) => preview_text(placing, listing(changes, columns), columns)
+    :moved(changes) => listing(changes, columns)
+    :filled(changes) => {
+      heading = "Filled: "
+      heading + listing(changes, columns - heading.size)
+    }
+  }
+}
+
+// The placing has whatever room the times leave.
+fn preview_text(placing: Str, times: Str, columns: Size) -> Text {
+  if times.is_empty() { return placing }
+  ending = ": {times}"
+  if ending.size >= columns { return times }
+  tui.truncate(placing, columns - ending.size) + ending
+}
+
+// Lists as many teams as fit. It's all ASCII, so a byte is a column.
+fn listing(changes: [Change], columns: Int) -> Text {
+  var shown = 0
+  while shown < changes.size and first_teams(changes, shown + 1).size <= columns { shown += 1 }
+  first_teams(changes, shown)
+}
+
+fn first_teams(changes: [Change], shown: Size) -> Text {
+  phrases = changes[..shown].map(phrase).join(", ")
+  if shown == changes.size { phrases } else { "{phrases}, and {changes.size - shown} more" }
+}
+
+fn phrase(change: Change) -> Text {
+  from = if change.before is some(before) { "{before} to " } else { "" }
+  "{team_name(change.team)} {from}{change.after}"
+}
