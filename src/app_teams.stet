@@ -118,8 +118,9 @@ fn App.fill_teams(edit self, first: Size, end: Size) {
     }
   )
 
-  if shortage is some(message) { return @warn(message) }
-  @notice = :filled(moves.effect(before, @board, race_at))
+  changes = moves.effect(before, @board, race_at)
+  if changes.is_empty() and shortage is some(message) { return @warn(message) }
+  @notice = :filled(changes, shortage)
 }
 
 pub fn App.toggle_sitting_out(edit self, id: AthleteId) {

@@ -36,6 +36,17 @@ test "F fills the teams in order, and says where it ran out" {
   expect names(coach.state.board, 0, 1) == "- - - -"
 }
 
+test "a fill that runs out still reports the teams that it filled" {
+  var coach = Driver.at_teams(samples.empty_teams())
+  shortage = "Team B has 4 open legs, and 2 reserves can run."
+  _ = coach.press("tF")
+  expect coach.line_below() == "Filled: Team A 51.69 est. {shortage}"
+  coach.session.resize((72, 15))
+  expect coach.line_below() == "Filled: 1 team. {shortage}"
+  _ = coach.press("F")
+  expect coach.line_below() == shortage
+}
+
 test "a fill reports the teams that fit, and counts the rest" {
   var meet = Board.new()
   for at in 0..20 {

@@ -9,7 +9,7 @@ pub type Notice =
   | warning(Text)
   | preview(placing: Text, changes: List<Change>)
   | moved(List<Change>)
-  | filled(List<Change>)
+  | filled(changes: List<Change>, shortage: Text?)
 
 // A notice that has times fits in the columns. Any other is left for the view to cut.
 pub fn Notice.text(self, columns: Size) -> Text {
@@ -17,12 +17,11 @@ pub fn Notice.text(self, columns: Size) -> Text {
     :message(text) | :warning(text) => text
     :preview(placing, changes) => preview_text(placing, listing(changes, columns), columns)
     :moved(changes) => listing(changes, columns)
-    :filled(changes) => {
-      heading = "Filled: "
-      heading + listing(changes, columns - heading.size)
-    }
+    :filled(changes, shortage) => fill_text(changes, shortage, columns)
   }
 }
+
+pub fn Notice.is_warning(self) -> Bool { self is :warning(_) | :filled(_, some(_)) }
 
 // The placing has whatever room the times leave.
 fn preview_text(placing: Str, times: Str, columns: Size) -> Text {
@@ -30,6 +29,13 @@ fn preview_text(placing: Str, times: Str, columns: Size) -> Text {
   ending = ": {times}"
   if ending.size >= columns { return times }
   tui.truncate(placing, columns - ending.size) + ending
+}
+
+// The teams have whatever room the shortage leaves.
+fn fill_text(changes: [Change], shortage: Text?, columns: Size) -> Text {
+  heading = "Filled: "
+  ending = if shortage is some(reason) { ". {reason}" } else { "" }
+  "{heading}{listing(changes, columns - heading.size - ending.size)}{ending}"
 }
 
 // Lists as many teams as fit. It's all ASCII, so a byte is a column.
@@ -41,7 +47,9 @@ fn listing(changes: [Change], columns: Int) -> Text {
 
 fn first_teams(changes: [Change], shown: Size) -> Text {
   phrases = changes[..shown].map(phrase).join(", ")
-  if shown == changes.size { phrases } else { "{phrases}, and {changes.size - shown} more" }
+  if shown == changes.size { return phrases }
+  if shown == 0 { return changes.size.with_noun("team", "teams") }
+  "{phrases}, and {changes.size - shown} more"
 }
 
 fn phrase(change: Change) -> Text {

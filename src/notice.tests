@@ -90,7 +90,8 @@ test "any fill's report has the teams that fit, in order, and counts the rest" (
 ) {
   var rng = random.new(seed)
   teams = 1 + rng.below(7)
-  before = samples.varied_meet(edit rng, teams, 4 * teams)
+  is_short = rng.below(3) == 0
+  before = samples.varied_meet(edit rng, if is_short { teams + 1 } else { teams }, 4 * teams)
   var coach = Driver.at_teams(before, (72 + Int(extra_columns), 15))
   _ = coach.press("F")
   filled = expected_times(before, coach.state.board)
@@ -99,16 +100,24 @@ test "any fill's report has the teams that fit, in order, and counts the rest" (
     shown = coach.times_after("")
     line = coach.line_below()
     expect shown == filled.first_items(shown.size) and not line.contains("…")
-    if shown.size == filled.size {
+    expect line.ends_with("{team_name(teams)} has 4 open legs, and 0 reserves can run.") == is_short
+    if shown.size == teams {
       expect not line.contains("more")
-    } else {
-      expect line.contains(" {filled.size - shown.size} more")
-
-      // The next team wouldn't fit. If it's the last, it could also have the room of the count.
-      freed = if shown.size + 1 == filled.size { ", and 1 more".size } else { 0 }
-      expect line.size - freed + ", Team {filled[shown.size]}".size > columns
+      continue
     }
+
+    count = count_text(shown.size, teams)
+    expect line.contains(count)
+
+    // The next team wouldn't fit.
+    next = "{if shown.is_empty() { "" } else { ", " }}Team {filled[shown.size]}"
+    expect line.size - count.size + next.size + count_text(shown.size + 1, teams).size > columns
   }
+}
+
+fn count_text(shown: Int, teams: Int) -> Text {
+  if shown == teams { return "" }
+  if shown == 0 { teams.with_noun("team", "teams") } else { ", and {teams - shown} more" }
 }
 
 test "the slowest times of two teams fit in the smallest window" {

@@ -73,10 +73,8 @@ fn title_bar(edit state: App) {
 
 fn notice_line(state: App, columns: Size) {
   shown = current_notice(state)
-  ui.label(
-    shown.text(columns),
-    style: if shown is :warning(_) { ui.theme().error } else { Style {} },
-  )
+  style = if shown.is_warning() { ui.theme().error } else { Style {} }
+  ui.label(shown.text(columns), style: style)
 }
 
 fn current_notice(state: App) -> Notice {
