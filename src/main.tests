@@ -121,6 +121,17 @@ test "a full disk is reported until a save works" with scenarios {
   })
 }
 
+test "a move has its preview while the disk is full" with scenarios {
+  scenarios.run(main, autostart: false, () => {
+    write_file("meet/board.json", board_file.encode(samples.one_team()))
+    program = launch()
+    main_host().edit_disk(disk => disk.free_bytes = 0)
+    press(program, "t[", "Can't save")
+    press(program, "\t", "Team A 51.90 est to 53.16 est")
+    expect screen(program).contains("NOT SAVED")
+  })
+}
+
 test "a board that can't be saved is printed at the end" with scenarios {
   scenarios.run(main, autostart: false, () => {
     program = launch()
