@@ -38,7 +38,7 @@ fn expected_times(before: Board, after: Board) -> List<Text> {
 }
 
 // Sets up a race whose last two teams are complete or nearly so, and brings the coach to where
-// Enter would make a move in them.
+// Enter would make a move in them. The last save may have failed.
 fn before_a_move(seed: u64, size: (Int, Int)) -> Driver {
   var rng = random.new(seed)
   teams = [2, 27, 120][rng.below(3)]
@@ -51,6 +51,7 @@ fn before_a_move(seed: u64, size: (Int, Int)) -> Driver {
   to = spots[rng.below(7)]
 
   var coach = Driver.at_teams(meet, size)
+  if rng.below(3) == 0 { coach.state.save_problem = "Can't save" }
   coach.go_to(from)
   _ = coach.press(if rng.below(4) == 0 { right } else { "\r" })
   coach.go_to(to)
