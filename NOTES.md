@@ -44,6 +44,6 @@ None.
 - Deleting an athlete opens their legs and erases their exchanges. Deleting a team reletters those
   after it. Nothing asks first, since undo goes back to when the program started.
 - Only one copy of the program can have a meet open. Edit board.json only while none has.
-- A save that fails shows NOT SAVED and is tried again. If it still fails at the end, the board is
-  printed and the exit code is 1.
+- A save that fails shows NOT SAVED and is tried again. The reason is below the board, except during
+  a move's preview. If it still fails at the end, the board is printed and the exit code is 1.
 - The window has to be at least 72 by 15.

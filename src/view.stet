@@ -79,8 +79,11 @@ fn notice_line(state: App, columns: Size) {
 
 fn current_notice(state: App) -> Notice {
   if state.notice is some(latest) { return latest }
-  if state.save_problem is some(problem) { return :warning(problem) }
-  if state.screen == :teams { teams_view.hint(state) } else { :message("") }
+  hint = if state.screen == :teams { teams_view.hint(state) } else { Notice.message("") }
+
+  // A failed save doesn't hide a preview, since the title bar still says NOT SAVED.
+  if hint is :preview(_, _) { return hint }
+  if state.save_problem is some(problem) { :warning(problem) } else { hint }
 }
 
 // The first line changes with what's selected. The height doesn't, or the teams would jump about.
