@@ -134,3 +134,14 @@ test "? lists the keys" {
   expect coach.press("?").contains("add, rename or delete a race")
   expect not coach.press(escape).contains("add, rename or delete a race")
 }
+
+test "a form doesn't leave the end of a total showing" {
+  var coach = Driver.at_teams(samples.one_team(), (350, 24))
+  expect not coach.press("{down}\r").contains("│.90")
+}
+
+test "the list of keys doesn't leave the end of a preview showing" {
+  var coach = Driver.at_teams(samples.example_meet(), (80, 15))
+  _ = coach.press("F\r{page_down}?")
+  expect not coach.line_below().contains("est")
+}
