@@ -1,4 +1,5 @@
 // These check the rules on what the coach actually sees, by reading the screen's text.
+import random
 import ./athlete
 import ./board { Board }
 import ./board_file
@@ -144,4 +145,37 @@ test "the list of keys doesn't leave the end of a preview showing" {
   var coach = Driver.at_teams(samples.example_meet(), (80, 15))
   _ = coach.press("F\r{page_down}?")
   expect not coach.line_below().contains("est")
+}
+
+// Returns the screen's lines without the dialog's box. Every character here takes one column.
+fn lines_around_dialog(screen: Str, title: Str) -> List<Text> {
+  lines = screen.lines()
+  top = lines.find_where(line => line.contains("╭ {title}")) else panic("it isn't open")
+  start = lines[top].cut_text("╭ {title}").0.char_count()
+  width = lines[top].char_list()[start..].find('╮') else panic("it has a corner")
+  var around = lines.map(line => "{line}")
+  for at in top..lines.size {
+    cells = lines[at].char_list()
+    around[at] = (cells[..start] + cells[start + width + 1..]).map(cell => "{cell}").join("")
+    if cells[start] == '╰' { break }
+  }
+
+  around
+}
+
+test "a dialog in a window of any size leaves each time whole or covers all of it" (seed: u64) {
+  var rng = random.new(seed), meet = samples.one_team()
+  for name in ["Eve", "Fay"] { meet.remove_athlete(samples.id_of(meet, name)) }
+  var coach = Driver.at_teams(meet, (72 + rng.below([60, 500][rng.below(2)]), 15 + rng.below(15)))
+  _ = coach.press("\r{down}")
+  (key, title) = [("?", "Keys"), ("n", "New race")][rng.below(2)]
+  coach.session.send_keys(key)
+  lines = lines_around_dialog(coach.frame().text(), title)
+
+  // These are the total and the preview.
+  for (at, whole) in [(10, "estimate  51.90"), (coach.frame().rows - 3, "51.90 est to 52.31 est")] {
+    rest = lines[at].replace("Leg 2", "")
+    expect rest.contains(whole)
+      or not (rest.contains("est") or rest.bytes.any(byte => byte.is_digit()))
+  }
 }
