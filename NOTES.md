@@ -46,4 +46,6 @@ None.
 - Only one copy of the program can have a meet open. Edit board.json only while none has.
 - A save that fails shows NOT SAVED and is tried again. The reason is below the board, except during
   a move's preview. If it still fails at the end, the board is printed and the exit code is 1.
+- A dialog covers all of a team's time or none of it. So it's at least a quarter as wide as the
+  window, and the line below the board is blank while the keys are listed.
 - The window has to be at least 72 by 15.

@@ -50,8 +50,11 @@ fn whole_screen(edit state: App, columns: Size) -> Request? {
   if ui.is_pressed(:char('?')) { state.is_help_open = true }
   if ui.is_pressed(:char('q')) { ui.quit() }
   key_lines(state.screen)
-  form_dialog(edit state)
-  if state.is_help_open { help_view.show(edit state) }
+
+  // A dialog this wide reaches past the teams' panel, so its edge can't fall inside a total.
+  min_dialog_width = columns / 4
+  form_dialog(edit state, min_dialog_width)
+  if state.is_help_open { help_view.show(edit state, min_dialog_width) }
   if wants_cards { :save_cards } else { none }
 }
 
@@ -78,6 +81,8 @@ fn notice_line(state: App, columns: Size) {
 }
 
 fn current_notice(state: App) -> Notice {
+  // The list of keys reaches this line in a short window, and would cover part of a time.
+  if state.is_help_open { return :message("") }
   if state.notice is some(latest) { return latest }
   hint = if state.screen == :teams { teams_view.hint(state) } else { Notice.message("") }
 
@@ -107,9 +112,9 @@ fn key_lines(screen: Screen) {
   )
 }
 
-fn form_dialog(edit state: App) {
+fn form_dialog(edit state: App, min_width: Size) {
   title = state.form?.title else return
-  ui.dialog("form", title, width: :fixed(60), () => {
+  ui.dialog("form", title, width: :fixed(max(60, min_width)), () => {
     is_finished = edit state.form is some(open) and form_fields(edit open)
     if ui.is_pressed(:char('s'), mods: :ctrl) or is_finished {
       state.submit_form()
