@@ -103,8 +103,9 @@ pub fn varied_meet(edit rng: random.Rng, teams: Size, athletes: Size) -> Board {
   var meet = Board.new()
   spread = [40, 400, 4800][rng.below(3)]
   for number in 0..athletes {
+    word = ["Jo ", "Shelly-Ann ", "Zoë ", "陸上"][rng.below(4)]
     _ = meet.add_athlete(Athlete {
-      name: "{["Jo ", "Shelly-Ann ", "Zoë ", "陸上"][rng.below(4)].repeat(1 + rng.below(8))}{number}",
+      name: "{word.repeat(1 + rng.below(8))}{number}",
       straight: run_time(edit rng, spread),
       bend: if rng.below(8) > 0 { run_time(edit rng, spread) } else { none },
       start: if rng.below(8) > 0 { run_time(edit rng, spread) } else { none },
