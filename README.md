@@ -41,6 +41,11 @@ you get a team that's 1.11 seconds faster.
 | `c` | Saves every team's card, with its pairs to drill, in the folder's team-cards.txt |
 | `u` `?` `q` | Undoes, lists the keys, quits |
 
+Before you give a runner a leg, and again afterward, the line below the board shows what that does
+to each complete team's time. A time that rests on an estimate is followed by "est".
+
+    Leg 2 Alecia Grant: Team A 52.82 est to 53.76 est, Team B 53.77 est to 52.54 est
+
 ## How a time is predicted
 It's four legs plus three exchanges, each in hundredths of a second.
 
@@ -60,6 +65,7 @@ left on 2 and 4.
 - A team has a predicted time just when all four legs have runners, and it's exactly the sum of its
   seven parts.
 - An exchange's part is marked as an estimate just when that giver and receiver have no time.
+- A team's time is marked as an estimate just when one of its own parts is.
 - No board, whether filled, arranged by hand or read from a file, has anyone on two legs of one race
   or in more events than their limit.
 - Filling a team never moves anyone who has a leg. It fills all of that team's open legs, or changes
@@ -69,7 +75,9 @@ left on 2 and 4.
 ## What's only tested
 - That the screen and the cards print those parts, totals and labels. Tests add up the printed
   figures after random keys and at random window sizes.
-- The size of each part, and which pairs are to be drilled.
+- That the line below the board gives the right teams' times, each whole and with its own label.
+  Tests read it after random moves and fills, at random widths, and around dialogs.
+- The size of each part, which legs are estimates, and which pairs are to be drilled.
 - That a filled team is the fastest possible and leaves out those who sit out. It's compared with
   trying every team. Each runner it suggests is also checked at run time, as the coach's are.
 - The forms, moves and undo, and saving and loading, with signals, power cuts and a full disk.
