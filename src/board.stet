@@ -100,10 +100,12 @@ pub fn Board.swap(edit self, race_at: Size, one: Spot, other: Spot) {
 pub fn Board.set_sitting_out(edit self, race_at: Size, id: AthleteId, is_out: Bool) {
   require @squad.athletes.has(id)
 
+  claim fails == (old @races)[race_at].has(id)
+  claim if succeeds { @races[race_at].sitting_out.has(id) == is_out }
+
   if @races[race_at].has(id) {
     fail Refused { name: @squad.athlete(id).name, obstacle: :running }
   }
 
-  edit absent = @races[race_at].sitting_out
-  if is_out { _ = absent.add(id) } else { _ = absent.swap_remove(id) }
+  @races[race_at].set_sitting_out(id, is_out)
 }

@@ -35,6 +35,11 @@ test "a file can't break the rules for teams" {
   expect problem_with_races(race_of(`["Zed", null, null, null]`)) == "no athlete is named Zed"
 }
 
+test "a file can't give a leg to someone who sits that race out" {
+  sits_out = `{"name": "Open", "teams": [["Ann", null, null, null]], "sitting_out": ["ann"]}`
+  expect problem_with_races(sits_out) == "in Open, Ann is sitting this race out"
+}
+
 test "an exchange needs two athletes and one time" {
   timed = `{"giver": "Ann", "receiver": "Bev", "zone_time": 3.9}`
   expect problem_with("\{{ann_and_bev}, \"exchanges\": [{timed}, {timed}]}")

@@ -10,12 +10,17 @@ pub type Race {
   pub name: Name,
   pub readonly teams: List<Lineup> = [Lineup {}],
   // Those who aren't available for this race, and so are never suggested for it.
-  pub sitting_out: Set<AthleteId> = Set(),
+  pub readonly sitting_out: Set<AthleteId> = Set(),
 }
   claim @teams.size > 0
 
   // **Once per race.** Nobody has two legs, whether in one team or in two.
   claim has_no_repeats(@teams)
+
+  // **Sitting out.** Nobody who sits the race out has a leg in it.
+  claim every team in @teams {
+    every runner in team.runners { not (runner is some(id) and @sitting_out.has(id)) }
+  }
 
 spec fn has_no_repeats(teams: [Lineup]) -> Bool {
   every team in 0..teams.size {
@@ -51,7 +56,7 @@ pub fn Race.has(self, id: AthleteId) -> Bool {
 // Whoever had the leg leaves the race.
 pub fn Race.put(edit self, spot: Spot, runner: AthleteId?) {
   require spot.team < @teams.size
-  proved require not (runner is some(id) and @has(id))
+  proved require not (runner is some(id) and (@has(id) or @sitting_out.has(id)))
 
   @teams[spot.team].runners[Int(spot.leg)] = runner
 }
@@ -62,6 +67,12 @@ pub fn Race.swap(edit self, one: Spot, other: Spot) {
   (first, second) = (@runner(one), @runner(other))
   @teams[one.team].runners[Int(one.leg)] = second
   @teams[other.team].runners[Int(other.leg)] = first
+}
+
+pub fn Race.set_sitting_out(edit self, id: AthleteId, is_out: Bool) {
+  proved require not @has(id)
+
+  if is_out { _ = @sitting_out.add(id) } else { _ = @sitting_out.swap_remove(id) }
 }
 
 pub fn Race.withdraw(edit self, id: AthleteId) {
