@@ -62,6 +62,13 @@ pub fn App.send_to_reserves(edit self) {
 
 // Returns false if the move is refused.
 pub fn App.make_move(edit self, move: Move) -> Bool {
+  claim result == moves.is_allowed(move, old @board, old @cursor.race_at)
+  claim if result {
+    moves.is_made(move, old @board, @board, old @cursor.race_at)
+  } else {
+    identical(@board, old @board)
+  }
+
   race_at = @cursor.race_at
   before = copy @board
   @change((edit next) => move.apply(edit next, race_at)) catch refused {

@@ -18,6 +18,29 @@ spec fn runners_are_in(entered: Race, team: Squad) -> Bool {
   }
 }
 
+// Only the runners of one race differ. The athletes, their times, the exchanges, who sits out and
+// the other races are as they were.
+pub spec fn only_runners_differ(before: Board, after: Board, race_at: Size) -> Bool {
+  identical(after.squad, before.squad)
+    and after.races.size == before.races.size
+    and every at, was in before.races {
+      now = after.races[at]
+      now.name == was.name
+        and identical(now.sitting_out, was.sitting_out)
+        and now.teams.size == was.teams.size
+        and (at == race_at or now.teams == was.teams)
+    }
+}
+
+// Whether the rules let this athlete be given a leg in the race.
+pub spec fn can_run(meet: Board, race_at: Size, id: AthleteId) -> Bool {
+  runner = meet.squad.athletes.get(id) else return false
+  entered = meet.races.get(race_at) else return false
+  not entered.has(id)
+    and not entered.sitting_out.has(id)
+    and runner.other_events + meet.races.count(each => each.has(id)) < runner.event_limit
+}
+
 // Why an athlete can't be given a leg in a race.
 pub table Obstacle | reason: Str {
   running          | "already runs in this race"
@@ -35,6 +58,8 @@ pub fn Board.relays(self, id: AthleteId) -> Size { @races.count(entered => enter
 pub fn Board.events(self, id: AthleteId) -> Int { @squad.athlete(id).other_events + @relays(id) }
 
 pub fn Board.obstacle(self, race_at: Size, id: AthleteId) -> Obstacle? {
+  claim (result is none) == can_run(self, race_at, id)
+
   if @races[race_at].has(id) { return :running }
   if @races[race_at].sitting_out.has(id) { return :sitting_out }
   if @events(id) >= @squad.athlete(id).event_limit { return :at_limit }
