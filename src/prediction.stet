@@ -1,5 +1,6 @@
 // Predicts a team's time from four legs and three exchanges.
 import ./athlete { Athlete, Seconds, ZoneTime }
+import ./figures { Figure }
 import ./lineup { Leg, Lineup, Run, Stage, Zone, stages }
 import ./squad { Pair, Squad }
 
@@ -15,8 +16,16 @@ pub type Basis = timed | estimate
 // gain.
 pub data Part { time: Seconds, basis: Basis }
 
+pub spec fn Part.figure(self) -> Figure {
+  Figure { hundredths: @time.units, is_estimate: @basis == :estimate }
+}
+
 // A team's predicted time. It carries its label, so that printing one can't leave that out.
 pub data Total { time: Seconds, is_estimate: Bool }
+
+pub spec fn Total.figure(self) -> Figure {
+  Figure { hundredths: @time.units, is_estimate: @is_estimate }
+}
 
 pub Total is Shown {
   fn text(self) -> Text {
@@ -49,6 +58,13 @@ pub fn predict(team: Squad, runners: Lineup) -> Prediction {
     total.is_estimate == any part in result.parts { part?.basis == :estimate }
   }
 
+  // **Each part.** Its size and its label follow from what the coach has timed.
+  claim every at in 0..7 {
+    result.parts[at]?.figure() == figures.stage_figure(team, runners, at)
+  }
+
+  claim result.total?.figure() == figures.team_figure(team, runners)
+
   var parts: [Part?; 7] = [none; 7]
   for at, stage in stages { parts[at] = stage_part(team, runners, stage) }
   Prediction { parts, total: total_of(parts) }
@@ -68,6 +84,12 @@ fn stage_part(team: Squad, runners: Lineup, stage: Stage) -> Part? {
 }
 
 pub fn run_part(runner: Athlete, run: Run) -> Part {
+  claim result.figure() == match run {
+    :start => figures.start_figure(runner)
+    :straight => figures.straight_figure(runner)
+    :bend => figures.bend_figure(runner)
+  }
+
   bend = timed_or(runner.bend, runner.straight + bend_allowance)
   match run {
     :straight => Part { time: runner.straight, basis: :timed }
@@ -83,6 +105,8 @@ fn timed_or(timed: Seconds?, estimate: Seconds) -> Part {
 
 // Hands count only in an estimate, since a real time already shows how the pair copes.
 pub fn exchange_part(team: Squad, pair: Pair, zone: Zone) -> Part {
+  claim result.figure() == figures.exchange_figure(team, pair.giver, pair.receiver, Int(zone))
+
   giver = team.athlete(pair.giver)
   receiver = team.athlete(pair.receiver)
   if team.zone_times.get(pair) is some(time) {
