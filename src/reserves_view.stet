@@ -2,9 +2,11 @@
 import extra/term_ui as ui
 import extra/tui { Style }
 import ./app { App }
+import ./figures
+import ./lineup { Leg }
 import ./notice { Notice }
 import ./prediction
-import ./squad { AthleteId }
+import ./squad { AthleteId, Squad }
 
 pub fn show(edit state: App) {
   reserves = state.board.reserves(state.cursor.race_at)
@@ -34,15 +36,23 @@ pub fn hint(state: App) -> Notice {
 fn reserve_row(state: App, id: AthleteId) {
   runner = state.board.squad.athlete(id)
   obstacle = state.board.obstacle(state.cursor.race_at, id)
-  part = prediction.run_part(runner, state.spot().leg.run)
   note = if obstacle is some(reason) {
     if reason == :sitting_out { "sits out" } else { "at limit" }
   } else {
-    "{if part.basis == :estimate { "est " } else { "" }}{part.time}"
+    time_for_leg(state.board.squad, id, state.spot().leg)
   }
 
   ui.row(gap: 1, style: Style { dim: obstacle is not none }, () => {
     ui.label(runner.name, width: :fill)
     ui.label(note, align: :right, width: :fit)
   })
+}
+
+fn time_for_leg(team: Squad, id: AthleteId, leg: Leg) -> Text {
+  spec figure = figures.leg_figure(team, id, Int(leg))
+  claim result
+    == (if figure.is_estimate { "est " } else { "" }) + fixed_point_text(figure.hundredths, 2)
+
+  part = prediction.run_part(team.athlete(id), leg.run)
+  "{if part.basis == :estimate { "est " } else { "" }}{part.time}"
 }

@@ -1,5 +1,6 @@
 // A team's prediction in words and figures. The screen and the cards both show these lines.
 import ./athlete { Seconds }
+import ./figures { Figure }
 import ./lineup { Leg, Lineup, Stage, stages }
 import ./prediction { Part, Prediction, Total }
 import ./squad { Squad }
@@ -13,6 +14,8 @@ pub data Line { title: Text, detail: Text, basis: Text, time: Text, is_estimate:
 pub data Sheet { lines: List<Line>, total: Line }
 
 pub fn sheet_for(team: Squad, runners: Lineup) -> Sheet {
+  claim is_sheet_of(result, team, runners)
+
   predicted = prediction.predict(team, runners)
   Sheet {
     lines: List.filled_by(
@@ -21,6 +24,34 @@ pub fn sheet_for(team: Squad, runners: Lineup) -> Sheet {
     ),
     total: total_line(predicted, runners),
   }
+}
+
+// **What's printed.** Each line has its own figure and label, and the last has their sum.
+pub spec fn is_sheet_of(shown: Sheet, team: Squad, runners: Lineup) -> Bool {
+  shown.lines.size == 7
+    and (every at in 0..7 { is_stage_line(shown.lines[at], team, runners, at) })
+    and has_figure(shown.total, figures.team_figure(team, runners), plus: "", if_timed: "")
+}
+
+spec fn is_stage_line(line: Line, team: Squad, runners: Lineup, at: Int) -> Bool {
+  figure = figures.stage_figure(team, runners, at)
+  if at % 2 == 0 {
+    has_figure(line, figure, plus: "", if_timed: "timed")
+      and if runners.runners.get(at / 2) is some(some(id)) {
+        team.athletes.get(id) is some(runner) and line.detail == runner.name
+      }
+  } else {
+    has_figure(line, figure, plus: "+", if_timed: "timed")
+      and if figure?.is_estimate == true { line.detail == "never practiced" }
+  }
+}
+
+spec fn has_figure(line: Line, figure: Figure?, plus: Str, if_timed: Str) -> Bool {
+  Figure { hundredths, is_estimate } =
+    figure else return line.time == "" and line.basis == "" and not line.is_estimate
+  line.time == (if hundredths < 0 { "" } else { plus }) + fixed_point_text(hundredths, 2)
+    and line.basis == (if is_estimate { "estimate" } else { if_timed })
+    and line.is_estimate == is_estimate
 }
 
 fn stage_line(team: Squad, runners: Lineup, stage: Stage, part: Part?) -> Line {

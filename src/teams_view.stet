@@ -108,6 +108,13 @@ fn visible_teams(state: App, rows: Size, is_focused: Bool) {
 }
 
 fn team_rows(state: App, team: Size, is_focused: Bool) {
+  // The screen is given all eight lines of that team's own sheet, in order.
+  claim line_row.calls.size == 8
+  claim before line_row(line, _) {
+    own = sheet.sheet_for(state.board.squad, state.race().teams[team])
+    line == if line_row.calls.size < 7 { own.lines[line_row.calls.size] } else { own.total }
+  }
+
   teams = state.race().teams
   ui.row(() => {
     ui.label(team_name(team), style: Style { color: :green, bold: true }, width: :fill)
@@ -136,6 +143,8 @@ fn row_style(state: App, team: Size, stage_at: Size, is_focused: Bool) -> Style 
 
 // Only the detail gives way in a narrow window, so a time and its label are always whole.
 fn line_row(line: Line, style: Style) {
+  claim ui.label(content: line.basis) called and ui.label(content: line.time) called
+
   figures = Style { color: if line.is_estimate { :yellow } else { :usual } }
   ui.row(gap: 1, style: style, () => {
     ui.label(line.title, width: :fixed(10))
