@@ -2,10 +2,11 @@
 import extra/tui
 import ./athlete { Seconds }
 import ./board { Board }
+import ./figures
 import ./lineup { Lineup, Stage, Zone, stages }
 import ./prediction { Part }
 import ./race { team_name }
-import ./sheet { Line }
+import ./sheet { Line, Sheet }
 import ./squad { Pair, Squad }
 
 // A timed exchange that loses more than this still needs work.
@@ -15,6 +16,15 @@ pub data Drill { pair: Pair, zone: Zone, part: Part }
 
 // Returns the pairs that have never practiced, and then those that lose too much, the worst first.
 pub fn drills(team: Squad, runners: Lineup) -> List<Drill> {
+  claim every zone: Zone {
+    result.any(drill => drill.zone == zone) == needs_drill(team, runners, zone)
+  }
+
+  claim every drill in result {
+    runners.pair(drill.zone) == drill.pair
+      and figures.stage_figure(team, runners, 2 * Int(drill.zone) + 1) == drill.part.figure()
+  }
+
   var found = Zone.all.filter_map(zone => {
     pair = try runners.pair(zone)
     part = prediction.exchange_part(team, pair, zone)
@@ -29,8 +39,19 @@ pub fn drills(team: Squad, runners: Lineup) -> List<Drill> {
   found
 }
 
+spec fn needs_drill(team: Squad, runners: Lineup, zone: Zone) -> Bool {
+  figures.stage_figure(team, runners, 2 * Int(zone) + 1) is some(figure)
+    and (figure.is_estimate or figure.hundredths > 20)
+}
+
 // There's a card for each team that has any runners.
 pub fn all_cards(meet: Board) -> List<Text> {
+  claim every entered in meet.races {
+    every runners in entered.teams {
+      runners == Lineup {} or any printed in result { printed.contains(times(meet.squad, runners)) }
+    }
+  }
+
   var cards = List<Text>()
   for race_at, entered in meet.races {
     reserves = meet.available(race_at).map(id => "{meet.squad.athlete(id).name}")
@@ -44,6 +65,8 @@ pub fn all_cards(meet: Board) -> List<Text> {
 }
 
 fn card(team: Squad, title: Str, runners: Lineup, reserves: [Text]) -> Text {
+  claim result.contains(times(team, runners))
+
   [
     "{title}\n{"=".repeat(tui.display_width(title))}\n{times(team, runners)}",
     "Pairs to drill\n{drill_list(team, runners)}",
@@ -52,18 +75,37 @@ fn card(team: Squad, title: Str, runners: Lineup, reserves: [Text]) -> Text {
 }
 
 fn times(team: Squad, runners: Lineup) -> Text {
-  shown = sheet.sheet_for(team, runners)
+  claim result == rows(sheet.sheet_for(team, runners)).join("")
+
+  rows(sheet.sheet_for(team, runners)).join("")
+}
+
+fn rows(shown: Sheet) -> List<Text> {
+  claim result.size == 8 and is_row_of(result[7], shown.total)
+  claim every at in 0..7 { is_row_of(result[at], shown.lines[at]) }
+
   width =
     shown.lines.map(line => tui.display_width(line.detail)).max() else panic("there are seven")
-  rows = List.filled_by(stages.size, at => row(shown.lines[at], hand_note(stages[at]), width))
-  "{rows.join("")}{row(shown.total, "", width)}"
+  List.filled_by(stages.size, at => row(shown.lines[at], hand_note(stages[at]), width))
+    + [row(shown.total, "", width)]
+}
+
+// A row that has a time ends with its label and then all of that time.
+spec fn is_row_of(printed: Str, line: Line) -> Bool {
+  line.time.size == 0
+    or printed.ends_with(
+      " " + line.basis.pad_start(8, ' ') + " " + line.time.pad_start(6, ' ') + "\n"
+    )
 }
 
 fn row(line: Line, note: Str, width: Size) -> Text {
+  claim is_row_of(result, line)
+
   columns = max(width, sheet.never_practiced.size)
   padding = " ".repeat(columns - tui.display_width(line.detail))
-  figures = "{line.basis.pad_start(8)} {line.time.pad_start(6)}"
-  "{"{line.title.pad_end(10)}  {line.detail}{padding}  {note.pad_end(10)}  {figures}".trim_end()}\n"
+  words = "{line.title.pad_end(10)}  {line.detail}{padding}  {note.pad_end(10)}"
+  if line.time.is_empty() { return "{words.trim_end()}\n" }
+  "{words}  {line.basis.pad_start(8)} {line.time.pad_start(6)}\n"
 }
 
 fn hand_note(stage: Stage) -> Text {
