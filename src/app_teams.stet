@@ -69,6 +69,11 @@ pub fn App.make_move(edit self, move: Move) -> Bool {
     identical(@board, old @board)
   }
 
+  claim if result {
+    @notice is some(:moved(changes))
+      and moves.is_effect_of(changes, move, old @board, old @cursor.race_at)
+  }
+
   race_at = @cursor.race_at
   before = copy @board
   @change((edit next) => move.apply(edit next, race_at)) catch refused {
@@ -82,6 +87,16 @@ pub fn App.make_move(edit self, move: Move) -> Bool {
 
 // Says what the move would do, without making it.
 pub fn App.preview(self, move: Move) -> Notice {
+  // **A preview comes true.** It has the teams and times that `make_move` would report.
+  claim if result is :preview(_, changes) {
+    moves.is_effect_of(changes, move, @board, @cursor.race_at)
+  }
+
+  // Any move that would give the cursor's leg a runner has one.
+  claim (result is :preview(_, _))
+    == (moves.is_allowed(move, @board, @cursor.race_at)
+      and moves.teams_after(move, @race())[@cursor.team].runner(@spot().leg) is not none)
+
   race_at = @cursor.race_at
   var after = copy @board
   move.apply(edit after, race_at) catch refused { return :message(refusal(refused)) }

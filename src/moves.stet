@@ -1,9 +1,10 @@
 // The ways to move an athlete within a race, and what each does to the predicted times.
 import ./board { Board, can_run, only_runners_differ }
-import ./lineup { Leg }
+import ./figures { team_figure }
+import ./lineup { Leg, Lineup }
 import ./prediction { Total, predict }
 import ./race { Race, Spot }
-import ./squad { AthleteId }
+import ./squad { AthleteId, Squad }
 
 pub type Move = from_reserves(AthleteId, Spot) | to_reserves(Spot) | swap(Spot, Spot)
 
@@ -26,26 +27,34 @@ pub spec fn is_allowed(move: Move, meet: Board, race_at: Size) -> Bool {
 pub spec fn is_made(move: Move, before: Board, after: Board, race_at: Size) -> Bool {
   race_at < before.races.size
     and only_runners_differ(before, after, race_at)
-    and every team in 0..before.races[race_at].teams.size {
-      every leg: Leg {
-        after.races[race_at].teams[team].runner(leg)
-          == runner_after(move, before.races[race_at], Spot { team, leg })
-      }
-    }
+    and after.races[race_at].teams == teams_after(move, before.races[race_at])
 }
 
-spec fn runner_after(move: Move, before: Race, spot: Spot) -> AthleteId? {
+pub spec fn teams_after(move: Move, before: Race) -> [Lineup] {
+  range_list(0, before.teams.size).map(team => Lineup {
+    runners: [
+      runner_after(move, before, team, :first),
+      runner_after(move, before, team, :second),
+      runner_after(move, before, team, :third),
+      runner_after(move, before, team, :fourth),
+    ],
+  })
+}
+
+spec fn runner_after(move: Move, before: Race, team: Int, leg: Leg) -> AthleteId? {
   match move {
-    :from_reserves(id, to) if spot == to => id
-    :to_reserves(from) if spot == from => none
-    :swap(one, other) if spot == one => runner_at(before, other)
-    :swap(one, other) if spot == other => runner_at(before, one)
-    else => runner_at(before, spot)
+    :from_reserves(id, to) if to.team == team and to.leg == leg => id
+    :to_reserves(from) if from.team == team and from.leg == leg => none
+    :swap(one, other) if one.team == team and one.leg == leg =>
+      runner_at(before, other.team, other.leg)
+    :swap(one, other) if other.team == team and other.leg == leg =>
+      runner_at(before, one.team, one.leg)
+    else => runner_at(before, team, leg)
   }
 }
 
-spec fn runner_at(entered: Race, spot: Spot) -> AthleteId? {
-  (try entered.teams.get(spot.team)).runner(spot.leg)
+spec fn runner_at(entered: Race, team: Int, leg: Leg) -> AthleteId? {
+  (try entered.teams.get(team)).runner(leg)
 }
 
 // A team's time before and after its runners changed. It had none if a leg was open.
@@ -54,6 +63,10 @@ pub data Change { team: Size, before: Total?, after: Total }
 // Returns a change for each complete team whose runners differ. The race has to have the same
 // number of teams on both boards.
 pub fn effect(before: Board, after: Board, race_at: Size) -> List<Change> {
+  claim if only_runners_differ(before, after, race_at) {
+    is_effect(result, before.squad, before.races[race_at].teams, after.races[race_at].teams)
+  }
+
   var changes = List<Change>()
   for team, runners in after.races[race_at].teams {
     earlier = before.races[race_at].teams[team]
@@ -63,4 +76,27 @@ pub fn effect(before: Board, after: Board, race_at: Size) -> List<Change> {
   }
 
   changes
+}
+
+// **Which teams and times.** There's a change for just those teams that differ and are complete,
+// in order, each with its own time and label from before and after.
+pub spec fn is_effect(changes: [Change], team: Squad, before: [Lineup], after: [Lineup]) -> Bool {
+  before.size == after.size
+    and (every change in changes {
+      change.team < after.size
+        and after[change.team] != before[change.team]
+        and change.before?.figure() == team_figure(team, before[change.team])
+        and team_figure(team, after[change.team]) == change.after.figure()
+    })
+    and (every at in 1..changes.size { changes[at - 1].team < changes[at].team })
+    and every at, runners in after {
+      runners == before[at]
+        or runners.runners.has(none)
+        or any change in changes { change.team == at }
+    }
+}
+
+pub spec fn is_effect_of(changes: [Change], move: Move, meet: Board, race_at: Size) -> Bool {
+  meet.races.get(race_at) is some(entered)
+    and is_effect(changes, meet.squad, entered.teams, teams_after(move, entered))
 }
