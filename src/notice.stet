@@ -2,6 +2,7 @@
 // time is never cut off or parted from its label.
 import extra/tui
 import ./moves { Change }
+import ./prediction { Total }
 import ./race { team_name }
 
 pub type Notice =
@@ -13,6 +14,16 @@ pub type Notice =
 
 // A notice that has times fits in the columns. Any other is left for the view to cut.
 pub fn Notice.text(self, columns: Size) -> Text {
+  // **Whole times.** Neither a long name nor a shortage cuts into the teams' times.
+  claim match self {
+    :message(_) | :warning(_) => true
+    :preview(_, changes) => result.ends_with(listing(changes, columns))
+    :moved(changes) => result == listing(changes, columns)
+    :filled(changes, none) => result == "Filled: " + listing(changes, columns - 8)
+    :filled(changes, some(reason)) =>
+      result == "Filled: " + listing(changes, columns - 10 - reason.size) + ". " + reason
+  }
+
   match self {
     :message(text) | :warning(text) => text
     :preview(placing, changes) => preview_text(placing, listing(changes, columns), columns)
@@ -40,12 +51,20 @@ fn fill_text(changes: [Change], shortage: Text?, columns: Size) -> Text {
 
 // Lists as many teams as fit. It's all ASCII, so a byte is a column.
 fn listing(changes: [Change], columns: Int) -> Text {
+  claim any count in 0..=changes.size {
+    result == first_teams(changes, count)
+      and (count == 0 or result.size <= columns)
+      and (count == changes.size or first_teams(changes, count + 1).size > columns)
+  }
+
   var shown = 0
   while shown < changes.size and first_teams(changes, shown + 1).size <= columns { shown += 1 }
   first_teams(changes, shown)
 }
 
 fn first_teams(changes: [Change], shown: Size) -> Text {
+  claim result.starts_with(changes[..shown].map(change => phrase(change)).join(", "))
+
   phrases = changes[..shown].map(phrase).join(", ")
   if shown == changes.size { return phrases }
   if shown == 0 { return changes.size.with_noun("team", "teams") }
@@ -53,6 +72,16 @@ fn first_teams(changes: [Change], shown: Size) -> Text {
 }
 
 fn phrase(change: Change) -> Text {
+  claim result
+    == team_name(change.team) + " " + match change.before {
+      some(before) => labeled(before) + " to " + labeled(change.after)
+      none => labeled(change.after)
+    }
+
   from = if change.before is some(before) { "{before} to " } else { "" }
   "{team_name(change.team)} {from}{change.after}"
+}
+
+spec fn labeled(total: Total) -> [u8] {
+  fixed_point_text(total.time.units, 2) + if total.is_estimate { " est" } else { "" }
 }
