@@ -41,6 +41,10 @@ pub spec fn can_run(meet: Board, race_at: Size, id: AthleteId) -> Bool {
     and runner.other_events + meet.races.count(each => each.has(id)) < runner.event_limit
 }
 
+pub spec fn able_reserves(meet: Board, race_at: Size) -> Int {
+  meet.squad.athletes.keys().count(id => can_run(meet, race_at, id))
+}
+
 // Why an athlete can't be given a leg in a race.
 pub table Obstacle | reason: Str {
   running          | "already runs in this race"
@@ -73,7 +77,16 @@ pub fn Board.reserves(self, race_at: Size) -> List<AthleteId> {
 
 // Returns the reserves who could be given a leg.
 pub fn Board.available(self, race_at: Size) -> List<AthleteId> {
-  @squad.roll().filter(id => @obstacle(race_at, id) is none)
+  claim every id: AthleteId { result.has(id) == can_run(self, race_at, id) }
+  claim result.all_distinct(id => id) and result.size == able_reserves(self, race_at)
+
+  roll = @squad.roll()
+  spec ids = @squad.athletes.keys()
+  proof permutation_distinct(roll, ids, id => id)
+  proof permutation_filter(roll, ids, id => can_run(self, race_at, id))
+  able = roll.filter(id => @obstacle(race_at, id) is none)
+  prove able == roll.filter(id => can_run(self, race_at, id))
+  able
 }
 
 pub fn Board.add_athlete(edit self, take newcomer: Athlete) -> AthleteId { @squad.add(newcomer) }

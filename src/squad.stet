@@ -34,8 +34,13 @@ pub fn Squad.find(self, name: Str) -> AthleteId? {
 
 // Returns everyone in the order of their names.
 pub fn Squad.roll(self) -> List<AthleteId> {
+  claim is_permutation(result, @athletes.keys())
+
   var keyed = @athletes.map((id, each) => (unicode.name_key(each.name), id))
+  spec unsorted = keyed
+  prove unsorted.map(entry => entry.1) == @athletes.keys()
   keyed.sort_by(entry => entry.0[..])
+  proof permutation_map(keyed, unsorted, entry => entry.1)
   keyed.map(entry => entry.1)
 }
 
