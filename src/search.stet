@@ -3,7 +3,10 @@
 // Trying every team would take n⁴ steps for n athletes. But once the two middle runners are chosen,
 // the first leg matters only to the second, and the last only to the third. So it's enough to try
 // each middle pair with the few best partners of each, which takes about n² steps.
+part proofs/search
+
 import ./athlete { Seconds }
+import ./figures { exchange_figure, leg_figure, team_figure }
 import ./lineup { Leg, Lineup, Zone }
 import ./prediction { exchange_part, run_part }
 import ./squad { AthleteId, Pair, Squad }
@@ -15,28 +18,113 @@ const partners_kept = 3
 // Half of a team: its two legs and the exchange between them.
 data Half { outer: AthleteId, time: Seconds }
 
+// The fastest team so far.
+data Best { runners: Lineup, time: Seconds }
+
 // Gives the open legs to athletes from `available`, none of whom may be in `fixed`. Returns none if
 // there are too few.
 pub fn fastest(team: Squad, fixed: Lineup, available: [AthleteId]) -> Lineup? {
-  fronts = best_halves(team, fixed, available, :first)
-  backs = best_halves(team, fixed, available, :third)
-  var best: (Seconds, Lineup)? = none
-  for second, openings in fronts {
-    for third, finishes in backs {
-      if second == third { continue }
-      exchange = exchange_part(team, Pair { giver: second, receiver: third }, :second).time
-      for front in openings {
-        for back in finishes {
-          if front.outer == third or back.outer == second or front.outer == back.outer { continue }
-          time = front.time + exchange + back.time
-          if best is some((best_time, _)) and best_time <= time { continue }
-          best = (time, Lineup { runners: [front.outer, second, third, back.outer] })
-        }
-      }
+  proved require available.all_distinct(id => id)
+
+  claim if result is some(runners) { completes(runners, fixed, available) }
+
+  // **The fastest.** If there's any way to complete the team, it finds one that's no slower.
+  claim every other: Lineup {
+    if completes(other, fixed, available) {
+      result is some(runners) and is_as_fast(team, runners, other)
     }
   }
 
-  best.map(((_, runners)) => runners)
+  fronts = best_halves(team, fixed, available, :first)
+  backs = best_halves(team, fixed, available, :third)
+  var best: Best? = none
+  for second, openings in fronts {
+    invariant is_true_best(best, team, fixed, available)
+    invariant every one, firsts in fronts {
+      _rest.has(one)
+        or every other, lasts in backs { has_tried(best, team, firsts, one, other, lasts) }
+    }
+
+    spec earlier = best
+    for third, finishes in backs {
+      invariant is_true_best(best, team, fixed, available) and is_no_worse(best, earlier)
+      invariant every other, lasts in backs {
+        _rest.has(other) or has_tried(best, team, openings, second, other, lasts)
+      }
+
+      try_ends(edit best, team, openings, second, third, finishes)
+    }
+  }
+
+  prove every other: Lineup {
+    if completes(other, fixed, available) {
+      best is some(found) and is_as_fast(team, found.runners, other)
+    }
+  } by {
+    none_is_faster(best, team, fixed, available, fronts, backs, other)
+  }
+
+  best?.runners
+}
+
+// Four different athletes, with the fixed ones on their legs and available ones on the rest.
+pub spec fn completes(runners: Lineup, fixed: Lineup, available: [AthleteId]) -> Bool {
+  [some(first), some(second), some(third), some(fourth)] = runners.runners else return false
+  choices(fixed, available, 0).has(first)
+    and choices(fixed, available, 1).has(second)
+    and choices(fixed, available, 2).has(third)
+    and choices(fixed, available, 3).has(fourth)
+    and first != second
+    and first != third
+    and first != fourth
+    and second != third
+    and second != fourth
+    and third != fourth
+}
+
+spec fn choices(fixed: Lineup, available: [AthleteId], leg: Int) -> [AthleteId] {
+  if fixed.runners.get(leg) is some(some(placed)) { [placed] } else { available }
+}
+
+pub spec fn is_as_fast(team: Squad, runners: Lineup, other: Lineup) -> Bool {
+  team_figure(team, runners) is some(own)
+    and team_figure(team, other) is some(rival)
+    and own.hundredths <= rival.hundredths
+}
+
+// Tries each first runner and each last one around the middle pair.
+fn try_ends(
+  edit best: Best?,
+  team: Squad,
+  openings: [Half],
+  second: AthleteId,
+  third: AthleteId,
+  finishes: [Half],
+) {
+  claim is_no_worse(best, old best) and has_tried(best, team, openings, second, third, finishes)
+  claim best == old best or is_made_of(best, team, openings, second, third, finishes)
+
+  if second == third { return }
+  exchange = exchange_part(team, Pair { giver: second, receiver: third }, :second).time
+  for front_at, front in openings {
+    invariant is_no_worse(best, old best)
+      and has_tried(best, team, openings[..front_at], second, third, finishes)
+    invariant best == old best or is_made_of(best, team, openings, second, third, finishes)
+
+    for back_at, back in finishes {
+      invariant is_no_worse(best, old best)
+        and has_tried(best, team, openings[..front_at], second, third, finishes)
+      invariant best == old best or is_made_of(best, team, openings, second, third, finishes)
+      invariant every tried in finishes[..back_at] {
+        is_matched(best, team, front, second, third, tried)
+      }
+
+      if front.outer == third or back.outer == second or front.outer == back.outer { continue }
+      time = front.time + exchange + back.time
+      if best is some(found) and found.time <= time { continue }
+      best = Best { time, runners: Lineup { runners: [front.outer, second, third, back.outer] } }
+    }
+  }
 }
 
 // Returns the fastest halves around the first or the third zone, for each choice of middle runner.
@@ -46,6 +134,10 @@ fn best_halves(
   available: [AthleteId],
   zone: Zone,
 ) -> Map<AthleteId, List<Half>> {
+  proved require available.all_distinct(id => id) and zone != :second
+
+  claim are_best_halves(result, team, fixed, available, zone == :first)
+
   is_front = zone == :first
   (outer_leg, middle_leg) = if is_front {
     (zone.incoming, zone.outgoing)
@@ -54,18 +146,61 @@ fn best_halves(
   }
 
   outers = candidates(fixed, available, outer_leg)
-  Map.of(candidates(fixed, available, middle_leg), middle => {
-    var halves = outers.filter(outer => outer != middle).map(outer => {
-      (giver, receiver) = if is_front { (outer, middle) } else { (middle, outer) }
-      Half { outer, time: half_time(team, Pair { giver, receiver }, zone) }
-    })
+  var best = Map<AthleteId, List<Half>>()
+  middles = candidates(fixed, available, middle_leg)
+  for at, middle in middles {
+    invariant every id: AthleteId { best.has(id) == middles[..at].has(id) }
+    invariant every id, halves in best { are_best_partners(halves, team, outers, id, is_front) }
 
-    halves.sort_by(half => half.time)
-    (middle, copy halves.first_items(partners_kept))
+    best[middle] = best_partners(team, outers, middle, zone)
+  }
+
+  best
+}
+
+fn best_partners(team: Squad, outers: [AthleteId], middle: AthleteId, zone: Zone) -> List<Half> {
+  proved require outers.all_distinct(id => id) and zone != :second
+
+  claim are_best_partners(result, team, outers, middle, zone == :first)
+
+  var halves = outers.filter(outer => outer != middle).map(outer => {
+    (giver, receiver) = if zone == :first { (outer, middle) } else { (middle, outer) }
+    Half { outer, time: half_time(team, Pair { giver, receiver }, zone) }
   })
+
+  prove halves.all_distinct(half => half.outer)
+  prove every half in halves {
+    half.outer != middle
+      and outers.has(half.outer)
+      and half.time.units == half_hundredths(team, half.outer, middle, zone == :first)
+  }
+
+  prove every outer in outers {
+    outer == middle or any half in halves { half.outer == outer }
+  }
+
+  halves.sort_by(half => half.time)
+  prove halves.all_distinct(half => half.outer)
+  prove every half in halves {
+    half.outer != middle
+      and outers.has(half.outer)
+      and half.time.units == half_hundredths(team, half.outer, middle, zone == :first)
+  }
+
+  prove every outer in outers {
+    outer == middle or any half in halves { half.outer == outer }
+  }
+
+  prove every i in 0..halves.size {
+    every j in i..halves.size { halves[i].time <= halves[j].time }
+  }
+
+  copy halves.first_items(partners_kept)
 }
 
 fn candidates(fixed: Lineup, available: [AthleteId], leg: Leg) -> List<AthleteId> {
+  claim result == choices(fixed, available, Int(leg))
+
   if fixed.runner(leg) is some(id) { [id] } else { copy available }
 }
 
