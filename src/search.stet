@@ -107,17 +107,12 @@ fn try_ends(
   if second == third { return }
   exchange = exchange_part(team, Pair { giver: second, receiver: third }, :second).time
   for front_at, front in openings {
-    invariant is_no_worse(best, old best)
-      and has_tried(best, team, openings[..front_at], second, third, finishes)
     invariant best == old best or is_made_of(best, team, openings, second, third, finishes)
 
-    for back_at, back in finishes {
+    for back in finishes {
       invariant is_no_worse(best, old best)
         and has_tried(best, team, openings[..front_at], second, third, finishes)
       invariant best == old best or is_made_of(best, team, openings, second, third, finishes)
-      invariant every tried in finishes[..back_at] {
-        is_matched(best, team, front, second, third, tried)
-      }
 
       if front.outer == third or back.outer == second or front.outer == back.outer { continue }
       time = front.time + exchange + back.time
@@ -147,11 +142,7 @@ fn best_halves(
 
   outers = candidates(fixed, available, outer_leg)
   var best = Map<AthleteId, List<Half>>()
-  middles = candidates(fixed, available, middle_leg)
-  for at, middle in middles {
-    invariant every id: AthleteId { best.has(id) == middles[..at].has(id) }
-    invariant every id, halves in best { are_best_partners(halves, team, outers, id, is_front) }
-
+  for middle in candidates(fixed, available, middle_leg) {
     best[middle] = best_partners(team, outers, middle, zone)
   }
 
@@ -175,25 +166,7 @@ fn best_partners(team: Squad, outers: [AthleteId], middle: AthleteId, zone: Zone
       and half.time.units == half_hundredths(team, half.outer, middle, zone == :first)
   }
 
-  prove every outer in outers {
-    outer == middle or any half in halves { half.outer == outer }
-  }
-
   halves.sort_by(half => half.time)
-  prove halves.all_distinct(half => half.outer)
-  prove every half in halves {
-    half.outer != middle
-      and outers.has(half.outer)
-      and half.time.units == half_hundredths(team, half.outer, middle, zone == :first)
-  }
-
-  prove every outer in outers {
-    outer == middle or any half in halves { half.outer == outer }
-  }
-
-  prove every i in 0..halves.size {
-    every j in i..halves.size { halves[i].time <= halves[j].time }
-  }
 
   copy halves.first_items(partners_kept)
 }

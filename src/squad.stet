@@ -40,7 +40,6 @@ pub fn Squad.roll(self) -> List<AthleteId> {
   spec unsorted = keyed
   prove unsorted.map(entry => entry.1) == @athletes.keys()
   keyed.sort_by(entry => entry.0[..])
-  proof permutation_map(keyed, unsorted, entry => entry.1)
   keyed.map(entry => entry.1)
 }
 

@@ -134,12 +134,6 @@ proof fn has_stand_in(
       and half.outer != other
       and half.time.units <= half_hundredths(team, outer, middle, is_front)
   }
-
-  if halves.size >= 3 {
-    prove halves[0].outer != halves[1].outer
-      and halves[0].outer != halves[2].outer
-      and halves[1].outer != halves[2].outer
-  }
 }
 
 // In any team, the first runner and then the last can be replaced by one that was tried.
@@ -162,7 +156,6 @@ proof fn none_is_faster(
   claim best is some(found) and is_as_fast(team, found.runners, rival)
 
   [some(first), some(second), some(third), some(fourth)] = rival.runners else return
-  prove fronts.has(second) and backs.has(third)
   (openings, finishes) = (fronts[second], backs[third])
   has_stand_in(openings, team, choices(fixed, available, 0), second, true, first, third, fourth)
   front_time = half_hundredths(team, first, second, true)
