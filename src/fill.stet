@@ -1,7 +1,7 @@
 // Fills a team's open legs. The search only proposes runners, and the board places them by the same
 // rules as it does the coach's.
-import ./board { Board }
-import ./lineup { Leg }
+import ./board { Board, able_reserves, can_run, only_runners_differ }
+import ./lineup { Leg, Lineup }
 import ./race { Spot }
 import ./search
 
@@ -11,6 +11,9 @@ pub data TooFew { needed: Size, available: Size }
 pub fn fill_team(edit meet: Board, race_at: Size, team: Size) {
   require race_at < meet.races.size and team < meet.races[race_at].teams.size
 
+  // **It gives up only when it must,** which is when too few reserves can run.
+  spec open = (old meet).races[race_at].teams[team].open_legs()
+  claim fails == (able_reserves(old meet, race_at) < open)
   claim if fails { identical(meet, old meet) }
   claim if succeeds {
     every leg in 0..4 { meet.races[race_at].teams[team].runners[leg] is not none }
@@ -19,14 +22,35 @@ pub fn fill_team(edit meet: Board, race_at: Size, team: Size) {
   // **The coach decides.** Everyone who had a leg, in any race, still has it.
   claim keeps_every_leg(old meet, meet)
 
+  // **Nothing else changes:** no other team's open leg, no time, and nobody's sitting out.
+  claim only_team_differs(old meet, meet, race_at, team)
+
+  // **The fastest team** that could be made from the runners who were placed and those who can run.
+  claim if succeeds {
+    could_fill(old meet, race_at, team, meet.races[race_at].teams[team])
+  }
+
+  claim every other: Lineup {
+    if could_fill(old meet, race_at, team, other) {
+      succeeds and search.is_as_fast(meet.squad, meet.races[race_at].teams[team], other)
+    }
+  }
+
   fixed = meet.races[race_at].teams[team]
   available = meet.available(race_at)
+  prove every other: Lineup {
+    could_fill(meet, race_at, team, other) == search.completes(other, fixed, available)
+  }
+
   proposed = search.fastest(meet.squad, fixed, available)
     else fail TooFew { needed: fixed.open_legs(), available: available.size }
 
   for at, leg in Leg.all {
-    invariant keeps_every_leg(old meet, meet)
-    invariant every done in 0..at { meet.races[race_at].teams[team].runners[done] is not none }
+    invariant only_team_differs(old meet, meet, race_at, team)
+    invariant every each in 0..4 {
+      meet.races[race_at].teams[team].runners[each]
+        == if each < at { proposed.runners[each] } else { fixed.runners[each] }
+    }
 
     if fixed.runner(leg) is not none { continue }
     id = proposed.runner(leg) else panic("the search fills every leg")
@@ -45,5 +69,28 @@ spec fn keeps_every_leg(before: Board, after: Board) -> Bool {
             or after.races[race_at].teams[team].runners[leg] == earlier.runners[leg]
         }
       }
+  }
+}
+
+spec fn only_team_differs(before: Board, after: Board, race_at: Size, team: Size) -> Bool {
+  race_at < before.races.size
+    and only_runners_differ(before, after, race_at)
+    and every other, runners in before.races[race_at].teams {
+      other == team or after.races[race_at].teams[other] == runners
+    }
+}
+
+// The runners are four different athletes: the team's own on their legs, and on each open leg a
+// reserve who can run.
+pub spec fn could_fill(meet: Board, race_at: Size, team: Int, runners: Lineup) -> Bool {
+  fixed = meet.races.get(race_at)?.teams.get(team) else return false
+  every leg in 0..4 {
+    runners.runners[leg] is some(id)
+      and (if fixed.runners[leg] is some(placed) {
+        id == placed
+      } else {
+        can_run(meet, race_at, id)
+      })
+      and every other in 0..leg { runners.runners[other] != id }
   }
 }

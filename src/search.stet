@@ -24,8 +24,9 @@ data Best { runners: Lineup, time: Seconds }
 // Gives the open legs to athletes from `available`, none of whom may be in `fixed`. Returns none if
 // there are too few.
 pub fn fastest(team: Squad, fixed: Lineup, available: [AthleteId]) -> Lineup? {
-  proved require available.all_distinct(id => id)
+  proved require are_apart(fixed, available)
 
+  claim (result is none) == (available.size < fixed.open_legs())
   claim if result is some(runners) { completes(runners, fixed, available) }
 
   // **The fastest.** If there's any way to complete the team, it finds one that's no slower.
@@ -64,7 +65,21 @@ pub fn fastest(team: Squad, fixed: Lineup, available: [AthleteId]) -> Lineup? {
     none_is_faster(best, team, fixed, available, fronts, backs, other)
   }
 
+  proof enough_can_complete(fixed, available)
+  prove best is none or available.size >= fixed.open_legs() by {
+    if best is some(found) { too_few_cannot_complete(found.runners, fixed, available) }
+  }
+
   best?.runners
+}
+
+// Nobody is listed twice, whether on a leg or as available.
+pub spec fn are_apart(fixed: Lineup, available: [AthleteId]) -> Bool {
+  available.all_distinct(id => id) and every leg in 0..4 {
+    if fixed.runners[leg] is some(id) {
+      not available.has(id) and every other in 0..leg { fixed.runners[other] != id }
+    }
+  }
 }
 
 // Four different athletes, with the fixed ones on their legs and available ones on the rest.

@@ -180,3 +180,30 @@ proof fn none_is_faster(
     }
   }
 }
+
+proof fn enough_can_complete(fixed: Lineup, available: [AthleteId]) {
+  require are_apart(fixed, available)
+
+  claim if available.size >= fixed.open_legs() {
+    completes(in_order(fixed, available), fixed, available)
+  }
+}
+
+// Gives the open legs to the first who are available.
+spec fn in_order(fixed: Lineup, available: [AthleteId]) -> Lineup {
+  [first, second, third, fourth] = fixed.runners
+  Lineup {
+    runners: [
+      first else available.get(0),
+      second else available.get(Int(first is none)),
+      third else available.get(Int(first is none) + Int(second is none)),
+      fourth else available.get(Int(first is none) + Int(second is none) + Int(third is none)),
+    ],
+  }
+}
+
+proof fn too_few_cannot_complete(runners: Lineup, fixed: Lineup, available: [AthleteId]) {
+  require completes(runners, fixed, available)
+
+  claim available.size >= fixed.open_legs()
+}
