@@ -32,6 +32,14 @@ pub spec fn only_runners_differ(before: Board, after: Board, race_at: Size) -> B
     }
 }
 
+pub spec fn only_team_differs(before: Board, after: Board, race_at: Size, team: Size) -> Bool {
+  race_at < before.races.size
+    and only_runners_differ(before, after, race_at)
+    and every other, runners in before.races[race_at].teams {
+      other == team or after.races[race_at].teams[other] == runners
+    }
+}
+
 // Whether the rules let this athlete be given a leg in the race.
 pub spec fn can_run(meet: Board, race_at: Size, id: AthleteId) -> Bool {
   runner = meet.squad.athletes.get(id) else return false
@@ -39,6 +47,18 @@ pub spec fn can_run(meet: Board, race_at: Size, id: AthleteId) -> Bool {
   not entered.has(id)
     and not entered.sitting_out.has(id)
     and runner.other_events + meet.races.count(each => each.has(id)) < runner.event_limit
+}
+
+// For someone who had no leg in the race, a change of its runners matters only if it gives them
+// one.
+pub proof fn can_still_run(before: Board, after: Board, race_at: Size) {
+  require race_at < before.races.size and only_runners_differ(before, after, race_at)
+
+  claim every id: AthleteId {
+    before.races[race_at].has(id)
+      or can_run(after, race_at, id)
+        == (can_run(before, race_at, id) and not after.races[race_at].has(id))
+  }
 }
 
 pub spec fn able_reserves(meet: Board, race_at: Size) -> Int {
@@ -119,7 +139,17 @@ pub fn Board.remove_team(edit self, race_at: Size, team: Size) { @races[race_at]
 
 // Gives a reserve the leg. Whoever had it becomes a reserve.
 pub fn Board.place(edit self, race_at: Size, spot: Spot, id: AthleteId) {
+  claim succeeds == can_run(old self, race_at, id)
   claim if succeeds { @races[race_at].runner(spot) == id }
+  claim only_team_differs(old self, self, race_at, spot.team)
+  claim if succeeds {
+    every leg in 0..4 {
+      leg == Int(spot.leg)
+        or @races[race_at].teams[spot.team].runners[leg]
+          == (old @races)[race_at].teams[spot.team].runners[leg]
+    }
+  }
+
   claim if fails { identical(self, old self) }
 
   if @obstacle(race_at, id) is some(obstacle) {

@@ -1,9 +1,10 @@
 // Fills a team's open legs. The search only proposes runners, and the board places them by the same
 // rules as it does the coach's.
-import ./board { Board, able_reserves, can_run, only_runners_differ }
+import ./board { Board, able_reserves, can_run, only_team_differs }
 import ./lineup { Leg, Lineup }
 import ./race { Spot }
 import ./search
+import ./squad { AthleteId }
 
 pub data TooFew { needed: Size, available: Size }
 
@@ -13,6 +14,7 @@ pub fn fill_team(edit meet: Board, race_at: Size, team: Size) {
 
   // **It gives up only when it must,** which is when too few reserves can run.
   spec open = (old meet).races[race_at].teams[team].open_legs()
+  claim never panics
   claim fails == (able_reserves(old meet, race_at) < open)
   claim if fails { identical(meet, old meet) }
   claim if succeeds {
@@ -38,13 +40,21 @@ pub fn fill_team(edit meet: Board, race_at: Size, team: Size) {
 
   fixed = meet.races[race_at].teams[team]
   available = meet.available(race_at)
-  prove every other: Lineup {
-    could_fill(meet, race_at, team, other) == search.completes(other, fixed, available)
-  }
-
+  proof is_same_task(meet, race_at, team, available)
   proposed = search.fastest(meet.squad, fixed, available)
     else fail TooFew { needed: fixed.open_legs(), available: available.size }
 
+  place_all(edit meet, race_at, team, proposed)
+}
+
+fn place_all(edit meet: Board, race_at: Size, team: Size, proposed: Lineup) {
+  proved require could_fill(meet, race_at, team, proposed)
+
+  claim never panics
+  claim only_team_differs(old meet, meet, race_at, team)
+  claim meet.races[race_at].teams[team] == proposed
+
+  fixed = meet.races[race_at].teams[team]
   for at, leg in Leg.all {
     invariant only_team_differs(old meet, meet, race_at, team)
     invariant every each in 0..4 {
@@ -54,6 +64,13 @@ pub fn fill_team(edit meet: Board, race_at: Size, team: Size) {
 
     if fixed.runner(leg) is not none { continue }
     id = proposed.runner(leg) else panic("the search fills every leg")
+    proof board.can_still_run(old meet, meet, race_at)
+    prove can_run(old meet, race_at, id)
+    prove not meet.races[race_at].has(id)
+    prove can_run(meet, race_at, id)
+    prove race_at < meet.races.size
+      and team < meet.races[race_at].teams.size
+      and meet.squad.athletes.has(id)
     meet.place(race_at, Spot { team, leg }, id) catch _ {
       panic("the search uses each available athlete at most once")
     }
@@ -72,14 +89,6 @@ spec fn keeps_every_leg(before: Board, after: Board) -> Bool {
   }
 }
 
-spec fn only_team_differs(before: Board, after: Board, race_at: Size, team: Size) -> Bool {
-  race_at < before.races.size
-    and only_runners_differ(before, after, race_at)
-    and every other, runners in before.races[race_at].teams {
-      other == team or after.races[race_at].teams[other] == runners
-    }
-}
-
 // The runners are four different athletes: the team's own on their legs, and on each open leg a
 // reserve who can run.
 pub spec fn could_fill(meet: Board, race_at: Size, team: Int, runners: Lineup) -> Bool {
@@ -92,5 +101,18 @@ pub spec fn could_fill(meet: Board, race_at: Size, team: Int, runners: Lineup) -
         can_run(meet, race_at, id)
       })
       and every other in 0..leg { runners.runners[other] != id }
+  }
+}
+
+// The teams that the search chooses among are just those that the rules allow.
+proof fn is_same_task(meet: Board, race_at: Size, team: Size, available: [AthleteId]) {
+  require race_at < meet.races.size and team < meet.races[race_at].teams.size
+  require available.all_distinct(id => id)
+  require every id: AthleteId { available.has(id) == can_run(meet, race_at, id) }
+
+  spec fixed = meet.races[race_at].teams[team]
+  claim search.are_apart(fixed, available) and search.are_in(meet.squad, fixed, available)
+  claim every other: Lineup {
+    could_fill(meet, race_at, team, other) == search.completes(other, fixed, available)
   }
 }

@@ -16,7 +16,10 @@ import ./squad { AthleteId, Pair, Squad }
 const partners_kept = 3
 
 // Half of a team: its two legs and the exchange between them.
-data Half { outer: AthleteId, time: Seconds }
+data Half { outer: AthleteId, time: HalfTime }
+
+// The ranges of the times that can be entered keep a half well inside this, so no sum overflows.
+type HalfTime = Seconds where -1000 <= it <= 1000
 
 // The fastest team so far.
 data Best { runners: Lineup, time: Seconds }
@@ -24,8 +27,9 @@ data Best { runners: Lineup, time: Seconds }
 // Gives the open legs to athletes from `available`, none of whom may be in `fixed`. Returns none if
 // there are too few.
 pub fn fastest(team: Squad, fixed: Lineup, available: [AthleteId]) -> Lineup? {
-  proved require are_apart(fixed, available)
+  proved require are_apart(fixed, available) and are_in(team, fixed, available)
 
+  claim never panics
   claim (result is none) == (available.size < fixed.open_legs())
   claim if result is some(runners) { completes(runners, fixed, available) }
 
@@ -53,6 +57,7 @@ pub fn fastest(team: Squad, fixed: Lineup, available: [AthleteId]) -> Lineup? {
         _rest.has(other) or has_tried(best, team, openings, second, other, lasts)
       }
 
+      prove team.athletes.has(second) and team.athletes.has(third)
       try_ends(edit best, team, openings, second, third, finishes)
     }
   }
@@ -71,6 +76,12 @@ pub fn fastest(team: Squad, fixed: Lineup, available: [AthleteId]) -> Lineup? {
   }
 
   best?.runners
+}
+
+pub spec fn are_in(team: Squad, fixed: Lineup, available: [AthleteId]) -> Bool {
+  (every id in available { team.athletes.has(id) }) and every leg in 0..4 {
+    if fixed.runners[leg] is some(id) { team.athletes.has(id) }
+  }
 }
 
 // Nobody is listed twice, whether on a leg or as available.
@@ -116,6 +127,9 @@ fn try_ends(
   third: AthleteId,
   finishes: [Half],
 ) {
+  proved require team.athletes.has(second) and team.athletes.has(third)
+
+  claim never panics
   claim is_no_worse(best, old best) and has_tried(best, team, openings, second, third, finishes)
   claim best == old best or is_made_of(best, team, openings, second, third, finishes)
 
@@ -145,7 +159,9 @@ fn best_halves(
   zone: Zone,
 ) -> Map<AthleteId, List<Half>> {
   proved require available.all_distinct(id => id) and zone != :second
+  proved require are_in(team, fixed, available)
 
+  claim never panics
   claim are_best_halves(result, team, fixed, available, zone == :first)
 
   is_front = zone == :first
@@ -166,7 +182,9 @@ fn best_halves(
 
 fn best_partners(team: Squad, outers: [AthleteId], middle: AthleteId, zone: Zone) -> List<Half> {
   proved require outers.all_distinct(id => id) and zone != :second
+  proved require team.athletes.has(middle) and every id in outers { team.athletes.has(id) }
 
+  claim never panics
   claim are_best_partners(result, team, outers, middle, zone == :first)
 
   var halves = outers.filter(outer => outer != middle).map(outer => {
@@ -192,7 +210,7 @@ fn candidates(fixed: Lineup, available: [AthleteId], leg: Leg) -> List<AthleteId
   if fixed.runner(leg) is some(id) { [id] } else { copy available }
 }
 
-fn half_time(team: Squad, pair: Pair, zone: Zone) -> Seconds {
+fn half_time(team: Squad, pair: Pair, zone: Zone) -> HalfTime {
   run_part(team.athlete(pair.giver), zone.incoming.run).time
     + exchange_part(team, pair, zone).time
     + run_part(team.athlete(pair.receiver), zone.outgoing.run).time
