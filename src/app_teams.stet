@@ -110,12 +110,17 @@ pub fn App.preview(self, move: Move) -> Notice {
 fn refusal(refused: Refused) -> Text { "{refused.name} {refused.obstacle.reason}." }
 
 pub fn App.fill_team(edit self) {
+  spec at = old @cursor
+  claim fill.are_filled(old @board, @board, at.race_at, at.team, at.team + 1)
+
   if @lineup().open_legs() == 0 { return @tell("{team_name(@cursor.team)} has no open legs.") }
   @fill_teams(@cursor.team, @cursor.team + 1)
 }
 
 // Each team has its pick before the next, so Team A is as fast as it can be.
 pub fn App.fill_race(edit self) {
+  claim fill.are_filled(old @board, @board, old @cursor.race_at, 0, (old self).race().teams.size)
+
   if @race().teams.all(team => team.open_legs() == 0) {
     return @tell("This race has no open legs.")
   }
@@ -123,26 +128,29 @@ pub fn App.fill_race(edit self) {
   @fill_teams(0, @race().teams.size)
 }
 
-// A team that can't be completed is left as it is, and the first such team is reported.
 fn App.fill_teams(edit self, first: Size, end: Size) {
+  spec at = old @cursor.race_at
+  claim fill.are_filled(old @board, @board, at, first, end)
+  claim if @notice is some(:filled(changes, _)) {
+    moves.is_effect(changes, @board.squad, (old @board).races[at].teams, @board.races[at].teams)
+  } else {
+    identical(@board, old @board)
+  }
+
   race_at = @cursor.race_at
   before = copy @board
-  var shortage: Text? = none
-  @change(
-    (edit next) => for team in first..end {
-      fill.fill_team(edit next, race_at, team) catch few {
-        open = few.needed.with_noun("open leg", "open legs")
-        able = few.available.with_noun("reserve", "reserves")
-        if shortage is none {
-          shortage = "{team_name(team)} has {open}, and {able} can run."
-        }
-      }
-    }
-  )
-
+  var short: fill.Shortage? = none
+  @change((edit next) => short = fill.fill_teams(edit next, race_at, first, end))
+  shortage = short.map(found => shortage_text(found))
   changes = moves.effect(before, @board, race_at)
   if changes.is_empty() and shortage is some(message) { return @warn(message) }
   @notice = :filled(changes, shortage)
+}
+
+fn shortage_text(shortage: fill.Shortage) -> Text {
+  open = shortage.few.needed.with_noun("open leg", "open legs")
+  able = shortage.few.available.with_noun("reserve", "reserves")
+  "{team_name(shortage.team)} has {open}, and {able} can run."
 }
 
 pub fn App.toggle_sitting_out(edit self, id: AthleteId) {

@@ -1,12 +1,130 @@
 // Fills a team's open legs. The search only proposes runners, and the board places them by the same
 // rules as it does the coach's.
-import ./board { Board, able_reserves, can_run, only_team_differs }
+import ./board { Board, able_reserves, can_run, only_runners_differ, only_team_differs }
 import ./lineup { Leg, Lineup }
 import ./race { Spot }
 import ./search
 import ./squad { AthleteId }
 
 pub data TooFew { needed: Size, available: Size }
+pub data Shortage { team: Size, few: TooFew }
+
+// Fills the teams from `first` up to `end`, in turn. One that can't be completed is left as it is,
+// and the first such team is returned.
+pub fn fill_teams(edit meet: Board, race_at: Size, first: Size, end: Size) -> Shortage? {
+  require race_at < meet.races.size and first <= end <= meet.races[race_at].teams.size
+
+  claim are_filled(old meet, meet, race_at, first, end)
+  claim result?.team
+    == range_list(first, end).first_where(team => meet.races[race_at].teams[team].runners.has(none))
+
+  var shortage: Shortage? = none
+  for team in first..end {
+    invariant are_filled(old meet, meet, race_at, first, team)
+    invariant shortage?.team == range_list(first, team)
+      .first_where(done => meet.races[race_at].teams[done].runners.has(none))
+
+    spec earlier = meet
+    fill_team(edit meet, race_at, team) catch few {
+      if shortage is none { shortage = Shortage { team, few } }
+    }
+
+    proof next_is_filled(old meet, earlier, meet, race_at, first, team)
+  }
+
+  shortage
+}
+
+// Each team from `first` up to `end` has had its pick, and nothing else has changed.
+pub spec fn are_filled(before: Board, after: Board, race_at: Size, first: Int, end: Int) -> Bool {
+  race_at < before.races.size
+    and only_runners_differ(before, after, race_at)
+    and every team, runners in after.races[race_at].teams {
+      if first <= team < end {
+        had_its_pick(before, race_at, team, after.races[race_at].teams)
+      } else {
+        runners == before.races[race_at].teams[team]
+      }
+    }
+}
+
+// **Each in turn.** The team is as it was or is filled by the rules. If it could be completed
+// without the runners of the teams before it, then it's complete, and no such way is faster.
+spec fn had_its_pick(before: Board, race_at: Size, team: Int, teams: [Lineup]) -> Bool {
+  opaque
+  runners = teams.get(team) else return false
+  (before.races.get(race_at)?.teams.get(team) == runners
+      or could_fill(before, race_at, team, runners))
+    and every other: Lineup {
+      if could_fill(before, race_at, team, other) and shares_nobody(other, teams[..team]) {
+        search.is_as_fast(before.squad, runners, other)
+      }
+    }
+}
+
+spec fn shares_nobody(runners: Lineup, teams: [Lineup]) -> Bool {
+  every other in teams {
+    every leg in 0..4 {
+      every other_leg in 0..4 { runners.runners[leg] != other.runners[other_leg] }
+    }
+  }
+}
+
+proof fn next_is_filled(
+  start: Board,
+  before: Board,
+  after: Board,
+  race_at: Size,
+  first: Size,
+  team: Size,
+) {
+  require are_filled(start, before, race_at, first, team)
+    and first <= team < start.races[race_at].teams.size
+  require only_team_differs(before, after, race_at, team)
+  require after.races[race_at].teams[team] == before.races[race_at].teams[team]
+    or could_fill(before, race_at, team, after.races[race_at].teams[team])
+  require every other: Lineup {
+    if could_fill(before, race_at, team, other) {
+      search.is_as_fast(after.squad, after.races[race_at].teams[team], other)
+    }
+  }
+
+  claim are_filled(start, after, race_at, first, team + 1)
+
+  (at_start, was, now) = (start.races[race_at], before.races[race_at], after.races[race_at])
+  board.can_still_run(start, before, race_at)
+  prove every each in 0..was.teams.size {
+    every leg in 0..4 {
+      at_start.teams[each].runners[leg] is none
+        or was.teams[each].runners[leg] == at_start.teams[each].runners[leg]
+    }
+  }
+
+  prove every id: AthleteId {
+    if at_start.has(id) { was.has(id) }
+  }
+
+  prove every id: AthleteId {
+    can_run(before, race_at, id) == (can_run(start, race_at, id) and not was.has(id))
+  }
+
+  prove every other: Lineup {
+    if could_fill(before, race_at, team, other) { could_fill(start, race_at, team, other) }
+  }
+
+  prove now.teams[..team] == was.teams[..team]
+  prove every other: Lineup {
+    if could_fill(start, race_at, team, other) and shares_nobody(other, was.teams[..team]) {
+      could_fill(before, race_at, team, other)
+    }
+  }
+
+  prove had_its_pick(start, race_at, team, now.teams)
+  prove every done in first..team { had_its_pick(start, race_at, done, now.teams) } by {
+    prove now.teams[..done] == was.teams[..done]
+    prove had_its_pick(start, race_at, done, was.teams)
+  }
+}
 
 // It fills all of the open legs or none, since a part of a team has no time to be judged by.
 pub fn fill_team(edit meet: Board, race_at: Size, team: Size) {

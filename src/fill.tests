@@ -36,6 +36,19 @@ test "F fills the teams in order, and says where it ran out" {
   expect names(coach.state.board, 0, 1) == "- - - -"
 }
 
+test "F passes over a team that it can't complete, and fills a later one that it can" {
+  var meet = samples.one_team()
+  meet.add_team(0)
+  for leg in [Leg.first, :second, :third] {
+    meet.swap(0, Spot { team: 0, leg }, Spot { team: 1, leg })
+  }
+
+  var coach = Driver.at_teams(meet)
+  expect coach.press("F").contains("Team A has 3 open legs, and 2 reserves can run.")
+  expect names(coach.state.board, 0, 0) == "- - - Dee"
+  expect names(coach.state.board, 0, 1) == "Ann Bev Cas Eve"
+}
+
 test "a fill that runs out still reports the teams that it filled" {
   var coach = Driver.at_teams(samples.empty_teams())
   shortage = "Team B has 4 open legs, and 2 reserves can run."
