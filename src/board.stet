@@ -4,7 +4,7 @@ import ./race { Race, Spot }
 import ./squad { AthleteId, Pair, Squad }
 
 pub type Board { pub readonly squad: Squad = Squad.new(), pub readonly races: List<Race> = [] }
-  // Whoever has a leg is in the squad.
+  // Whoever has a leg or sits a race out is in the squad.
   claim every entered in @races { runners_are_in(entered, @squad) }
 
   // **Event limits.** Nobody's relays and other events add up to more than their limit.
@@ -14,7 +14,7 @@ pub type Board { pub readonly squad: Squad = Squad.new(), pub readonly races: Li
 
 spec fn runners_are_in(entered: Race, team: Squad) -> Bool {
   every id: AthleteId {
-    if entered.has(id) { team.athletes.has(id) }
+    if entered.has(id) or entered.sitting_out.has(id) { team.athletes.has(id) }
   }
 }
 
@@ -119,7 +119,12 @@ pub fn Board.update_athlete(edit self, id: AthleteId, take changed: Athlete) {
 
 // Their legs become open.
 pub fn Board.remove_athlete(edit self, id: AthleteId) {
-  for edit entered in @races { entered.withdraw(id) }
+  for at, edit entered in @races {
+    invariant every done in @races[..at] { not done.has(id) and not done.sitting_out.has(id) }
+
+    entered.withdraw(id)
+  }
+
   @squad.remove(id)
 }
 

@@ -21,6 +21,8 @@ SavedBoard is Json { is_saved = true }
 pub data Invalid { reason: Text }
 
 pub fn encode(meet: Board) -> Text {
+  claim never panics
+
   team = meet.squad
   saved = SavedBoard {
     athletes: team.athletes.values(),

@@ -16,6 +16,13 @@ import ./view
 // A board that can't be read is never overwritten.
 claim before meet_folder.save_board(_, _) { meet_folder.load_board returned _ }
 
+claim never uses files except [
+  meet_folder.lock,
+  meet_folder.load_board,
+  meet_folder.save_board,
+  meet_folder.save_cards,
+]
+
 // Places runners in relay teams. The meet is saved in FOLDER, or in ./meet if none is given.
 data Options { folder: cli.File? }
 

@@ -110,6 +110,18 @@ test "a file that isn't a board is left alone" with scenarios {
   })
 }
 
+test "a board that can't be opened isn't taken for an empty one" with scenarios {
+  scenarios.run(main, autostart: false, () => {
+    saved = board_file.encode(samples.one_team())
+    write_file("meet/board.json", saved)
+    main_host().edit_disk(disk => disk.denied = ["meet/board.json"])
+    result = run_command("")
+    expect result.exit_code == 1 and result.stderr.contains("can't read the board")
+    main_host().edit_disk(disk => disk.denied = [])
+    expect read_file("meet/board.json") == saved
+  })
+}
+
 test "a full disk is reported until a save works" with scenarios {
   scenarios.run(main, autostart: false, () => {
     program = launch()

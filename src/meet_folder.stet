@@ -20,6 +20,13 @@ pub fn lock(folder: Path) -> io.Lock {
 }
 
 pub fn load_board(folder: Path) -> Board {
+  claim never uses files except [files.read]
+
+  // It starts an empty board only if there's no file, and not if the file can't be read.
+  claim if succeeds {
+    (board_file.decode returned _) or (io.read failed io.Error { reason: :missing, .. })
+  }
+
   bytes = io.read("{folder}/board.json") catch e {
     if e.reason is :missing { return Board.new() }
     fail CantOpen { message: "can't read the board: {e}" }

@@ -77,6 +77,9 @@ pub fn Race.set_sitting_out(edit self, id: AthleteId, is_out: Bool) {
 
 pub fn Race.withdraw(edit self, id: AthleteId) {
   claim every other: AthleteId { @has(other) == (other != id and (old self).has(other)) }
+  claim every other: AthleteId {
+    @sitting_out.has(other) == (other != id and (old @sitting_out).has(other))
+  }
 
   @teams = @teams.map(team => team.without(id))
   _ = @sitting_out.swap_remove(id)

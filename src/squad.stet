@@ -14,6 +14,20 @@ pub type Squad {
 }
   claim every id, _ in @athletes { Int(id) < @next_id }
 
+  // An exchange is between two of the squad. Any other couldn't be saved and read back.
+  claim every pair, _ in @zone_times {
+    @athletes.has(pair.giver) and @athletes.has(pair.receiver) and pair.giver != pair.receiver
+  }
+
+  // The file refers to athletes by name, so no two may share one, whatever its case.
+  claim every id, one in @athletes {
+    every other_id, other in @athletes {
+      if unicode.name_key(one.name) returns key and unicode.name_key(other.name) returns other_key {
+        id == other_id or key != other_key
+      }
+    }
+  }
+
 pub data NameTaken { name: Text }
 
 pub fn Squad.new() -> Squad { Squad {} }
