@@ -17,8 +17,21 @@ fn check_lines(lines: [Text], meet: Board, runners: Lineup) {
     [some(giver), some(receiver)] = runners.runners[zone..zone + 2] else continue
     is_timed = meet.squad.zone_times.has(Pair { giver, receiver })
     expect words[2 * zone + 1].has("estimate") == not is_timed
-    if not is_timed and not runners.runners.has(none) { expect words[7].has("estimate") }
   }
+
+  for leg, on in runners.runners {
+    runner = meet.squad.athlete(on else continue)
+    timed: athlete.RunTime? = [runner.start, runner.straight, runner.bend, runner.straight][leg]
+    [.., label, time] = words[2 * leg] else panic("a leg has a label and a time")
+    if timed is some(taken) {
+      expect label == "timed" and time == taken.text()
+    } else {
+      expect label == "estimate"
+    }
+  }
+
+  has_estimate = words[..7].any(line => line.has("estimate"))
+  expect words[7].has("estimate") == (has_estimate and not runners.runners.has(none))
 
   hundredths = words.map(line => line[line.size - 1].replace(".", "").to_int())
   if runners.runners.has(none) {
@@ -60,6 +73,7 @@ fn check_entries(meet: Board) {
   for id, runner in meet.squad.athletes {
     legs = meet.races.map(entered => entered.teams.sum(team => team.runners.count(on => on == id)))
     expect legs.all(count => count <= 1) and legs.sum() + runner.other_events <= runner.event_limit
+    for at, entered in meet.races { expect legs[at] == 0 or not entered.sitting_out.has(id) }
   }
 }
 
@@ -112,6 +126,38 @@ test "whatever is pressed, the rules hold and all of it can be undone" (
   expect board_file.encode(board_file.decode(saved)) == saved
   while not coach.state.history.is_empty() { coach.state.undo() }
   expect coach.state.board == start
+}
+
+test "the keys that move and fill leave the times and who sits out alone" (
+  seed: u64,
+  choices: [u8; 20],
+) {
+  keys = [up, down, left, right, page_down, "]", "\r", "\r", "r", "f", "F"]
+  start = samples.random_meet(seed)
+  var coach = Driver.at_teams(start)
+  for choice in choices {
+    _ = coach.press(keys[choice % keys.size])
+    if coach.state.form is not none { _ = coach.press(escape) }
+  }
+
+  meet = coach.state.board
+  expect meet.squad == start.squad
+  for at, entered in meet.races { expect entered.sitting_out == start.races[at].sitting_out }
+}
+
+test "a team whose parts are all timed has no label, until a leg is an estimate" {
+  var meet = samples.one_team()
+  for (giver, receiver) in [("Bev", "Cas"), ("Cas", "Dee")] {
+    meet.set_zone_time(samples.pair_of(meet, giver, receiver), 4)
+  }
+
+  id = samples.id_of(meet, "Cas")
+  bend: athlete.RunTime? = each(13.11, none)
+  meet.update_athlete(id, athlete.Athlete { ..meet.squad.athlete(id), bend })
+  var coach = Driver.at_teams(meet)
+  expect coach.press("").contains("Predicted estimate") == (bend is none)
+  expect check_screen(edit coach) == 1
+  check_cards(meet)
 }
 
 test "a window of any size shows a team whole or not at all" (columns: u8, rows: u8) {
