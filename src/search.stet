@@ -136,8 +136,6 @@ fn try_ends(
   if second == third { return }
   exchange = exchange_part(team, Pair { giver: second, receiver: third }, :second).time
   for front_at, front in openings {
-    invariant best == old best or is_made_of(best, team, openings, second, third, finishes)
-
     for back in finishes {
       invariant is_no_worse(best, old best)
         and has_tried(best, team, openings[..front_at], second, third, finishes)
