@@ -13,6 +13,8 @@ None.
 7. Wherever a team's predicted time appears, it's whole, and it's labeled as an estimate just when
    one of its own parts is.
 8. I can read what a move does to both teams before I make it.
+9. Someone who sits a race out never has a leg in it.
+10. A move or a fill keeps the times that I entered, and who sits out.
 
 ## Other rules
 - The only relay is the 4 x 100 m.
@@ -25,7 +27,7 @@ None.
   coach enters for them. Being a reserve doesn't count.
 - The coach can't break a limit by hand. The rules for suggested teams hold for every team.
 - There are no age classes or sexes. Everyone is a reserve for every race, until the coach has them
-  sit that race out.
+  sit that race out. Someone who has a leg has to be taken off it first.
 - A time for 100 m is from 5 to 60 seconds, and one in the zone from 1 to 20, so that a misplaced
   point is caught. A third decimal place is refused, and not rounded.
 - Two athletes can't share a name, whatever its case.
@@ -35,7 +37,7 @@ None.
   complete, after the old time if there was one. The athlete's name is shortened to make room.
 - A fill's report gives as many teams as fit the window, in order, and says how many more there are.
   If a team couldn't be completed, the reason follows, and is the first to be given room.
-- A team with too few reserves to complete it isn't partly filled.
+- A team with too few reserves to complete it isn't partly filled, and `F` goes on to the next.
 - `F` makes Team A as fast as it can be, then Team B, and doesn't keep anyone back for another race.
   So fill the race that matters most first.
 - A card's pairs to drill are those that never practiced, then those that lose more than 0.20, the

@@ -62,23 +62,61 @@ hundredth. A very good one gains time. The baton is in the right hand on legs 1 
 left on 2 and 4.
 
 ## What's proved
+These hold for a meet of any size. A proof about a result covers the calls that return, and doesn't
+rule out a panic unless it says so.
+
+**Every board,** whether filled, arranged by hand or read from a file:
+- Nobody has two legs in one race, or is in more events than their limit.
+- Someone who sits a race out has no leg in it.
+- No two athletes share a name, and every leg, exchange and sitting out is of someone in the squad.
+
+**Predictions**
 - A team has a predicted time just when all four legs have runners, and it's exactly the sum of its
   seven parts.
-- An exchange's part is marked as an estimate just when that giver and receiver have no time.
-- A team's time is marked as an estimate just when one of its own parts is.
-- No board, whether filled, arranged by hand or read from a file, has anyone on two legs of one race
-  or in more events than their limit.
-- Filling a team never moves anyone who has a leg. It fills all of that team's open legs, or changes
-  nothing.
-- The board is never saved unless loading it succeeded.
+- Each part has the size given above, and is an estimate just when you haven't timed that run or
+  that pair. A team's time is an estimate just when one of its own parts is.
+- A team's eight lines spell out those figures and labels, with each leg's runner. So does the time
+  beside a reserve. When a team is drawn, the terminal library is given all eight of its lines, with
+  each label and figure. The proof stops there.
+- For each team with a runner, a card has those eight rows, and each row that has a time ends in its
+  label and all of that time.
+- The pairs picked for drilling are just those that are untimed or lose more than 0.20.
+
+**Moves**
+- A move changes just the legs that it names. It keeps the athletes, their times, the exchanges, who
+  sits out and the other races.
+- It's refused only for a reserve who can't run, and then the board stays as it was.
+- A move's preview and its report have the same teams and times: each team that it changes and leaves
+  complete, with its new time and any old one. A fill's report has the teams that it filled.
+- The line below the board spells out those teams in order, until the next wouldn't fit. Each time
+  is whole, and is followed by "est" just when it's an estimate.
+
+**Fills**
+- Filling a team fills all of its open legs whenever enough reserves can run, and otherwise changes
+  nothing. It can't panic.
+- No other way to fill those legs with reserves who can run has a faster predicted time.
+- It changes only that team's open legs, so it keeps everyone's leg, your times and who sits out.
+- `F` does that for each team in turn, from the reserves that the teams before it left.
+
+**The file**
+- The board is never saved unless loading it succeeded, which means that board.json was read and
+  accepted, or wasn't there.
+- Any board can be turned into the file's text without a panic.
 
 ## What's only tested
-- That the screen and the cards print those parts, totals and labels. Tests add up the printed
-  figures after random keys and at random window sizes.
-- That the line below the board gives the right teams' times, each whole and with its own label.
-  Tests read it after random moves and fills, at random widths, and around dialogs.
-- The size of each part, which legs are estimates, and which pairs are to be drilled.
-- That a filled team is the fastest possible and leaves out those who sit out. It's compared with
-  trying every team. Each runner it suggests is also checked at run time, as the coach's are.
-- The forms, moves and undo, and saving and loading, with signals, power cuts and a full disk.
+- That each key asks for the right move or fill, and that Enter makes the move that was previewed.
+- What the terminal finally shows: which teams are on the page and under which heading, and that no
+  narrow window or dialog cuts a figure or a label. Tests read and add up the screen after random
+  keys and at random window sizes.
+- That the line below the board is the right one for the moment, and that both teams of a move fit
+  on it. Tests read it after random moves and fills, at random widths, and around dialogs.
+- The rest of a card: its title, its reserves, and the order and wording of its drills.
+- The forms, undo, and the screens of the squad and the exchanges.
+- That a saved board reads back as it was, and saving with signals, power cuts and a full disk.
 - A meet of 500 athletes and 120 teams, which is filled in about three seconds.
+
+## What's checked at run time
+- Each time, name and limit is checked as it's typed or read from the file. The file's teams are
+  entered by the same rules as yours, and one that breaks a rule is refused.
+- Outside the two places above that can't panic, a race, a team or an athlete that isn't on the
+  board would be a panic, and not a wrong answer.
