@@ -160,3 +160,13 @@ test "it says so if there's no terminal" with scenarios {
     expect result.exit_code == 1 and result.stderr.contains("can't use the terminal")
   })
 }
+
+test "Alt-D in an athlete's form deletes a word, and not the athlete" with scenarios {
+  scenarios.run(main, autostart: false, () => {
+    program = launch()
+    press(program, "aKerry Ann\r12.5\x13\r", "Edit Kerry Ann")
+    program.type_text("\x01\x1bd\x13")
+    wait(1s)
+    expect saved_names() == ["Ann"]
+  })
+}
