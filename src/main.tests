@@ -170,3 +170,29 @@ test "Alt-D in an athlete's form deletes a word, and not the athlete" with scena
     expect saved_names() == ["Ann"]
   })
 }
+
+test "no key with Alt closes a form or changes the board behind it" with scenarios {
+  (keys, title) = each(
+    ("1a", "New athlete"),
+    ("1\r", "Edit Ann"),
+    ("2\r\r", "Ann to Bev"),
+    ("n", "New race"),
+    ("e", "Rename race"),
+  )
+
+  scenarios.run(main, autostart: false, () => {
+    saved = board_file.encode(samples.empty_teams())
+    write_file("meet/board.json", saved)
+    program = launch()
+    press(program, keys, title)
+    for byte in u8(0x20)..=0x7f {
+      program.type_text("\x1b{Char(byte)}")
+      wait(1s)
+    }
+
+    expect screen(program).contains(title)
+    program.type_text("\x1b")
+    expect becomes_true(2s, () => not screen(program).contains(title))
+    expect read_file("meet/board.json") == saved
+  })
+}
