@@ -50,4 +50,6 @@ None.
   a move's preview. If it still fails at the end, the board is printed and the exit code is 1.
 - A dialog covers all of a team's time or none of it. So it's at least a quarter as wide as the
   window, and the line below the board is blank while the keys are listed.
+- A key that's pressed with Alt is never a command. Terminals send one as Esc and that key, so a key
+  that comes within 50 ms of Esc is read that way too.
 - The window has to be at least 72 by 15.

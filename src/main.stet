@@ -65,8 +65,7 @@ fn save_cards(folder: Path, edit state: App) {
 
 // Takes over the terminal, runs the view until it ends, and then puts the terminal back.
 fn run_on_screen(folder: Path, edit state: State) -> ui.Ending {
-  // With Alt in use, a quick Esc and a letter would be read as one key.
-  options = ui.Options { uses_mouse: false, uses_alt: false }
+  options = ui.Options { uses_mouse: false }
   (ending, received) = terminal.full_screen(time_to_stop, screen => with ScreenIo = screen.io() {
     ui.run(edit state, options, (edit draft, edit provider) => with ui.View = edit provider {
       if view.show(edit draft.app) == :save_cards { save_cards(folder, edit draft.app) }
