@@ -91,6 +91,16 @@ test "c saves the team cards" with scenarios {
   })
 }
 
+test "c doesn't leave the card of a team that's gone" with scenarios {
+  scenarios.run(main, autostart: false, () => {
+    write_file("meet/board.json", board_file.encode(samples.one_team()))
+    program = launch()
+    press(program, "c", "Saved 1 team card")
+    press(program, "Dc", "there are no cards")
+    expect read_file("meet/team-cards.txt") == ""
+  })
+}
+
 test "a second copy can't open the same meet" with scenarios {
   scenarios.run(main, autostart: false, () => {
     first = launch()
