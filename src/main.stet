@@ -53,6 +53,10 @@ fn autosave(folder: Path, edit state: State) {
 }
 
 fn save_cards(folder: Path, edit state: App) {
+  // It always saves, and what it saves is this board's cards.
+  claim meet_folder.save_cards called
+  claim before meet_folder.save_cards(_, saved) { saved == cards.all_cards(old state.board) }
+
   written = cards.all_cards(state.board)
   if written.is_empty() {
     return state.warn("No team has a runner yet, so there are no cards.")
