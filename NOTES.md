@@ -42,7 +42,8 @@ None.
   So fill the race that matters most first.
 - A card's pairs to drill are those that never practiced, then those that lose more than 0.20, the
   worst first. Its reserves are those who could be given a leg. A team with no runners has no card.
-- The cards are replaced each time `c` is pressed, and not when the board changes.
+- The cards are replaced each time `c` is pressed, and not when the board changes. If there are
+  none, their file is left empty.
 - Deleting an athlete opens their legs and erases their exchanges. Deleting a team reletters those
   after it. Nothing asks first, since undo goes back to when the program started.
 - Only one copy of the program can have a meet open. Edit board.json only while none has.

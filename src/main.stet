@@ -58,11 +58,11 @@ fn save_cards(folder: Path, edit state: App) {
   claim before meet_folder.save_cards(_, saved) { saved == cards.all_cards(old state.board) }
 
   written = cards.all_cards(state.board)
+  meet_folder.save_cards(folder, written) catch e { return state.warn("Can't save {e}") }
   if written.is_empty() {
     return state.warn("No team has a runner yet, so there are no cards.")
   }
 
-  meet_folder.save_cards(folder, written) catch e { return state.warn("Can't save {e}") }
   count = written.size.with_noun("team card", "team cards")
   state.tell("Saved {count} in {meet_folder.cards_path(folder).display()}")
 }
