@@ -44,7 +44,7 @@ test "F passes over a team that it can't complete, and fills a later one that it
   }
 
   var coach = Driver.at_teams(meet)
-  expect coach.press("F").contains("Team A has 3 open legs, and 2 reserves can run.")
+  expect coach.press("F").contains("Team A has 3 open legs, and 1 reserve can run.")
   expect names(coach.state.board, 0, 0) == "- - - Dee"
   expect names(coach.state.board, 0, 1) == "Ann Bev Cas Eve"
 }
