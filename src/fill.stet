@@ -20,6 +20,12 @@ pub fn fill_teams(edit meet: Board, race_at: Size, first: Size, end: Size) -> Sh
   claim result?.team
     == range_list(first, end).first_where(team => meet.races[race_at].teams[team].runners.has(none))
 
+  // The counts are those of the board that the coach is left with.
+  claim if result is some(short) {
+    short.few.needed == meet.races[race_at].teams[short.team].open_legs()
+      and short.few.available == able_reserves(meet, race_at)
+  }
+
   var shortage: Shortage? = none
   for team in first..end {
     invariant are_filled(old meet, meet, race_at, first, team)
