@@ -36,7 +36,8 @@ None.
 - A move's preview and its report give the new time of each team that it changes and leaves
   complete, after the old time if there was one. The athlete's name is shortened to make room.
 - A fill's report gives as many teams as fit the window, in order, and says how many more there are.
-  If a team couldn't be completed, the reason follows, and is the first to be given room.
+  If a team couldn't be completed, the reason follows, and is the first to be given room. It names
+  the first such team, and counts the reserves who can still run after the fill.
 - A team with too few reserves to complete it isn't partly filled, and `F` goes on to the next.
 - `F` makes Team A as fast as it can be, then Team B, and doesn't keep anyone back for another race.
   So fill the race that matters most first.

@@ -148,8 +148,8 @@ fn App.fill_teams(edit self, first: Size, end: Size) {
 }
 
 fn shortage_text(shortage: fill.Shortage) -> Text {
-  open = shortage.few.needed.with_noun("open leg", "open legs")
-  able = shortage.few.available.with_noun("reserve", "reserves")
+  open = shortage.needed.with_noun("open leg", "open legs")
+  able = shortage.available.with_noun("reserve", "reserves")
   "{team_name(shortage.team)} has {open}, and {able} can run."
 }
 

@@ -8,8 +8,8 @@ import ./race { Spot }
 import ./search
 import ./squad { AthleteId }
 
-pub data TooFew { needed: Size, available: Size }
-pub data Shortage { team: Size, few: TooFew }
+pub data TooFew {}
+pub data Shortage { team: Size, needed: Size, available: Size }
 
 // Fills the teams from `first` up to `end`, in turn. One that can't be completed is left as it is,
 // and the first such team is returned.
@@ -22,25 +22,27 @@ pub fn fill_teams(edit meet: Board, race_at: Size, first: Size, end: Size) -> Sh
 
   // The counts are those of the board that the coach is left with.
   claim if result is some(short) {
-    short.few.needed == meet.races[race_at].teams[short.team].open_legs()
-      and short.few.available == able_reserves(meet, race_at)
+    short.needed == meet.races[race_at].teams[short.team].open_legs()
+      and short.available == able_reserves(meet, race_at)
   }
 
-  var shortage: Shortage? = none
+  var first_short: Size? = none
   for team in first..end {
     invariant are_filled(old meet, meet, race_at, first, team)
-    invariant shortage?.team == range_list(first, team)
+    invariant first_short == range_list(first, team)
       .first_where(done => meet.races[race_at].teams[done].runners.has(none))
 
     spec earlier = meet
-    fill_team(edit meet, race_at, team) catch few {
-      if shortage is none { shortage = Shortage { team, few } }
+    fill_team(edit meet, race_at, team) catch TooFew(_) {
+      if first_short is none { first_short = team }
     }
 
     proof next_is_filled(old meet, earlier, meet, race_at, first, team)
   }
 
-  shortage
+  team = try first_short
+  needed = meet.races[race_at].teams[team].open_legs()
+  Shortage { team, needed, available: meet.available(race_at).size }
 }
 
 // Each team from `first` up to `end` has had its pick, and nothing else has changed.
@@ -111,9 +113,7 @@ pub fn fill_team(edit meet: Board, race_at: Size, team: Size) {
   fixed = meet.races[race_at].teams[team]
   available = meet.available(race_at)
   proof is_same_task(meet, race_at, team, available)
-  proposed = search.fastest(meet.squad, fixed, available)
-    else fail TooFew { needed: fixed.open_legs(), available: available.size }
-
+  proposed = search.fastest(meet.squad, fixed, available) else fail TooFew {}
   place_all(edit meet, race_at, team, proposed)
 }
 
