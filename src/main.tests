@@ -143,6 +143,23 @@ test "a full disk is reported until a save works" with scenarios {
   })
 }
 
+test "a folder's long name doesn't hide why a save failed" with scenarios {
+  scenarios.run(main, autostart: false, () => {
+    program = launch("Documents/track-and-field/relays/gibson-mccook-2027")
+    main_host().edit_disk(disk => disk.free_bytes = 0)
+    press(program, add_ann, "the disk is full")
+  })
+}
+
+test "a move that has no times to report doesn't hide why a save failed" with scenarios {
+  scenarios.run(main, autostart: false, () => {
+    write_file("meet/board.json", board_file.encode(samples.one_team()))
+    program = launch()
+    main_host().edit_disk(disk => disk.free_bytes = 0)
+    press(program, "r", "the disk is full")
+  })
+}
+
 test "a move has its preview while the disk is full" with scenarios {
   scenarios.run(main, autostart: false, () => {
     write_file("meet/board.json", board_file.encode(samples.one_team()))
