@@ -160,6 +160,18 @@ test "a move that has no times to report doesn't hide why a save failed" with sc
   })
 }
 
+test "either file's failed save has its whole reason, wherever the meet is" with scenarios {
+  (key, file) = each(("t", "board.json"), ("c", "team-cards.txt"))
+  folder = "{"relays/".repeat(each(0..16))}meet"
+  scenarios.run(main, autostart: false, () => {
+    write_file("{folder}/board.json", board_file.encode(samples.one_team()))
+    program = launch(folder)
+    main_host().edit_disk(disk => disk.free_bytes = 0)
+    press(program, key, "the disk is full")
+    expect screen(program).contains(file)
+  })
+}
+
 test "a move has its preview while the disk is full" with scenarios {
   scenarios.run(main, autostart: false, () => {
     write_file("meet/board.json", board_file.encode(samples.one_team()))

@@ -145,6 +145,15 @@ test "the keys that move and fill leave the times and who sits out alone" (
   for at, entered in meet.races { expect entered.sitting_out == start.races[at].sitting_out }
 }
 
+test "whatever is pressed while a save is failing, the line below isn't blank" (seed: u64) {
+  var rng = random.new(seed), coach = Driver.at_teams(samples.random_meet(seed))
+  coach.state.save_problem = "Can't save"
+  for _ in 0..15 {
+    coach.session.send_keys(keystrokes[rng.below(keystrokes.size)])
+    expect not coach.line_below().is_empty() or coach.state.is_help_open
+  }
+}
+
 test "a team whose parts are all timed has no label, until a leg is an estimate" {
   var meet = samples.one_team()
   for (giver, receiver) in [("Bev", "Cas"), ("Cas", "Dee")] {
