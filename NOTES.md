@@ -49,7 +49,8 @@ None.
   after it. Nothing asks first, since undo goes back to when the program started.
 - Only one copy of the program can have a meet open. Edit board.json only while none has.
 - A save that fails shows NOT SAVED and is tried again. The reason is below the board, except during
-  a move's preview. If it still fails at the end, the board is printed and the exit code is 1.
+  a move's preview, or while the last key's own report is there. If it still fails at the end, the
+  board is printed and the exit code is 1.
 - A dialog covers all of a team's time or none of it. So it's at least a quarter as wide as the
   window, and the line below the board is blank while the keys are listed.
 - A key that's pressed with Alt is never a command. Terminals send one as Esc and that key, so a key

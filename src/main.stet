@@ -45,10 +45,15 @@ fn State.save(edit self, folder: Path) {
   @saved = @app.board
 }
 
+// This leaves out the folder, since a long one would push the reason out of the window.
+fn cant_save(file: Str, problem: io.Error) -> Text {
+  "Can't save {io.Error { ..problem, path: file }.unquoted()}"
+}
+
 fn autosave(folder: Path, edit state: State) {
   if not state.is_saved() and ui.every("save", save_delay) {
     state.app.save_problem = none
-    state.save(folder) catch e { state.app.save_problem = "Can't save {e}" }
+    state.save(folder) catch e { state.app.save_problem = cant_save("board.json", e) }
   }
 }
 
@@ -58,7 +63,10 @@ fn save_cards(folder: Path, edit state: App) {
   claim before meet_folder.save_cards(_, saved) { saved == cards.all_cards(old state.board) }
 
   written = cards.all_cards(state.board)
-  meet_folder.save_cards(folder, written) catch e { return state.warn("Can't save {e}") }
+  meet_folder.save_cards(folder, written) catch e {
+    return state.warn(cant_save("team-cards.txt", e))
+  }
+
   if written.is_empty() {
     return state.warn("No team has a runner yet, so there are no cards.")
   }

@@ -83,7 +83,9 @@ fn notice_line(state: App, columns: Size) {
 fn current_notice(state: App) -> Notice {
   // The list of keys reaches this line in a short window, and would cover part of a time.
   if state.is_help_open { return :message("") }
-  if state.notice is some(latest) { return latest }
+
+  // A move that leaves no changed team complete has nothing to report.
+  if state.notice is some(latest) and latest != :moved([]) { return latest }
   hint = if state.screen == :teams { teams_view.hint(state) } else { Notice.message("") }
 
   // A failed save doesn't hide a preview, since the title bar still says NOT SAVED.
