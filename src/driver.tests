@@ -10,6 +10,7 @@ pub const down = "\x1b[B"
 pub const right = "\x1b[C"
 pub const left = "\x1b[D"
 pub const page_down = "\x1b[6~"
+pub const shift_tab = "\x1b[Z"
 pub const escape = "\x1b"
 pub const clear_field = "\x15"
 pub const save_form = "\x13"

@@ -1,5 +1,5 @@
 import ./athlete { Athlete }
-import ./driver { Driver, down, escape, left, page_down, right, up }
+import ./driver { Driver, down, escape, left, page_down, right, shift_tab, up }
 import ./samples { names }
 
 test "a reserve takes a leg, after a preview, and its runner becomes a reserve" {
@@ -39,7 +39,7 @@ test "a runner moves to another team, and from there to the reserves" {
 test "a runner who was picked up stays put if the coach turns to something else" {
   var coach = Driver.at_teams(samples.one_team())
   _ = coach.press("\r{down}")
-  _ = coach.press(each(escape, "]", "t", "13", "{right}{left}", "\t\t"))
+  _ = coach.press(each(escape, "]", "t", "13", "{right}{left}", "\t\t", shift_tab))
   expect coach.state.held is none and names(coach.state.board, 0, 0) == "Ann Bev Cas Dee"
 }
 
