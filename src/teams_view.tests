@@ -1,3 +1,4 @@
+import extra/tui
 import ./driver { Driver, clear_field, down, page_down }
 import ./samples
 
@@ -40,4 +41,17 @@ test "the page of teams follows the cursor" {
   screen = coach.press("tt]{page_down}{down.repeat(6)}")
   expect screen.contains("Team B") and not screen.contains("Team C")
   expect coach.press(down).contains("Team C 3 of 3")
+}
+
+test "however the coach gets to the reserves, only the leg on offer is underlined" {
+  key: tui.Key = each(:tab, :enter, :escape, :left, :right, :up, :down, :home, :end, :page_down)
+  var coach = Driver.at_teams(samples.one_team())
+  _ = coach.press("\r{down}")
+  coach.session.send_event(:key(key, each(tui.Mods.all)))
+  rows = coach.frame().runs()
+  if coach.session.focused_name() != "reserves" { return }
+
+  // The first row is the title bar, which underlines the screen that's open.
+  underlined = rows[1..].filter(runs => runs.any(run => run.style.underline))
+  expect underlined.size == 1 and underlined[0].any(run => run.text.contains("Bev"))
 }
