@@ -86,7 +86,8 @@ fn race_panel(edit state: App) {
 
       if ui.is_pressed(:char('r'), help: "take off") { state.send_to_reserves() }
       if ui.is_pressed(:escape) { state.held = none }
-      if ui.is_pressed(:right, help: "reserves") or ui.is_pressed(:tab) {
+      is_tab = ui.is_pressed(:tab) or ui.is_pressed(:tab, mods: :shift)
+      if ui.is_pressed(:right, help: "reserves") or is_tab {
         state.held = none
         ui.focus("reserves")
       }
