@@ -120,6 +120,18 @@ test "a file that isn't a board is left alone" with scenarios {
   })
 }
 
+test "a mistake in the file is told in plain text" with scenarios {
+  scenarios.run(main, autostart: false, () => {
+    write_file("meet/board.json", `{"athletes": [{"name": "Ann", "straight": 1.25}]}`)
+    expect run_command("").stderr.contains(`as it is: "athletes[0].straight": must be 5 to 60`)
+
+    // The file's own control characters still don't reach the terminal.
+    write_file("meet/board.json", `{"athletes": [], "\u001b[2J": 1}`)
+    result = run_command("")
+    expect result.stderr.contains("[2J") and not result.stderr.contains("\x1b")
+  })
+}
+
 test "a board that can't be opened isn't taken for an empty one" with scenarios {
   scenarios.run(main, autostart: false, () => {
     saved = board_file.encode(samples.one_team())
