@@ -57,7 +57,7 @@ fn runner_names(team: Squad, runners: Lineup) -> [Name?; 4] {
 // Everything is entered again through the board, so a file that was edited by hand has to keep the
 // same rules as the coach does.
 pub fn decode(bytes: [u8]) -> Board {
-  saved = json.decode_saved<SavedBoard>(bytes) catch e { fail Invalid { reason: "{e}" } }
+  saved = json.decode_saved<SavedBoard>(bytes) catch e { fail Invalid { reason: describe(e) } }
   var meet = Board.new(), ids = Map<Text, AthleteId>()
   for runner in saved.athletes {
     ids[unicode.name_key(runner.name)] = meet.add_athlete(runner) catch _ {
@@ -73,6 +73,11 @@ pub fn decode(bytes: [u8]) -> Board {
   }
 
   meet
+}
+
+// The error's own text is meant for a log, and has * in place of a field that was misspelled.
+fn describe(mistake: json.Error) -> Text {
+  if mistake.path.is_empty() { "{mistake}" } else { "\"{mistake.path}\": {mistake.reason}" }
 }
 
 fn id_of(ids: Map<Text, AthleteId>, name: Str) -> AthleteId {

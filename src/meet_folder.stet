@@ -1,5 +1,6 @@
 // The folder that holds one meet's files. No other module reads or writes any.
 import io
+import system
 import ./board { Board }
 import ./board_file
 
@@ -33,7 +34,8 @@ pub fn load_board(folder: Path) -> Board {
   }
 
   board_file.decode(bytes) catch e {
-    fail CantOpen { message: "board.json isn't valid, and was left as it is: {e.reason}" }
+    reason = system.unquoted_line(e.reason)
+    fail CantOpen { message: "board.json isn't valid, and was left as it is: {reason}" }
   }
 }
 
