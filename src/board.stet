@@ -40,6 +40,19 @@ pub spec fn only_team_differs(before: Board, after: Board, race_at: Size, team: 
     }
 }
 
+// **Nobody else is touched.** The others' times and limits, and the exchanges among them, are as
+// they were.
+spec fn only_athlete_differs(before: Squad, after: Squad, id: AthleteId) -> Bool {
+  (every other: AthleteId {
+    other == id or after.athletes.get(other) == before.athletes.get(other)
+  })
+    and every pair: Pair {
+      pair.giver == id
+        or pair.receiver == id
+        or after.zone_times.get(pair) == before.zone_times.get(pair)
+    }
+}
+
 // Whether the rules let this athlete be given a leg in the race.
 pub spec fn can_run(meet: Board, race_at: Size, id: AthleteId) -> Bool {
   runner = meet.squad.athletes.get(id) else return false
@@ -109,9 +122,22 @@ pub fn Board.available(self, race_at: Size) -> List<AthleteId> {
   able
 }
 
-pub fn Board.add_athlete(edit self, take newcomer: Athlete) -> AthleteId { @squad.add(newcomer) }
+pub fn Board.add_athlete(edit self, take newcomer: Athlete) -> AthleteId {
+  claim identical(@races, old @races) and identical(@squad.zone_times, old @squad.zone_times)
+  claim if succeeds {
+    not (old @squad).athletes.has(result)
+      and @squad.athletes.get(result) == old newcomer
+      and only_athlete_differs(old @squad, @squad, result)
+  }
+
+  @squad.add(newcomer)
+}
 
 pub fn Board.update_athlete(edit self, id: AthleteId, take changed: Athlete) {
+  claim identical(@races, old @races) and identical(@squad.zone_times, old @squad.zone_times)
+  claim only_athlete_differs(old @squad, @squad, id)
+  claim if succeeds { @squad.athletes.get(id) == old changed }
+
   events = changed.other_events + @relays(id)
   if events > changed.event_limit { fail LimitTooLow { events } }
   @squad.update(id, changed)
@@ -119,6 +145,8 @@ pub fn Board.update_athlete(edit self, id: AthleteId, take changed: Athlete) {
 
 // Their legs become open.
 pub fn Board.remove_athlete(edit self, id: AthleteId) {
+  claim not @squad.athletes.has(id) and only_athlete_differs(old @squad, @squad, id)
+
   for at, edit entered in @races {
     invariant every done in @races[..at] { not done.has(id) and not done.sitting_out.has(id) }
 
@@ -129,6 +157,12 @@ pub fn Board.remove_athlete(edit self, id: AthleteId) {
 }
 
 pub fn Board.set_zone_time(edit self, pair: Pair, time: ZoneTime?) {
+  claim identical(@races, old @races) and identical(@squad.athletes, old @squad.athletes)
+  claim every other: Pair {
+    @squad.zone_times.get(other)
+      == if other == pair { time } else { (old @squad).zone_times.get(other) }
+  }
+
   @squad.set_zone_time(pair, time)
 }
 
@@ -175,6 +209,10 @@ pub fn Board.set_sitting_out(edit self, race_at: Size, id: AthleteId, is_out: Bo
 
   claim fails == (old @races)[race_at].has(id)
   claim if succeeds { @races[race_at].sitting_out.has(id) == is_out }
+  claim every other: AthleteId {
+    other == id
+      or @races[race_at].sitting_out.has(other) == (old @races)[race_at].sitting_out.has(other)
+  }
 
   if @races[race_at].has(id) {
     fail Refused { name: @squad.athlete(id).name, obstacle: :running }
