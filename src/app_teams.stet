@@ -164,6 +164,10 @@ pub fn App.toggle_sitting_out(edit self, id: AthleteId) {
 pub fn App.rename_race(edit self) { @form = form.for_race(@cursor.race_at, @race().name) }
 
 pub fn App.remove_race(edit self) {
+  spec at = old @cursor.race_at
+  claim identical(@board.squad, old @board.squad)
+  claim identical(@board.races[..], (old @board).races[..at] + (old @board).races[at + 1..])
+
   race_at = @cursor.race_at
   @tell("Deleted {@race().name}. Press u to undo.")
   @change((edit next) => next.remove_race(race_at))
@@ -176,6 +180,17 @@ pub fn App.add_team(edit self) {
 }
 
 pub fn App.remove_team(edit self) {
+  spec at = old @cursor
+  claim identical(@board.squad, old @board.squad) and @board.races.size == old @board.races.size
+  claim every each, was in old @board.races {
+    @board.races[each].teams
+      == if each == at.race_at and was.teams.size > 1 {
+        was.teams[..at.team] + was.teams[at.team + 1..]
+      } else {
+        was.teams[..]
+      }
+  }
+
   if @race().teams.size == 1 {
     return @warn("That's the race's only team. D deletes the race.")
   }

@@ -36,6 +36,33 @@ test "teams are added and deleted, but a race keeps one" {
   expect samples.names(coach.state.board, 0, 0) == "Ann Bev Cas Dee"
 }
 
+test "d, D and e act on the team or the race at the cursor" {
+  var meet = samples.empty_teams()
+  for name in ["Class 3", "Open"] { meet.add_race(name) }
+  (race_at, team) = (each(0..3), each(0..3))
+  var leaders: List<Text> = ["Ann", "Bev", "Cas"]
+  var races: List<Text> = ["Class 2", "Class 3", "Open"]
+  for at, name in leaders {
+    if at > 0 { meet.add_team(race_at) }
+    meet.place(race_at, Spot { team: at, leg: :first }, samples.id_of(meet, name))
+  }
+
+  var coach = Driver.at_teams(meet)
+  _ = coach.press("{"]".repeat(race_at)}{page_down.repeat(team)}d")
+  _ = leaders.remove(team)
+  for at, name in leaders {
+    expect samples.names(coach.state.board, race_at, at) == "{name} - - -"
+  }
+
+  _ = coach.press("e Girls\r")
+  races[race_at] += " Girls"
+  expect coach.state.board.races.map(entered => "{entered.name}") == races
+
+  _ = coach.press("D")
+  _ = races.remove(race_at)
+  expect coach.state.board.races.map(entered => "{entered.name}") == races
+}
+
 test "the page of teams follows the cursor" {
   var coach = Driver.at_teams(samples.one_team())
   screen = coach.press("tt]{page_down}{down.repeat(6)}")
