@@ -1,3 +1,4 @@
+import ./fill
 import ./samples { id_of, pair_of }
 
 test "a card has the parts, the pairs to drill and the reserves who can run" {
@@ -45,4 +46,47 @@ test "an unfinished team has a card, with no total" {
   var meet = samples.one_team()
   meet.open_leg(0, race.Spot { team: 0, leg: :third })
   expect all_cards(meet)[0].contains("Predicted   1 leg open\n\nPairs to drill\n  None so far\n")
+}
+
+// Works out who could be given a leg, without the board's own helpers.
+fn able_names(meet: Board, entered: race.Race) -> List<Text> {
+  teams = meet.races.flat_map(each => each.teams)
+  meet.squad.athletes.filter_map((id, runner) => {
+    is_free = not entered.sitting_out.has(id)
+      and not entered.teams.any(team => team.runners.has(some(id)))
+      and runner.other_events + teams.count(team => team.runners.has(some(id))) < runner.event_limit
+    if is_free { "{runner.name}" } else { none }
+  })
+}
+
+fn pair_names(team: Squad, pair: Pair) -> Text {
+  "{team.athlete(pair.giver).name} to {team.athlete(pair.receiver).name}"
+}
+
+test "each card has its own race, letter, pairs and reserves" (seed: u64) {
+  var meet = samples.random_meet(seed)
+  meet.add_race("Open")
+  for race_at in 0..3 {
+    meet.rename_race(race_at, "Class {race_at}")
+    meet.add_team(race_at)
+    fill.fill_team(edit meet, race_at, 2 - race_at) catch _ {}
+  }
+
+  var printed = all_cards(meet)
+  for entered in meet.races {
+    able = able_names(meet, entered).sorted()
+    for team, runners in entered.teams {
+      if runners.open_legs() == 4 { continue }
+      text = printed.remove(0)
+      [top, pairs, reserves] = text.split_text("\n\n").list() else panic("a card has three parts")
+      expect top.starts_with("{entered.name}: Team {["A", "B", "C"][team]}\n")
+      expect pairs.lines()
+          .filter_map(line => "{(try line.strip_prefix("  [ ] ")).cut_text(" (").0}")
+        == drills(meet.squad, runners).map(drill => pair_names(meet.squad, drill.pair))
+      expect reserves.words().list().join(" ")
+        == "Reserves {if able.is_empty() { "None" } else { able.join(", ") }}"
+    }
+  }
+
+  expect printed.is_empty()
 }

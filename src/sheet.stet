@@ -42,7 +42,7 @@ spec fn is_stage_line(line: Line, team: Squad, runners: Lineup, at: Int) -> Bool
       }
   } else {
     has_figure(line, figure, plus: "+", if_timed: "timed")
-      and if figure?.is_estimate == true { line.detail == "never practiced" }
+      and (line.detail == "never practiced") == (figure?.is_estimate == true)
   }
 }
 
