@@ -63,7 +63,9 @@ fn listing(changes: [Change], columns: Int) -> Text {
 }
 
 fn first_teams(changes: [Change], shown: Size) -> Text {
-  claim result.starts_with(changes[..shown].map(change => phrase(change)).join(", "))
+  spec times = changes[..shown].map(change => phrase(change)).join(", ")
+  claim if shown == changes.size { result == times }
+  claim if 0 < shown < changes.size { result.starts_with(times + ", and ") }
 
   phrases = changes[..shown].map(phrase).join(", ")
   if shown == changes.size { return phrases }
