@@ -1,7 +1,19 @@
 # Notes
 
 ## Open questions
-None.
+- **Should a preview say that a team is left with an open leg?** Moving a runner from a complete
+  team to another's open leg says nothing of the team that loses its time, and `r` has no preview.
+  Rule 8 could be read as asking for "Team A 52.82 est to open".
+- **May two races share a name?** They may, which suits a heat and a final. But their cards have the
+  same title, and a race that's added twice by mistake lets one child run in both. The second name
+  could be refused.
+- **Should a save notice that board.json was edited while the meet was open?** It overwrites that
+  edit without a word. It could stop at NOT SAVED, or keep a copy.
+- **Should a reserve's time be kept whole around a dialog, as a team's is?** A dialog's edge can cut
+  it, so at 76 columns "est 14.45" reads "14.45" until the dialog closes. Those times could be hidden
+  while one is open.
+- **Are names that look alike the same name?** Two that differ by a second space between words, or by
+  an invisible character, are two athletes, who could both run in one race. Those could be refused.
 
 ## Rules that must always hold
 1. A predicted time is exactly the sum of the parts shown with it, in hundredths of a second.

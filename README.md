@@ -19,7 +19,7 @@ how well each pair passes the baton.
 
 ## Running it
     stet build
-    mkdir -p meet && cp example/board.json meet/    # leave this out to start with nobody
+    mkdir -p meet && cp -n example/board.json meet/    # leave this out to start with nobody
     tmp/main
 
 `tmp/main FOLDER` opens another meet. Every change is saved in the folder's board.json.
@@ -70,6 +70,13 @@ rule out a panic unless it says so.
 - Someone who sits a race out has no leg in it.
 - No two athletes share a name, and every leg, exchange and sitting out is of someone in the squad.
 
+**What you enter**
+- Adding, editing or deleting an athlete keeps everyone else's times and limits, and the exchanges
+  among them. Adding or editing one keeps every exchange and team.
+- Timing a pair, or erasing its time, changes only that pair. Having someone sit out, or bringing
+  them back, doesn't change who else sits that race out.
+- Deleting a team or a race removes the one at the cursor, and keeps the other teams and the squad.
+
 **Predictions**
 - A team has a predicted time just when all four legs have runners, and it's exactly the sum of its
   seven parts.
@@ -78,6 +85,7 @@ rule out a panic unless it says so.
 - A team's eight lines spell out those figures and labels, with each leg's runner. So does the time
   beside a reserve. When a team is drawn, the terminal library is given all eight of its lines, with
   each label and figure. The proof stops there.
+- Those lines call an exchange "never practiced" just when it's untimed.
 - For each team with a runner, a card has those eight rows, and each row that has a time ends in its
   label and all of that time.
 - The pairs picked for drilling are just those that are untimed or lose more than 0.20.
@@ -97,21 +105,25 @@ rule out a panic unless it says so.
 - No other way to fill those legs with reserves who can run has a faster predicted time.
 - It changes only that team's open legs, so it keeps everyone's leg, your times and who sits out.
 - `F` does that for each team in turn, from the reserves that the teams before it left.
+- A fill that falls short finds the first team that's still open, and counts its open legs and the
+  reserves who can still run. Putting that into words is only tested.
 
-**The file**
+**The files**
 - The board is never saved unless loading it succeeded, which means that board.json was read and
   accepted, or wasn't there.
 - Any board can be turned into the file's text without a panic.
+- Saving the cards always tries to write those of the board as it is, even if there are none.
 
 ## What's only tested
 - That each key asks for the right move or fill, and that Enter makes the move that was previewed.
 - What the terminal finally shows: which teams are on the page and under which heading, and that no
-  narrow window or dialog cuts a figure or a label. Tests read and add up the screen after random
-  keys and at random window sizes.
+  narrow window or dialog cuts a team's figure or its label. Tests read and add up the screen after
+  random keys and at random window sizes.
 - That the line below the board is the right one for the moment, and that both teams of a move fit
   on it. Tests read it after random moves and fills, at random widths, and around dialogs.
 - The rest of a card: its title, its reserves, and the order and wording of its drills.
-- The forms, undo, and the screens of the squad and the exchanges.
+- The forms, undo, the screens of the squad and the exchanges, and that deleting an athlete leaves
+  the others on the same legs.
 - That a saved board reads back as it was, and saving with signals, power cuts and a full disk.
 - A meet of 500 athletes and 120 teams, which is filled in about three seconds.
 
