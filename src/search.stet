@@ -137,6 +137,7 @@ fn try_ends(
   exchange = exchange_part(team, Pair { giver: second, receiver: third }, :second).time
   for front_at, front in openings {
     for back in finishes {
+      // The best so far is a real team, and none with an earlier opening is faster.
       invariant is_no_worse(best, old best)
         and has_tried(best, team, openings[..front_at], second, third, finishes)
       invariant best == old best or is_made_of(best, team, openings, second, third, finishes)
