@@ -1,5 +1,5 @@
 import ./athlete { Athlete }
-import ./driver { Driver, down, escape, left, page_down, right, shift_tab, up }
+import ./driver { Driver, down, escape, left, page_down, page_up, right, shift_tab, up }
 import ./samples { names }
 
 test "a reserve takes a leg, after a preview, and its runner becomes a reserve" {
@@ -98,4 +98,24 @@ test "a reserve's long name gives way to the times" {
   var coach = Driver.at_teams(meet, (72, 15))
   expect coach.times_after("{right}{down}") == ["A 52.82 est", "A 53.18 est"]
   expect coach.line_below().contains("Kemesha Shelly-Ann")
+}
+
+test "a move to an open leg tells of the team that it breaks up, before it's made and after" {
+  var coach = Driver.at_teams(samples.example_meet(), (72, 15))
+  _ = coach.press("\r{page_down}")
+  expect coach.line_below() == "Leg 1 Brianna Campbell: Team A 52.82 est to open"
+  _ = coach.press("\r")
+  expect coach.line_below() == "Team A 52.82 est to open"
+}
+
+test "r tells of the team that it breaks up, and so does a move that completes another" {
+  var coach = Driver.at_teams(samples.example_meet(), (72, 15))
+  _ = coach.press("F{page_down}r")
+  expect coach.line_below() == "Team B 53.77 est to open"
+
+  times = "Team A 52.82 est to open, Team B 53.88 est"
+  _ = coach.press("{page_up}\r{page_down}")
+  expect coach.line_below() == "Leg 1 Brianna Campbell: {times}"
+  _ = coach.press("\r")
+  expect coach.line_below() == times
 }
