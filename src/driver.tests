@@ -44,7 +44,8 @@ pub fn Driver.line_below(edit self) -> Text {
   lines[lines.size - 3]
 }
 
-// Types the keys, and reads the times below the board, each as "A 52.10" or "A 52.50 est".
+// Types the keys, and reads the times below the board, each as "A 52.10" or "A 52.50 est". A team
+// that has lost its time reads "A open".
 pub fn Driver.times_after(edit self, keys: Str) -> List<Text> {
   @session.send_keys(keys)
   line = @line_below()
@@ -53,6 +54,7 @@ pub fn Driver.times_after(edit self, keys: Str) -> List<Text> {
   for at, word in words {
     next = words.get(at + 1) else ""
     if word == "Team" { team = next }
+    if word == "to" and next == "open" { times.push("{team} open") }
     if word.contains(".") {
       times.push("{team} {word}{if next == "est" or next == "estimate" { " est" } else { "" }}")
     }

@@ -78,8 +78,8 @@ pub fn effect(before: Board, after: Board, race_at: Size) -> List<Change> {
   changes
 }
 
-// **Which teams and times.** There's a change for just those teams that differ and are complete,
-// in order, each with its own time and label from before and after.
+// **Which teams and times.** There's a change for just those teams that differ and have a time
+// before or after. They're in order, each with its own time and label from before and after.
 pub spec fn is_effect(changes: [Change], team: Squad, before: [Lineup], after: [Lineup]) -> Bool {
   before.size == after.size
     and (every change in changes {
@@ -91,7 +91,7 @@ pub spec fn is_effect(changes: [Change], team: Squad, before: [Lineup], after: [
     and (every at in 1..changes.size { changes[at - 1].team < changes[at].team })
     and every at, runners in after {
       runners == before[at]
-        or runners.runners.has(none)
+        or (before[at].runners.has(none) and runners.runners.has(none))
         or any change in changes { change.team == at }
     }
 }

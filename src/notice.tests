@@ -1,7 +1,7 @@
 // These check the times below the board, by reading the screen's text.
 import random
 import ./board { Board }
-import ./driver { Driver, right }
+import ./driver { Driver, escape, right }
 import ./lineup { Leg }
 import ./prediction { predict }
 import ./race { Spot, team_name }
@@ -21,17 +21,23 @@ fn expected_time(meet: Board, team: Size) -> Text? {
     }))
 
   time = predict(meet.squad, runners).parts.sum(part => part?.time else panic("it's complete"))
-  "{team_name(team).trim_prefix("Team ")} {time}{if is_timed { "" } else { " est" }}"
+  "{letter(team)} {time}{if is_timed { "" } else { " est" }}"
 }
 
-// Each team that changed and is complete has its old time, if it had one, and then its new one.
+fn letter(team: Size) -> Text { team_name(team).trim_prefix("Team ") }
+
+// Each team that changed has its old time, if it had one, and then its new one or "open". One with
+// no time before or after is left out.
 fn expected_times(before: Board, after: Board) -> List<Text> {
   var times = List<Text>()
   for team, runners in after.races[0].teams {
     if runners == before.races[0].teams[team] { continue }
-    now = expected_time(after, team) else continue
-    if expected_time(before, team) is some(was) { times.push(was) }
-    times.push(now)
+    now = expected_time(after, team)
+    if expected_time(before, team) is some(was) {
+      times.append([was, now else "{letter(team)} open"])
+    } else if now is some(time) {
+      times.push(time)
+    }
   }
 
   times
@@ -47,8 +53,10 @@ fn before_a_move(seed: u64, size: (Int, Int)) -> Driver {
   var spots = List.filled_by(8, at => Spot { team: teams - 2 + at / 4, leg: Leg.all[at % 4] })
   for at, spot in spots { meet.place(0, spot, ids[at]) }
   from = spots.remove(rng.below(8))
-  if rng.below(4) == 0 { meet.open_leg(0, spots[rng.below(7)]) }
   to = spots[rng.below(7)]
+  for spot in [to, spots[rng.below(7)]] {
+    if rng.below(4) == 0 { meet.open_leg(0, spot) }
+  }
 
   var coach = Driver.at_teams(meet, size)
   if rng.below(3) == 0 { coach.state.save_problem = "Can't save" }
@@ -76,6 +84,14 @@ test "any move's preview and report have its times, whole and each with its own 
   for times in previews + coach.times_at_sizes([size, (72, 15)]) {
     expect times == expected_times(before, coach.state.board)
   }
+}
+
+test "r reports just the team that loses its time" (seed: u64) {
+  var coach = before_a_move(seed, (72, 15))
+  before = copy coach.state.board
+  _ = coach.press(escape)
+  times = coach.times_after("r")
+  expect times == expected_times(before, coach.state.board)
 }
 
 fn Driver.times_at_sizes(edit self, sizes: [(Int, Int)]) -> List<List<Text>> {
