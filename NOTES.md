@@ -1,9 +1,6 @@
 # Notes
 
 ## Open questions
-- **Should a preview say that a team is left with an open leg?** Moving a runner from a complete
-  team to another's open leg says nothing of the team that loses its time, and `r` has no preview.
-  Rule 8 could be read as asking for "Team A 52.82 est to open".
 - **May two races share a name?** They may, which suits a heat and a final. But their cards have the
   same title, and a race that's added twice by mistake lets one child run in both. The second name
   could be refused.
@@ -24,7 +21,7 @@
 6. What I entered is there when I come back, and a file that can't be read is never overwritten.
 7. Wherever a team's predicted time appears, it's whole, and it's labeled as an estimate just when
    one of its own parts is.
-8. I can read what a move does to both teams before I make it.
+8. I can read what a move does to both teams before I make it, even when one is left without a time.
 9. Someone who sits a race out never has a leg in it.
 10. A move or a fill keeps the times that I entered, and who sits out.
 
@@ -45,8 +42,9 @@
 - Two athletes can't share a name, whatever its case.
 - An event limit is 2 unless another is given, and can't be set below the events already entered.
 - A pair has one time. A new one replaces it, and a blank erases it.
-- A move's preview and its report give the new time of each team that it changes and leaves
-  complete, after the old time if there was one. The athlete's name is shortened to make room.
+- A move's preview and its report give each team that it changes, in order: the old time if there
+  was one, and then the new time or "open". A team with no time before or after is left out. The
+  athlete's name is shortened to make room. `r` has a report, and no preview.
 - A fill's report gives as many teams as fit the window, in order, and says how many more there are.
   If a team couldn't be completed, the reason follows, and is the first to be given room. It names
   the first such team, and counts the reserves who can still run after the fill.

@@ -42,9 +42,11 @@ you get a team that's 1.11 seconds faster.
 | `u` `?` `q` | Undoes, lists the keys, quits |
 
 Before you give a runner a leg, and again afterward, the line below the board shows what that does
-to each complete team's time. A time that rests on an estimate is followed by "est".
+to each team's time. So does `r`, afterward. A time that rests on an estimate is followed by "est",
+and a team that loses its time goes to "open".
 
     Leg 2 Alecia Grant: Team A 52.82 est to 53.76 est, Team B 53.77 est to 52.54 est
+    Leg 1 Brianna Campbell: Team A 52.82 est to open, Team B 53.88 est
 
 ## How a time is predicted
 It's four legs plus three exchanges, each in hundredths of a second.
@@ -94,10 +96,11 @@ rule out a panic unless it says so.
 - A move changes just the legs that it names. It keeps the athletes, their times, the exchanges, who
   sits out and the other races.
 - It's refused only for a reserve who can't run, and then the board stays as it was.
-- A move's preview and its report have the same teams and times: each team that it changes and leaves
-  complete, with its new time and any old one. A fill's report has the teams that it filled.
+- A move's preview and its report have the same teams and times: each team that it changes and that
+  has a time before or after, with those times. A fill's report has the teams that it filled.
 - The line below the board spells out those teams in order, until the next wouldn't fit. Each time
-  is whole, and is followed by "est" just when it's an estimate.
+  is whole, and is followed by "est" just when it's an estimate. A team that loses its time has
+  "open" in place of a new one.
 
 **Fills**
 - Filling a team fills all of its open legs whenever enough reserves can run, and otherwise changes

@@ -4,6 +4,7 @@ import server/scenarios {
   HostProcess, becomes_true, main_host, power_loss, read_file, run_command, start_command, wait,
   write_file,
 }
+import ./driver { down }
 import ./samples
 
 const leave_full_screen = "\x1b[?1049l"
@@ -168,7 +169,9 @@ test "a move that has no times to report doesn't hide why a save failed" with sc
     write_file("meet/board.json", board_file.encode(samples.one_team()))
     program = launch()
     main_host().edit_disk(disk => disk.free_bytes = 0)
-    press(program, "r", "the disk is full")
+    press(program, "r", "Team A 51.90 est to open")
+    press(program, "{down}{down}r", "2 legs open")
+    press(program, "", "the disk is full")
   })
 }
 

@@ -57,11 +57,11 @@ spec fn runner_at(entered: Race, team: Int, leg: Leg) -> AthleteId? {
   (try entered.teams.get(team)).runner(leg)
 }
 
-// A team's time before and after its runners changed. It had none if a leg was open.
-pub data Change { team: Size, before: Total?, after: Total }
+// A team's time before and after its runners changed. It has none while a leg is open.
+pub data Change { team: Size, before: Total?, after: Total? }
 
-// Returns a change for each complete team whose runners differ. The race has to have the same
-// number of teams on both boards.
+// Returns a change for each team whose runners differ, unless it has no time before or after. The
+// race has to have the same number of teams on both boards.
 pub fn effect(before: Board, after: Board, race_at: Size) -> List<Change> {
   claim if only_runners_differ(before, after, race_at) {
     is_effect(result, before.squad, before.races[race_at].teams, after.races[race_at].teams)
@@ -71,8 +71,10 @@ pub fn effect(before: Board, after: Board, race_at: Size) -> List<Change> {
   for team, runners in after.races[race_at].teams {
     earlier = before.races[race_at].teams[team]
     if runners == earlier { continue }
-    total = predict(after.squad, runners).total else continue
-    changes.push(Change { team, before: predict(before.squad, earlier).total, after: total })
+    was = predict(before.squad, earlier).total
+    now = predict(after.squad, runners).total
+    if was is none and now is none { continue }
+    changes.push(Change { team, before: was, after: now })
   }
 
   changes
@@ -86,7 +88,8 @@ pub spec fn is_effect(changes: [Change], team: Squad, before: [Lineup], after: [
       change.team < after.size
         and after[change.team] != before[change.team]
         and change.before?.figure() == team_figure(team, before[change.team])
-        and team_figure(team, after[change.team]) == change.after.figure()
+        and change.after?.figure() == team_figure(team, after[change.team])
+        and (change.before is not none or change.after is not none)
     })
     and (every at in 1..changes.size { changes[at - 1].team < changes[at].team })
     and every at, runners in after {

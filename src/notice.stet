@@ -81,9 +81,11 @@ fn phrase(change: Change) -> Text {
     }
 
   from = if change.before is some(before) { "{before} to " } else { "" }
-  "{team_name(change.team)} {from}{change.after}"
+  to = change.after?.text() else "open"
+  "{team_name(change.team)} {from}{to}"
 }
 
-spec fn labeled(total: Total) -> [u8] {
+spec fn labeled(predicted: Total?) -> [u8] {
+  total = predicted else return "open"
   fixed_point_text(total.time.units, 2) + if total.is_estimate { " est" } else { "" }
 }

@@ -84,7 +84,7 @@ fn current_notice(state: App) -> Notice {
   // The list of keys reaches this line in a short window, and would cover part of a time.
   if state.is_help_open { return :message("") }
 
-  // A move that leaves no changed team complete has nothing to report.
+  // A move among teams that have no time, before or after, has nothing to report.
   if state.notice is some(latest) and latest != :moved([]) { return latest }
   hint = if state.screen == :teams { teams_view.hint(state) } else { Notice.message("") }
 
