@@ -121,6 +121,27 @@ test "a file that isn't a board is left alone" with scenarios {
   })
 }
 
+fn example_with(name: Str) -> Text {
+  newcomer = "\{\"name\": \"{name}\", \"straight\": 12.31},"
+  samples.example_file.replace(`{"name": "Tiana`, "{newcomer} \{\"name\": \"Tiana")
+}
+
+test "a file with one name spaced in two ways is left alone" with scenarios {
+  scenarios.run(main, autostart: false, () => {
+    write_file("meet/board.json", example_with("Alecia  Grant"))
+    result = run_command("")
+    expect result.exit_code == 1 and result.stderr.contains("two athletes are named Alecia  Grant")
+    expect read_file("meet/board.json") == example_with("Alecia  Grant")
+  })
+}
+
+test "a name with two spaces in the file opens, and is taken" with scenarios {
+  scenarios.run(main, autostart: false, () => {
+    write_file("meet/board.json", example_with("Zoe  Lee"))
+    press(launch(), "1aZoe Lee\r12.31\x13", "The name Zoe Lee is taken.")
+  })
+}
+
 test "a mistake in the file is told in plain text" with scenarios {
   scenarios.run(main, autostart: false, () => {
     write_file("meet/board.json", `{"athletes": [{"name": "Ann", "straight": 1.25}]}`)

@@ -22,7 +22,7 @@ pub fn names(meet: Board, race_at: Size, team: Size) -> Text {
     .join(" ")
 }
 
-const example_file: Str = embed "../example/board.json"
+pub const example_file: Str = embed "../example/board.json"
 
 pub fn example_meet() -> Board { board_file.decode(example_file) }
 

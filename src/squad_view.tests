@@ -1,4 +1,5 @@
 import ./driver { Driver, clear_field, down, escape, save_form, up }
+import ./samples
 
 test "an athlete is entered field by field" {
   var coach = Driver.new()
@@ -35,6 +36,27 @@ test "two athletes can't have one name" {
   expect coach.press("aANN\r14{save_form}").contains("The name ANN is taken.")
   _ = coach.press(escape)
   expect coach.press("\r{clear_field}ann{save_form}").contains("The name ann is taken.")
+}
+
+test "another space or an invisible character doesn't make a new name" {
+  name = each("alecia  grant", "Alecia\u{a0}Grant", "Alecia\u{200b} Grant", "Alecia Grant\u{ad}")
+  (keys, title) = each(
+    ("a{name}\r12.31", "New athlete"),
+    ("{down.repeat(5)}\r{clear_field}{name}", "Edit Kemesha Brown"),
+  )
+
+  var coach = Driver.at_teams(samples.example_meet())
+  screen = coach.press("1{keys}{save_form}")
+  expect screen.contains(title) and screen.contains("is taken.")
+  expect coach.state.board == samples.example_meet()
+}
+
+test "a name that differs in another way is another athlete's" {
+  // The last two have a Cyrillic A, and an accent.
+  name = each("Alecia Grant-Lee", "AleciaGrant", "\u{410}lecia Grant", "Alécia Grant")
+  var coach = Driver.at_teams(samples.example_meet())
+  _ = coach.press("1a{name}\r12.31{save_form}")
+  expect coach.state.board.squad.athletes.size == 11
 }
 
 test "the selected athlete is edited or deleted" {
