@@ -1,0 +1,85 @@
+// These try the rule for names at each place where two are compared.
+import json
+import random
+import ./board_file
+
+// Unicode's spaces, apart from the control characters that no name can have.
+const spaces = " \u{a0}\u{1680}\u{2000}\u{2001}\u{2002}\u{2003}\u{2004}\u{2005}\u{2006}\u{2007}"
+  + "\u{2008}\u{2009}\u{200a}\u{202f}\u{205f}\u{3000}"
+
+const invisibles = "\u{ad}\u{34f}\u{180e}\u{200b}\u{200c}\u{200d}\u{2060}\u{2063}\u{3164}\u{fe0f}"
+  + "\u{feff}\u{e0041}"
+
+fn run_of(edit rng: random.Rng, choices: Str, count: Int) -> Text {
+  chars = choices.char_list()
+  List.filled_by(count, _ => "{chars[rng.below(chars.size)]}").join("")
+}
+
+// Writes the name again, with changes of every kind that shouldn't count.
+fn respelled(edit rng: random.Rng, name: Str) -> Text {
+  blanks = spaces + invisibles
+  var text = run_of(edit rng, blanks, rng.below(3))
+  for char in (if rng.below(2) == 0 { unicode.nfd(name) } else { "{name}" }).char_list() {
+    if char == ' ' {
+      text += run_of(edit rng, blanks, rng.below(3)) + run_of(edit rng, spaces, 1)
+    } else {
+      text.push_char(if rng.below(2) == 0 { unicode.upper_char(char) } else { char })
+    }
+
+    text += run_of(edit rng, invisibles, rng.below(4) / 3)
+  }
+
+  text + run_of(edit rng, blanks, rng.below(3))
+}
+
+fn file_of(names: [Str], runner: Str) -> Text {
+  athletes = names.map(name => "\{\"name\": {json.encode(name)}, \"straight\": 12}").join(", ")
+  race = "\{\"name\": \"Open\", \"teams\": [[{json.encode(runner)}, null, null, null]]}"
+  "\{\"athletes\": [{athletes}], \"races\": [{race}]}"
+}
+
+fn check_names(one: Text, other: Text, are_same: Bool) {
+  var team = Squad.new()
+  _ = team.add(Athlete { name: one, straight: 12 })
+  bev = team.add(Athlete { name: "Bev", straight: 12 })
+  twin = Athlete { name: other, straight: 13 }
+  if are_same {
+    expect team.add(twin) fails NameTaken { .. }
+    expect team.update(bev, twin) fails NameTaken { .. }
+    expect board_file.decode(file_of([one, other], one)) fails board_file.Invalid {
+      reason: "two athletes are named {other}",
+    }
+
+    expect board_file.decode(file_of([one], other)) == board_file.decode(file_of([one], one))
+  } else {
+    team.update(bev, twin)
+    team.remove(bev)
+    _ = team.add(twin)
+    expect board_file.decode(file_of([one, other], one)).squad.athletes.size == 2
+    expect board_file.decode(file_of([one], other)) fails board_file.Invalid { .. }
+  }
+}
+
+test "a name is the same whatever its case, its spaces and its invisible characters" (seed: u64) {
+  var rng = random.new(seed)
+  name = ["Alecia Grant", "Zoë Jodi-Ann Lee", "陸 上", "Jo"][rng.below(4)]
+  check_names(respelled(edit rng, name), respelled(edit rng, name), are_same: true)
+}
+
+test "any other character, or a space inside a word, makes another name" (extra: Char, place: u8) {
+  if extra.is_unsafe_to_print() or unicode.is_default_ignorable(extra) { return }
+  name = "Alecia Grant"
+  at = place % (name.size + 1)
+  is_beside_space = at is 0 | 6 | 7 | 12
+  check_names(name, "{name[..at]}{extra}{name[at..]}", extra.is_space() and is_beside_space)
+}
+
+test "the roll is in order of names, however they're spaced" (seed: u64) {
+  var rng = random.new(seed), team = Squad.new()
+  ids = ["Jo Reid", "Jo Lee", "Ann Lee"].map(name => team.add(Athlete {
+    name: respelled(edit rng, name),
+    straight: 12,
+  }))
+
+  expect team.roll() == ids.reversed()
+}
