@@ -9,8 +9,9 @@
 - **Should a reserve's time be kept whole around a dialog, as a team's is?** A dialog's edge can cut
   it, so at 76 columns "est 14.45" reads "14.45" until the dialog closes. Those times could be hidden
   while one is open.
-- **Are names that look alike the same name?** Two that differ by a second space between words, or by
-  an invisible character, are two athletes, who could both run in one race. Those could be refused.
+- **Is "Zoë" one name, whether its ë is typed as one character or as e and an accent?** It is, and
+  "Strauß" is "Strauss", since both are STRAUSS in capitals. Rule 11 could be read as making two
+  athletes of each pair, but then one child could run twice, against rule 3.
 
 ## Rules that must always hold
 1. A predicted time is exactly the sum of the parts shown with it, in hundredths of a second.
@@ -24,6 +25,8 @@
 8. I can read what a move does to both teams before I make it, even when one is left without a time.
 9. Someone who sits a race out never has a leg in it.
 10. A move or a fill keeps the times that I entered, and who sits out.
+11. No two athletes have the same name. Any run of spaces of any kind counts as one space, and case,
+    spaces at the ends and invisible characters are ignored. Any other difference makes two names.
 
 ## Other rules
 - The only relay is the 4 x 100 m.
@@ -39,7 +42,8 @@
   sit that race out. Someone who has a leg has to be taken off it first.
 - A time for 100 m is from 5 to 60 seconds, and one in the zone from 1 to 20, so that a misplaced
   point is caught. A third decimal place is refused, and not rounded.
-- Two athletes can't share a name, whatever its case.
+- A name is kept as it was typed. Rule 11 also orders the squad, and matches the names in
+  board.json. Invisible characters are those that Unicode calls default ignorable.
 - An event limit is 2 unless another is given, and can't be set below the events already entered.
 - A pair has one time. A new one replaces it, and a blank erases it.
 - A move's preview and its report give each team that it changes, in order: the old time if there

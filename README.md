@@ -48,6 +48,16 @@ and a team that loses its time goes to "open".
     Leg 2 Alecia Grant: Team A 52.82 est to 53.76 est, Team B 53.77 est to 52.54 est
     Leg 1 Brianna Campbell: Team A 52.82 est to open, Team B 53.88 est
 
+## Names
+No two athletes can have the same name. Any run of spaces, of any kind, counts as one space. Case,
+spaces at the ends and invisible characters, such as a zero-width space or a soft hyphen, are
+ignored. A letter with an accent is the same letter whether it's typed as one character or two. A
+board.json that has two athletes of one name is refused and left alone, so mend it by hand.
+
+Names that differ in any other way are two athletes, however alike they look. "AleciaGrant" isn't
+"Alecia Grant", and nor is that name with a Cyrillic A. A child who is entered under both could be
+given two legs in one race.
+
 ## How a time is predicted
 It's four legs plus three exchanges, each in hundredths of a second.
 
@@ -70,7 +80,8 @@ rule out a panic unless it says so.
 **Every board,** whether filled, arranged by hand or read from a file:
 - Nobody has two legs in one race, or is in more events than their limit.
 - Someone who sits a race out has no leg in it.
-- No two athletes share a name, and every leg, exchange and sitting out is of someone in the squad.
+- No two athletes share a name. Which spellings count as one name is only tested.
+- Every leg, exchange and sitting out is of someone in the squad.
 
 **What you enter**
 - Adding, editing or deleting an athlete keeps everyone else's times and limits, and the exchanges

@@ -1,4 +1,5 @@
 // What the coach knows about one athlete.
+import unicode
 
 // Every time is a whole number of hundredths, so what's shown is what's added.
 pub type Seconds = Decimal(2)
@@ -14,6 +15,17 @@ pub type Name = Text where is_name(it), "a name can't be blank or have control c
 fn is_name(text: Str) -> Bool {
   text.chars.any(char => not char.is_space())
     and not text.chars.any(char => char.is_unsafe_to_print())
+}
+
+// Athletes' names are compared only by this. It ignores case, invisible characters and spaces at
+// the ends, and counts any run of spaces as one.
+pub fn name_key(name: Str) -> Text {
+  // The roll is sorted for every frame, and most names have nothing to take out.
+  if name.is_ascii() and not name.contains("  ") { return unicode.name_key(name) }
+
+  // Invisible characters go first, since one could part two spaces, or a letter and its accent.
+  visible = unicode.split_where(name, unicode.is_default_ignorable).join("")
+  unicode.name_key(unicode.words(visible).join(" "))
 }
 
 // The hand in which an athlete likes to carry the baton.

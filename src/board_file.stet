@@ -1,7 +1,6 @@
 // The board as JSON. The file names athletes, so that a person can read it and edit it.
 import json { Json }
-import unicode
-import ./athlete { Athlete, Name, ZoneTime }
+import ./athlete { Athlete, Name, ZoneTime, name_key }
 import ./board { Board }
 import ./lineup { Leg, Lineup }
 import ./race { Race, Spot }
@@ -60,7 +59,7 @@ pub fn decode(bytes: [u8]) -> Board {
   saved = json.decode_saved<SavedBoard>(bytes) catch e { fail Invalid { reason: describe(e) } }
   var meet = Board.new(), ids = Map<Text, AthleteId>()
   for runner in saved.athletes {
-    ids[unicode.name_key(runner.name)] = meet.add_athlete(runner) catch _ {
+    ids[name_key(runner.name)] = meet.add_athlete(runner) catch _ {
       fail Invalid { reason: "two athletes are named {runner.name}" }
     }
   }
@@ -81,7 +80,7 @@ fn describe(mistake: json.Error) -> Text {
 }
 
 fn id_of(ids: Map<Text, AthleteId>, name: Str) -> AthleteId {
-  ids.get(unicode.name_key(name)) else fail Invalid { reason: "no athlete is named {name}" }
+  ids.get(name_key(name)) else fail Invalid { reason: "no athlete is named {name}" }
 }
 
 fn enter_exchange(edit meet: Board, ids: Map<Text, AthleteId>, saved: SavedExchange) {

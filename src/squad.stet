@@ -1,6 +1,5 @@
 // The school's athletes, and the exchanges that have been timed between them.
-import unicode
-import ./athlete { Athlete, ZoneTime }
+import ./athlete { Athlete, ZoneTime, name_key }
 
 pub type AthleteId = distinct Int
 
@@ -19,10 +18,10 @@ pub type Squad {
     @athletes.has(pair.giver) and @athletes.has(pair.receiver) and pair.giver != pair.receiver
   }
 
-  // The file refers to athletes by name, so no two may share one, whatever its case.
+  // The file refers to athletes by name, so no two may share one.
   claim every id, one in @athletes {
     every other_id, other in @athletes {
-      if unicode.name_key(one.name) returns key and unicode.name_key(other.name) returns other_key {
+      if name_key(one.name) returns key and name_key(other.name) returns other_key {
         id == other_id or key != other_key
       }
     }
@@ -36,11 +35,11 @@ pub fn Squad.athlete(self, id: AthleteId) -> read Athlete {
   @athletes.get(id) else panic("an id is dropped along with its athlete")
 }
 
-// Finds an athlete by name, whatever its case.
+// Finds an athlete by name, whatever its case, its spacing and its invisible characters.
 pub fn Squad.find(self, name: Str) -> AthleteId? {
-  key = unicode.name_key(name)
+  key = name_key(name)
   for id, each in @athletes {
-    if unicode.name_key(each.name) == key { return id }
+    if name_key(each.name) == key { return id }
   }
 
   none
@@ -50,7 +49,7 @@ pub fn Squad.find(self, name: Str) -> AthleteId? {
 pub fn Squad.roll(self) -> List<AthleteId> {
   claim is_permutation(result, @athletes.keys())
 
-  var keyed = @athletes.map((id, each) => (unicode.name_key(each.name), id))
+  var keyed = @athletes.map((id, each) => (name_key(each.name), id))
   spec unsorted = keyed
   prove unsorted.map(entry => entry.1) == @athletes.keys()
   keyed.sort_by(entry => entry.0[..])

@@ -1,6 +1,7 @@
 // These try the rule for names at each place where two are compared.
 import json
 import random
+import unicode
 import ./board_file
 
 // Unicode's spaces, apart from the control characters that no name can have.
