@@ -234,3 +234,19 @@ test "a dialog in a window of any size leaves each time whole or covers all of i
       or not (rest.contains("est") or rest.bytes.any(byte => byte.is_digit()))
   }
 }
+
+test "a dialog shows all of a reserve's time and its label, or none of it" {
+  (key, title, sizes) = each(
+    ("?", "Keys", [(80, 24), (86, 24), (88, 24), (92, 24)][..]),
+    ("n", "New race", [(72, 15), (76, 15)][..]),
+  )
+
+  var coach = Driver.at_teams(samples.example_meet(), each(sizes))
+  at = coach.press("").lines().find_where(line => line.contains("Shanice"))
+    else panic("she's a reserve")
+  coach.session.send_keys(key)
+  rest = lines_around_dialog(coach.frame().text(), title)[at]
+  expect rest.contains("est 14.45")
+    or not (rest.contains("est") or rest.bytes.any(byte => byte.is_digit()))
+  expect coach.press(escape).contains("Shanice Gordon est 14.45")
+}
