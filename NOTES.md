@@ -6,9 +6,6 @@
   could be refused.
 - **Should a save notice that board.json was edited while the meet was open?** It overwrites that
   edit without a word. It could stop at NOT SAVED, or keep a copy.
-- **Should a reserve's time be kept whole around a dialog, as a team's is?** A dialog's edge can cut
-  it, so at 76 columns "est 14.45" reads "14.45" until the dialog closes. Those times could be hidden
-  while one is open.
 - **Is "Zoë" one name, whether its ë is typed as one character or as e and an accent?** It is, and
   "Strauß" is "Strauss", since both are STRAUSS in capitals. Rule 11 could be read as making two
   athletes of each pair, but then one child could run twice, against rule 3.
@@ -27,6 +24,7 @@
 10. A move or a fill keeps the times that I entered, and who sits out.
 11. No two athletes have the same name. Any run of spaces of any kind counts as one space, and case,
     spaces at the ends and invisible characters are ignored. Any other difference makes two names.
+12. Wherever a reserve's time appears, it's whole, and it's labeled just when it's an estimate.
 
 ## Other rules
 - The only relay is the 4 x 100 m.
@@ -65,8 +63,7 @@
 - A save that fails shows NOT SAVED and is tried again. The reason is below the board, except during
   a move's preview, or while the last key's own report is there. If it still fails at the end, the
   board is printed and the exit code is 1.
-- A dialog covers all of a team's time or none of it. So it's at least a quarter as wide as the
-  window, and the line below the board is blank while the keys are listed.
+- A dialog is as wide as the window, so it covers all of any time and its label, or none of them.
 - A key that's pressed with Alt is never a command. Terminals send one as Esc and that key, so a key
   that comes within 50 ms of Esc is read that way too.
 - The window has to be at least 72 by 15.

@@ -131,8 +131,8 @@ rule out a panic unless it says so.
 ## What's only tested
 - That each key asks for the right move or fill, and that Enter makes the move that was previewed.
 - What the terminal finally shows: which teams are on the page and under which heading, and that no
-  narrow window or dialog cuts a team's figure or its label. Tests read and add up the screen after
-  random keys and at random window sizes.
+  narrow window or dialog cuts a team's or a reserve's time or its label. Tests read and add up the
+  screen after random keys and at random window sizes.
 - That the line below the board is the right one for the moment, and that both teams of a move fit
   on it. Tests read it after random moves and fills, at random widths, and around dialogs.
 - The rest of a card: its title, its reserves, and the order and wording of its drills.

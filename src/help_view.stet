@@ -20,8 +20,8 @@ const keys: List<(Text, Text)> = [
   ("u q", "undo, quit. Changes are saved as you make them"),
 ]
 
-pub fn show(edit state: App, min_width: Size) {
-  ui.dialog("help", "Keys", width: :fixed(max(72, min_width)), () => {
+pub fn show(edit state: App) {
+  ui.dialog("help", "Keys", width: :fill, () => {
     for (key, action) in keys {
       ui.row(gap: 2, () => {
         ui.label(key, style: Style { bold: true }, align: :right, width: :fixed(9))

@@ -51,10 +51,9 @@ fn whole_screen(edit state: App, columns: Size) -> Request? {
   if ui.is_pressed(:char('q')) { ui.quit() }
   key_lines(state.screen)
 
-  // A dialog this wide reaches past the teams' panel, so its edge can't fall inside a total.
-  min_dialog_width = columns / 4
-  form_dialog(edit state, min_dialog_width)
-  if state.is_help_open { help_view.show(edit state, min_dialog_width) }
+  // A dialog is as wide as the window, so that its edge can't fall inside a time or its label.
+  form_dialog(edit state)
+  if state.is_help_open { help_view.show(edit state) }
   if wants_cards { :save_cards } else { none }
 }
 
@@ -81,9 +80,6 @@ fn notice_line(state: App, columns: Size) {
 }
 
 fn current_notice(state: App) -> Notice {
-  // The list of keys reaches this line in a short window, and would cover part of a time.
-  if state.is_help_open { return :message("") }
-
   // A move among teams that have no time, before or after, has nothing to report.
   if state.notice is some(latest) and latest != :moved([]) { return latest }
   hint = if state.screen == :teams { teams_view.hint(state) } else { Notice.message("") }
@@ -114,9 +110,9 @@ fn key_lines(screen: Screen) {
   )
 }
 
-fn form_dialog(edit state: App, min_width: Size) {
+fn form_dialog(edit state: App) {
   title = state.form?.title else return
-  ui.dialog("form", title, width: :fixed(max(60, min_width)), () => {
+  ui.dialog("form", title, width: :fill, () => {
     is_finished = edit state.form is some(open) and form_fields(edit open)
     if ui.is_pressed(:char('s'), mods: :ctrl) or is_finished {
       state.submit_form()

@@ -150,7 +150,7 @@ test "whatever is pressed while a save is failing, the line below isn't blank" (
   coach.state.save_problem = "Can't save"
   for _ in 0..15 {
     coach.session.send_keys(keystrokes[rng.below(keystrokes.size)])
-    expect not coach.line_below().is_empty() or coach.state.is_help_open
+    expect not coach.line_below().is_empty()
   }
 }
 
