@@ -90,3 +90,12 @@ test "each card has its own race, letter, pairs and reserves" (seed: u64) {
 
   expect printed.is_empty()
 }
+
+test "a card's reserves are broken into lines only between names" {
+  expect all_cards(samples.example_meet())[0].ends_with("""
+    Reserves
+      Jodi-Ann Clarke, Kemesha Brown, Latoya Henry, Monique Palmer,
+      Shanice Gordon, Tiana McKenzie
+
+    """)
+}
