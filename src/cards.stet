@@ -134,6 +134,9 @@ fn drill_line(team: Squad, drill: Drill) -> Text {
 
 // Wraps the names to fit a page.
 fn name_list(names: [Text]) -> Text {
+  // No name has a line break of its own, so each is whole on one line.
+  claim every name in names { result.contains(name) }
+
   if names.is_empty() { return "  None\n" }
   tui.wrap([tui.Run { text: names.join(", ") }], 70)
     .map(runs => "  {runs.map(run => run.text).join("").trim_end()}\n")

@@ -1,3 +1,4 @@
+import random
 import ./fill
 import ./samples { id_of, pair_of }
 
@@ -98,4 +99,29 @@ test "a card's reserves are broken into lines only between names" {
       Shanice Gordon, Tiana McKenzie
 
     """)
+}
+
+test "each line of reserves has whole names, in order, and as many as fit" (seed: u64) {
+  var rng = random.new(seed)
+  names = List.filled_by(1 + rng.below(12), number => {
+    word = ["Jo ", "Shelly-Ann ", "Zoë ", "陸上"][rng.below(4)]
+    "{word.repeat(1 + rng.below([2, 25][rng.below(2)]))}{number}"
+  })
+
+  printed = name_list(names)
+  var done = 0
+  for line in printed.lines() {
+    count = line.split_text(", ").size
+    expect line == line_of(names, done, count)
+    expect count == 1 or tui.display_width(line) <= 72
+    expect done + count == names.size or tui.display_width(line_of(names, done, count + 1)) > 72
+    done += count
+  }
+
+  expect done == names.size
+}
+
+fn line_of(names: [Text], first: Size, count: Size) -> Text {
+  end = first + count
+  "  {names[first..end].join(", ")}{if end < names.size { "," } else { "" }}"
 }
