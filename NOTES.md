@@ -55,6 +55,8 @@
   So fill the race that matters most first.
 - A card's pairs to drill are those that never practiced, then those that lose more than 0.20, the
   worst first. Its reserves are those who could be given a leg. A team with no runners has no card.
+- A card's reserves are broken into lines of 72 columns, only between names. A name that's too long
+  for a line gets one to itself.
 - The cards are replaced each time `c` is pressed, and not when the board changes. If there are
   none, their file is left empty.
 - Deleting an athlete opens their legs and erases their exchanges. Deleting a team reletters those

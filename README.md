@@ -101,6 +101,7 @@ rule out a panic unless it says so.
 - Those lines call an exchange "never practiced" just when it's untimed.
 - For each team with a runner, a card has those eight rows, and each row that has a time ends in its
   label and all of that time.
+- In the list of reserves that's made for a card, each name is whole on one line.
 - The pairs picked for drilling are just those that are untimed or lose more than 0.20.
 
 **Moves**
@@ -135,7 +136,8 @@ rule out a panic unless it says so.
   screen after random keys and at random window sizes.
 - That the line below the board is the right one for the moment, and that both teams of a move fit
   on it. Tests read it after random moves and fills, at random widths, and around dialogs.
-- The rest of a card: its title, its reserves, and the order and wording of its drills.
+- The rest of a card: its title, who its reserves are, where their lines break, and the order and
+  wording of its drills.
 - The forms, undo, the screens of the squad and the exchanges, and that deleting an athlete leaves
   the others on the same legs.
 - That a saved board reads back as it was, and saving with signals, power cuts and a full disk.

@@ -12,6 +12,8 @@ import ./squad { Pair, Squad }
 // A timed exchange that loses more than this still needs work.
 const acceptable_loss: Seconds = 0.2
 
+const page_columns = 72
+
 pub data Drill { pair: Pair, zone: Zone, part: Part }
 
 // Returns the pairs that have never practiced, and then those that lose too much, the worst first.
@@ -132,13 +134,26 @@ fn drill_line(team: Squad, drill: Drill) -> Text {
   "  [ ] {names} ({hands}): {why}\n"
 }
 
-// Wraps the names to fit a page.
+// Breaks the lines only between names. A name that's too long for a line gets one to itself.
 fn name_list(names: [Text]) -> Text {
   // No name has a line break of its own, so each is whole on one line.
   claim every name in names { result.contains(name) }
 
   if names.is_empty() { return "  None\n" }
-  tui.wrap([tui.Run { text: names.join(", ") }], 70)
-    .map(runs => "  {runs.map(run => run.text).join("").trim_end()}\n")
-    .join("")
+  var text = " ", columns = 1
+  for at, name in names {
+    invariant every done in names[..at] { text.contains(done) }
+
+    entry = " {name}{if at + 1 < names.size { "," } else { "" }}"
+    width = tui.display_width(entry)
+    if at > 0 and columns + width > page_columns {
+      text += "\n "
+      columns = 1
+    }
+
+    text += entry
+    columns += width
+  }
+
+  text + "\n"
 }
