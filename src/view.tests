@@ -4,7 +4,7 @@ import ./athlete
 import ./board { Board }
 import ./board_file
 import ./cards
-import ./driver { Driver, down, escape, left, page_down, right, up }
+import ./driver { Driver, down, escape, left, page_down, right, save_form, up }
 import ./lineup { Lineup }
 import ./samples
 import ./squad { Pair }
@@ -302,4 +302,23 @@ test "no dialog on any screen leaves part of a time, or a time without its label
   }
 
   expect count > 0
+}
+
+test "a form comes back from a small window with the cursor where it was" {
+  var coach = Driver.at_teams(samples.example_meet())
+  _ = coach.press("1aZoe Lee\r12.")
+  coach.session.resize((60, 20))
+  _ = coach.press(each("", "q"))
+  expect not coach.session.has_quit()
+  coach.session.resize((80, 24))
+  expect coach.press("50{save_form}").contains("Zoe Lee 12.50")
+}
+
+test "q doesn't quit while a form is open, and isn't offered" {
+  var coach = Driver.at_teams(samples.example_meet())
+  _ = coach.press("1aMoni")
+  coach.session.resize(each((60, 20), (80, 24)))
+  screen = coach.press("q")
+  expect not coach.session.has_quit()
+  expect not screen.contains("quit")
 }
