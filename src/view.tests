@@ -1,5 +1,6 @@
 // These check the rules on what the coach actually sees, by reading the screen's text.
 import random
+import extra/term_ui as ui
 import ./athlete
 import ./board { Board }
 import ./board_file
@@ -321,4 +322,55 @@ test "q doesn't quit while a form is open, and isn't offered" {
   screen = coach.press("q")
   expect not coach.session.has_quit()
   expect not screen.contains("quit")
+}
+
+const typing: List<Text> = [
+  "Monique Palmer",
+  "12.",
+  "5",
+  "q",
+  "\t",
+  down,
+  left,
+  left,
+  "\x01",  // Ctrl-A goes to the start of the field.
+  "\x7f",
+  "\x1b[200~pasted\x1b[201~",
+]
+
+test "a spell in a small window changes nothing, whatever is open or pressed" (seed: u64) {
+  set_time_limit(120s)
+  var rng = random.new(seed)
+  keys = each("1a", "1{down}\r", "2\r{down}\r", "{down}\r", "{right}n", "e", right, "\r{down}", "?")
+  var coach = Driver.at_teams(samples.example_meet())
+  var steady = Driver.at_teams(samples.example_meet())
+  _ = coach.press(keys)
+  has_form = coach.state.form is not none
+  typed =
+    List.filled_by(if has_form { rng.below(8) } else { 0 }, _ => typing[rng.below(typing.size)])
+  _ = coach.press(typed.join(""))
+  _ = steady.press(keys + typed.join(""))
+
+  for size in [(rng.below(72), rng.below(30)), (rng.below(100), rng.below(15))] {
+    coach.session.resize(size)
+    for choices in [typing[..], keystrokes[..], [save_form]] {
+      key = choices[rng.below(choices.size)]
+      if has_form or not key.contains("q") { _ = coach.press(key) }
+    }
+  }
+
+  coach.session.resize((80, 24))
+  for key in ["", "7", "\r", escape, down, "\r"] {
+    expect coach.press(key) == steady.press(key) and not coach.session.has_quit()
+    expect coach.frame().cursor == steady.frame().cursor
+    expect ui.highlighted_text(coach.frame()) == ui.highlighted_text(steady.frame())
+  }
+}
+
+test "Ctrl-C still ends the program in a small window with a form open" {
+  var coach = Driver.at_teams(samples.example_meet())
+  _ = coach.press("1a")
+  coach.session.resize((60, 20))
+  _ = coach.press("\x03")
+  expect coach.session.has_quit()
 }
