@@ -138,6 +138,7 @@ rule out a panic unless it says so.
   on it. Tests read it after random moves and fills, at random widths, and around dialogs.
 - The rest of a card: its title, who its reserves are, where their lines break, and the order and
   wording of its drills.
+- That a form comes back from a small window as it was, and that `q` doesn't quit while one is open.
 - The forms, undo, the screens of the squad and the exchanges, and that deleting an athlete leaves
   the others on the same legs.
 - That a saved board reads back as it was, and saving with signals, power cuts and a full disk.

@@ -20,15 +20,24 @@ pub type Request = save_cards
 pub fn show(edit state: App) -> Request? {
   var request: Request? = none
   ui.with_size((columns, rows) => {
-    if columns >= min_columns and rows >= min_rows {
-      request = whole_screen(edit state, columns)
-    } else {
-      ui.text("Make the window at least {min_columns} by {min_rows}, or press q to quit.")
-      if ui.is_pressed(:char('q')) { ui.quit() }
-    }
+    request = whole_screen(edit state, columns)
+    if columns < min_columns or rows < min_rows { small_window_cover(can_quit: state.form is none) }
   })
 
   request
+}
+
+// The screen is still drawn under this, since a widget that isn't drawn forgets its cursor.
+fn small_window_cover(can_quit: Bool) {
+  // The dialog takes the keys. The overlay has the words, since it needs no room for a border.
+  ui.dialog("small window", "", () => {
+    if can_quit and ui.is_pressed(:char('q')) { ui.quit() }
+  })
+
+  ui.overlay(:top_left, width: :fill, height: :fill, () => {
+    offer = if can_quit { ", or press q to quit" } else { "" }
+    ui.text("Make the window at least {min_columns} by {min_rows}{offer}.")
+  })
 }
 
 fn whole_screen(edit state: App, columns: Size) -> Request? {
@@ -49,7 +58,7 @@ fn whole_screen(edit state: App, columns: Size) -> Request? {
   wants_cards = ui.is_pressed(:char('c'))
   if ui.is_pressed(:char('?')) { state.is_help_open = true }
   if ui.is_pressed(:char('q')) { ui.quit() }
-  key_lines(state.screen)
+  key_lines(state)
 
   // A dialog is as wide as the window, so that its edge can't fall inside a time or its label.
   form_dialog(edit state)
@@ -90,15 +99,18 @@ fn current_notice(state: App) -> Notice {
 }
 
 // The first line changes with what's selected. The height doesn't, or the teams would jump about.
-fn key_lines(screen: Screen) {
+fn key_lines(state: App) {
   ui.column(height: :fixed(1), () => ui.key_help())
+
+  // In a form, these keys are just typed.
+  if state.form is not none { return ui.label(" ") }
   var keys: List<(Str, Str)> = [
     ("?", "all keys"),
     ("q", "quit"),
     ("u", "undo"),
     ("c", "save cards"),
   ]
-  if screen == :teams { keys.append([("n", "new race"), ("[ ]", "other races")]) }
+  if state.screen == :teams { keys.append([("n", "new race"), ("[ ]", "other races")]) }
   ui.row(
     gap: 2,
     () => for (key, action) in keys {
