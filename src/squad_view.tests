@@ -69,3 +69,9 @@ test "the selected athlete is edited or deleted" {
     and not screen.contains("Ann 12.00")
     and screen.contains("Deleted Ann.")
 }
+
+test "an event count is whole under a limit of 100" {
+  var coach = Driver.at_teams(samples.example_meet(), (72, 15))
+  expect coach.press("1\r\r\r\r\r\r{clear_field}100\r{clear_field}9\r")
+    .contains("Alecia Grant 12.31 12.78 13.95 left 10 of 100")
+}
