@@ -1,5 +1,7 @@
+import random
 import ./driver { Driver, clear_field, down, escape, save_form, up }
 import ./samples
+import ./athlete { Athlete }
 
 test "an athlete is entered field by field" {
   var coach = Driver.new()
@@ -74,4 +76,17 @@ test "an event count is whole under a limit of 100" {
   var coach = Driver.at_teams(samples.example_meet(), (72, 15))
   expect coach.press("1\r\r\r\r\r\r{clear_field}100\r{clear_field}9\r")
     .contains("Alecia Grant 12.31 12.78 13.95 left 10 of 100")
+}
+
+test "only a name is cut short in the squad, for any limit up to 999" (runner: Athlete, seed: u64) {
+  var rng = random.new(seed), meet = samples.example_meet()
+  event_limit = rng.below([10, 100, 1000][rng.below(3)])
+  other_events = rng.below(event_limit + 1)
+  name = "A{"a".repeat(rng.below(80))}"
+  _ = meet.add_athlete(Athlete { ..runner, name, event_limit, other_events })
+  var coach = Driver.at_teams(meet, (72 + rng.below(20), 15 + rng.below(5)))
+  times = [some(runner.straight), runner.bend, runner.start].map(time => time?.text() else "-")
+  expect coach.press("1")
+    .lines()[3]
+    .contains(" {times.join(" ")} {runner.hand.name} {other_events} of {event_limit}")
 }
