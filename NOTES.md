@@ -43,6 +43,7 @@
 - A name is kept as it was typed. Rule 11 also orders the squad, and matches the names in
   board.json. Invisible characters are those that Unicode calls default ignorable.
 - An event limit is 2 unless another is given, and can't be set below the events already entered.
+- The squad shows an event count whole for any limit up to 999. A longer one may end in an ellipsis.
 - A pair has one time. A new one replaces it, and a blank erases it.
 - A move's preview and its report give each team that it changes, in order: the old time if there
   was one, and then the new time or "open". A team with no time before or after is left out. The

@@ -11,7 +11,7 @@ const columns = [
   ui.TableColumn { title: "Bend", width: :fixed(6), align: :right },
   ui.TableColumn { title: "Start", width: :fixed(6), align: :right },
   ui.TableColumn { title: "Hand", width: :fixed(7), align: :right },
-  ui.TableColumn { title: "Events", width: :fixed(8), align: :right },
+  ui.TableColumn { title: "Events", width: :fixed("999 of 999".size), align: :right },
 ]
 
 pub fn show(edit state: App) {
