@@ -1,11 +1,6 @@
 # Notes
 
 ## Open questions
-- **May two races share a name?** They may, which suits a heat and a final. But their cards have the
-  same title, and a race that's added twice by mistake lets one child run in both. The second name
-  could be refused.
-- **Should a save notice that board.json was edited while the meet was open?** It overwrites that
-  edit without a word. It could stop at NOT SAVED, or keep a copy.
 - **Is "Zoë" one name, whether its ë is typed as one character or as e and an accent?** It is, and
   "Strauß" is "Strauss", since both are STRAUSS in capitals. Rule 11 could be read as making two
   athletes of each pair, but then one child could run twice, against rule 3.
@@ -28,6 +23,7 @@
 
 ## Other rules
 - The only relay is the 4 x 100 m.
+- Two races may share a name, which suits a heat and a final.
 - The coach times three runs of 100 m (a flying straight, a flying bend, and a bend from a standing
   start), and the baton's time through the 30 m exchange zone.
 - Estimates have the sizes in README.md, which are judgment, and not fitted to any data.
@@ -62,7 +58,8 @@
   none, their file is left empty.
 - Deleting an athlete opens their legs and erases their exchanges. Deleting a team reletters those
   after it. Nothing asks first, since undo goes back to when the program started.
-- Only one copy of the program can have a meet open. Edit board.json only while none has.
+- Only one copy of the program can have a meet open. A save overwrites any edit that was made to
+  board.json meanwhile, so edit it only while the meet is closed.
 - A save that fails shows NOT SAVED and is tried again. The reason is below the board, except during
   a move's preview, or while the last key's own report is there. If it still fails at the end, the
   board is printed and the exit code is 1.

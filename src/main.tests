@@ -112,6 +112,16 @@ test "a second copy can't open the same meet" with scenarios {
   })
 }
 
+test "a save overwrites an edit that was made to the file while the meet was open" with scenarios {
+  scenarios.run(main, autostart: false, () => {
+    program = launch()
+    write_file("meet/board.json", board_file.encode(samples.one_team()))
+    press(program, add_ann, "12.50")
+    wait(1s)
+    expect saved_names() == ["Ann"]
+  })
+}
+
 test "a file that isn't a board is left alone" with scenarios {
   scenarios.run(main, autostart: false, () => {
     write_file("meet/board.json", "shopping list")

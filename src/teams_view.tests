@@ -1,4 +1,5 @@
 import extra/tui
+import ./board_file
 import ./driver { Driver, clear_field, down, page_down }
 import ./samples
 
@@ -26,6 +27,12 @@ test "races are added, renamed, turned through and deleted" {
   expect coach.press("]e{clear_field}Open\r").contains("Race 1 of 2: Open")
   expect coach.press("[D").contains("Race 1 of 1: Open")
   expect coach.press("D").contains("There's no race yet")
+}
+
+test "two races may share a name, as a heat and its final do" {
+  var coach = Driver.at_teams(samples.one_team())
+  expect coach.press("nClass 2\r").contains("Race 2 of 2: Class 2")
+  expect board_file.decode(board_file.encode(coach.state.board)) == coach.state.board
 }
 
 test "teams are added and deleted, but a race keeps one" {
