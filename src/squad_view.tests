@@ -1,7 +1,7 @@
 import random
+import ./athlete { Athlete }
 import ./driver { Driver, clear_field, down, escape, save_form, up }
 import ./samples
-import ./athlete { Athlete }
 
 test "an athlete is entered field by field" {
   var coach = Driver.new()
