@@ -67,5 +67,6 @@
 - A key that's pressed with Alt is never a command. Terminals send one as Esc and that key, so a key
   that comes within 50 ms of Esc is read that way too.
 - The window has to be at least 72 by 15. A smaller one ignores what's typed, apart from `q` and the
-  terminal's own keys such as Ctrl-C. When it grows, everything is as it was, with the same cursor.
+  terminal's own keys such as Ctrl-C. When it grows, the cursor, any form and any report are as they
+  were.
 - While a form is open, `q` doesn't quit at any size, and the board's keys aren't offered.

@@ -20,8 +20,14 @@ pub type Request = save_cards
 pub fn show(edit state: App) -> Request? {
   var request: Request? = none
   ui.with_size((columns, rows) => {
+    is_small = columns < min_columns or rows < min_rows
+    ui.intercept_keys(_ => {
+      if not is_small { state.notice = none }
+      false
+    })
+
     request = whole_screen(edit state, columns)
-    if columns < min_columns or rows < min_rows { small_window_cover(can_quit: state.form is none) }
+    if is_small { small_window_cover(can_quit: state.form is none) }
   })
 
   request
@@ -41,11 +47,6 @@ fn small_window_cover(can_quit: Bool) {
 }
 
 fn whole_screen(edit state: App, columns: Size) -> Request? {
-  ui.intercept_keys(_ => {
-    state.notice = none
-    false
-  })
-
   title_bar(edit state)
   ui.component(state.screen.name, () => match state.screen {
     :squad => squad_view.show(edit state)

@@ -341,7 +341,8 @@ const typing: List<Text> = [
 test "a spell in a small window changes nothing, whatever is open or pressed" (seed: u64) {
   set_time_limit(120s)
   var rng = random.new(seed)
-  keys = each("1a", "1{down}\r", "2\r{down}\r", "{down}\r", "{right}n", "e", right, "\r{down}", "?")
+  keys =
+    each("1a", "1{down}\r", "2\r{down}\r", "{down}\r", "{right}n", "e", "r", right, "\r{down}", "?")
   var coach = Driver.at_teams(samples.example_meet())
   var steady = Driver.at_teams(samples.example_meet())
   _ = coach.press(keys)
