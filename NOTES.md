@@ -1,16 +1,15 @@
 # Notes
 
 ## Open questions
-- **Is "Zoë" one name, whether its ë is typed as one character or as e and an accent?** It is, and
-  "Strauß" is "Strauss", since both are STRAUSS in capitals. Rule 11 could be read as making two
-  athletes of each pair, but then one child could run twice, against rule 3.
+None.
 
 ## Rules that must always hold
 1. A predicted time is exactly the sum of the parts shown with it, in hundredths of a second.
 2. An exchange that I haven't timed is always labeled as an estimate, on the screen and on a card.
 3. Nobody runs twice in one race, whether for one team or for two.
 4. Nobody is entered in more events than their limit.
-5. Filling a team never moves a runner I placed, and gives the fastest team that can be made.
+5. Filling a team never moves a runner I placed, and gives the fastest team that can be made without
+   running anyone else up.
 6. What I entered is there when I come back, and a file that can't be read is never overwritten.
 7. Wherever a team's predicted time appears, it's whole, and it's labeled as an estimate just when
    one of its own parts is.
@@ -18,8 +17,15 @@
 9. Someone who sits a race out never has a leg in it.
 10. A move or a fill keeps the times that I entered, and who sits out.
 11. No two athletes have the same name. Any run of spaces of any kind counts as one space, and case,
-    spaces at the ends and invisible characters are ignored. Any other difference makes two names.
+    spaces at the ends and invisible characters are ignored. "Zoë" is one name however it's typed,
+    and "Strauß" is "Strauss". Any other difference makes two names.
 12. Wherever a reserve's time appears, it's whole, and it's labeled just when it's an estimate.
+13. Nobody ever has a leg for which they aren't eligible. A race with a sex takes only that sex, and
+    one with a class takes that class and the next younger, who are running up. A race's blank takes
+    anyone, and an athlete's blank doesn't meet a race that asks.
+14. Nobody ever has legs in two classes. Races with no class don't count.
+15. A fill never runs anyone up.
+16. No mark cuts a time or its label.
 
 ## Other rules
 - The only relay is the 4 x 100 m.
@@ -32,8 +38,21 @@
 - An athlete's events are each relay race in which they have a leg, plus the other events that the
   coach enters for them. Being a reserve doesn't count.
 - The coach can't break a limit by hand. The rules for suggested teams hold for every team.
-- There are no age classes or sexes. Everyone is a reserve for every race, until the coach has them
-  sit that race out. Someone who has a leg has to be taken off it first.
+- A sex is typed as g or b, in either case, and a class as 1, 2, 3 or 4. Anything else, even "girl"
+  or "02", is refused. Neither is ever guessed from a name.
+- The squad, a race's heading and its cards show a sex and a class whole. A heading that's too long
+  loses the word "Race", and then the end of the race's name.
+- A race's reserves are everyone of its sex and classes who has no leg in it. Those who would run up
+  come last and are marked "up", even if they can't run now. Each group is in order of name.
+- The count of those left out for a blank has everyone whom filling in blanks could put in that
+  list, even if they sit out or are at their limit. A boy with no class isn't counted for girls.
+- A reserve who can't run has one reason: sitting out, or else the limit, or else a leg in another
+  class, which the list calls "barred".
+- Someone who has a leg has to be taken off it before they can sit that race out. Sitting out is
+  remembered while a sex or a class hides them from the race.
+- A change of sex or class that would break rule 13 or 14 is refused, with all else in its form. The
+  refusal names one such athlete, and the race as it was named before. A change that only makes a
+  runner run up is accepted.
 - A time for 100 m is from 5 to 60 seconds, and one in the zone from 1 to 20, so that a misplaced
   point is caught. A third decimal place is refused, and not rounded.
 - A name is kept as it was typed. Rule 11 also orders the squad, and matches the names in
@@ -46,12 +65,15 @@
   athlete's name is shortened to make room. `r` has a report, and no preview.
 - A fill's report gives as many teams as fit the window, in order, and says how many more there are.
   If a team couldn't be completed, the reason follows, and is the first to be given room. It names
-  the first such team, and counts the reserves who can still run after the fill.
+  the first such team, and counts the reserves that a fill could still use, and then any more who
+  could run up now. That longer reason is worded more briefly after teams that were filled, and has
+  the line to itself if even their count wouldn't fit beside it.
 - A team with too few reserves to complete it isn't partly filled, and `F` goes on to the next.
 - `F` makes Team A as fast as it can be, then Team B, and doesn't keep anyone back for another race.
   So fill the race that matters most first.
 - A card's pairs to drill are those that never practiced, then those that lose more than 0.20, the
-  worst first. Its reserves are those who could be given a leg. A team with no runners has no card.
+  worst first. Its reserves are those who could be given a leg, in the screen's order and with its
+  marks. A team with no runners has no card.
 - A card's reserves are broken into lines of 72 columns, only between names. A name that's too long
   for a line gets one to itself.
 - The cards are replaced each time `c` is pressed, and not when the board changes. If there are
