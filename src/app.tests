@@ -14,6 +14,8 @@ test "u undoes any one change" {
       "D",
       "nOpen\r",
       "1d",
+      "1\r\r\r\r\r\r\r\rg\r\r",
+      "1\r\r\r\r\r\r\r\r\r2\r",
       "2\r\r{clear_field}4\r",
     )
   )
@@ -35,5 +37,5 @@ test "undo goes back to the screen and the race of the change" {
 
 test "a limit that's too low for an athlete's relays is refused" {
   var coach = Driver.at_teams(samples.one_team())
-  expect coach.press("1\r\r\r\r\r\r{clear_field}0\r\r").contains("that makes 1 event.")
+  expect coach.press("1\r\r\r\r\r\r{clear_field}0\r\r\r\r").contains("that makes 1 event.")
 }

@@ -31,6 +31,11 @@ pub fn name_key(name: Str) -> Text {
 // The hand in which an athlete likes to carry the baton.
 pub type Hand = right | left | either
 
+pub type Sex = girl | boy
+
+// An age class. Class 1 is the oldest.
+pub type Class = Int where 1 <= it <= 4
+
 pub const usual_event_limit = 2
 
 pub data Athlete {
@@ -41,4 +46,6 @@ pub data Athlete {
   hand: Hand = :either,
   event_limit: Size = usual_event_limit,
   other_events: Size = 0,  // those that aren't on this board, such as the long jump
+  sex: Sex? = none,
+  class: Class? = none,
 } where other_events <= event_limit, "the other events are over the event limit"

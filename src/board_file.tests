@@ -55,6 +55,10 @@ test "an athlete is checked as in the form, and nothing is rounded or dropped" {
     ("12", "12.345", "athletes[0].straight"),
     ("12", "1.2", "athletes[0].straight"),
     ("13", `13, "other_events": 3`, "over the event limit"),
+    ("13", `13, "sex": "x"`, "athletes[1].sex"),
+    ("13", `13, "class": 0`, "athletes[1].class"),
+    ("13", `13, "class": 5`, "athletes[1].class"),
+    ("13", `13, "class": 2.5`, "athletes[1].class"),
     ("13", `13, "height": 150`, "isn't known to this version"),
   )
   expect problem_with("\{{ann_and_bev.replace(from, to)}}").contains(reason)

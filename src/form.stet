@@ -1,6 +1,6 @@
 // The forms in which the coach types, and how their text is read.
 import unicode
-import ./athlete { Athlete, Hand, Name, RunTime, Seconds, ZoneTime, usual_event_limit }
+import ./athlete { Athlete, Class, Hand, Name, RunTime, Seconds, Sex, ZoneTime, usual_event_limit }
 import ./squad { AthleteId, Pair, Squad }
 
 pub table Field | title: Str     | hint: Str {
@@ -11,6 +11,8 @@ pub table Field | title: Str     | hint: Str {
   hand          | "Hand"         | "r or l; blank for either"
   event_limit   | "Event limit"  | "most events at this meet; blank for 2"
   other_events  | "Other events" | "those not on this board; blank for 0"
+  sex           | "Sex"          | "g or b; may be blank"
+  class         | "Class"        | "1 to 4, where 1 is the oldest; may be blank"
   zone_time     | "Time in zone" | "baton through the 30 m; blank if untimed"
 }
 
@@ -22,7 +24,17 @@ pub data Problem { field: Field, message: Text }
 pub data Form { title: Text, subject: Subject, typed: Map<Field, Text>, problem: Problem? = none }
 
 pub fn for_new_athlete() -> Form {
-  fields: List<Field> = [:name, :straight, :bend, :start, :hand, :event_limit, :other_events]
+  fields: List<Field> = [
+    :name,
+    :straight,
+    :bend,
+    :start,
+    :hand,
+    :event_limit,
+    :other_events,
+    :sex,
+    :class,
+  ]
   Form { title: "New athlete", subject: :new_athlete, typed: Map.of(fields, field => (field, "")) }
 }
 
@@ -35,7 +47,21 @@ pub fn for_athlete(id: AthleteId, current: Athlete) -> Form {
   typed[:hand] = current.hand.name
   typed[:event_limit] = "{current.event_limit}"
   typed[:other_events] = "{current.other_events}"
+  typed[:sex] = sex_text(current.sex)
+  typed[:class] = class_text(current.class)
   Form { title: "Edit {current.name}", subject: :athlete(id), typed }
+}
+
+fn sex_text(sex: Sex?) -> Text {
+  match sex {
+    some(:girl) => "g"
+    some(:boy) => "b"
+    none => ""
+  }
+}
+
+fn class_text(class: Class?) -> Text {
+  if class is some(number) { "{number}" } else { "" }
 }
 
 pub fn for_exchange(team: Squad, pair: Pair) -> Form {
@@ -77,7 +103,17 @@ pub fn Form.athlete(self) -> Athlete {
     fail Problem { field: :other_events, message: "That's over the event limit of {event_limit}." }
   }
 
-  Athlete { name, straight, bend, start, hand, event_limit, other_events }
+  Athlete {
+    name,
+    straight,
+    bend,
+    start,
+    hand,
+    event_limit,
+    other_events,
+    sex: @sex(),
+    class: @class(),
+  }
 }
 
 pub fn Form.zone_time(self) -> ZoneTime? {
@@ -109,5 +145,28 @@ fn Form.hand(self) -> Hand {
     "l" | "left" => :left
     "" | "e" | "either" => :either
     else => fail Problem { field: :hand, message: "Type r for right, l for left or e for either." }
+  }
+}
+
+fn Form.sex(self) -> Sex? {
+  match @text(:sex) {
+    "g" | "G" => :girl
+    "b" | "B" => :boy
+    "" => none
+    else => fail Problem {
+      field: :sex,
+      message: "Type g for girl or b for boy, or leave it blank.",
+    }
+  }
+}
+
+fn Form.class(self) -> Class? {
+  match @text(:class) {
+    "1" => 1
+    "2" => 2
+    "3" => 3
+    "4" => 4
+    "" => none
+    else => fail Problem { field: :class, message: "Type a class from 1 to 4, or leave it blank." }
   }
 }

@@ -8,10 +8,12 @@ import ./squad { AthleteId }
 const columns = [
   ui.TableColumn { title: "Name" },
   ui.TableColumn { title: "Straight", width: :fixed(8), align: :right },
-  ui.TableColumn { title: "Bend", width: :fixed(6), align: :right },
-  ui.TableColumn { title: "Start", width: :fixed(6), align: :right },
-  ui.TableColumn { title: "Hand", width: :fixed(7), align: :right },
+  ui.TableColumn { title: "Bend", width: :fixed(5), align: :right },
+  ui.TableColumn { title: "Start", width: :fixed(5), align: :right },
+  ui.TableColumn { title: "Hand", width: :fixed(6), align: :right },
   ui.TableColumn { title: "Events", width: :fixed("999 of 999".size), align: :right },
+  ui.TableColumn { title: "Sex", width: :fixed(4), align: :right },
+  ui.TableColumn { title: "Class", width: :fixed(5), align: :right },
 ]
 
 pub fn show(edit state: App) {
@@ -45,6 +47,8 @@ fn cell(meet: Board, id: AthleteId, column: Size) -> Text {
     2 => runner.bend?.text() else "-"
     3 => runner.start?.text() else "-"
     4 => runner.hand.name
-    else => "{meet.events(id)} of {runner.event_limit}"
+    5 => "{meet.events(id)} of {runner.event_limit}"
+    6 => runner.sex?.name else "-"
+    else => if runner.class is some(class) { "{class}" } else { "-" }
   }
 }

@@ -6,13 +6,31 @@ import ./samples
 test "an athlete is entered field by field" {
   var coach = Driver.new()
   expect coach.press("").contains("Press a to add an athlete")
-  expect coach.press("aKerry-Ann\r12.5\r12.81\r13\rL\r3\r1\r")
-    .contains("Kerry-Ann 12.50 12.81 13.00 left 1 of 3")
+  expect coach.press("aKerry-Ann\r12.5\r12.81\r13\rL\r3\r1\rg\r2\r")
+    .contains("Kerry-Ann 12.50 12.81 13.00 left 1 of 3 girl 2")
 }
 
 test "only a name and a straight are needed" {
   var coach = Driver.new()
-  expect coach.press("a Zoë \r14{save_form}").contains("Zoë 14.00 - - either 0 of 2")
+  expect coach.press("a Zoë \r14{save_form}").contains("Zoë 14.00 - - either 0 of 2 - -")
+}
+
+test "a sex is g or b in either case, and a class is from 1 to 4" {
+  (sex, shown) = each(("g", "girl"), ("G", "girl"), ("b", "boy"), (" B ", "boy"), ("", "-"))
+  class = each(1..5)
+  var coach = Driver.new()
+  expect coach.press("aAnn\r12\r\r\r\r\r\r{sex}\r{class}\r").contains("0 of 2 {shown} {class}")
+}
+
+test "any other sex or class is refused" {
+  (keys, field, message) = each(
+    (each("x", "girl", "gb", "1"), "sex", "g for girl or b for boy"),
+    ("g\r" + each("0", "5", "2.5", "02", "+2", "g"), "class", "from 1 to 4"),
+  )
+
+  var coach = Driver.new(size: (72, 15))
+  expect coach.press("aAnn\r12\r\r\r\r\r\r{keys}{save_form}").contains(message)
+  expect coach.session.focused_name() == field and coach.state.board.squad.athletes.is_empty()
 }
 
 test "a mistake keeps the form open, at the field that has it" {
@@ -63,7 +81,7 @@ test "a name that differs in another way is another athlete's" {
 
 test "the selected athlete is edited or deleted" {
   var coach = Driver.new()
-  _ = coach.press("aBev\r13\r13.3\r14\rr\r4\r1\raAnn\r12{save_form}")
+  _ = coach.press("aBev\r13\r13.3\r14\rr\r4\r1\r\r\raAnn\r12{save_form}")
   expect coach.press("{down}\r\r{clear_field}12.9{save_form}")
     .contains("Bev 12.90 13.30 14.00 right 1 of 4")
   screen = coach.press("{up}d")
@@ -74,7 +92,7 @@ test "the selected athlete is edited or deleted" {
 
 test "an event count is whole under a limit of 100" {
   var coach = Driver.at_teams(samples.example_meet(), (72, 15))
-  expect coach.press("1\r\r\r\r\r\r{clear_field}100\r{clear_field}9\r")
+  expect coach.press("1\r\r\r\r\r\r{clear_field}100\r{clear_field}9\r\r\r")
     .contains("Alecia Grant 12.31 12.78 13.95 left 10 of 100")
 }
 
@@ -86,7 +104,10 @@ test "only a name is cut short in the squad, for any limit up to 999" (runner: A
   _ = meet.add_athlete(Athlete { ..runner, name, event_limit, other_events })
   var coach = Driver.at_teams(meet, (72 + rng.below(20), 15 + rng.below(5)))
   times = [some(runner.straight), runner.bend, runner.start].map(time => time?.text() else "-")
+  class = runner.class.map(number => "{number}") else "-"
   expect coach.press("1")
     .lines()[3]
-    .contains(" {times.join(" ")} {runner.hand.name} {other_events} of {event_limit}")
+    .contains(
+      " {times.join(" ")} {runner.hand.name} {other_events} of {event_limit} {runner.sex?.name else "-"} {class}"
+    )
 }
