@@ -115,10 +115,11 @@ fn App.apply(edit self, filled: Form) {
     }
     :exchange(pair) => @change((edit next) => next.set_zone_time(pair, filled.zone_time()))
     :new_race => {
-      @change((edit next) => next.add_race(filled.name()))
+      @change((edit next) => next.add_race(filled.name(), filled.category()))
       @cursor = Cursor { race_at: @board.races.size - 1 }
     }
-    :race(race_at) => @change((edit next) => next.rename_race(race_at, filled.name()))
+    :race(race_at) =>
+      @change((edit next) => next.update_race(race_at, filled.name(), filled.category()))
   }
 }
 

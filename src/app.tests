@@ -12,7 +12,8 @@ test "u undoes any one change" {
       "{right}s",
       "t",
       "D",
-      "nOpen\r",
+      "nOpen\r\r\r",
+      "nBoys\rb\r1\r",
       "1d",
       "1\r\r\r\r\r\r\r\rg\r\r",
       "1\r\r\r\r\r\r\r\r\r2\r",
@@ -32,7 +33,7 @@ test "filling a whole race is one change, and a refusal is none" {
 
 test "undo goes back to the screen and the race of the change" {
   var coach = Driver.at_teams(samples.one_team())
-  expect coach.press("nOpen\rf]1u").contains("Race 2 of 2: Open")
+  expect coach.press("nOpen\r\r\rf]1u").contains("Race 2 of 2: Open")
 }
 
 test "a limit that's too low for an athlete's relays is refused" {

@@ -161,7 +161,9 @@ pub fn App.toggle_sitting_out(edit self, id: AthleteId) {
   }
 }
 
-pub fn App.rename_race(edit self) { @form = form.for_race(@cursor.race_at, @race().name) }
+pub fn App.edit_race(edit self) {
+  @form = form.for_race(@cursor.race_at, @race().name, @race().category)
+}
 
 pub fn App.remove_race(edit self) {
   spec at = old @cursor.race_at

@@ -1,5 +1,6 @@
 // The squad and its races at one meet. Every change to a team goes through here.
 import ./athlete { Athlete, Name, ZoneTime }
+import ./category { Category }
 import ./race { Race, Spot }
 import ./squad { AthleteId, Pair, Squad }
 
@@ -26,6 +27,7 @@ pub spec fn only_runners_differ(before: Board, after: Board, race_at: Size) -> B
     and every at, was in before.races {
       now = after.races[at]
       now.name == was.name
+        and now.category == was.category
         and identical(now.sitting_out, was.sitting_out)
         and now.teams.size == was.teams.size
         and (at == race_at or now.teams == was.teams)
@@ -166,9 +168,14 @@ pub fn Board.set_zone_time(edit self, pair: Pair, time: ZoneTime?) {
   @squad.set_zone_time(pair, time)
 }
 
-pub fn Board.add_race(edit self, take name: Name) { @races.push(Race.new(name)) }
+pub fn Board.add_race(edit self, take name: Name, category: Category = Category {}) {
+  @races.push(Race.new(name, category))
+}
 
-pub fn Board.rename_race(edit self, race_at: Size, take name: Name) { @races[race_at].name = name }
+pub fn Board.update_race(edit self, race_at: Size, take name: Name, category: Category) {
+  @races[race_at].name = name
+  @races[race_at].category = category
+}
 
 pub fn Board.remove_race(edit self, race_at: Size) { @races.remove(race_at) }
 

@@ -1,7 +1,8 @@
 // The board as JSON. The file names athletes, so that a person can read it and edit it.
 import json { Json }
-import ./athlete { Athlete, Name, ZoneTime, name_key }
+import ./athlete { Athlete, Class, Name, Sex, ZoneTime, name_key }
 import ./board { Board }
+import ./category { Category }
 import ./lineup { Leg, Lineup }
 import ./race { Race, Spot }
 import ./squad { AthleteId, Pair, Squad }
@@ -13,7 +14,14 @@ data SavedBoard {
 }
 
 data SavedExchange { giver: Name, receiver: Name, zone_time: ZoneTime }
-data SavedRace { name: Name, teams: List<[Name?; 4]>, sitting_out: List<Name> = [] }
+
+data SavedRace {
+  name: Name,
+  sex: Sex? = none,
+  class: Class? = none,
+  teams: List<[Name?; 4]>,
+  sitting_out: List<Name> = [],
+}
 
 SavedBoard is Json { is_saved = true }
 
@@ -39,6 +47,8 @@ pub fn encode(meet: Board) -> Text {
 fn saved_race(team: Squad, entered: Race) -> SavedRace {
   SavedRace {
     name: entered.name,
+    sex: entered.category.sex,
+    class: entered.category.class,
     teams: entered.teams.map(runners => runner_names(team, runners)),
     sitting_out: entered.sitting_out.map(id => copy team.athlete(id).name),
   }
@@ -98,7 +108,7 @@ fn enter_exchange(edit meet: Board, ids: Map<Text, AthleteId>, saved: SavedExcha
 
 fn enter_race(edit meet: Board, ids: Map<Text, AthleteId>, saved: SavedRace) {
   race_at = meet.races.size
-  meet.add_race(saved.name)
+  meet.add_race(saved.name, Category { sex: saved.sex, class: saved.class })
   for name in saved.sitting_out { meet.set_sitting_out(race_at, id_of(ids, name), true) }
   for team, names in saved.teams {
     if team > 0 { meet.add_team(race_at) }  // A new race already has its first.

@@ -59,7 +59,8 @@ pub fn all_cards(meet: Board) -> List<Text> {
     reserves = meet.available(race_at).map(id => "{meet.squad.athlete(id).name}")
     for team, runners in entered.teams {
       if runners == Lineup {} { continue }
-      cards.push(card(meet.squad, "{entered.name}: {team_name(team)}", runners, reserves))
+      title = "{entered.name}: {team_name(team)}{entered.category.suffix()}"
+      cards.push(card(meet.squad, title, runners, reserves))
     }
   }
 

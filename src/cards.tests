@@ -1,4 +1,5 @@
 import random
+import ./category { Category }
 import ./fill
 import ./samples { id_of, pair_of }
 
@@ -43,6 +44,14 @@ test "a timed pair is drilled once it loses more than two tenths, the worst firs
   expect drills(meet.squad, meet.races[0].teams[0]).map(drill => drill.part.time) == [0.31, 0.21]
 }
 
+test "a card's title has its race's sex and class" {
+  var meet = Board.new()
+  id = meet.add_athlete(athlete.Athlete { name: "Ann", straight: 12, sex: :girl, class: 2 })
+  meet.add_race("Final", Category { sex: :girl, class: 2 })
+  meet.place(0, race.Spot { team: 0, leg: :first }, id)
+  expect all_cards(meet)[0].starts_with("Final: Team A (girls, Class 2)\n{"=".repeat(30)}\n")
+}
+
 test "an unfinished team has a card, with no total" {
   var meet = samples.one_team()
   meet.open_leg(0, race.Spot { team: 0, leg: :third })
@@ -68,7 +77,7 @@ test "each card has its own race, letter, pairs and reserves" (seed: u64) {
   var meet = samples.random_meet(seed)
   meet.add_race("Open")
   for race_at in 0..3 {
-    meet.rename_race(race_at, "Class {race_at}")
+    meet.update_race(race_at, "Class {race_at}", meet.races[race_at].category)
     meet.add_team(race_at)
     fill.fill_team(edit meet, race_at, 2 - race_at) catch _ {}
   }

@@ -1,6 +1,7 @@
 // The forms in which the coach types, and how their text is read.
 import unicode
 import ./athlete { Athlete, Class, Hand, Name, RunTime, Seconds, Sex, ZoneTime, usual_event_limit }
+import ./category { Category }
 import ./squad { AthleteId, Pair, Squad }
 
 pub table Field | title: Str     | hint: Str {
@@ -73,15 +74,19 @@ pub fn for_exchange(team: Squad, pair: Pair) -> Form {
 }
 
 pub fn for_new_race() -> Form {
-  Form { title: "New race", subject: :new_race, typed: Map.of_pairs([(Field.name, "")]) }
+  Form { title: "New race", subject: :new_race, typed: race_fields("", Category {}) }
 }
 
-pub fn for_race(race_at: Size, name: Str) -> Form {
-  Form {
-    title: "Rename race",
-    subject: :race(race_at),
-    typed: Map.of_pairs([(Field.name, "{name}")]),
-  }
+pub fn for_race(race_at: Size, name: Str, category: Category) -> Form {
+  Form { title: "Edit race", subject: :race(race_at), typed: race_fields(name, category) }
+}
+
+fn race_fields(name: Str, category: Category) -> Map<Field, Text> {
+  var typed = Map<Field, Text>()
+  typed[:name] = name
+  typed[:sex] = sex_text(category.sex)
+  typed[:class] = class_text(category.class)
+  typed
 }
 
 fn Form.text(self, field: Field) -> Str { unicode.trim(@typed[field]) }
@@ -115,6 +120,8 @@ pub fn Form.athlete(self) -> Athlete {
     class: @class(),
   }
 }
+
+pub fn Form.category(self) -> Category { Category { sex: @sex(), class: @class() } }
 
 pub fn Form.zone_time(self) -> ZoneTime? {
   ZoneTime.of(try @seconds(:zone_time))

@@ -14,7 +14,7 @@ const keys: List<(Text, Text)> = [
   ("s", "have a reserve sit this race out, or bring them back"),
   ("f F", "fill this team's open legs, or every team's in the race"),
   ("t d", "add or delete a team"),
-  ("n e D", "add, rename or delete a race"),
+  ("n e D", "add, edit or delete a race"),
   ("[ ]", "the race before, or the next"),
   ("c", "save a card for every team"),
   ("u q", "undo, quit. Changes are saved as you make them"),

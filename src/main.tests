@@ -262,7 +262,7 @@ test "no key with Alt closes a form or changes the board behind it" with scenari
     ("1\r", "Edit Ann"),
     ("2\r\r", "Ann to Bev"),
     ("n", "New race"),
-    ("e", "Rename race"),
+    ("e", "Edit race"),
   )
 
   scenarios.run(main, autostart: false, () => {

@@ -1,5 +1,6 @@
 // One race, and the teams that the school enters in it.
 import ./athlete { Name }
+import ./category { Category }
 import ./lineup { Leg, Lineup }
 import ./squad { AthleteId }
 
@@ -8,6 +9,7 @@ pub data Spot { team: Size, leg: Leg }
 
 pub type Race {
   pub name: Name,
+  pub category: Category,
   pub readonly teams: List<Lineup> = [Lineup {}],
   // Those who aren't available for this race, and so are never suggested for it.
   pub readonly sitting_out: Set<AthleteId> = Set(),
@@ -36,7 +38,7 @@ spec fn has_no_repeats(teams: [Lineup]) -> Bool {
   }
 }
 
-pub fn Race.new(take name: Name) -> Race { Race { name } }
+pub fn Race.new(take name: Name, category: Category) -> Race { Race { name, category } }
 
 // Teams are A to Z, and numbered after that.
 pub fn team_name(team: Size) -> Text {

@@ -13,6 +13,9 @@ import ./sheet { Line }
 // A heading, the stages and the total.
 const team_height = stages.size + 2
 
+// A panel's title has a corner and a space on each side.
+const title_margins = 4
+
 pub fn show(edit state: App) {
   if state.board.races.is_empty() {
     ui.panel("Teams", height: :fill, padding: (1, 0), () => {
@@ -20,7 +23,7 @@ pub fn show(edit state: App) {
     })
   } else {
     ui.row(height: :fill, () => {
-      race_panel(edit state)
+      ui.with_size(width: :weighted(3), (columns, _) => race_panel(edit state, columns))
       reserves_view.show(edit state)
     })
 
@@ -67,13 +70,23 @@ fn race_keys(edit state: App) {
   if ui.is_pressed(:char('d')) { state.remove_team() }
   if ui.is_pressed(:char('[')) { state.turn_to_race(-1) }
   if ui.is_pressed(:char(']')) { state.turn_to_race(1) }
-  if ui.is_pressed(:char('e')) { state.rename_race() }
+  if ui.is_pressed(:char('e')) { state.edit_race() }
   if ui.is_pressed(:char('D')) { state.remove_race() }
 }
 
-fn race_panel(edit state: App) {
-  title = "Race {state.cursor.race_at + 1} of {state.board.races.size}: {state.race().name}"
-  ui.panel(title, width: :weighted(3), padding: (1, 0), () => {
+// The word "Race" and then the end of the name give way, so that the sex and the class are whole.
+fn heading(state: App, columns: Int) -> Text {
+  named = "{state.cursor.race_at + 1} of {state.board.races.size}: {state.race().name}"
+  suffix = state.race().category.suffix()
+  whole = "Race {named}{suffix}"
+  if suffix.is_empty() or tui.display_width(whole) <= columns { return whole }
+
+  // A window that's too small is still drawn, under its cover.
+  tui.truncate(named, max(columns - suffix.size, 0)) + suffix
+}
+
+fn race_panel(edit state: App, columns: Size) {
+  ui.panel(heading(state, columns - title_margins), height: :fill, padding: (1, 0), () => {
     ui.control("teams", height: :fill, is_focused => {
       ui.with_size((_, rows) => visible_teams(state, rows, is_focused))
       if ui.is_pressed(:up) { state.step_cursor(-1) }

@@ -1,6 +1,8 @@
+import random
 import extra/tui
 import ./board_file
-import ./driver { Driver, clear_field, down, page_down }
+import ./category { Category }
+import ./driver { Driver, clear_field, down, page_down, save_form }
 import ./samples
 
 test "a team is shown part by part, with its estimates labeled" {
@@ -23,15 +25,48 @@ test "a team is shown part by part, with its estimates labeled" {
 test "races are added, renamed, turned through and deleted" {
   var coach = Driver.new()
   expect coach.press("3").contains("There's no race yet")
-  expect coach.press("nClass 1\rnClass 2\r").contains("Race 2 of 2: Class 2")
-  expect coach.press("]e{clear_field}Open\r").contains("Race 1 of 2: Open")
+  expect coach.press("nClass 1\r\r\rnClass 2\r\r\r").contains("Race 2 of 2: Class 2")
+  expect coach.press("]e{clear_field}Open\r\r\r").contains("Race 1 of 2: Open")
   expect coach.press("[D").contains("Race 1 of 1: Open")
   expect coach.press("D").contains("There's no race yet")
 }
 
+test "a race's sex and class are entered, edited, saved and undone" {
+  var coach = Driver.at_teams(samples.empty_teams())
+  expect coach.press("nFinal\rG\r2\r").contains("Race 2 of 2: Final (girls, Class 2) ─")
+  expect board_file.decode(board_file.encode(coach.state.board)) == coach.state.board
+  expect coach.press("es\r\r\r").contains("Finals (girls, Class 2) ─")
+  expect coach.press("e\r{clear_field}b\r{clear_field}\r").contains("Finals (boys) ─")
+  expect coach.press("u").contains("Finals (girls, Class 2) ─")
+}
+
+test "a race's form refuses any other sex or class" {
+  (keys, field) = each(("x", "sex"), ("\r0", "class"), ("\r5", "class"), ("\r2.5", "class"))
+  var coach = Driver.at_teams(samples.example_meet(), (72, 15))
+  expect coach.press("{each("nFinal", "e")}\r{keys}{save_form}").contains("or leave it blank.")
+  expect coach.session.focused_name() == field and coach.state.board == samples.example_meet()
+}
+
+test "the smallest window has room for a usual name, with its sex and class" {
+  var coach = Driver.at_teams(samples.example_meet(), (72, 15))
+  expect coach.press("nClass 3 Girls\rg\r3\r").contains("3 of 3: Class 3 Girls (girls, Class 3) ")
+}
+
+test "a heading has its sex and class whole, whatever the name and the window" (
+  category: Category,
+  seed: u64,
+) {
+  var rng = random.new(seed), meet = samples.empty_teams()
+  word = ["x", "Zoë ", "陸上"][rng.below(3)]
+  meet.update_race(0, "A{word.repeat(rng.below(40))}", category)
+  var coach = Driver.at_teams(meet, (72 + rng.below(60), 15))
+  heading = coach.press("").lines()[1].cut_text("╮").0
+  expect heading.contains("1 of 1: A") and heading.contains(category.suffix())
+}
+
 test "two races may share a name, as a heat and its final do" {
   var coach = Driver.at_teams(samples.one_team())
-  expect coach.press("nClass 2\r").contains("Race 2 of 2: Class 2")
+  expect coach.press("nClass 2\r\r\r").contains("Race 2 of 2: Class 2")
   expect board_file.decode(board_file.encode(coach.state.board)) == coach.state.board
 }
 
@@ -61,7 +96,7 @@ test "d, D and e act on the team or the race at the cursor" {
     expect samples.names(coach.state.board, race_at, at) == "{name} - - -"
   }
 
-  _ = coach.press("e Girls\r")
+  _ = coach.press("e Girls\r\r\r")
   races[race_at] += " Girls"
   expect coach.state.board.races.map(entered => "{entered.name}") == races
 

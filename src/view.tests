@@ -104,7 +104,7 @@ const keystrokes: List<Text> = [
   "2",
   "?",
   "D",
-  "nOpen\r",
+  "nOpen\r\r\r",
   "aZed\r11\x13",
   "\x153.9\r",
 ]
@@ -188,8 +188,8 @@ test "a window that's too small says so" {
 
 test "? lists the keys" {
   var coach = Driver.new()
-  expect coach.press("?").contains("add, rename or delete a race")
-  expect not coach.press(escape).contains("add, rename or delete a race")
+  expect coach.press("?").contains("add, edit or delete a race")
+  expect not coach.press(escape).contains("add, edit or delete a race")
 }
 
 test "a form doesn't leave the end of a total showing" {
