@@ -1,9 +1,9 @@
 // The state of the interface, and what the coach can do to it. Nothing here draws or uses a port.
 part app_teams
 
-import ./board { Board, LimitTooLow, Refused }
+import ./board { Board, LimitTooLow, Refused, WouldBeIneligible }
 import ./fill
-import ./form { Form, Problem }
+import ./form { Field, Form, Problem }
 import ./lineup { Leg, Lineup, stages }
 import ./moves { Move }
 import ./notice { Notice }
@@ -94,6 +94,7 @@ pub fn App.submit_form(edit self) {
         field: :event_limit,
         message: "With relays, that makes {low.events.with_noun("event", "events")}. Free a leg first.",
       }
+      WouldBeIneligible(stranded) => ineligibility(stranded)
     }
 
     @form = Form { ..filled, problem }
@@ -101,6 +102,12 @@ pub fn App.submit_form(edit self) {
   }
 
   @form = none
+}
+
+fn ineligibility(stranded: WouldBeIneligible) -> Problem {
+  field: Field = if stranded.obstacle == :wrong_sex { :sex } else { :class }
+  harm = "wouldn't be eligible for it by {field}"
+  Problem { field, message: "{stranded.name} has a leg in {stranded.race_name}, and {harm}." }
 }
 
 fn App.apply(edit self, filled: Form) {

@@ -1,6 +1,6 @@
 // The squad and its races at one meet. Every change to a team goes through here.
 import ./athlete { Athlete, Name, ZoneTime }
-import ./category { Category }
+import ./category { Category, is_eligible }
 import ./race { Race, Spot }
 import ./squad { AthleteId, Pair, Squad }
 
@@ -11,6 +11,13 @@ pub type Board { pub readonly squad: Squad = Squad.new(), pub readonly races: Li
   // **Event limits.** Nobody's relays and other events add up to more than their limit.
   claim every id, runner in @squad.athletes {
     runner.other_events + @races.count(entered => entered.has(id)) <= runner.event_limit
+  }
+
+  // **Eligibility.** Everyone who has a leg is of a sex and a class that the race takes.
+  claim every entered in @races {
+    every id, runner in @squad.athletes {
+      if entered.has(id) { is_eligible(runner, entered.category) }
+    }
   }
 
 spec fn runners_are_in(entered: Race, team: Squad) -> Bool {
@@ -60,6 +67,7 @@ pub spec fn can_run(meet: Board, race_at: Size, id: AthleteId) -> Bool {
   runner = meet.squad.athletes.get(id) else return false
   entered = meet.races.get(race_at) else return false
   not entered.has(id)
+    and is_eligible(runner, entered.category)
     and not entered.sitting_out.has(id)
     and runner.other_events + meet.races.count(each => each.has(id)) < runner.event_limit
 }
@@ -83,12 +91,24 @@ pub spec fn able_reserves(meet: Board, race_at: Size) -> Int {
 // Why an athlete can't be given a leg in a race.
 pub table Obstacle | reason: Str {
   running          | "already runs in this race"
+  wrong_sex        | "isn't of the sex that the race takes"
+  wrong_class      | "isn't of a class that the race takes"
   sitting_out      | "is sitting this race out"
   at_limit         | "has no events left"
 }
 
 pub data Refused { name: Text, obstacle: Obstacle }
 pub data LimitTooLow { events: Int }
+
+// A change would leave this athlete with a leg in this race, for which they aren't eligible.
+pub data WouldBeIneligible { name: Text, race_name: Text, obstacle: Obstacle }
+
+fn mismatch(runner: Athlete, wanted: Category) -> Obstacle? {
+  claim (result is none) == is_eligible(runner, wanted)
+
+  if wanted.takes(runner) { return none }
+  if wanted.takes_sex(runner.sex) { :wrong_class } else { :wrong_sex }
+}
 
 pub fn Board.new() -> Board { Board {} }
 
@@ -100,14 +120,16 @@ pub fn Board.obstacle(self, race_at: Size, id: AthleteId) -> Obstacle? {
   claim (result is none) == can_run(self, race_at, id)
 
   if @races[race_at].has(id) { return :running }
+  if mismatch(@squad.athlete(id), @races[race_at].category) is some(wrong) { return wrong }
   if @races[race_at].sitting_out.has(id) { return :sitting_out }
   if @events(id) >= @squad.athlete(id).event_limit { return :at_limit }
   none
 }
 
-// Returns everyone who has no leg in the race, in the order of their names.
+// Returns everyone of the race's sex and classes who has no leg in it, in the order of their names.
 pub fn Board.reserves(self, race_at: Size) -> List<AthleteId> {
-  @squad.roll().filter(id => not @races[race_at].has(id))
+  entered = @races[race_at]
+  @squad.roll().filter(id => not entered.has(id) and entered.category.takes(@squad.athlete(id)))
 }
 
 // Returns the reserves who could be given a leg.
@@ -139,9 +161,16 @@ pub fn Board.update_athlete(edit self, id: AthleteId, take changed: Athlete) {
   claim identical(@races, old @races) and identical(@squad.zone_times, old @squad.zone_times)
   claim only_athlete_differs(old @squad, @squad, id)
   claim if succeeds { @squad.athletes.get(id) == old changed }
+  claim if fails { identical(self, old self) }
 
   events = changed.other_events + @relays(id)
   if events > changed.event_limit { fail LimitTooLow { events } }
+  for entered in @races {
+    if entered.has(id) and mismatch(changed, entered.category) is some(obstacle) {
+      fail WouldBeIneligible { name: @squad.athlete(id).name, race_name: entered.name, obstacle }
+    }
+  }
+
   @squad.update(id, changed)
 }
 
@@ -173,6 +202,28 @@ pub fn Board.add_race(edit self, take name: Name, category: Category = Category 
 }
 
 pub fn Board.update_race(edit self, race_at: Size, take name: Name, category: Category) {
+  claim if fails { identical(self, old self) }
+  claim if succeeds {
+    @races[race_at].name == old name and @races[race_at].category == category
+  }
+
+  // It keeps the squad, every leg and who sits out.
+  claim identical(@squad, old @squad) and @races.size == old @races.size
+  claim every at, was in old @races {
+    @races[at].teams == was.teams and identical(@races[at].sitting_out, was.sitting_out)
+  }
+
+  // It's refused only for someone who couldn't keep their leg.
+  claim fails == any id, runner in old @squad.athletes {
+    (old @races)[race_at].has(id) and not is_eligible(runner, category)
+  }
+
+  for id, runner in @squad.athletes {
+    if @races[race_at].has(id) and mismatch(runner, category) is some(obstacle) {
+      fail WouldBeIneligible { name: runner.name, race_name: @races[race_at].name, obstacle }
+    }
+  }
+
   @races[race_at].name = name
   @races[race_at].category = category
 }

@@ -1,8 +1,33 @@
 // Whom a race is for.
-import ./athlete { Class, Sex }
+import ./athlete { Athlete, Class, Sex }
 
 // A blank takes anyone.
 pub data Category { sex: Sex? = none, class: Class? = none }
+
+// **Who is eligible,** with each pair of classes written out. Only claims use this.
+pub spec fn is_eligible(runner: Athlete, wanted: Category) -> Bool {
+  (wanted.sex is none or runner.sex == wanted.sex)
+    and (wanted.class is none or runner.class == wanted.class or is_running_up(runner, wanted))
+}
+
+pub spec fn is_running_up(runner: Athlete, wanted: Category) -> Bool {
+  (wanted.class == 1 and runner.class == 2)
+    or (wanted.class == 2 and runner.class == 3)
+    or (wanted.class == 3 and runner.class == 4)
+}
+
+pub fn Category.takes(self, runner: Athlete) -> Bool {
+  claim result == is_eligible(runner, self)
+
+  @takes_sex(runner.sex) and @takes_class(runner.class)
+}
+
+pub fn Category.takes_sex(self, sex: Sex?) -> Bool { @sex is none or @sex == sex }
+
+fn Category.takes_class(self, class: Class?) -> Bool {
+  oldest = @class else return true
+  class is some(own) and oldest <= own <= oldest + 1
+}
 
 // Follows a race's name in a heading. It's all ASCII, so a byte is a column.
 pub fn Category.suffix(self) -> Text {

@@ -38,6 +38,14 @@ pub fn Driver.press(edit self, keys: Str) -> Text {
   @frame().text().lines().map(line => line.words().list().join(" ")).join("\n")
 }
 
+// Returns the lines of the reserves' panel that aren't blank.
+pub fn Driver.reserve_rows(edit self) -> List<Text> {
+  @press("").lines().filter_map(line => {
+    row = (try line.cut_text("││").1).replace("│", "").replace("┃", "")
+    if row.is_blank() { none } else { "{row.trim()}" }
+  })
+}
+
 // Returns the line below the board, which has the two lines of keys under it.
 pub fn Driver.line_below(edit self) -> Text {
   lines = @frame().text().lines().map(line => "{line.trim_end()}")

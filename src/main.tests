@@ -152,6 +152,45 @@ test "a name with two spaces in the file opens, and is taken" with scenarios {
   })
 }
 
+test "a file with a runner who isn't eligible is left alone" with scenarios {
+  name = each("Andre Scott", "Zoe Lee")
+  scenarios.run(main, autostart: false, () => {
+    saved = with_leader(samples.classed_meet(), "Open Girls", name)
+    write_file("meet/board.json", saved)
+    result = run_command("")
+    expect result.exit_code == 1
+      and result.stderr.contains("in Open Girls, {name} isn't of the sex")
+    expect read_file("meet/board.json") == saved
+  })
+}
+
+// Returns the meet's file, with the name written on the first open leg of the race.
+fn with_leader(meet: Board, race_name: Str, name: Str) -> Text {
+  saved = board_file.encode(meet)
+  (before, some(rest)) = saved.cut_text(race_name) else panic("the race is saved")
+  (between, some(after)) = rest.cut_text("null") else panic("it has an open leg")
+  "{before}{race_name}{between}\"{name}\"{after}"
+}
+
+test "sitting out is remembered while a class hides the athlete, even between runs" with scenarios {
+  edit_class = "1{down.repeat(7)}{"\r".repeat(9)}\x15"
+  scenarios.run(main, autostart: false, () => {
+    write_file("meet/board.json", board_file.encode(samples.classed_meet()))
+    first = launch()
+    press(first, "\t{down}{down}s", "Latoya Henry is sitting this race out.")
+    press(first, "{edit_class}1\r", "Straight")
+    press(first, "3", "Reserves")
+    expect not screen(first).contains("Latoya")
+    first.type_text("q")
+    expect first.wait_for_exit(10s) == 0
+
+    second = launch()
+    expect not screen(second).contains("Latoya")
+    press(second, "{edit_class}2\r3", "sits out")
+    expect screen(second).lines().any(line => line.contains("Latoya") and line.contains("sits out"))
+  })
+}
+
 test "a mistake in the file is told in plain text" with scenarios {
   scenarios.run(main, autostart: false, () => {
     write_file("meet/board.json", `{"athletes": [{"name": "Ann", "straight": 1.25}]}`)

@@ -1,8 +1,9 @@
 // Meets for the tests to start from.
 import random
-import ./athlete { Athlete, Hand, RunTime, Seconds }
+import ./athlete { Athlete, Class, Hand, RunTime, Seconds }
 import ./board { Board }
 import ./board_file
+import ./category { Category }
 import ./lineup { Leg }
 import ./race { Spot }
 import ./squad { AthleteId, Pair }
@@ -25,6 +26,29 @@ pub fn names(meet: Board, race_at: Size, team: Size) -> Text {
 pub const example_file: Str = embed "../example/board.json"
 
 pub fn example_meet() -> Board { board_file.decode(example_file) }
+
+// The example with sexes and classes, a boy, an athlete with neither, and a race for Class 3.
+pub fn classed_meet() -> Board {
+  var meet = example_meet()
+  for id in meet.squad.roll() {
+    runner = meet.squad.athlete(id)
+    class: Class = match runner.name[..] {
+      "Monique Palmer" => 1
+      "Jodi-Ann Clarke" | "Kemesha Brown" => 3
+      "Tiana McKenzie" => 4
+      else => 2
+    }
+
+    meet.update_athlete(id, Athlete { ..runner, sex: :girl, class })
+  }
+
+  _ = meet.add_athlete(Athlete { name: "Andre Scott", straight: 11.2, sex: :boy, class: 2 })
+  _ = meet.add_athlete(Athlete { name: "Zoe Lee", straight: 11.9 })
+  meet.update_race(0, "Class 2 Girls", Category { sex: :girl, class: 2 })
+  meet.update_race(1, "Open Girls", Category { sex: :girl })
+  meet.add_race("Class 3 Girls", Category { sex: :girl, class: 3 })
+  meet
+}
 
 // Six athletes, and one race with an empty team. Only Ann to Bev has been timed.
 pub fn empty_teams() -> Board {
