@@ -106,7 +106,11 @@ pub fn App.submit_form(edit self) {
 
 fn ineligibility(stranded: WouldBeIneligible) -> Problem {
   field: Field = if stranded.obstacle == :wrong_sex { :sex } else { :class }
-  harm = "wouldn't be eligible for it by {field}"
+  harm = match stranded.obstacle {
+    :other_class(_) => "would have legs in two classes"
+    else => "wouldn't be eligible for it by {field}"
+  }
+
   Problem { field, message: "{stranded.name} has a leg in {stranded.race_name}, and {harm}." }
 }
 

@@ -107,7 +107,14 @@ pub fn App.preview(self, move: Move) -> Notice {
   :preview(placing, moves.effect(@board, after, race_at))
 }
 
-fn refusal(refused: Refused) -> Text { "{refused.name} {refused.obstacle.reason}." }
+fn refusal(refused: Refused) -> Text {
+  // The class comes before the name, since it's the end that gives way in a narrow window.
+  if refused.obstacle is :other_class(class) {
+    return "A leg in Class {class} bars {refused.name} from this race."
+  }
+
+  "{refused.name} {refused.obstacle.reason()}."
+}
 
 pub fn App.fill_team(edit self) {
   spec at = old @cursor

@@ -1,5 +1,5 @@
 // The squad and its races at one meet. Every change to a team goes through here.
-import ./athlete { Athlete, Name, ZoneTime }
+import ./athlete { Athlete, Class, Name, ZoneTime }
 import ./category { Category, is_eligible }
 import ./race { Race, Spot }
 import ./squad { AthleteId, Pair, Squad }
@@ -19,6 +19,19 @@ pub type Board { pub readonly squad: Squad = Squad.new(), pub readonly races: Li
       if entered.has(id) { is_eligible(runner, entered.category) }
     }
   }
+
+  // **One class.** Nobody has legs in races of two classes.
+  claim every one in @races {
+    every other in @races {
+      every id: AthleteId {
+        if one.has(id) and other.has(id) { not are_two_classes(one.category, other.category) }
+      }
+    }
+  }
+
+spec fn are_two_classes(one: Category, other: Category) -> Bool {
+  one.class is not none and other.class is not none and one.class != other.class
+}
 
 spec fn runners_are_in(entered: Race, team: Squad) -> Bool {
   every id: AthleteId {
@@ -70,6 +83,9 @@ pub spec fn can_run(meet: Board, race_at: Size, id: AthleteId) -> Bool {
     and is_eligible(runner, entered.category)
     and not entered.sitting_out.has(id)
     and runner.other_events + meet.races.count(each => each.has(id)) < runner.event_limit
+    and every each in meet.races {
+      not (each.has(id) and are_two_classes(each.category, entered.category))
+    }
 }
 
 // For someone who had no leg in the race, a change of its runners matters only if it gives them
@@ -89,12 +105,18 @@ pub spec fn able_reserves(meet: Board, race_at: Size) -> Int {
 }
 
 // Why an athlete can't be given a leg in a race.
-pub table Obstacle | reason: Str {
-  running          | "already runs in this race"
-  wrong_sex        | "isn't of the sex that the race takes"
-  wrong_class      | "isn't of a class that the race takes"
-  sitting_out      | "is sitting this race out"
-  at_limit         | "has no events left"
+pub type Obstacle = running | wrong_sex | wrong_class | sitting_out | at_limit | other_class(Class)
+
+// Follows the athlete's name.
+pub fn Obstacle.reason(self) -> Text {
+  match self {
+    :running => "already runs in this race"
+    :wrong_sex => "isn't of the sex that the race takes"
+    :wrong_class => "isn't of a class that the race takes"
+    :sitting_out => "is sitting this race out"
+    :at_limit => "has no events left"
+    :other_class(class) => "already has a leg in Class {class}"
+  }
 }
 
 pub data Refused { name: Text, obstacle: Obstacle }
@@ -123,7 +145,33 @@ pub fn Board.obstacle(self, race_at: Size, id: AthleteId) -> Obstacle? {
   if mismatch(@squad.athlete(id), @races[race_at].category) is some(wrong) { return wrong }
   if @races[race_at].sitting_out.has(id) { return :sitting_out }
   if @events(id) >= @squad.athlete(id).event_limit { return :at_limit }
+  :other_class(try @other_class(race_at, id, @races[race_at].category))
+}
+
+// Returns the class of a leg in another race that bars the athlete from a race of this category.
+fn Board.other_class(self, race_at: Size, id: AthleteId, wanted: Category) -> Class? {
+  claim (result is not none) == has_other_class(self, race_at, id, wanted)
+  claim if result is some(class) {
+    wanted.class != class and any each in @races { each.has(id) and each.category.class == class }
+  }
+
+  own = try wanted.class
+  for at, entered in @races {
+    if at != race_at
+        and entered.category.class is some(class)
+        and class != own
+        and entered.has(id) {
+      return class
+    }
+  }
+
   none
+}
+
+spec fn has_other_class(meet: Board, race_at: Size, id: AthleteId, wanted: Category) -> Bool {
+  any at in 0..meet.races.size {
+    at != race_at and meet.races[at].has(id) and are_two_classes(meet.races[at].category, wanted)
+  }
 }
 
 // Returns everyone of the race's sex and classes who has no leg in it, in the order of their names.
@@ -215,13 +263,15 @@ pub fn Board.update_race(edit self, race_at: Size, take name: Name, category: Ca
 
   // It's refused only for someone who couldn't keep their leg.
   claim fails == any id, runner in old @squad.athletes {
-    (old @races)[race_at].has(id) and not is_eligible(runner, category)
+    (old @races)[race_at].has(id)
+      and (not is_eligible(runner, category) or has_other_class(old self, race_at, id, category))
   }
 
   for id, runner in @squad.athletes {
-    if @races[race_at].has(id) and mismatch(runner, category) is some(obstacle) {
-      fail WouldBeIneligible { name: runner.name, race_name: @races[race_at].name, obstacle }
-    }
+    if not @races[race_at].has(id) { continue }
+    obstacle = mismatch(runner, category)
+      else Obstacle.other_class(@other_class(race_at, id, category) else continue)
+    fail WouldBeIneligible { name: runner.name, race_name: @races[race_at].name, obstacle }
   }
 
   @races[race_at].name = name

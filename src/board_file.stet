@@ -77,7 +77,7 @@ pub fn decode(bytes: [u8]) -> Board {
   for exchange in saved.exchanges { enter_exchange(edit meet, ids, exchange) }
   for entered in saved.races {
     enter_race(edit meet, ids, entered) catch board.Refused(refused) {
-      fail Invalid { reason: "in {entered.name}, {refused.name} {refused.obstacle.reason}" }
+      fail Invalid { reason: "in {entered.name}, {refused.name} {refused.obstacle.reason()}" }
     }
   }
 

@@ -1,5 +1,6 @@
-import ./board { Refused }
-import ./driver { Driver, clear_field, escape, save_form }
+import ./board { Board, Refused }
+import ./cards
+import ./driver { Driver, clear_field, escape, left, page_down, right, save_form }
 import ./race { Spot }
 import ./samples
 
@@ -75,4 +76,81 @@ test "a race can't be changed so as to leave a runner ineligible" {
   expect coach.press("e Final\r{keys}{save_form}")
     .contains("Alecia Grant has a leg in Class 2 Girls, and")
   expect coach.state.board == samples.classed_meet() and coach.session.focused_name() == field
+}
+
+const jodi_ann = "Jodi-Ann Clarke"
+
+// Jodi-Ann is of Class 3, and leads off Team B of Class 2 Girls.
+fn with_jodi_ann_up() -> Board {
+  var meet = samples.classed_meet()
+  samples.place(edit meet, 0, 1, :first, jodi_ann)
+  meet
+}
+
+test "a leg in one class bars a child from another, until she has none left there" {
+  var coach = Driver.at_teams(with_jodi_ann_up(), (72, 15))
+  _ = coach.press("[{right}")
+  expect coach.reserve_rows()[0] == "Jodi-Ann Clarke barred"
+  for keys in ["", "\r"] {
+    expect coach.press(keys).contains("A leg in Class 2 bars Jodi-Ann Clarke from this race.")
+  }
+
+  expect coach.state.board == with_jodi_ann_up()
+
+  // A race with no class is outside the rule.
+  expect coach.press("{left}[f").contains("Filled: Team A 51.93\n")
+  expect samples.names(coach.state.board, 1, 0)
+    == "Jodi-Ann Clarke Alecia Grant Brianna Campbell Deandra Williams"
+
+  _ = coach.press("[{page_down}r[{right}\r")
+  expect samples.names(coach.state.board, 2, 0) == "Jodi-Ann Clarke - - -"
+}
+
+test "a second leg in the same class is allowed, and keeps the bar when the first goes" {
+  var meet = with_jodi_ann_up()
+  meet.add_race("Final", Category { class: 2 })
+  samples.place(edit meet, 3, 0, :first, jodi_ann)
+  meet.remove_race(0)
+  expect meet.obstacle(1, samples.id_of(meet, jodi_ann)) == :other_class(2)
+}
+
+test "sitting out and then the limit come before another class as reasons" {
+  var meet = with_jodi_ann_up()
+  id = samples.id_of(meet, jodi_ann)
+  samples.place(edit meet, 1, 0, :first, jodi_ann)
+  expect meet.obstacle(2, id) == :at_limit
+  meet.set_sitting_out(2, id, true)
+  expect meet.obstacle(2, id) == :sitting_out
+}
+
+test "a long name doesn't hide the class that bars her" {
+  var meet = with_jodi_ann_up()
+  id = samples.id_of(meet, jodi_ann)
+  meet.update_athlete(id, Athlete { ..meet.squad.athlete(id), name: "Jodi-Ann ".repeat(20) })
+  var coach = Driver.at_teams(meet, (72, 15))
+  expect coach.press("[{right}\r").contains("A leg in Class 2 bars Jodi-Ann")
+}
+
+test "someone who is barred isn't on the card" {
+  var meet = with_jodi_ann_up()
+  samples.place(edit meet, 2, 0, :first, "Kemesha Brown")
+  card = cards.all_cards(meet)[2]
+  expect card.starts_with("Class 3 Girls")
+    and card.contains("Tiana")
+    and not card.contains("Jodi-Ann")
+}
+
+test "a race can't be given a class that would put a runner in two" {
+  var meet = samples.classed_meet()
+  samples.place(edit meet, 1, 0, :first, "Alecia Grant")
+  var coach = Driver.at_teams(meet)
+  expect coach.press("]e\r\r1\r")
+    .contains("Alecia Grant has a leg in Open Girls, and would have legs in two classes.")
+  expect coach.state.board == meet
+  expect coach.press("{clear_field}2\r").contains("Open Girls (girls, Class 2)")
+}
+
+test "a race's own legs don't bar it from another class" {
+  var coach = Driver.at_teams(samples.classed_meet())
+  expect coach.press("e\r\r{clear_field}1\r").contains("Class 2 Girls (girls, Class 1)")
 }

@@ -164,6 +164,19 @@ test "a file with a runner who isn't eligible is left alone" with scenarios {
   })
 }
 
+test "a file with a runner in two classes is left alone" with scenarios {
+  scenarios.run(main, autostart: false, () => {
+    var meet = samples.classed_meet()
+    samples.place(edit meet, 0, 1, :first, "Jodi-Ann Clarke")
+    saved = with_leader(meet, "Class 3 Girls", "Jodi-Ann Clarke")
+    write_file("meet/board.json", saved)
+    result = run_command("")
+    expect result.exit_code == 1
+    expect result.stderr.contains("in Class 3 Girls, Jodi-Ann Clarke already has a leg in Class 2")
+    expect read_file("meet/board.json") == saved
+  })
+}
+
 // Returns the meet's file, with the name written on the first open leg of the race.
 fn with_leader(meet: Board, race_name: Str, name: Str) -> Text {
   saved = board_file.encode(meet)

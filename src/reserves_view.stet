@@ -36,10 +36,12 @@ pub fn hint(state: App) -> Notice {
 fn reserve_row(state: App, id: AthleteId) {
   runner = state.board.squad.athlete(id)
   obstacle = state.board.obstacle(state.cursor.race_at, id)
-  note = if obstacle is some(reason) {
-    if reason == :sitting_out { "sits out" } else { "at limit" }
-  } else {
-    time_for_leg(state.board.squad, id, state.spot().leg)
+  note = match obstacle {
+    none => time_for_leg(state.board.squad, id, state.spot().leg)
+    some(:sitting_out) => "sits out"
+    some(:at_limit) => "at limit"
+    some(:other_class(_)) => "barred"
+    some(:running | :wrong_sex | :wrong_class) => panic("such an athlete isn't a reserve")
   }
 
   ui.row(gap: 1, style: Style { dim: obstacle is not none }, () => {

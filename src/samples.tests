@@ -16,6 +16,10 @@ pub fn pair_of(meet: Board, giver: Str, receiver: Str) -> Pair {
   Pair { giver: id_of(meet, giver), receiver: id_of(meet, receiver) }
 }
 
+pub fn place(edit meet: Board, race_at: Size, team: Size, leg: Leg, name: Str) {
+  meet.place(race_at, Spot { team, leg }, id_of(meet, name))
+}
+
 // Returns the names on a team's legs, with a dash for one that's open.
 pub fn names(meet: Board, race_at: Size, team: Size) -> Text {
   meet.races[race_at].teams[team].runners
