@@ -1,6 +1,6 @@
 // The squad and its races at one meet. Every change to a team goes through here.
 import ./athlete { Athlete, Class, Name, ZoneTime }
-import ./category { Category, is_eligible }
+import ./category { Category, is_eligible, is_running_up }
 import ./race { Race, Spot }
 import ./squad { AthleteId, Pair, Squad }
 
@@ -88,6 +88,17 @@ pub spec fn can_run(meet: Board, race_at: Size, id: AthleteId) -> Bool {
     }
 }
 
+pub spec fn would_run_up(meet: Board, race_at: Size, id: AthleteId) -> Bool {
+  runner = meet.squad.athletes.get(id) else return false
+  entered = meet.races.get(race_at) else return false
+  is_running_up(runner, entered.category)
+}
+
+// Whether a fill may use this athlete. Running up is for the coach to decide.
+pub spec fn can_be_picked(meet: Board, race_at: Size, id: AthleteId) -> Bool {
+  can_run(meet, race_at, id) and not would_run_up(meet, race_at, id)
+}
+
 // For someone who had no leg in the race, a change of its runners matters only if it gives them
 // one.
 pub proof fn can_still_run(before: Board, after: Board, race_at: Size) {
@@ -98,10 +109,19 @@ pub proof fn can_still_run(before: Board, after: Board, race_at: Size) {
       or can_run(after, race_at, id)
         == (can_run(before, race_at, id) and not after.races[race_at].has(id))
   }
+
+  claim every id: AthleteId {
+    would_run_up(after, race_at, id) == would_run_up(before, race_at, id)
+  }
 }
 
 pub spec fn able_reserves(meet: Board, race_at: Size) -> Int {
-  meet.squad.athletes.keys().count(id => can_run(meet, race_at, id))
+  meet.squad.athletes.keys().count(id => can_be_picked(meet, race_at, id))
+}
+
+pub spec fn able_to_run_up(meet: Board, race_at: Size) -> Int {
+  meet.squad.athletes.keys()
+    .count(id => can_run(meet, race_at, id) and would_run_up(meet, race_at, id))
 }
 
 // Why an athlete can't be given a leg in a race.
@@ -174,24 +194,38 @@ spec fn has_other_class(meet: Board, race_at: Size, id: AthleteId, wanted: Categ
   }
 }
 
+// Whether a leg in the race is, or would be, running up for this athlete.
+pub fn Board.is_up(self, race_at: Size, id: AthleteId) -> Bool {
+  claim result == would_run_up(self, race_at, id)
+
+  @races[race_at].category.is_above(@squad.athlete(id))
+}
+
 // Returns everyone of the race's sex and classes who has no leg in it, in the order of their names.
 pub fn Board.reserves(self, race_at: Size) -> List<AthleteId> {
   entered = @races[race_at]
   @squad.roll().filter(id => not entered.has(id) and entered.category.takes(@squad.athlete(id)))
 }
 
-// Returns the reserves who could be given a leg.
+// Returns the reserves who could be given a leg without running up.
 pub fn Board.available(self, race_at: Size) -> List<AthleteId> {
-  claim every id: AthleteId { result.has(id) == can_run(self, race_at, id) }
+  claim every id: AthleteId { result.has(id) == can_be_picked(self, race_at, id) }
   claim result.all_distinct(id => id) and result.size == able_reserves(self, race_at)
 
   roll = @squad.roll()
   spec ids = @squad.athletes.keys()
   proof permutation_distinct(roll, ids, id => id)
-  proof permutation_filter(roll, ids, id => can_run(self, race_at, id))
-  able = roll.filter(id => @obstacle(race_at, id) is none)
-  prove able == roll.filter(id => can_run(self, race_at, id))
+  proof permutation_filter(roll, ids, id => can_be_picked(self, race_at, id))
+  able = roll.filter(id => @obstacle(race_at, id) is none and not @is_up(race_at, id))
+  prove able == roll.filter(id => can_be_picked(self, race_at, id))
   able
+}
+
+// Counts the reserves who could be given a leg, but only by running up.
+pub fn Board.could_run_up(self, race_at: Size) -> Size {
+  claim result == able_to_run_up(self, race_at)
+
+  @squad.athletes.keys().count(id => @is_up(race_at, id) and @obstacle(race_at, id) is none)
 }
 
 pub fn Board.add_athlete(edit self, take newcomer: Athlete) -> AthleteId {

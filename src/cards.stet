@@ -56,7 +56,9 @@ pub fn all_cards(meet: Board) -> List<Text> {
 
   var cards = List<Text>()
   for race_at, entered in meet.races {
-    reserves = meet.available(race_at).map(id => "{meet.squad.athlete(id).name}")
+    reserves = meet.reserves(race_at)
+      .filter(id => meet.obstacle(race_at, id) is none)
+      .map(id => "{meet.squad.athlete(id).name}")
     for team, runners in entered.teams {
       if runners == Lineup {} { continue }
       title = "{entered.name}: {team_name(team)}{entered.category.suffix()}"

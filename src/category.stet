@@ -22,6 +22,13 @@ pub fn Category.takes(self, runner: Athlete) -> Bool {
   @takes_sex(runner.sex) and @takes_class(runner.class)
 }
 
+// Whether the athlete would be running up in such a race.
+pub fn Category.is_above(self, runner: Athlete) -> Bool {
+  claim result == is_running_up(runner, self)
+
+  @class is some(oldest) and runner.class is some(own) and own == oldest + 1
+}
+
 pub fn Category.takes_sex(self, sex: Sex?) -> Bool { @sex is none or @sex == sex }
 
 fn Category.takes_class(self, class: Class?) -> Bool {

@@ -2,14 +2,17 @@
 // rules as it does the coach's.
 part proofs/fill
 
-import ./board { Board, able_reserves, can_run, only_runners_differ, only_team_differs }
+import ./board {
+  Board, able_reserves, able_to_run_up, can_be_picked, can_run, only_runners_differ,
+  only_team_differs,
+}
 import ./lineup { Leg, Lineup }
 import ./race { Spot }
 import ./search
 import ./squad { AthleteId }
 
 pub data TooFew {}
-pub data Shortage { team: Size, needed: Size, available: Size }
+pub data Shortage { team: Size, needed: Size, available: Size, could_run_up: Size }
 
 // Fills the teams from `first` up to `end`, in turn. One that can't be completed is left as it is,
 // and the first such team is returned.
@@ -24,6 +27,7 @@ pub fn fill_teams(edit meet: Board, race_at: Size, first: Size, end: Size) -> Sh
   claim if result is some(short) {
     short.needed == meet.races[race_at].teams[short.team].open_legs()
       and short.available == able_reserves(meet, race_at)
+      and short.could_run_up == able_to_run_up(meet, race_at)
   }
 
   var first_short: Size? = none
@@ -42,13 +46,19 @@ pub fn fill_teams(edit meet: Board, race_at: Size, first: Size, end: Size) -> Sh
 
   team = try first_short
   needed = meet.races[race_at].teams[team].open_legs()
-  Shortage { team, needed, available: meet.available(race_at).size }
+  Shortage {
+    team,
+    needed,
+    available: meet.available(race_at).size,
+    could_run_up: meet.could_run_up(race_at),
+  }
 }
 
 // Each team from `first` up to `end` has had its pick, and nothing else has changed.
 pub spec fn are_filled(before: Board, after: Board, race_at: Size, first: Int, end: Int) -> Bool {
   race_at < before.races.size
     and only_runners_differ(before, after, race_at)
+    and runs_nobody_up(before, after, race_at)
     and every team, runners in after.races[race_at].teams {
       if first <= team < end {
         had_its_pick(before, race_at, team, after.races[race_at].teams)
@@ -56,6 +66,18 @@ pub spec fn are_filled(before: Board, after: Board, race_at: Size, first: Int, e
         runners == before.races[race_at].teams[team]
       }
     }
+}
+
+// **Nobody is run up.** Whoever is new to the race is of its own class, if it has one.
+spec fn runs_nobody_up(before: Board, after: Board, race_at: Size) -> Bool {
+  was = before.races.get(race_at) else return false
+  now = after.races.get(race_at) else return false
+  every id, runner in before.squad.athletes {
+    was.category.class is none
+      or runner.class == was.category.class
+      or was.has(id)
+      or not now.has(id)
+  }
 }
 
 // **Each in turn.** The team is as it was or is filled by the rules. If it could be completed
@@ -84,7 +106,8 @@ spec fn shares_nobody(runners: Lineup, teams: [Lineup]) -> Bool {
 pub fn fill_team(edit meet: Board, race_at: Size, team: Size) {
   require race_at < meet.races.size and team < meet.races[race_at].teams.size
 
-  // **It gives up only when it must,** which is when too few reserves can run.
+  // **It gives up only when it must,** which is when too few reserves can run without running
+  // up.
   spec open = (old meet).races[race_at].teams[team].open_legs()
   claim never panics
   claim fails == (able_reserves(old meet, race_at) < open)
@@ -94,12 +117,13 @@ pub fn fill_team(edit meet: Board, race_at: Size, team: Size) {
   }
 
   // **The coach decides.** Everyone who had a leg, in any race, still has it.
-  claim keeps_every_leg(old meet, meet)
+  claim keeps_every_leg(old meet, meet) and runs_nobody_up(old meet, meet, race_at)
 
   // **Nothing else changes:** no other team's open leg, no time, and nobody's sitting out.
   claim only_team_differs(old meet, meet, race_at, team)
 
-  // **The fastest team** that could be made from the runners who were placed and those who can run.
+  // **The fastest team** that could be made from the runners who were placed and those who can run
+  // without running up.
   claim if succeeds {
     could_fill(old meet, race_at, team, meet.races[race_at].teams[team])
   }
@@ -160,7 +184,7 @@ spec fn keeps_every_leg(before: Board, after: Board) -> Bool {
 }
 
 // The runners are four different athletes: the team's own on their legs, and on each open leg a
-// reserve who can run.
+// reserve who can run without running up.
 pub spec fn could_fill(meet: Board, race_at: Size, team: Int, runners: Lineup) -> Bool {
   fixed = meet.races.get(race_at)?.teams.get(team) else return false
   every leg in 0..4 {
@@ -168,7 +192,7 @@ pub spec fn could_fill(meet: Board, race_at: Size, team: Int, runners: Lineup) -
       and (if fixed.runners[leg] is some(placed) {
         id == placed
       } else {
-        can_run(meet, race_at, id)
+        can_be_picked(meet, race_at, id)
       })
       and every other in 0..leg { runners.runners[other] != id }
   }

@@ -1,5 +1,6 @@
 import ./athlete { Athlete, Seconds }
-import ./driver { Driver }
+import ./category { Category }
+import ./driver { Driver, down, page_down }
 import ./prediction { predict }
 import ./samples { id_of, names, pair_of }
 
@@ -81,6 +82,62 @@ test "someone who is at their limit or sitting out isn't suggested" {
   meet.set_sitting_out(0, id_of(meet, "Dee"), true)
   fill_team(edit meet, 0, 0)
   expect names(meet, 0, 0).words().list().sorted() == ["Ann", "Bev", "Cas", "Fay"]
+}
+
+test "a fill that's short says how many more could run up, and keeps those whom the coach runs up" {
+  var coach = Driver.at_teams(samples.classed_meet(), (72, 15))
+  _ = coach.press("F")
+  expect coach.line_below() == "Team B has 4 open legs, 2 reserves can run, 2 more could run up."
+  expect coach.state.board == samples.classed_meet()
+
+  samples.place(edit coach.state.board, 0, 1, :first, "Jodi-Ann Clarke")
+  samples.place(edit coach.state.board, 0, 1, :second, "Kemesha Brown")
+  expect coach.times_after("{page_down}f") == ["B 54.21 est"]
+  expect names(coach.state.board, 0, 1)
+    == "Jodi-Ann Clarke Kemesha Brown Shanice Gordon Latoya Henry"
+}
+
+test "a fill runs nobody up, though that would be faster" {
+  var coach = Driver.at_teams(samples.classed_meet())
+  expect coach.times_after("{"r{down}{down}".repeat(3)}rf") == ["A 52.81 est"]
+  expect names(coach.state.board, 0, 0)
+    == "Deandra Williams Alecia Grant Brianna Campbell Chantelle Reid"
+}
+
+test "a fill that's short counts nobody who is barred by another class" {
+  var meet = samples.classed_meet()
+  samples.place(edit meet, 0, 1, :first, "Jodi-Ann Clarke")
+  var coach = Driver.at_teams(meet, (72, 15))
+  _ = coach.press("[f")
+  expect coach.line_below() == "Team A has 4 open legs, 1 reserve can run, 1 more could run up."
+
+  // Nor is anyone counted who would run up, but sits out.
+  coach.state.board.set_sitting_out(2, id_of(meet, "Tiana McKenzie"), true)
+  _ = coach.press("f")
+  expect coach.line_below() == "Team A has 4 open legs, and 1 reserve can run."
+}
+
+test "the reason is whole at 72 columns after any number of teams were filled" {
+  (teams, younger, line) = each(
+    (1, 2, "Filled: 1 team. Team B: 4 open legs, 3 can run, 2 more could run up."),
+    (12, 20, "Filled: 12 teams. Team M: 4 open legs, 3 can run, 20 more could run up."),
+    (26, 100, "Team 27: 4 open legs, 3 can run, 100 more could run up."),
+  )
+
+  var meet = Board.new()
+  for at in 0..4 * teams + 3 + younger {
+    _ = meet.add_athlete(Athlete {
+      name: "Runner {at}",
+      straight: 12,
+      class: if at < younger { 3 } else { 2 },
+    })
+  }
+
+  meet.add_race("Final", Category { class: 2 })
+  for _ in 0..teams { meet.add_team(0) }
+  var coach = Driver.at_teams(meet, (72, 15))
+  _ = coach.press("F")
+  expect coach.line_below() == line
 }
 
 // Tries everyone on every open leg of the first team, and returns the best time.

@@ -20,8 +20,15 @@ pub fn Notice.text(self, columns: Size) -> Text {
     :preview(_, changes) => result.ends_with(listing(changes, columns))
     :moved(changes) => result == listing(changes, columns)
     :filled(changes, none) => result == "Filled: " + listing(changes, columns - 8)
-    :filled(changes, some(reason)) =>
-      result == "Filled: " + listing(changes, columns - 10 - reason.size) + ". " + reason
+    :filled(changes, some(reason)) => {
+      teams = listing(changes, columns - 10 - reason.size)
+      result
+        == if teams.size + 10 + reason.size <= columns {
+          "Filled: " + teams + ". " + reason
+        } else {
+          reason
+        }
+    }
   }
 
   match self {
@@ -42,11 +49,12 @@ fn preview_text(placing: Str, times: Str, columns: Size) -> Text {
   tui.truncate(placing, columns - ending.size) + ending
 }
 
-// The teams have whatever room the shortage leaves.
+// The teams have whatever room the shortage leaves, which may be too little even to count them.
 fn fill_text(changes: [Change], shortage: Text?, columns: Size) -> Text {
   heading = "Filled: "
   ending = if shortage is some(reason) { ". {reason}" } else { "" }
-  "{heading}{listing(changes, columns - heading.size - ending.size)}{ending}"
+  line = "{heading}{listing(changes, columns - heading.size - ending.size)}{ending}"
+  if shortage is some(reason) and line.size > columns { reason } else { line }
 }
 
 // Lists as many teams as fit. It's all ASCII, so a byte is a column.

@@ -4,7 +4,7 @@ part of fill
 proof fn is_same_task(meet: Board, race_at: Size, team: Size, available: [AthleteId]) {
   require race_at < meet.races.size and team < meet.races[race_at].teams.size
   require available.all_distinct(id => id)
-  require every id: AthleteId { available.has(id) == can_run(meet, race_at, id) }
+  require every id: AthleteId { available.has(id) == can_be_picked(meet, race_at, id) }
 
   spec fixed = meet.races[race_at].teams[team]
   claim search.are_apart(fixed, available) and search.are_in(meet.squad, fixed, available)
@@ -40,7 +40,7 @@ proof fn next_is_filled(
   board.can_still_run(start, before, race_at)
 
   prove every id: AthleteId {
-    can_run(before, race_at, id) == (can_run(start, race_at, id) and not was.has(id))
+    can_be_picked(before, race_at, id) == (can_be_picked(start, race_at, id) and not was.has(id))
   }
 
   prove every other: Lineup {
