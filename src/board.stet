@@ -201,10 +201,25 @@ pub fn Board.is_up(self, race_at: Size, id: AthleteId) -> Bool {
   @races[race_at].category.is_above(@squad.athlete(id))
 }
 
-// Returns everyone of the race's sex and classes who has no leg in it, in the order of their names.
+// Returns everyone of the race's sex and classes who has no leg in it. Those who would run up come
+// last, and each group is in the order of their names.
 pub fn Board.reserves(self, race_at: Size) -> List<AthleteId> {
+  claim every id: AthleteId {
+    result.has(id)
+      == (@squad.athletes.get(id) is some(runner)
+        and is_eligible(runner, @races[race_at].category)
+        and not @races[race_at].has(id))
+  }
+
   entered = @races[race_at]
-  @squad.roll().filter(id => not entered.has(id) and entered.category.takes(@squad.athlete(id)))
+  listed =
+    @squad.roll().filter(id => not entered.has(id) and entered.category.takes(@squad.athlete(id)))
+  listed.filter(id => not @is_up(race_at, id)) + listed.filter(id => @is_up(race_at, id))
+}
+
+// Counts those who aren't among the race's reserves only because their sex or class is blank.
+pub fn Board.left_out_for_blanks(self, race_at: Size) -> Size {
+  @squad.athletes.count((_, runner) => @races[race_at].category.is_missed_by_blank(runner))
 }
 
 // Returns the reserves who could be given a leg without running up.

@@ -58,7 +58,7 @@ pub fn all_cards(meet: Board) -> List<Text> {
   for race_at, entered in meet.races {
     reserves = meet.reserves(race_at)
       .filter(id => meet.obstacle(race_at, id) is none)
-      .map(id => "{meet.squad.athlete(id).name}")
+      .map(id => marked(meet.squad.athlete(id).name, meet.is_up(race_at, id)))
     for team, runners in entered.teams {
       if runners == Lineup {} { continue }
       title = "{entered.name}: {team_name(team)}{entered.category.suffix()}"
@@ -67,6 +67,10 @@ pub fn all_cards(meet: Board) -> List<Text> {
   }
 
   cards
+}
+
+fn marked(name: Str, is_up: Bool) -> Text {
+  if is_up { "{name} (up)" } else { name }
 }
 
 fn card(team: Squad, title: Str, runners: Lineup, reserves: [Text]) -> Text {

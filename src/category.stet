@@ -29,6 +29,13 @@ pub fn Category.is_above(self, runner: Athlete) -> Bool {
   @class is some(oldest) and runner.class is some(own) and own == oldest + 1
 }
 
+// Whether the race doesn't take the athlete, but could once their blanks were filled in.
+pub fn Category.is_missed_by_blank(self, runner: Athlete) -> Bool {
+  not @takes(runner)
+    and (runner.sex is none or @takes_sex(runner.sex))
+    and (runner.class is none or @takes_class(runner.class))
+}
+
 pub fn Category.takes_sex(self, sex: Sex?) -> Bool { @sex is none or @sex == sex }
 
 fn Category.takes_class(self, class: Class?) -> Bool {

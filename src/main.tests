@@ -190,7 +190,7 @@ test "sitting out is remembered while a class hides the athlete, even between ru
   scenarios.run(main, autostart: false, () => {
     write_file("meet/board.json", board_file.encode(samples.classed_meet()))
     first = launch()
-    press(first, "\t{down}{down}s", "Latoya Henry is sitting this race out.")
+    press(first, "\ts", "Latoya Henry is sitting this race out.")
     press(first, "{edit_class}1\r", "Straight")
     press(first, "3", "Reserves")
     expect not screen(first).contains("Latoya")

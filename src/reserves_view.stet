@@ -16,6 +16,7 @@ pub fn show(edit state: App) {
       reserve_row(state, reserves[row])
     })
 
+    left_out_note(state.board.left_out_for_blanks(state.cursor.race_at))
     if ui.is_pressed(:left, help: "teams") or ui.is_pressed(:escape) { ui.focus("teams") }
     selected = reserves.get(state.reserve_row) else return
     if ui.is_pressed(:enter, help: "put on leg {leg.number}") {
@@ -33,6 +34,13 @@ pub fn hint(state: App) -> Notice {
   state.preview(:from_reserves(selected, state.spot()))
 }
 
+fn left_out_note(count: Size) {
+  if count == 0 { return }
+  athletes = count.with_noun("athlete", "athletes")
+  ui.text("{athletes} left out for a blank sex or class", style: Style { color: :yellow })
+}
+
+// Only the name gives way in a narrow window.
 fn reserve_row(state: App, id: AthleteId) {
   runner = state.board.squad.athlete(id)
   obstacle = state.board.obstacle(state.cursor.race_at, id)
@@ -46,6 +54,7 @@ fn reserve_row(state: App, id: AthleteId) {
 
   ui.row(gap: 1, style: Style { dim: obstacle is not none }, () => {
     ui.label(runner.name, width: :fill)
+    if state.board.is_up(state.cursor.race_at, id) { ui.label("up", width: :fit) }
     ui.label(note, align: :right, width: :fit)
   })
 }

@@ -1,4 +1,6 @@
 import random
+import ./athlete { Athlete }
+import ./cards
 import ./driver { Driver, down, right }
 import ./samples
 
@@ -18,4 +20,59 @@ test "a reserve's time is whole and has its label, whatever the name and the win
     words = line.words().list()
     expect words.has(time.text()) and words.has("est") == is_estimate
   }
+}
+
+test "those who would run up come last and are marked, on the screen and on the card" {
+  var coach = Driver.at_teams(samples.classed_meet(), (72, 15))
+  expect coach.reserve_rows() == [
+    "Latoya Henry est 14.23",
+    "Shanice Gordon est 14.45",
+    "Jodi-Ann Clarke up 13.41",
+    "Kemesha Brown up 13.88",
+    "1 athlete left out for a",
+    "blank sex or class",
+  ]
+
+  expect cards.all_cards(coach.state.board)[0].ends_with(
+    "Reserves\n  Latoya Henry, Shanice Gordon, Jodi-Ann Clarke (up), Kemesha Brown (up)\n"
+  )
+}
+
+test "someone who would run up keeps her place and her mark while she can't run" {
+  var coach = Driver.at_teams(samples.classed_meet())
+  _ = coach.press("{right}{down}{down}s")
+  expect coach.reserve_rows()[2] == "Jodi-Ann Clarke up sits out"
+}
+
+test "an athlete is counted as left out only if nothing but a blank is in the way" {
+  (sex, class, is_counted): (athlete.Sex?, athlete.Class?, Bool) = each(
+    (some(athlete.Sex.girl), some(2), false),
+    (:girl, none, true),
+    (none, 2, true),
+    (none, 3, true),
+    (none, none, true),
+    (:boy, none, false),
+    (none, 1, false),
+    (none, 4, false),
+  )
+
+  var meet = samples.classed_meet()
+  id = samples.id_of(meet, "Zoe Lee")
+  meet.update_athlete(id, Athlete { ..meet.squad.athlete(id), sex, class })
+  var coach = Driver.at_teams(meet)
+  expect coach.press("").contains("left out") == is_counted
+
+  // Open Girls asks only for a sex.
+  expect coach.press("]").contains("1 athlete left out") == (sex is none)
+}
+
+test "the count of those left out is shown when there are no reserves, or too many to fit" {
+  var meet = samples.example_meet()
+  for at in 0..each(0, 30) {
+    _ = meet.add_athlete(Athlete { name: "Boy {at}", straight: 12, sex: :boy })
+  }
+
+  var coach = Driver.at_teams(meet, (72, 15))
+  _ = coach.press("nBoys\rb\r\r")
+  expect coach.reserve_rows().join(" ").ends_with("10 athletes left out for a blank sex or class")
 }
