@@ -2,6 +2,7 @@
 import extra/tui
 import ./athlete { Seconds }
 import ./board { Board }
+import ./category { Category }
 import ./figures
 import ./lineup { Lineup, Stage, Zone, stages }
 import ./prediction { Part }
@@ -50,7 +51,9 @@ spec fn needs_drill(team: Squad, runners: Lineup, zone: Zone) -> Bool {
 pub fn all_cards(meet: Board) -> List<Text> {
   claim every entered in meet.races {
     every runners in entered.teams {
-      runners == Lineup {} or any printed in result { printed.contains(times(meet.squad, runners)) }
+      runners == Lineup {} or any printed in result {
+        printed.contains(times(meet.squad, runners, entered.category))
+      }
     }
   }
 
@@ -62,7 +65,7 @@ pub fn all_cards(meet: Board) -> List<Text> {
     for team, runners in entered.teams {
       if runners == Lineup {} { continue }
       title = "{entered.name}: {team_name(team)}{entered.category.suffix()}"
-      cards.push(card(meet.squad, title, runners, reserves))
+      cards.push(card(meet.squad, title, runners, entered.category, reserves))
     }
   }
 
@@ -73,28 +76,28 @@ fn marked(name: Str, is_up: Bool) -> Text {
   if is_up { "{name} (up)" } else { name }
 }
 
-fn card(team: Squad, title: Str, runners: Lineup, reserves: [Text]) -> Text {
-  claim result.contains(times(team, runners))
+fn card(team: Squad, title: Str, runners: Lineup, wanted: Category, reserves: [Text]) -> Text {
+  claim result.contains(times(team, runners, wanted))
 
   [
-    "{title}\n{"=".repeat(tui.display_width(title))}\n{times(team, runners)}",
+    "{title}\n{"=".repeat(tui.display_width(title))}\n{times(team, runners, wanted)}",
     "Pairs to drill\n{drill_list(team, runners)}",
     "Reserves\n{name_list(reserves)}",
   ].join("\n")
 }
 
-fn times(team: Squad, runners: Lineup) -> Text {
-  claim result == rows(sheet.sheet_for(team, runners)).join("")
+fn times(team: Squad, runners: Lineup, wanted: Category) -> Text {
+  claim result == rows(sheet.sheet_for(team, runners, wanted)).join("")
 
-  rows(sheet.sheet_for(team, runners)).join("")
+  rows(sheet.sheet_for(team, runners, wanted)).join("")
 }
 
 fn rows(shown: Sheet) -> List<Text> {
   claim result.size == 8 and is_row_of(result[7], shown.total)
   claim every at in 0..7 { is_row_of(result[at], shown.lines[at]) }
 
-  width =
-    shown.lines.map(line => tui.display_width(line.detail)).max() else panic("there are seven")
+  width = shown.lines.map(line => tui.display_width(marked(line.detail, line.is_up))).max()
+    else panic("there are seven")
   List.filled_by(stages.size, at => row(shown.lines[at], hand_note(stages[at]), width))
     + [row(shown.total, "", width)]
 }
@@ -111,8 +114,9 @@ fn row(line: Line, note: Str, width: Size) -> Text {
   claim is_row_of(result, line)
 
   columns = max(width, sheet.never_practiced.size)
-  padding = " ".repeat(columns - tui.display_width(line.detail))
-  words = "{line.title.pad_end(10)}  {line.detail}{padding}  {note.pad_end(10)}"
+  detail = marked(line.detail, line.is_up)
+  padding = " ".repeat(columns - tui.display_width(detail))
+  words = "{line.title.pad_end(10)}  {detail}{padding}  {note.pad_end(10)}"
   if line.time.is_empty() { return "{words.trim_end()}\n" }
   "{words}  {line.basis.pad_start(8)} {line.time.pad_start(6)}\n"
 }

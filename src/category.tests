@@ -65,8 +65,10 @@ test "an athlete can't be changed so as to be ineligible for a leg, and none of 
 test "a change that makes a runner run up is accepted, and can be undone" {
   var coach = Driver.at_teams(samples.classed_meet())
   expect coach.press("{edit_alecia}{clear_field}3{save_form}").contains("1 of 2 girl 3")
-  expect coach.press("3").contains("Predicted estimate 52.82")
-  _ = coach.press("u")
+  screen = coach.press("3")
+  expect screen.contains("Alecia Grant up timed 12.31")
+    and screen.contains("Predicted estimate 52.82")
+  expect coach.press("u3").contains("Alecia Grant timed 12.31")
   expect coach.state.board == samples.classed_meet()
 }
 
@@ -101,6 +103,7 @@ test "a leg in one class bars a child from another, until she has none left ther
   expect coach.press("{left}[f").contains("Filled: Team A 51.93\n")
   expect samples.names(coach.state.board, 1, 0)
     == "Jodi-Ann Clarke Alecia Grant Brianna Campbell Deandra Williams"
+  expect not coach.press("").contains(" up timed")
 
   _ = coach.press("[{page_down}r[{right}\r")
   expect samples.names(coach.state.board, 2, 0) == "Jodi-Ann Clarke - - -"

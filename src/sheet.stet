@@ -1,5 +1,6 @@
 // A team's prediction in words and figures. The screen and the cards both show these lines.
 import ./athlete { Seconds }
+import ./category { Category, is_running_up }
 import ./figures { Figure }
 import ./lineup { Leg, Lineup, Stage, stages }
 import ./prediction { Part, Prediction, Total }
@@ -7,20 +8,37 @@ import ./squad { Squad }
 
 pub const never_practiced = "never practiced"
 
-// `basis` and `time` are blank where a runner is missing.
-pub data Line { title: Text, detail: Text, basis: Text, time: Text, is_estimate: Bool }
+// `basis` and `time` are blank where a runner is missing. `is_up` marks a leg whose runner is
+// running up.
+pub data Line {
+  title: Text,
+  detail: Text,
+  basis: Text,
+  time: Text,
+  is_estimate: Bool,
+  is_up: Bool = false,
+}
 
 // There's a line for each of the `stages`.
 pub data Sheet { lines: List<Line>, total: Line }
 
-pub fn sheet_for(team: Squad, runners: Lineup) -> Sheet {
+pub fn sheet_for(team: Squad, runners: Lineup, wanted: Category) -> Sheet {
   claim is_sheet_of(result, team, runners)
+
+  // **The mark** is on just the legs of those who are running up.
+  claim not result.total.is_up and every at in 0..7 {
+    result.lines[at].is_up
+      == (at % 2 == 0
+        and runners.runners[at / 2] is some(id)
+        and team.athletes.get(id) is some(runner)
+        and is_running_up(runner, wanted))
+  }
 
   predicted = prediction.predict(team, runners)
   Sheet {
     lines: List.filled_by(
       stages.size,
-      at => stage_line(team, runners, stages[at], predicted.parts[at]),
+      at => stage_line(team, runners, wanted, stages[at], predicted.parts[at]),
     ),
     total: total_line(predicted, runners),
   }
@@ -54,7 +72,7 @@ spec fn has_figure(line: Line, figure: Figure?, plus: Str, if_timed: Str) -> Boo
     and line.is_estimate == is_estimate
 }
 
-fn stage_line(team: Squad, runners: Lineup, stage: Stage, part: Part?) -> Line {
+fn stage_line(team: Squad, runners: Lineup, wanted: Category, stage: Stage, part: Part?) -> Line {
   (title, detail, time) = match stage {
     :leg(leg) => ("{leg.number} {leg.run}", runner_name(team, runners, leg), part?.time.text())
     :exchange(zone) =>
@@ -67,6 +85,9 @@ fn stage_line(team: Squad, runners: Lineup, stage: Stage, part: Part?) -> Line {
     basis: part?.basis.name else "",
     time: time else "",
     is_estimate: part?.basis == :estimate,
+    is_up: stage is :leg(leg)
+      and runners.runner(leg) is some(id)
+      and wanted.is_above(team.athlete(id)),
   }
 }
 

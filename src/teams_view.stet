@@ -125,7 +125,7 @@ fn team_rows(state: App, team: Size, is_focused: Bool) {
   // The screen is given all eight lines of that team's own sheet, in order.
   claim line_row.calls.size == 8
   claim before line_row(line, _) {
-    own = sheet.sheet_for(state.board.squad, state.race().teams[team])
+    own = sheet.sheet_for(state.board.squad, state.race().teams[team], state.race().category)
     line == if line_row.calls.size < 7 { own.lines[line_row.calls.size] } else { own.total }
   }
 
@@ -137,7 +137,7 @@ fn team_rows(state: App, team: Size, is_focused: Bool) {
     }
   })
 
-  shown = sheet.sheet_for(state.board.squad, teams[team])
+  shown = sheet.sheet_for(state.board.squad, teams[team], state.race().category)
   for stage_at, line in shown.lines { line_row(line, row_style(state, team, stage_at, is_focused)) }
   line_row(shown.total, Style { bold: true })
 }
@@ -158,11 +158,13 @@ fn row_style(state: App, team: Size, stage_at: Size, is_focused: Bool) -> Style 
 // Only the detail gives way in a narrow window, so a time and its label are always whole.
 fn line_row(line: Line, style: Style) {
   claim ui.label(content: line.basis) called and ui.label(content: line.time) called
+  claim if line.is_up { ui.label(content: "up") called }
 
   figures = Style { color: if line.is_estimate { :yellow } else { :usual } }
   ui.row(gap: 1, style: style, () => {
     ui.label(line.title, width: :fixed(10))
     ui.label(line.detail, width: :fill)
+    if line.is_up { ui.label("up", width: :fit) }
     ui.label(line.basis, style: figures, align: :right, width: :fixed(8))
     ui.label(line.time, style: figures, align: :right, width: :fixed(6))
   })

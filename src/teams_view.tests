@@ -1,8 +1,9 @@
 import random
 import extra/tui
 import ./board_file
+import ./cards
 import ./category { Category }
-import ./driver { Driver, clear_field, down, page_down, save_form }
+import ./driver { Driver, clear_field, down, page_down, right, save_form }
 import ./samples
 
 test "a team is shown part by part, with its estimates labeled" {
@@ -20,6 +21,34 @@ test "a team is shown part by part, with its estimates labeled" {
   ] {
     expect screen.contains(line)
   }
+}
+
+test "someone is run up by hand after a preview, and her leg is marked on the screen and the card" {
+  var coach = Driver.at_teams(samples.classed_meet(), (72, 15))
+  expect coach.press("{page_down}{right}{down}{down}").contains("Leg 1 Jodi-Ann Clarke")
+  screen = coach.press("\r{down}{down}{right}\rf")
+  for line in [
+    "1 start Jodi-Ann… up timed 13.41",
+    "2 straight Kemesha … up timed 12.90",
+    "3 bend Shanice Gor… estimate 13.55",
+    "4 straight Latoya Henry timed 13.05",
+    "Predicted estimate 54.21",
+  ] {
+    expect screen.contains(line)
+  }
+
+  expect cards.all_cards(coach.state.board)[1].starts_with("""
+    Class 2 Girls: Team B (girls, Class 2)
+    ======================================
+    1 start     Jodi-Ann Clarke (up)  right hand     timed  13.41
+      baton     never practiced                   estimate  +0.40
+    2 straight  Kemesha Brown (up)    left hand      timed  12.90
+      baton     never practiced                   estimate  +0.40
+    3 bend      Shanice Gordon        right hand  estimate  13.55
+      baton     never practiced                   estimate  +0.50
+    4 straight  Latoya Henry          left hand      timed  13.05
+    Predicted                                     estimate  54.21
+    """)
 }
 
 test "races are added, renamed, turned through and deleted" {
