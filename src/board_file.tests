@@ -13,7 +13,7 @@ fn race_of(teams: Str) -> Text { "\{\"name\": \"Open\", \"teams\": [{teams}]}" }
 fn problem_with_races(races: Str) -> Text { problem_with("\{{ann_and_bev}, \"races\": [{races}]}") }
 
 test "a board reads back as it was" (seed: u64) {
-  meet = samples.random_meet(seed)
+  meet = samples.random_meet(seed, has_classes: each(false, true))
   expect decode(encode(meet)) == meet
 }
 

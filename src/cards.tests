@@ -1,6 +1,7 @@
 import random
 import ./category { Category }
 import ./fill
+import ./plain_rules
 import ./samples { id_of, pair_of }
 
 test "a card has the parts, the pairs to drill and the reserves who can run" {
@@ -60,13 +61,13 @@ test "an unfinished team has a card, with no total" {
 
 // Works out who could be given a leg, without the board's own helpers.
 fn able_names(meet: Board, entered: race.Race) -> List<Text> {
-  teams = meet.races.flat_map(each => each.teams)
-  meet.squad.athletes.filter_map((id, runner) => {
-    is_free = not entered.sitting_out.has(id)
-      and not entered.teams.any(team => team.runners.has(some(id)))
-      and runner.other_events + teams.count(team => team.runners.has(some(id))) < runner.event_limit
-    if is_free { "{runner.name}" } else { none }
-  })
+  meet.squad.athletes
+    .filter_map((id, runner) => {
+      if not plain_rules.may_be_placed(meet, entered, id) { return none }
+      (plain_rules.is_up(runner, entered.category), "{runner.name}")
+    })
+    .sorted()
+    .map(((is_up, name)) => if is_up { "{name} (up)" } else { name })
 }
 
 fn pair_names(team: Squad, pair: Pair) -> Text {
@@ -74,7 +75,7 @@ fn pair_names(team: Squad, pair: Pair) -> Text {
 }
 
 test "each card has its own race, letter, pairs and reserves" (seed: u64) {
-  var meet = samples.random_meet(seed)
+  var meet = samples.random_meet(seed, has_classes: each(false, true))
   meet.add_race("Open")
   for race_at in 0..3 {
     meet.update_race(race_at, "Class {race_at}", meet.races[race_at].category)
@@ -84,12 +85,14 @@ test "each card has its own race, letter, pairs and reserves" (seed: u64) {
 
   var printed = all_cards(meet)
   for entered in meet.races {
-    able = able_names(meet, entered).sorted()
+    able = able_names(meet, entered)
     for team, runners in entered.teams {
       if runners.open_legs() == 4 { continue }
       text = printed.remove(0)
       [top, pairs, reserves] = text.split_text("\n\n").list() else panic("a card has three parts")
-      expect top.starts_with("{entered.name}: Team {["A", "B", "C"][team]}\n")
+      expect top.starts_with(
+        "{entered.name}: Team {["A", "B", "C"][team]}{entered.category.suffix()}\n"
+      )
       expect pairs.lines()
           .filter_map(line => "{(try line.strip_prefix("  [ ] ")).cut_text(" (").0}")
         == drills(meet.squad, runners).map(drill => pair_names(meet.squad, drill.pair))

@@ -1,6 +1,9 @@
+import random
 import ./board { Board, Refused }
 import ./cards
 import ./driver { Driver, clear_field, escape, left, page_down, right, save_form }
+import ./lineup { Leg }
+import ./plain_rules { entries, may_run_all }
 import ./race { Spot }
 import ./samples
 
@@ -156,4 +159,37 @@ test "a race can't be given a class that would put a runner in two" {
 test "a race's own legs don't bar it from another class" {
   var coach = Driver.at_teams(samples.classed_meet())
   expect coach.press("e\r\r{clear_field}1\r").contains("Class 2 Girls (girls, Class 1)")
+}
+
+test "a placing or a change is refused just when it would break a rule" (seed: u64) {
+  var rng = random.new(seed), meet = samples.random_meet(seed, has_classes: true)
+  meet.add_race("Open")
+  ids = meet.squad.roll()
+  for _ in 0..60 {
+    (id, race_at) = (ids[rng.below(ids.size)], rng.below(3))
+    category = samples.random_category(edit rng)
+    before = copy meet
+    var is_allowed = true, is_accepted = true
+    match rng.below(4) {
+      0 => {
+        changed = Athlete { ..meet.squad.athlete(id), sex: category.sex, class: category.class }
+        is_allowed = may_run_all(changed, entries(meet.races, id))
+        meet.update_athlete(id, changed) catch _ { is_accepted = false }
+      }
+      1 => {
+        var races = copy meet.races
+        races[race_at].category = category
+        is_allowed =
+          meet.squad.athletes.all((each, runner) => may_run_all(runner, entries(races, each)))
+        meet.update_race(race_at, "Changed", category) catch _ { is_accepted = false }
+      }
+      else => {
+        is_allowed = plain_rules.may_be_placed(meet, meet.races[race_at], id)
+        spot = Spot { team: 0, leg: Leg.all[rng.below(4)] }
+        meet.place(race_at, spot, id) catch _ { is_accepted = false }
+      }
+    }
+
+    expect is_accepted == is_allowed and (is_accepted or meet == before)
+  }
 }

@@ -1,6 +1,7 @@
 import ./athlete { Athlete, Seconds }
 import ./category { Category }
 import ./driver { Driver, down, page_down }
+import ./plain_rules
 import ./prediction { predict }
 import ./samples { id_of, names, pair_of }
 
@@ -140,7 +141,8 @@ test "the reason is whole at 72 columns after any number of teams were filled" {
   expect coach.line_below() == line
 }
 
-// Tries everyone on every open leg of the first team, and returns the best time.
+// Tries everyone who wouldn't run up on every open leg of the first team, and returns the best
+// time.
 fn best_by_trying_all(meet: Board) -> Seconds? {
   runners = meet.races[0].teams[0]
   open = Leg.all.first_where(leg => runners.runner(leg) is none)
@@ -148,6 +150,7 @@ fn best_by_trying_all(meet: Board) -> Seconds? {
 
   meet.squad.roll()
     .filter_map(id => {
+      if plain_rules.is_up(meet.squad.athlete(id), meet.races[0].category) { return none }
       var tried = copy meet
       tried.place(0, Spot { team: 0, leg: open }, id) catch _ { return none }
       best_by_trying_all(tried)
@@ -156,7 +159,7 @@ fn best_by_trying_all(meet: Board) -> Seconds? {
 }
 
 test "no way to fill the open legs is faster, and it gives up only if there's none" (seed: u64) {
-  var meet = samples.random_meet(seed)
+  var meet = samples.random_meet(seed, has_classes: each(false, true))
   best = best_by_trying_all(meet)
   fill_team(edit meet, 0, 0) catch _ {}
   expect predict(meet.squad, meet.races[0].teams[0]).total?.time == best

@@ -1,6 +1,6 @@
 // Meets for the tests to start from.
 import random
-import ./athlete { Athlete, Class, Hand, RunTime, Seconds }
+import ./athlete { Athlete, Class, Hand, RunTime, Seconds, Sex }
 import ./board { Board }
 import ./board_file
 import ./category { Category }
@@ -87,12 +87,20 @@ fn run_time(edit rng: random.Rng, spread: Int) -> RunTime {
   Seconds.units(1200 + rng.below(spread))
 }
 
+// Most are girls of Class 2 or 3, so that many athletes are eligible for more than one race.
+pub fn random_category(edit rng: random.Rng) -> Category {
+  sexes: [Sex?; 8] = [none, :boy, :girl, :girl, :girl, :girl, :girl, :girl]
+  classes: [Class?; 10] = [none, 1, 2, 2, 2, 2, 3, 3, 3, 4]
+  Category { sex: sexes[rng.below(8)], class: classes[rng.below(10)] }
+}
+
 // Two races of two teams, with some legs taken. A small spread makes many ties, and a large one
 // makes stars who are the best choice for several legs at once.
-pub fn random_meet(seed: u64) -> Board {
+pub fn random_meet(seed: u64, has_classes: Bool = false) -> Board {
   var rng = random.new(seed), meet = Board.new()
   spread = [2, 40, 400][rng.below(3)]
-  for number in 0..3 + rng.below(8) {
+  for number in 0..(if has_classes { 9 } else { 3 }) + rng.below(8) {
+    Category { sex, class } = if has_classes { random_category(edit rng) } else { Category {} }
     _ = meet.add_athlete(Athlete {
       name: "Runner {number}",
       straight: run_time(edit rng, spread),
@@ -101,6 +109,8 @@ pub fn random_meet(seed: u64) -> Board {
       hand: Hand.all[rng.below(3)],
       event_limit: 2 + rng.below(3),
       other_events: rng.below(3),
+      sex,
+      class,
     })
   }
 
@@ -113,10 +123,10 @@ pub fn random_meet(seed: u64) -> Board {
   }
 
   for race_at in 0..2 {
-    meet.add_race("Race")
+    meet.add_race("Race", if has_classes { random_category(edit rng) } else { Category {} })
     meet.add_team(race_at)
     meet.set_sitting_out(race_at, ids[0], rng.below(4) == 0)
-    for _ in 0..rng.below(5) {
+    for _ in 0..rng.below(if has_classes { 12 } else { 5 }) {
       spot = Spot { team: rng.below(2), leg: Leg.all[rng.below(4)] }
       meet.place(race_at, spot, ids[rng.below(ids.size)]) catch _ {}
     }

@@ -5,13 +5,17 @@ import ./athlete
 import ./board { Board }
 import ./board_file
 import ./cards
+import ./category { Category }
 import ./driver { Driver, down, escape, left, page_down, right, save_form, up }
-import ./lineup { Lineup }
+import ./lineup { Leg, Lineup }
+import ./plain_rules
+import ./prediction
+import ./race { Spot }
 import ./samples
 import ./squad { Pair }
 
 // Adds up a team's seven lines as they're printed, and compares that with the eighth.
-fn check_lines(lines: [Text], meet: Board, runners: Lineup) {
+fn check_lines(lines: [Text], meet: Board, runners: Lineup, wanted: Category) {
   words = lines.map(line => line.words().list())
   expect words[7][0] == "Predicted"
   for zone in 0..3 {
@@ -22,6 +26,8 @@ fn check_lines(lines: [Text], meet: Board, runners: Lineup) {
 
   for leg, on in runners.runners {
     runner = meet.squad.athlete(on else continue)
+    is_marked = words[2 * leg].has("up") or words[2 * leg].has("(up)")
+    expect is_marked == plain_rules.is_up(runner, wanted)
     timed: athlete.RunTime? = [runner.start, runner.straight, runner.bend, runner.straight][leg]
     [.., label, time] = words[2 * leg] else panic("a leg has a label and a time")
     if timed is some(taken) {
@@ -53,7 +59,8 @@ fn check_screen(edit coach: Driver) -> Int {
     // A heading is "Team B   2 of 3", or just "Team A" if that's the only one.
     heading = (line.strip_prefix(" Team ") else continue).words().list()
     number = if heading.size == 1 { 1 } else { heading[1].to_int() else panic("it has no number") }
-    check_lines(lines[at + 1..at + 9], state.board, state.race().teams[number - 1])
+    entered = state.race()
+    check_lines(lines[at + 1..at + 9], state.board, entered.teams[number - 1], entered.category)
     count += 1
   }
 
@@ -61,11 +68,13 @@ fn check_screen(edit coach: Driver) -> Int {
 }
 
 fn check_cards(meet: Board) {
-  teams = meet.races.flat_map(entered => entered.teams.filter(team => team != Lineup {}))
+  teams = meet.races.flat_map(
+    entered => entered.teams.filter(team => team != Lineup {}).map(team => (team, entered.category))
+  )
   printed = cards.all_cards(meet)
   expect printed.size == teams.size
   for at, card in printed {
-    check_lines(card.lines()[2..10].map(line => "{line}"), meet, teams[at])
+    check_lines(card.lines()[2..10].map(line => "{line}"), meet, teams[at].0, teams[at].1)
   }
 }
 
@@ -75,6 +84,7 @@ fn check_entries(meet: Board) {
     legs = meet.races.map(entered => entered.teams.sum(team => team.runners.count(on => on == id)))
     expect legs.all(count => count <= 1) and legs.sum() + runner.other_events <= runner.event_limit
     for at, entered in meet.races { expect legs[at] == 0 or not entered.sitting_out.has(id) }
+    expect plain_rules.may_run_all(runner, plain_rules.entries(meet.races, id))
   }
 }
 
@@ -107,6 +117,9 @@ const keystrokes: List<Text> = [
   "nOpen\r\r\r",
   "aZed\r11\x13",
   "\x153.9\r",
+  "3e\r\r\x152\r",
+  "3e\r\x15\r\x153\r",
+  "1\r\r\r\r\r\r\r\r\r\x153\r",
 ]
 
 test "whatever is pressed, the rules hold and all of it can be undone" (
@@ -114,7 +127,7 @@ test "whatever is pressed, the rules hold and all of it can be undone" (
   choices: [u8; 30],
 ) {
   set_time_limit(120s)
-  start = samples.random_meet(seed)
+  start = samples.random_meet(seed, has_classes: each(false, true))
   var coach = Driver.at_teams(start)
   for choice in choices {
     coach.session.send_keys(keystrokes[choice % keystrokes.size])
@@ -177,6 +190,27 @@ test "a window of any size shows a team whole or not at all" (columns: u8, rows:
   var coach = Driver.at_teams(meet, (Int(columns), Int(rows)))
   expect check_screen(edit coach) == if columns >= 72 and rows >= 15 { 1 } else { 0 }
   for keys in ["?", escape, "2", "1", "a"] { _ = coach.press(keys) }
+}
+
+test "the mark for running up cuts no time or label, whatever the name and the window" (seed: u64) {
+  var rng = random.new(seed), meet = samples.varied_meet(edit rng, 1, 9)
+  ids = meet.squad.roll()
+  for id in ids {
+    meet.update_athlete(id, athlete.Athlete { ..meet.squad.athlete(id), class: 3 })
+  }
+
+  meet.update_race(0, "Race", Category { class: 2 })
+  for at, leg in Leg.all { meet.place(0, Spot { team: 0, leg }, ids[at]) }
+  var coach = Driver.at_teams(meet, (72 + rng.below(30), 15))
+  expect check_screen(edit coach) == 1
+  check_cards(meet)
+
+  rows = coach.reserve_rows()
+  for at, id in ids[4..] {
+    runner = meet.squad.athlete(id)
+    label = if runner.start is none { "est " } else { "" }
+    expect rows[at].ends_with(" up {label}{prediction.run_part(runner, :start).time}")
+  }
 }
 
 test "a window that's too small says so" {

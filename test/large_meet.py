@@ -38,11 +38,23 @@ def make_meet():
     return {"athletes": athletes, "exchanges": exchanges, "races": races}
 
 
-def type_into_program(keys):
+def add_classes(meet):
+    """Gives everyone a sex and a class, and most races too. Each class has its own children to spare."""
+    for number, athlete in enumerate(meet["athletes"]):
+        athlete.update(sex=["girl", "boy"][number % 2], event_limit=athlete["event_limit"] + 1)
+        athlete["class"] = 1 + number // 2 % 4
+    for number, race in enumerate(meet["races"]):
+        race["sex"] = ["girl", "boy"][number % 2]
+        if number < 16:
+            race["class"] = 1 + number // 2 % 4
+    return meet
+
+
+def type_into_program(folder, keys):
     terminal, program_end = pty.openpty()
     fcntl.ioctl(terminal, termios.TIOCSWINSZ, struct.pack("HHHH", 24, 80, 0, 0))
     streams = {"stdin": program_end, "stdout": program_end, "stderr": program_end}
-    program = subprocess.Popen([os.environ["PROGRAM"], "large"], start_new_session=True, **streams)
+    program = subprocess.Popen([os.environ["PROGRAM"], folder], start_new_session=True, **streams)
     output, deadline = b"", time.monotonic() + 120
     try:
         while program.poll() is None:
@@ -73,15 +85,20 @@ def check_cards(meet, lines):
         entries.update((line.split(":")[0], runner) for runner in runners)
 
     assert len(entries) == sum(entries.values()) == RACES * TEAMS * 4
+    by_name = {each["name"]: each for each in meet["athletes"] + meet["races"]}
+    for race, runner in entries:
+        for field in ["sex", "class"]:
+            assert by_name[race].get(field) in [None, by_name[runner].get(field)], (race, runner)
+
     relays = Counter(runner for _, runner in entries)
     for athlete in meet["athletes"]:
         assert relays[athlete["name"]] + athlete["other_events"] <= athlete["event_limit"]
 
 
-meet = make_meet()
-os.mkdir("large")
-with open("large/board.json", "w") as file:
-    json.dump(meet, file)
-type_into_program("F]" * RACES + "cq")
-with open("large/team-cards.txt") as file:
-    check_cards(meet, file.read().splitlines())
+for folder, meet in [("large", make_meet()), ("classed", add_classes(make_meet()))]:
+    os.mkdir(folder)
+    with open(f"{folder}/board.json", "w") as file:
+        json.dump(meet, file)
+    type_into_program(folder, "F]" * RACES + "cq")
+    with open(f"{folder}/team-cards.txt") as file:
+        check_cards(meet, file.read().splitlines())
