@@ -204,17 +204,22 @@ pub fn Board.is_up(self, race_at: Size, id: AthleteId) -> Bool {
 // Returns everyone of the race's sex and classes who has no leg in it. Those who would run up come
 // last, and each group is in the order of their names.
 pub fn Board.reserves(self, race_at: Size) -> List<AthleteId> {
-  claim every id: AthleteId {
-    result.has(id)
-      == (@squad.athletes.get(id) is some(runner)
-        and is_eligible(runner, @races[race_at].category)
-        and not @races[race_at].has(id))
-  }
+  claim every id: AthleteId { result.has(id) == is_listed(self, race_at, id) }
 
-  entered = @races[race_at]
-  listed =
-    @squad.roll().filter(id => not entered.has(id) and entered.category.takes(@squad.athlete(id)))
+  listed = @squad.roll().filter(id => @is_reserve(race_at, id))
   listed.filter(id => not @is_up(race_at, id)) + listed.filter(id => @is_up(race_at, id))
+}
+
+fn Board.is_reserve(self, race_at: Size, id: AthleteId) -> Bool {
+  claim result == is_listed(self, race_at, id)
+
+  not @races[race_at].has(id) and @races[race_at].category.takes(@squad.athlete(id))
+}
+
+spec fn is_listed(meet: Board, race_at: Size, id: AthleteId) -> Bool {
+  runner = meet.squad.athletes.get(id) else return false
+  entered = meet.races.get(race_at) else return false
+  is_eligible(runner, entered.category) and not entered.has(id)
 }
 
 // Counts those who aren't among the race's reserves only because their sex or class is blank.
