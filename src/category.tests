@@ -65,6 +65,17 @@ test "an athlete can't be changed so as to be ineligible for a leg, and none of 
   expect coach.state.board == samples.classed_meet()
 }
 
+test "the smallest window has room for a refusal with two long names" {
+  (name, race_name) = ("Alecia {"Shelly-Ann ".repeat(6)}Grant", "{"Championship ".repeat(5)}Final")
+  var meet = samples.classed_meet()
+  id = samples.id_of(meet, "Alecia Grant")
+  meet.update_athlete(id, Athlete { ..meet.squad.athlete(id), name })
+  meet.update_race(0, race_name, meet.races[0].category)
+  var coach = Driver.at_teams(meet, (72, 15))
+  screen = coach.press("{edit_alecia}{clear_field}4\r").replace("│", " ").replace("┃", " ")
+  expect screen.words().list().join(" ").contains("{name} has a leg in {race_name}, and")
+}
+
 test "a change that makes a runner run up is accepted, and can be undone" {
   var coach = Driver.at_teams(samples.classed_meet())
   expect coach.press("{edit_alecia}{clear_field}3{save_form}").contains("1 of 2 girl 3")

@@ -39,7 +39,7 @@ def make_meet():
 
 
 def add_classes(meet):
-    """Gives everyone a sex and a class, and most races too. Each class has its own children to spare."""
+    """Gives everyone a sex and a class, and most races too. Each class has children to spare."""
     for number, athlete in enumerate(meet["athletes"]):
         athlete.update(sex=["girl", "boy"][number % 2], event_limit=athlete["event_limit"] + 1)
         athlete["class"] = 1 + number // 2 % 4
