@@ -1,7 +1,10 @@
 # Notes
 
 ## Open questions
-None.
+- What should `N` do when one of the race's runners has no events left? A copy is one more event for
+  each of them, so it can't both keep every leg and keep rule 4. For now the whole copy is refused,
+  and the form names her. The example meet does this as it comes, for Chantelle Reid. The other
+  choices are to copy with her leg left open, or to count a heat and its final as one event.
 
 ## Rules that must always hold
 1. A predicted time is exactly the sum of the parts shown with it, in hundredths of a second.
@@ -26,6 +29,9 @@ None.
 14. Nobody ever has legs in two classes. Races with no class don't count.
 15. A fill never runs anyone up.
 16. No mark cuts a time or its label.
+17. Copying a race leaves the original, the other races and my times as they were.
+18. A later move or fill in a race or its copy never changes the other's teams.
+19. One `u` undoes a whole copy.
 
 ## Other rules
 - The only relay is the 4 x 100 m.
@@ -53,6 +59,11 @@ None.
 - A change of sex or class that would break rule 13 or 14 is refused, with all else in its form. The
   refusal names one such athlete, and the race as it was named before. A change that only makes a
   runner run up is accepted.
+- A copy of a race has every one of its runners, or else isn't made. One that would break rule 4, 13
+  or 14 is refused when its form is saved, and the refusal names one such runner. The original counts
+  for rule 14, so a race that has a class and any runners can't be copied into another class.
+- After a copy the cursor is among the teams, even if `N` was pressed in the reserves. If no copy is
+  made, the cursor stays where it was, and a runner who was picked up is still held.
 - A time for 100 m is from 5 to 60 seconds, and one in the zone from 1 to 20, so that a misplaced
   point is caught. A third decimal place is refused, and not rounded.
 - A name is kept as it was typed. Rule 11 also orders the squad, and matches the names in
