@@ -169,7 +169,8 @@ pub fn Board.obstacle(self, race_at: Size, id: AthleteId) -> Obstacle? {
 }
 
 // Returns the class of a leg in another race that bars the athlete from a race of this category.
-fn Board.other_class(self, race_at: Size, id: AthleteId, wanted: Category) -> Class? {
+// `race_at` is none for a race that isn't on the board yet.
+fn Board.other_class(self, race_at: Size?, id: AthleteId, wanted: Category) -> Class? {
   claim (result is not none) == has_other_class(self, race_at, id, wanted)
   claim if result is some(class) {
     wanted.class != class and any each in @races { each.has(id) and each.category.class == class }
@@ -188,7 +189,7 @@ fn Board.other_class(self, race_at: Size, id: AthleteId, wanted: Category) -> Cl
   none
 }
 
-spec fn has_other_class(meet: Board, race_at: Size, id: AthleteId, wanted: Category) -> Bool {
+spec fn has_other_class(meet: Board, race_at: Size?, id: AthleteId, wanted: Category) -> Bool {
   any at in 0..meet.races.size {
     at != race_at and meet.races[at].has(id) and are_two_classes(meet.races[at].category, wanted)
   }
@@ -330,6 +331,49 @@ pub fn Board.update_race(edit self, race_at: Size, take name: Name, category: Ca
 
   @races[race_at].name = name
   @races[race_at].category = category
+}
+
+// Adds the copy straight after the original. It's one more event for each of its runners.
+pub fn Board.copy_race(edit self, race_at: Size, take name: Name, category: Category) {
+  claim if fails { identical(self, old self) }
+  claim if succeeds { is_copied(old self, self, race_at, old name, category) }
+
+  // It's refused only for someone who couldn't have their leg in the copy.
+  claim fails == any id, runner in old @squad.athletes {
+    (old @races)[race_at].has(id)
+      and (not is_eligible(runner, category)
+        or runner.other_events + (old @races).count(each => each.has(id)) >= runner.event_limit
+        or has_other_class(old self, none, id, category))
+  }
+
+  for id, runner in @squad.athletes {
+    if @races[race_at].has(id) and @obstacle_to_new_race(id, category) is some(obstacle) {
+      fail Refused { name: runner.name, obstacle }
+    }
+  }
+
+  var added = copy @races[race_at]
+  (added.name, added.category) = (name, category)
+  @races.insert(race_at + 1, added)
+}
+
+fn Board.obstacle_to_new_race(self, id: AthleteId, wanted: Category) -> Obstacle? {
+  if mismatch(@squad.athlete(id), wanted) is some(wrong) { return wrong }
+  if @events(id) >= @squad.athlete(id).event_limit { return :at_limit }
+  :other_class(try @other_class(none, id, wanted))
+}
+
+// **A copy adds one race and changes nothing else.** It has the original's teams and who sits out.
+spec fn is_copied(before: Board, after: Board, race_at: Size, name: Str, wanted: Category) -> Bool {
+  original = before.races.get(race_at) else return false
+  added = after.races.get(race_at + 1) else return false
+  identical(after.squad, before.squad)
+    and identical(after.races[..race_at + 1], before.races[..race_at + 1])
+    and identical(after.races[race_at + 2..], before.races[race_at + 1..])
+    and added.name == name
+    and added.category == wanted
+    and added.teams == original.teams
+    and identical(added.sitting_out, original.sitting_out)
 }
 
 pub fn Board.remove_race(edit self, race_at: Size) { @races.remove(race_at) }

@@ -87,3 +87,26 @@ test "a deleted athlete leaves nothing behind" {
     and board.races[0].runner(second_team_anchor) == bev
   expect board.races[1].sitting_out.is_empty() and board.squad.zone_times.is_empty()
 }
+
+test "a copy comes straight after its original, with the same legs and sitting out" {
+  var board = meet()
+  board.place(0, second_team_anchor, bev)
+  board.set_sitting_out(0, ann, true)
+  before = copy board
+  board.copy_race(0, "Final", Category {})
+  expect board.races.map(each => "{each.name}") == ["Class 1", "Final", "Class 2", "Open"]
+  expect board.races[1].teams == before.races[0].teams and board.races[1].sitting_out.has(ann)
+  expect board.events(bev) == 2
+  board.remove_race(1)
+  expect board == before
+}
+
+test "a copy is refused for a runner with no events left, and not for such a reserve" {
+  var board = meet()
+  board.place(0, second_team_anchor, ann)
+  before = copy board
+  expect board.copy_race(0, "Final", Category {}) fails Refused { name: "Ann", obstacle: :at_limit }
+  expect board == before
+  board.copy_race(1, "Final", Category {})
+  expect board.races.size == 4
+}

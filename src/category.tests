@@ -204,3 +204,23 @@ test "a placing or a change is refused just when it would break a rule" (seed: u
     expect is_accepted == is_allowed and (is_accepted or meet == before)
   }
 }
+
+test "a copy is refused just when one of its runners couldn't be placed in it by hand" (seed: u64) {
+  var rng = random.new(seed), meet = samples.random_meet(seed, has_classes: each(false, true))
+  for _ in 0..8 {
+    race_at = rng.below(meet.races.size)
+    before = copy meet
+    original = before.races[race_at]
+    category = [original.category, Category {}, samples.random_category(edit rng)][rng.below(3)]
+    empty = race.Race.new("Copy", category)
+    is_allowed = meet.squad.roll().all(
+      id => not plain_rules.has_leg(original, id) or plain_rules.may_be_placed(before, empty, id)
+    )
+    meet.copy_race(race_at, "Copy", category) catch _ {
+      expect not is_allowed and meet == before
+      continue
+    }
+
+    expect is_allowed and meet.races[race_at + 1].teams == original.teams
+  }
+}
