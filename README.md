@@ -38,6 +38,7 @@ you get a team that's 1.11 seconds faster.
 | `f` `F` | Fills the open legs of this team, or of each team in the race in turn |
 | `t` `d` | Adds or deletes a team |
 | `n` `e` `D` `[` `]` | Adds, edits or deletes a race, or turns to another |
+| `N` | Copies this race, with its teams and who sits out |
 | `c` | Saves every team's card, with its pairs to drill, in the folder's team-cards.txt |
 | `u` `?` `q` | Undoes, lists the keys, quits |
 
@@ -47,6 +48,15 @@ and a team that loses its time goes to "open".
 
     Leg 2 Alecia Grant: Team A 52.82 est to 53.76 est, Team B 53.77 est to 52.54 est
     Leg 1 Brianna Campbell: Team A 52.82 est to open, Team B 53.88 est
+
+## Copying a race
+`N` opens a form with this race's name, sex and class, any of which you can change. The copy comes
+straight after the original, with the same runners on the same legs and the same people sitting out.
+From then on it's a race of its own.
+
+A copy is one more event for each of its runners. It's refused if one of them has no events left,
+isn't of a sex and a class that it takes, or would have legs in two classes. The form says who. In
+the example that's Chantelle Reid, until you take her off her leg or raise her limit.
 
 ## Sex and class
 The forms for an athlete and for a race end with a sex, g or b, and a class from 1 to 4, where 1 is

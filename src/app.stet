@@ -95,6 +95,7 @@ pub fn App.submit_form(edit self) {
         message: "With relays, that makes {low.events.with_noun("event", "events")}. Free a leg first.",
       }
       WouldBeIneligible(stranded) => ineligibility(stranded)
+      Refused(refused) => copy_problem(refused)
     }
 
     @form = Form { ..filled, problem }
@@ -114,6 +115,16 @@ fn ineligibility(stranded: WouldBeIneligible) -> Problem {
   Problem { field, message: "{stranded.name} has a leg in {stranded.race_name}, and {harm}." }
 }
 
+fn copy_problem(refused: Refused) -> Problem {
+  (field, advice): (Field, Str) = match refused.obstacle {
+    :at_limit => (:name, " Free a leg or raise the limit first.")
+    :wrong_sex => (:sex, "")
+    else => (:class, "")
+  }
+
+  Problem { field, message: "{refused.name} {refused.obstacle.reason()}.{advice}" }
+}
+
 fn App.apply(edit self, filled: Form) {
   match filled.subject {
     :new_athlete => {
@@ -131,6 +142,10 @@ fn App.apply(edit self, filled: Form) {
     }
     :race(race_at) =>
       @change((edit next) => next.update_race(race_at, filled.name(), filled.category()))
+    :race_copy(race_at) => {
+      @change((edit next) => next.copy_race(race_at, filled.name(), filled.category()))
+      @cursor = Cursor { race_at: race_at + 1 }
+    }
   }
 }
 

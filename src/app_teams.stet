@@ -180,6 +180,10 @@ pub fn App.edit_race(edit self) {
   @form = form.for_race(@cursor.race_at, @race().name, @race().category)
 }
 
+pub fn App.copy_race(edit self) {
+  @form = form.for_race_copy(@cursor.race_at, @race().name, @race().category)
+}
+
 pub fn App.remove_race(edit self) {
   spec at = old @cursor.race_at
   claim identical(@board.squad, old @board.squad)

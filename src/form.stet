@@ -18,7 +18,13 @@ pub table Field | title: Str     | hint: Str {
 }
 
 // What a form changes when it's accepted.
-pub type Subject = new_athlete | athlete(AthleteId) | exchange(Pair) | new_race | race(Size)
+pub type Subject =
+  | new_athlete
+  | athlete(AthleteId)
+  | exchange(Pair)
+  | new_race
+  | race(Size)
+  | race_copy(Size)
 
 pub data Problem { field: Field, message: Text }
 
@@ -79,6 +85,10 @@ pub fn for_new_race() -> Form {
 
 pub fn for_race(race_at: Size, name: Str, category: Category) -> Form {
   Form { title: "Edit race", subject: :race(race_at), typed: race_fields(name, category) }
+}
+
+pub fn for_race_copy(race_at: Size, name: Str, category: Category) -> Form {
+  Form { title: "Copy race", subject: :race_copy(race_at), typed: race_fields(name, category) }
 }
 
 fn race_fields(name: Str, category: Category) -> Map<Field, Text> {

@@ -15,6 +15,7 @@ const keys: List<(Text, Text)> = [
   ("f F", "fill this team's open legs, or every team's in the race"),
   ("t d", "add or delete a team"),
   ("n e D", "add, edit or delete a race"),
+  ("N", "copy this race, with its teams"),
   ("[ ]", "the race before, or the next"),
   ("c", "save a card for every team"),
   ("u q", "undo, quit. Changes are saved as you make them"),

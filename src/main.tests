@@ -92,6 +92,32 @@ test "c saves the team cards" with scenarios {
   })
 }
 
+test "a copy of a race has its own cards, and is there next time" with scenarios {
+  scenarios.run(main, autostart: false, () => {
+    write_file("meet/board.json", board_file.encode(samples.heat_meet()))
+    first = launch()
+    press(first, "N\x15Class 2 Final\x13", "Race 2 of 3: Class 2 Final")
+    press(first, "c", "Saved 4 team cards")
+    printed = read_file("meet/team-cards.txt") else panic("there are no cards")
+    expect printed.lines().filter(line => line.contains(": Team ")).join(", ")
+      == "Class 2 Girls: Team A, Class 2 Girls: Team B, Class 2 Final: Team A, Class 2 Final: Team B"
+
+    var screens = List<Text>()
+    for heading in ["1 of 3: Class 2 Girls", "2 of 3: Class 2 Final", "3 of 3: Open Girls"] {
+      press(first, if screens.is_empty() { "[" } else { "]" }, heading)
+      screens.push(screen(first))
+    }
+
+    first.type_text("q")
+    expect first.wait_for_exit(10s) == 0
+    second = launch()
+    for shown in screens {
+      press(second, "", shown)
+      second.type_text("]")
+    }
+  })
+}
+
 test "c doesn't leave the card of a team that's gone" with scenarios {
   scenarios.run(main, autostart: false, () => {
     write_file("meet/board.json", board_file.encode(samples.one_team()))

@@ -31,6 +31,21 @@ pub const example_file: Str = embed "../example/board.json"
 
 pub fn example_meet() -> Board { board_file.decode(example_file) }
 
+// The example, with a first race whose runners all have an event left. Its Team B has two open
+// legs, and Latoya sits out.
+pub fn heat_meet() -> Board {
+  var meet = example_meet()
+  for leg in Leg.all { meet.open_leg(0, Spot { team: 0, leg }) }
+  for at, name in ["Jodi-Ann Clarke", "Alecia Grant", "Brianna Campbell", "Deandra Williams"] {
+    place(edit meet, 0, 0, Leg.all[at], name)
+  }
+
+  place(edit meet, 0, 1, :first, "Kemesha Brown")
+  place(edit meet, 0, 1, :second, "Monique Palmer")
+  meet.set_sitting_out(0, id_of(meet, "Latoya Henry"), true)
+  meet
+}
+
 // The example with sexes and classes, a boy, an athlete with neither, and a race for Class 3.
 pub fn classed_meet() -> Board {
   var meet = example_meet()

@@ -128,8 +128,13 @@ fn form_dialog(edit state: App) {
   ui.dialog("form", title, width: :fill, () => {
     is_finished = edit state.form is some(open) and form_fields(edit open)
     if ui.is_pressed(:char('s'), mods: :ctrl) or is_finished {
+      is_copy = state.form?.subject is some(:race_copy(_))
       state.submit_form()
-      if state.form?.problem is some(problem) { ui.focus(problem.field.name) }
+      if state.form?.problem is some(problem) {
+        ui.focus(problem.field.name)
+      } else if is_copy {
+        ui.focus("teams")  // The form may have been opened from the reserves.
+      }
     }
 
     if ui.is_pressed(:escape) { state.form = none }
