@@ -341,6 +341,7 @@ test "no key with Alt closes a form or changes the board behind it" with scenari
     ("2\r\r", "Ann to Bev"),
     ("n", "New race"),
     ("e", "Edit race"),
+    ("N", "Copy race"),
   )
 
   scenarios.run(main, autostart: false, () => {

@@ -115,6 +115,8 @@ const keystrokes: List<Text> = [
   "?",
   "D",
   "nOpen\r\r\r",
+  "N\x13",
+  "N\r\r\x151\r",
   "aZed\r11\x13",
   "\x153.9\r",
   "3e\r\r\x152\r",
@@ -316,6 +318,7 @@ test "no dialog on any screen leaves part of a time, or a time without its label
   (keys, title) = each(
     ("?", "Keys"),
     ("n", "New race"),
+    ("N", "Copy race"),
     ("{down}\r", "Brianna Campbell to"),
     ("1?", "Keys"),
     ("1a", "New athlete"),
@@ -376,8 +379,19 @@ const typing: List<Text> = [
 test "a spell in a small window changes nothing, whatever is open or pressed" (seed: u64) {
   set_time_limit(120s)
   var rng = random.new(seed)
-  keys =
-    each("1a", "1{down}\r", "2\r{down}\r", "{down}\r", "{right}n", "e", "r", right, "\r{down}", "?")
+  keys = each(
+    "1a",
+    "1{down}\r",
+    "2\r{down}\r",
+    "{down}\r",
+    "{right}n",
+    "{right}N",
+    "e",
+    "r",
+    right,
+    "\r{down}",
+    "?",
+  )
   var coach = Driver.at_teams(samples.example_meet())
   var steady = Driver.at_teams(samples.example_meet())
   _ = coach.press(keys)

@@ -1,5 +1,6 @@
 #!/usr/bin/env python3
-"""Fills every team of a meet far larger than a school's in the built program, and checks its cards."""
+"""Fills every team of a meet far larger than a school's in the built program, checks its cards, and
+copies every race."""
 import fcntl
 import json
 import os
@@ -95,6 +96,20 @@ def check_cards(meet, lines):
         assert relays[athlete["name"]] + athlete["other_events"] <= athlete["event_limit"]
 
 
+def check_copies(folder):
+    """Doubles every limit, so that each race has room for a copy."""
+    with open(f"{folder}/board.json") as file:
+        meet = json.load(file)
+    for athlete in meet["athletes"]:
+        athlete["event_limit"] *= 2
+    with open(f"{folder}/board.json", "w") as file:
+        json.dump(meet, file)
+
+    type_into_program(folder, "N\x13]" * RACES + "q")
+    with open(f"{folder}/board.json") as file:
+        assert json.load(file) == {**meet, "races": [race for race in meet["races"] for _ in range(2)]}
+
+
 for folder, meet in [("large", make_meet()), ("classed", add_classes(make_meet()))]:
     os.mkdir(folder)
     with open(f"{folder}/board.json", "w") as file:
@@ -102,3 +117,4 @@ for folder, meet in [("large", make_meet()), ("classed", add_classes(make_meet()
     type_into_program(folder, "F]" * RACES + "cq")
     with open(f"{folder}/team-cards.txt") as file:
         check_cards(meet, file.read().splitlines())
+    check_copies(folder)
