@@ -108,7 +108,7 @@ left on 2 and 4.
 These hold for a meet of any size. A proof about a result covers the calls that return, and doesn't
 rule out a panic unless it says so.
 
-**Every board,** whether filled, arranged by hand or read from a file:
+**Every board,** whether filled, arranged by hand, copied or read from a file:
 - Nobody has two legs in one race, or is in more events than their limit.
 - Someone who sits a race out has no leg in it.
 - Everyone who has a leg is of a sex and a class that the race takes, and nobody has legs in two
@@ -122,6 +122,9 @@ rule out a panic unless it says so.
   refused changes nothing.
 - Editing a race keeps the squad, every leg and who sits out. It's refused just when one of its
   runners would be ineligible or in two classes, and then it changes nothing.
+- Copying a race adds one straight after it, with the same teams, legs and people sitting out. It
+  keeps the squad, your times, the original and the other races. It's refused just when one of its
+  runners would be over their limit, ineligible or in two classes, and then it changes nothing.
 - Timing a pair, or erasing its time, changes only that pair. Having someone sit out, or bringing
   them back, doesn't change who else sits that race out.
 - Deleting a team or a race removes the one at the cursor, and keeps the other teams and the squad.
@@ -180,6 +183,8 @@ rule out a panic unless it says so.
 - The order of the reserves, their marks and reasons, and the count of those left out for a blank.
 - That an edit of an athlete's sex or class is refused only when it has to be, and whom a refusal
   names.
+- That `N` copies the race on the screen with what's in its form, where the cursor goes, that one `u`
+  undoes it, and whom its refusal names.
 - That a sex and a class are shown whole, and that no mark cuts a time or its label.
 - The rest of a card: its title, its marks, who its reserves are, where their lines break, and the
   order and wording of its drills.
@@ -187,7 +192,8 @@ rule out a panic unless it says so.
 - The forms, undo, the screens of the squad and the exchanges, and that deleting an athlete leaves
   the others on the same legs.
 - That a saved board reads back as it was, and saving with signals, power cuts and a full disk.
-- A meet of 500 athletes and 120 teams, which is filled in about three seconds.
+- A meet of 500 athletes and 120 teams, which is filled in about three seconds, and then has each
+  race copied.
 
 ## What's checked at run time
 - Each time, name, limit, sex and class is checked as it's typed or read from the file. The file's teams are

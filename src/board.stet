@@ -354,6 +354,21 @@ pub fn Board.copy_race(edit self, race_at: Size, take name: Name, category: Cate
 
   var added = copy @races[race_at]
   (added.name, added.category) = (name, category)
+  prove every id: AthleteId { added.has(id) == @races[race_at].has(id) }
+  prove every id, runner in @squad.athletes {
+    if added.has(id) { is_eligible(runner, category) }
+  }
+
+  prove every id, _ in @squad.athletes {
+    if added.has(id) { not has_other_class(self, none, id, category) }
+  }
+
+  prove every each in @races {
+    every id: AthleteId {
+      if each.has(id) and added.has(id) { not are_two_classes(each.category, category) }
+    }
+  }
+
   @races.insert(race_at + 1, added)
 }
 
