@@ -105,8 +105,9 @@ hundredth. A very good one gains time. The baton is in the right hand on legs 1 
 left on 2 and 4.
 
 ## What's proved
-These hold for a meet of any size. A proof about a result covers the calls that return, and doesn't
-rule out a panic unless it says so.
+These hold for a meet of any size. They don't rule out a panic (an internal error), unless they say
+so. They cover what the program works out. Reading your keys and forms before that, and drawing the
+screen or writing a file after it, are only tested.
 
 **Every board,** whether filled, arranged by hand, copied or read from a file:
 - Nobody has two legs in one race, or is in more events than their limit.
@@ -120,11 +121,11 @@ rule out a panic unless it says so.
 - Adding, editing or deleting an athlete keeps everyone else's times and limits, and the exchanges
   among them. Adding or editing one keeps every exchange and team, and who sits out. An edit that's
   refused changes nothing.
-- Editing a race keeps the squad, every leg and who sits out. It's refused just when one of its
-  runners would be ineligible or in two classes, and then it changes nothing.
+- Editing a race keeps the squad, every leg and who sits out. A valid form is refused just when one
+  of the race's runners would be ineligible or in two classes, and then nothing changes.
 - Copying a race adds one straight after it, with the same teams, legs and people sitting out. It
-  keeps the squad, your times, the original and the other races. It's refused just when one of its
-  runners would be over their limit, ineligible or in two classes, and then it changes nothing.
+  keeps the squad, your times, the original and the other races. A valid form is refused just when a
+  runner would be over their limit, ineligible or in two classes, and then nothing changes.
 - Timing a pair, or erasing its time, changes only that pair. Having someone sit out, or bringing
   them back, doesn't change who else sits that race out.
 - Deleting a team or a race removes the one at the cursor, and keeps the other teams and the squad.
@@ -134,15 +135,19 @@ rule out a panic unless it says so.
   seven parts.
 - Each part has the size given above, and is an estimate just when you haven't timed that run or
   that pair. A team's time is an estimate just when one of its own parts is.
-- A team's eight lines spell out those figures and labels, with each leg's runner. So does the time
-  beside a reserve. When a team is drawn, the terminal library is given all eight of its lines, with
-  each label and figure. The proof stops there.
-- Those lines flag just the legs whose runners are running up. Printing the mark is only tested.
-- Those lines call an exchange "never practiced" just when it's untimed.
-- For each team with a runner, a card has those eight rows, and each row that has a time ends in its
-  label and all of that time.
-- In the list of reserves that's made for a card, each name is whole on one line.
-- The pairs picked for drilling are just those that are untimed or lose more than 0.20.
+- A team's eight lines (four legs, three exchanges and the total) have those times and labels, and
+  name each leg's runner. None of those times or labels is left out when the team is handed over to
+  be drawn.
+- An exchange is called "never practiced" just when it's untimed.
+- A leg counts as "up" just when its runner is running up. Printing the mark is only tested.
+- A reserve's time for a leg has the right size and label. That it's the time for the underlined leg
+  is only tested.
+
+**Cards**
+- Each team with a runner has its eight lines on a card, with every time whole and after its label.
+  The runners' names and hands on those lines are only tested.
+- The pairs to drill are just those that are untimed or lose more than 0.20, and no reserve's name
+  is split over two lines. That those two lists reach the card is only tested.
 
 **Moves**
 - A race's reserves are just those of its sex and classes who have no leg in it. One can run unless
@@ -150,31 +155,30 @@ rule out a panic unless it says so.
 - A move changes just the legs that it names. It keeps the athletes, their times, the exchanges, who
   sits out and the other races.
 - It's refused only for a reserve who can't run, and then the board stays as it was.
-- A move's preview and its report have the same teams and times: each team that it changes and that
-  has a time before or after, with those times. A fill's report has the teams that it filled.
-- The line below the board spells out those teams in order, until the next wouldn't fit. Each time
-  is whole, and is followed by "est" just when it's an estimate. A team that loses its time has
-  "open" in place of a new one.
+- A move's preview and its report agree. Both give the old and new times of each team that it
+  changes, unless the team has neither. A fill's report has the teams that it filled.
+- They list those teams in order, until the next wouldn't fit. A time is followed by "est" just when
+  it's an estimate, and a team that loses its time goes to "open". Each team's letter, and that a
+  long name can't push a time off the line, are only tested.
 
 **Fills**
 - A fill never runs anyone up.
 - Filling a team fills all of its open legs whenever enough reserves can run without running up, and
-  otherwise changes nothing. It can't panic.
+  otherwise changes nothing. Choosing and placing one team's runners can't panic.
 - No other way to fill those legs with such reserves has a faster predicted time.
 - It changes only that team's open legs, so it keeps everyone's leg, your times and who sits out.
 - `F` does that for each team in turn, from the reserves that the teams before it left.
-- A fill that falls short finds the first team that's still open, and counts its open legs, the
-  reserves that a fill could still use and those who could run up. Putting that into words is only
-  tested.
+- A fill that falls short finds the first team that's still open. It counts that team's open legs,
+  the reserves that it could still use, and those who could run up. The message is only tested.
 
 **The files**
-- The board is never saved unless loading it succeeded, which means that board.json was read and
-  accepted, or wasn't there.
+- Nothing is saved to board.json unless, when the program started, that file was accepted or wasn't
+  there. It isn't looked at again, so a save overwrites whatever has been put there since.
 - Any board can be turned into the file's text without a panic.
-- Saving the cards always tries to write those of the board as it is, even if there are none.
+- The cards that are sent to be saved are those of the board as it is then.
 
 ## What's only tested
-- That each key asks for the right move or fill, and that Enter makes the move that was previewed.
+- That each key does its job on what's selected, and that Enter makes the move that was previewed.
 - What the terminal finally shows: which teams are on the page and under which heading, and that no
   narrow window or dialog cuts a team's or a reserve's time or its label. Tests read and add up the
   screen after random keys and at random window sizes.
@@ -187,16 +191,17 @@ rule out a panic unless it says so.
   undoes it, and whom its refusal names.
 - That a sex and a class are shown whole, and that no mark cuts a time or its label.
 - The rest of a card: its title, its marks, who its reserves are, where their lines break, and the
-  order and wording of its drills.
+  order and wording of its drills. That `c` replaces the old cards, even if there are now none.
 - That a form comes back from a small window as it was, and that `q` doesn't quit while one is open.
 - The forms, undo, the screens of the squad and the exchanges, and that deleting an athlete leaves
   the others on the same legs.
-- That a saved board reads back as it was, and saving with signals, power cuts and a full disk.
+- That each change is saved and reads back as it was, and saving with signals, power cuts and a full
+  disk.
 - A meet of 500 athletes and 120 teams, which is filled in about three seconds, and then has each
   race copied.
 
 ## What's checked at run time
-- Each time, name, limit, sex and class is checked as it's typed or read from the file. The file's teams are
-  entered by the same rules as yours, and one that breaks a rule is refused.
-- Outside the two places above that can't panic, a race, a team or an athlete that isn't on the
-  board would be a panic, and not a wrong answer.
+- Each time, name, limit, sex and class is checked as it's typed or read from the file. The file's
+  teams are entered by the same rules as yours, and one that breaks a rule is refused.
+- If a bug made the program look for a race, a team or an athlete that isn't on the board, it would
+  panic, and not give a wrong answer.
