@@ -1,8 +1,9 @@
 // These tests run the real main on a simulated machine, so waiting takes no time.
+import file_details
 import extra/tui
 import server/scenarios {
-  HostProcess, becomes_true, main_host, power_loss, read_file, run_command, start_command, wait,
-  write_file,
+  HostProcess, becomes_true, main_host, power_loss, read_file, remove_file, run_command,
+  start_command, wait, write_file,
 }
 import ./driver { down }
 import ./samples
@@ -138,13 +139,72 @@ test "a second copy can't open the same meet" with scenarios {
   })
 }
 
-test "a save overwrites an edit that was made to the file while the meet was open" with scenarios {
+const changed_elsewhere = "board.json was changed elsewhere"
+
+// Returns how many teams the first race has in the text of a board.
+fn team_count(text: Text?) -> Int {
+  board_file.decode(text else panic("there's no board")).races[0].teams.size
+}
+
+test "a window whose folder was renamed leaves alone the new meet of that name" with scenarios {
   scenarios.run(main, autostart: false, () => {
-    program = launch()
-    write_file("meet/board.json", board_file.encode(samples.one_team()))
-    press(program, add_ann, "12.50")
+    write_file("meet/board.json", samples.example_file)
+    first = launch()
+    io.rename("meet", "meet-old")
+    second = launch()
+    press(second, "aAnn Lee\r12\x13", "12.00")
     wait(1s)
-    expect saved_names() == ["Ann"]
+    press(first, "t", "NOT SAVED")
+    expect screen(first).contains(changed_elsewhere)
+    for program in [second, first] { program.type_text("q") }
+    expect second.wait_for_exit(10s) == 0 and first.wait_for_exit(10s) == 1
+
+    printed = first.stdout().cut_text(leave_full_screen).1 else panic("it left the screen")
+    expect team_count(printed[(printed.find('{') else 0)..=(printed.find_last('}') else 0)]) == 3
+    expect saved_names() == ["Ann Lee"]
+    expect read_file("meet-old/board.json") == samples.example_file
+  })
+}
+
+test "an edit by hand is left alone, until the file is put back or deleted" with scenarios {
+  scenarios.run(main, autostart: false, () => {
+    write_file("meet/board.json", samples.example_file)
+    program = launch()
+    press(program, "t", "Team C")
+    wait(1s)
+    kept = read_file("meet/board.json") else panic("it was saved")
+    edited = kept.replace("12.31", "12.00")
+    write_file("meet/board.json", edited)
+    press(program, "t", "NOT SAVED")
+    for text in [edited, "\{"] {
+      write_file("meet/board.json", text)
+      wait(1s)
+      expect screen(program).contains(changed_elsewhere) and read_file("meet/board.json") == text
+    }
+
+    write_file("meet/board.json", kept)
+    expect becomes_true(2s, () => not screen(program).contains("NOT SAVED"))
+    expect team_count(read_file("meet/board.json")) == 4
+
+    remove_file("meet/board.json")
+    program.type_text("t")
+    wait(1s)
+    expect team_count(read_file("meet/board.json")) == 5
+  })
+}
+
+test "a board that turns up behind a link, after the meet opened empty, is left alone"
+    with scenarios {
+  scenarios.run(main, autostart: false, () => {
+    io.make_folders("meet")
+    file_details.make_symlink("real.json", "meet/board.json")
+    program = launch()
+    press(program, "", "Nobody is here yet")
+    write_file("meet/real.json", samples.example_file)
+    press(program, "aAnn Lee\r12\x13", "NOT SAVED")
+    program.type_text("q")
+    expect program.wait_for_exit(10s) == 1
+    expect read_file("meet/real.json") == samples.example_file
   })
 }
 
