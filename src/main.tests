@@ -1,5 +1,7 @@
 // These tests run the real main on a simulated machine, so waiting takes no time.
 import file_details
+import random
+import sim
 import extra/tui
 import server/scenarios {
   HostProcess, becomes_true, main_host, power_loss, read_file, remove_file, run_command,
@@ -27,6 +29,12 @@ fn launch(folder: Str = "") -> HostProcess {
   program = start_command(folder, has_terminal: true)
   press(program, "", "Relay Legs")
   program
+}
+
+// Types the keys, and gives the program time to end.
+fn finish(program: HostProcess, keys: Str) {
+  program.type_text(keys)
+  _ = program.wait_for_exit(3s)
 }
 
 fn saved_names(folder: Str = "meet") -> List<Text> {
@@ -205,6 +213,110 @@ test "a board that turns up behind a link, after the meet opened empty, is left 
     program.type_text("q")
     expect program.wait_for_exit(10s) == 1
     expect read_file("meet/real.json") == samples.example_file
+  })
+}
+
+test "whatever happens to the file, a save replaces only what the window last read or saved" (
+  seed: u64,
+) with scenarios {
+  set_time_limit(120s)
+  scenarios.run(main, autostart: false, () => {
+    var rng = random.new(seed), meet = samples.one_team()
+    var texts: List<Text> = [board_file.encode(meet)]
+    write_file("meet/board.json", texts[0])
+    program = launch()
+    var own = copy texts[0], held: Text? = own, is_waiting = false, is_full = false
+    for _ in 0..10 {
+      match rng.below(8) {
+        0..=2 => {
+          program.type_text("t")
+          meet.add_team(0)
+          texts.push(board_file.encode(meet))
+          is_waiting = true
+        }
+        3 => is_full = not is_full
+        4 => held = none
+        5 => held = own
+        6 => held = ["", "{own} ", own.replace("Ann", "Amy")][rng.below(3)]
+        else => held = texts[rng.below(texts.size)]  // It may be one that was never saved.
+      }
+
+      if held is some(text) {
+        write_file("meet/board.json", text)
+      } else {
+        remove_file("meet/board.json")
+      }
+
+      main_host().edit_disk(disk => disk.free_bytes = if is_full { 0 } else { 1 << 20 })
+      wait(500ms)
+      if is_waiting and not is_full and (held is none or held == own) {
+        own = board_file.encode(meet)
+        (held, is_waiting) = (own, false)
+      }
+
+      expect read_file("meet/board.json") == held
+      expect screen(program).contains("NOT SAVED") == is_waiting
+    }
+
+    program.type_text("q")
+    expect program.wait_for_exit(10s) == if is_waiting { 1 } else { 0 }
+    expect read_file("meet/board.json") == held
+  })
+}
+
+test "of two windows that save to one file at once, one is saved and the other says so"
+    with scenarios {
+  operation = each(1..=40)
+  scenarios.run(main, autostart: false, () => {
+    first = launch()
+    io.rename("meet", "meet-old")
+    second = launch()
+    (_, overlap) = sim.pause_at_file_operation(
+      operation,
+      1s,
+      () => finish(first, "{add_ann}q"),
+      _ => finish(second, "aBev\r13\x13q"),
+    )
+
+    if operation == 40 { expect overlap is none }  // So no operation was left out.
+    if overlap is none { finish(second, "aBev\r13\x13q") }
+    expect (saved_names(), first.exit_code(), second.exit_code()) is (["Ann"], some(0), some(1))
+      | (["Bev"], some(1), some(0))
+  })
+}
+
+test "a save that fails at any point isn't taken for a change made elsewhere" with scenarios {
+  (call, keys) = (each(0..40), each("", "t", "u"))
+  later_failures = List.filled(each(0, 20), 0)  // With these, the file can't be read back either.
+  scenarios.run(main, autostart: false, () => {
+    write_file("meet/board.json", samples.example_file)
+    program = launch()
+    main_host().edit_disk(disk => disk.failing_calls = [call] + later_failures)
+    program.type_text("t")
+    wait(save_delay + 50ms)
+    if call == 39 { expect not screen(program).contains("NOT SAVED") }  // No call was left out.
+    main_host().edit_disk(disk => disk.failing_calls = [])
+    finish(program, "{keys}q")
+    expect program.exit_code() == 0
+    expect team_count(read_file("meet/board.json")) == 3 + keys.count("t") - keys.count("u")
+  })
+}
+
+test "a save that a signal interrupts isn't taken for a change made elsewhere" with scenarios {
+  operation = each(1..=40)
+  scenarios.run(main, autostart: false, () => {
+    write_file("meet/board.json", samples.example_file)
+    program = launch()
+    (_, signaled) = sim.pause_at_file_operation(
+      operation,
+      1s,
+      () => finish(program, "t"),
+      _ => program.signal(:term),
+    )
+
+    if operation == 40 { expect signaled is none }  // So no operation was left out.
+    expect program.stderr() == "" and not program.terminal_output().contains("athletes")
+    expect team_count(read_file("meet/board.json")) == 3
   })
 }
 
