@@ -32,6 +32,7 @@
 17. Copying a race leaves the original, the other races and my times as they were.
 18. A later move or fill in a race or its copy never changes the other's teams.
 19. One `u` undoes a whole copy.
+20. A save never replaces a board that this window didn't read or save.
 
 ## Other rules
 - The only relay is the 4 x 100 m.
@@ -91,8 +92,8 @@
   none, their file is left empty.
 - Deleting an athlete opens their legs and erases their exchanges. Deleting a team reletters those
   after it. Nothing asks first, since undo goes back to when the program started.
-- Only one copy of the program can have a meet open. A save overwrites any edit that was made to
-  board.json meanwhile, so edit it only while the meet is closed.
+- Only one copy of the program can have a meet's folder open.
+- A save that reached board.json and then failed counts as this window's last, for rule 20.
 - A save that fails shows NOT SAVED and is tried again. The reason is below the board, except during
   a move's preview, or while the last key's own report is there. If it still fails at the end, the
   board is printed and the exit code is 1.

@@ -49,6 +49,18 @@ and a team that loses its time goes to "open".
     Leg 2 Alecia Grant: Team A 52.82 est to 53.76 est, Team B 53.77 est to 52.54 est
     Leg 1 Brianna Campbell: Team A 52.82 est to open, Team B 53.88 est
 
+## If board.json is changed elsewhere
+A save replaces board.json only if it holds exactly the text that this window last read or saved, or
+if it's missing. If you edit it while the meet is open, or another meet takes its folder's name, the
+file is left alone and the window shows NOT SAVED. It keeps trying, so put the file back or move it
+away, and your board is saved. If you quit first, your board is printed, and you can copy it from
+there.
+
+- The file is checked just before it's replaced, so another program's save at that same instant can
+  still be lost. Two windows of this program on one computer take turns.
+- A window notices only when it has something to save, and never loads the other board.
+- team-cards.txt isn't checked. `c` replaces it with this window's cards, even while NOT SAVED shows.
+
 ## Copying a race
 `N` opens a form with this race's name, sex and class, any of which you can change. The copy comes
 straight after the original, with the same runners on the same legs and the same people sitting out.
@@ -173,7 +185,11 @@ screen or writing a file after it, are only tested.
 
 **The files**
 - Nothing is saved to board.json unless, when the program started, that file was accepted or wasn't
-  there. It isn't looked at again, so a save overwrites whatever has been put there since.
+  there.
+- A save writes only on the condition that the file is still missing, or still holds this window's
+  own text. That's what it read at the start or has since tried to write, and after a save has worked
+  it's just that save's text. That a failed save's text counts only if it reached the file, and that
+  the window remembers its text from one save to the next, are only tested.
 - Any board can be turned into the file's text without a panic.
 - The cards that are sent to be saved are those of the board as it is then.
 
@@ -196,7 +212,7 @@ screen or writing a file after it, are only tested.
 - The forms, undo, the screens of the squad and the exchanges, and that deleting an athlete leaves
   the others on the same legs.
 - That each change is saved and reads back as it was, and saving with signals, power cuts and a full
-  disk.
+  disk. That saving carries on once a changed file is put back, and two windows saving at once.
 - A meet of 500 athletes and 120 teams, which is filled in about three seconds, and then has each
   race copied.
 

@@ -14,7 +14,7 @@ import ./meet_folder
 import ./view
 
 // A board that can't be read is never overwritten.
-claim before meet_folder.save_board(_, _) { meet_folder.load_board returned _ }
+claim before meet_folder.save_board(_, _, _) { meet_folder.load_board returned _ }
 
 claim never uses files except [
   meet_folder.lock,
@@ -34,19 +34,22 @@ const time_to_stop = 5s
 // How soon a change is saved, and how often a save that failed is tried again.
 const save_delay = 200ms
 
+const changed_elsewhere = "was changed elsewhere, and is left as it is"
+
 // `saved` is what the file holds. After a failed save that isn't known, and it's none.
-type State { app: App, saved: Board? }
+type State { app: App, saved: Board?, own_text: meet_folder.OwnText }
 
 fn State.is_saved(self) -> Bool { @saved is some(saved) and saved == @app.board }
 
 fn State.save(edit self, folder: Path) {
   @saved = none
-  meet_folder.save_board(folder, @app.board)
+  meet_folder.save_board(folder, edit @own_text, @app.board)
   @saved = @app.board
 }
 
 // This leaves out the folder, since a long one would push the reason out of the window.
 fn cant_save(file: Str, problem: io.Error) -> Text {
+  if problem.reason is :changed { return "Can't save: {file} {changed_elsewhere}." }
   "Can't save {io.Error { ..problem, path: file }.unquoted()}"
 }
 
@@ -92,8 +95,8 @@ fn run_on_screen(folder: Path, edit state: State) -> ui.Ending {
 
 fn run(folder: Path) -> u8 {
   _lock = meet_folder.lock(folder)
-  meet = meet_folder.load_board(folder)
-  var state = State { app: App.new(meet), saved: meet }
+  (meet, own_text) = meet_folder.load_board(folder)
+  var state = State { app: App.new(meet), saved: meet, own_text }
   code: u8 = match run_on_screen(folder, edit state) {
     :quit => 0
     :interrupted => 130  // as a shell reports Ctrl-C
@@ -104,7 +107,8 @@ fn run(folder: Path) -> u8 {
   if state.is_saved() { return code }
   state.save(folder) catch e {
     Console.print(board_file.encode(state.app.board))
-    return io.report(1, "relay-legs: can't save the board, so it's printed above: {e}")
+    reason: LogLine = if e.reason is :changed { "board.json {changed_elsewhere}" } else { "{e}" }
+    return io.report(1, "relay-legs: can't save the board, so it's printed above: {reason}")
   }
 
   code

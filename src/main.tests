@@ -147,7 +147,7 @@ test "a second copy can't open the same meet" with scenarios {
   })
 }
 
-const changed_elsewhere = "board.json was changed elsewhere"
+const says_changed = "board.json was changed elsewhere"
 
 // Returns how many teams the first race has in the text of a board.
 fn team_count(text: Text?) -> Int {
@@ -163,7 +163,7 @@ test "a window whose folder was renamed leaves alone the new meet of that name" 
     press(second, "aAnn Lee\r12\x13", "12.00")
     wait(1s)
     press(first, "t", "NOT SAVED")
-    expect screen(first).contains(changed_elsewhere)
+    expect screen(first).contains(says_changed)
     for program in [second, first] { program.type_text("q") }
     expect second.wait_for_exit(10s) == 0 and first.wait_for_exit(10s) == 1
 
@@ -187,7 +187,7 @@ test "an edit by hand is left alone, until the file is put back or deleted" with
     for text in [edited, "\{"] {
       write_file("meet/board.json", text)
       wait(1s)
-      expect screen(program).contains(changed_elsewhere) and read_file("meet/board.json") == text
+      expect screen(program).contains(says_changed) and read_file("meet/board.json") == text
     }
 
     write_file("meet/board.json", kept)
