@@ -90,6 +90,21 @@ test "the selected athlete is edited or deleted" {
     and screen.contains("Deleted Ann.")
 }
 
+test "a new event limit replaces the old one" {
+  var coach = Driver.at_teams(samples.example_meet())
+  to_limit = "\r".repeat(6)
+  expect coach.press("1{down}{down}{to_limit}4{save_form}")
+    .contains("Chantelle Reid 12.55 13.02 13.98 left 3 of 4 ")
+  expect coach.press("{up}{up}{to_limit}10{save_form}")
+    .contains("Alecia Grant 12.31 12.78 13.95 left 1 of 10 ")
+}
+
+test "a name is added to, a time is mended after Backspace, and other typing replaces" {
+  var coach = Driver.at_teams(samples.example_meet())
+  expect coach.press("1{down}\r-Lee\r\x7f5\r12.7\r\rl{save_form}")
+    .contains("Brianna Campbell-Lee 12.45 12.70 13.52 left")
+}
+
 test "an event count is whole under a limit of 100" {
   var coach = Driver.at_teams(samples.example_meet(), (72, 15))
   expect coach.press("1\r\r\r\r\r\r{clear_field}100\r{clear_field}9\r\r\r")

@@ -23,6 +23,14 @@ test "a team is shown part by part, with its estimates labeled" {
   }
 }
 
+test "a baton's new time replaces the old one" {
+  var coach = Driver.at_teams(samples.example_meet())
+  expect coach.press("{down.repeat(5)}\r").contains("Deandra Williams to Chantelle Reid")
+  screen = coach.press("4.1\r")
+  expect screen.contains("4.10 in the zone timed +0.32")
+    and screen.contains("Predicted estimate 52.70")
+}
+
 test "someone is run up by hand after a preview, and her leg is marked on the screen and the card" {
   var coach = Driver.at_teams(samples.classed_meet(), (72, 15))
   expect coach.press("{page_down}{right}{down}{down}").contains("Leg 1 Jodi-Ann Clarke")
