@@ -5,6 +5,9 @@
   each of them, so it can't both keep every leg and keep rule 4. For now the whole copy is refused,
   and the form names her. The example meet does this as it comes, for Chantelle Reid. The other
   choices are to copy with her leg left open, or to count a heat and its final as one event.
+- Should typing replace a field's value again after its form is refused? I read "the first thing that
+  I do there" as the first since the form opened. So if a limit of 1 is refused and you type 3 without
+  erasing it, the field reads 13.
 
 ## Rules that must always hold
 1. A predicted time is exactly the sum of the parts shown with it, in hundredths of a second.
@@ -103,4 +106,6 @@
 - The window has to be at least 72 by 15. A smaller one ignores what's typed, apart from `q` and the
   terminal's own keys such as Ctrl-C. When it grows, the cursor, any form and any report are as they
   were.
+- A field's old value is replaced at most once while its form is open. After any typing, erasing or
+  move in it, typing goes in at the cursor, even if the coach has left it or the form was refused.
 - While a form is open, `q` doesn't quit at any size, and the board's keys aren't offered.

@@ -49,6 +49,11 @@ and a team that loses its time goes to "open".
     Leg 2 Alecia Grant: Team A 52.82 est to 53.76 est, Team B 53.77 est to 52.54 est
     Leg 1 Brianna Campbell: Team A 52.82 est to open, Team B 53.88 est
 
+## Forms
+In any field but a name, typing or pasting replaces the old value if it's the first thing that you
+do there. To mend the old value, begin with Backspace or a move within the field, such as Left or
+End. Passing through a field changes nothing.
+
 ## If board.json is changed elsewhere
 A save replaces board.json only if it holds exactly the text that this window last read or saved, or
 if it's missing. If you edit it while the meet is open, or another meet takes its folder's name, the

@@ -28,7 +28,14 @@ pub type Subject =
 
 pub data Problem { field: Field, message: Text }
 
-pub data Form { title: Text, subject: Subject, typed: Map<Field, Text>, problem: Problem? = none }
+pub data Form {
+  title: Text,
+  subject: Subject,
+  typed: Map<Field, Text>,
+  // The fields in which the coach has done more than pass through.
+  touched: Set<Field> = Set(),
+  problem: Problem? = none,
+}
 
 pub fn for_new_athlete() -> Form {
   fields: List<Field> = [
@@ -97,6 +104,12 @@ fn race_fields(name: Str, category: Category) -> Map<Field, Text> {
   typed[:sex] = sex_text(category.sex)
   typed[:class] = class_text(category.class)
   typed
+}
+
+// Readies a field for a key or a paste. Typing that comes first replaces any value but a name.
+pub fn Form.touch(edit self, field: Field, is_typing: Bool) {
+  is_first = @touched.add(field)
+  if is_first and is_typing and field != :name { @typed[field] = "" }
 }
 
 fn Form.text(self, field: Field) -> Str { unicode.trim(@typed[field]) }

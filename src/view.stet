@@ -144,6 +144,15 @@ fn form_dialog(edit state: App) {
 // Returns true when Enter is pressed in the last field.
 fn form_fields(edit open: form.Form) -> Bool {
   fields = open.typed.keys()
+  ui.intercept_keys(event => {
+    if is_for_field(event)
+        and fields.first_where(field => ui.has_focus(field.name)) is some(field) {
+      open.touch(field, is_typing: event is :paste(_) | :key(:char(_), :plain | :shift))
+    }
+
+    false
+  })
+
   var is_finished = false
   for index, field in fields {
     ui.row(gap: 1, () => {
@@ -157,4 +166,12 @@ fn form_fields(edit open: form.Form) -> Bool {
   ui.text(open.problem?.message else " ", style: ui.theme().error)
   ui.label("Enter next, then save   Ctrl-S save   Esc cancel", style: ui.theme().muted)
   is_finished
+}
+
+// Whether a field edits its text or moves its cursor for this. It takes what an Editor does, apart
+// from the keys for other lines and for history.
+fn is_for_field(event: tui.Event) -> Bool {
+  if event is :key(:enter | :up | :down, _) | :key(:char('j' | 'n' | 'p'), :ctrl) { return false }
+  var editor = tui.Editor.new([])
+  editor.handle_event(event)
 }

@@ -505,3 +505,13 @@ test "a key counts as the first thing done in a field just when the field takes 
       == bare_field(if is_editing { "3.80" } else { "" }, events).0
   }
 }
+
+test "a key that a small window ignores isn't the first thing done in a field" {
+  var coach = Driver.at_teams(samples.one_team())
+  _ = coach.press("{down}\r")
+  coach.session.resize((60, 20))
+  _ = coach.press(each("5", left))
+  coach.session.resize((80, 24))
+  expect coach.press("").contains("Time in zone 3.80 ")
+  expect coach.press("4\r").contains("4.00 in the zone")
+}
