@@ -532,3 +532,23 @@ test "no key with Alt closes a form or changes the board behind it" with scenari
     expect read_file("meet/board.json") == saved
   })
 }
+
+test "a left arrow that arrives in pieces deletes no race" with scenarios {
+  scenarios.run(main, autostart: false, () => {
+    write_file("meet/board.json", samples.example_file)
+    program = launch()
+    program.type_text("\x1b")
+    wait(80ms)
+    press(program, "[D", "Delete Open Girls?")
+    program.type_text("t")
+    wait(1s)
+    expect not screen(program).contains("Delete")
+    expect read_file("meet/board.json") == samples.example_file
+
+    press(program, "Dy", "Deleted Open Girls.")
+    expect screen(program).contains("Race 1 of 1: Class 2 Girls")
+    press(program, "u", "Race 2 of 2: Open Girls")
+    finish(program, "q")
+    expect board_file.decode(read_file("meet/board.json") else "") == samples.example_meet()
+  })
+}
