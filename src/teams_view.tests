@@ -3,7 +3,7 @@ import extra/tui
 import ./board_file
 import ./cards
 import ./category { Category }
-import ./driver { Driver, clear_field, down, page_down, right, save_form }
+import ./driver { Driver, clear_field, down, left, page_down, right, save_form }
 import ./samples
 
 test "a team is shown part by part, with its estimates labeled" {
@@ -160,4 +160,30 @@ test "however the coach gets to the reserves, only the leg on offer is underline
   // The first row is the title bar, which underlines the screen that's open.
   underlined = rows[1..].filter(runs => runs.any(run => run.style.underline))
   expect underlined.size == 1 and underlined[0].any(run => run.text.contains("Bev"))
+}
+
+test "whatever is pressed, whole or in pieces, a race goes only at a y straight after D" (
+  seed: u64,
+) {
+  var rng = random.new(seed), coach = Driver.at_teams(samples.classed_meet())
+  keys = [left, left, right, down, "D", "D", "y", "y", "Y", "d", "t", "]", "\x1by", "\x1bOD"]
+  var asked_at: Size? = none
+  for _ in 0..15 {
+    key = keys[rng.below(keys.size)]
+    for piece in if rng.below(2) == 0 {
+      ["{key}"][..]
+    } else {
+      key.chars.map(char => "{char}")[..]
+    } {
+      var races = coach.state.board.races.map(entered => "{entered.name}")
+      if asked_at is some(at) and piece == "y" { _ = races.remove(at) }
+      is_asking = asked_at is none and piece == "D" and not races.is_empty()
+      asked_at = if is_asking { coach.state.cursor.race_at } else { none }
+
+      screen = coach.press(piece)
+      expect coach.state.board.races.map(entered => "{entered.name}") == races
+      expect screen.contains("Delete ") == is_asking
+      if asked_at is some(at) { expect screen.contains("Delete {races[at]}?") }
+    }
+  }
 }

@@ -2,6 +2,7 @@
 import extra/term_ui as ui
 import extra/tui { Style }
 import ./app { App, Screen }
+import ./board
 import ./exchanges_view
 import ./form
 import ./help_view
@@ -18,6 +19,11 @@ pub type Request = save_cards
 
 // This runs again after every key or timer, so the state is changed only inside handlers.
 pub fn show(edit state: App) -> Request? {
+  // **Confirmed.** On any screen, it takes a press of y to delete a race.
+  claim before board.Board.remove_race(_, _) {
+    last ui.is_pressed(key, mods, _) returned true and key == :char('y') and mods == :plain
+  }
+
   var request: Request? = none
   ui.with_size((columns, rows) => {
     is_small = columns < min_columns or rows < min_rows
