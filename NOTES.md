@@ -36,6 +36,7 @@
 18. A later move or fill in a race or its copy never changes the other's teams.
 19. One `u` undoes a whole copy.
 20. A save never replaces a board that this window didn't read or save.
+21. `D` deletes a race only once I confirm.
 
 ## Other rules
 - The only relay is the 4 x 100 m.
@@ -94,7 +95,9 @@
 - The cards are replaced each time `c` is pressed, and not when the board changes. If there are
   none, their file is left empty.
 - Deleting an athlete opens their legs and erases their exchanges. Deleting a team reletters those
-  after it. Nothing asks first, since undo goes back to when the program started.
+  after it. Only `D` asks first, since undo goes back to when the program started.
+- Any key but a plain `y` closes `D`'s question and does nothing else, as does a paste. Ctrl-C,
+  Ctrl-Z and Ctrl-L do their usual jobs, and aren't an answer.
 - Only one copy of the program can have a meet's folder open.
 - A save that reached board.json and then failed counts as this window's last, for rule 20.
 - A save that fails shows NOT SAVED and is tried again. The reason is below the board, except during

@@ -37,10 +37,13 @@ you get a team that's 1.11 seconds faster.
 | `s` | Has a reserve sit this race out, or brings them back |
 | `f` `F` | Fills the open legs of this team, or of each team in the race in turn |
 | `t` `d` | Adds or deletes a team |
-| `n` `e` `D` `[` `]` | Adds, edits or deletes a race, or turns to another |
+| `n` `e` `D` `[` `]` | Adds, edits or deletes a race, or turns to another. `D` asks first, and only `y` confirms |
 | `N` | Copies this race, with its teams and who sits out |
 | `c` | Saves every team's card, with its pairs to drill, in the folder's team-cards.txt |
 | `u` `?` `q` | Undoes, lists the keys, quits |
+
+On a slow connection, a key that arrives in pieces can still be read as other keys. The left arrow
+is Esc, `[` and `D`, so it may close a form, turn to another race and ask whether to delete it.
 
 Before you give a runner a leg, and again afterward, the line below the board shows what that does
 to each team's time. So does `r`, afterward. A time that rests on an estimate is followed by "est",
@@ -146,6 +149,8 @@ screen or writing a file after it, are only tested.
 - Timing a pair, or erasing its time, changes only that pair. Having someone sit out, or bringing
   them back, doesn't change who else sits that race out.
 - Deleting a team or a race removes the one at the cursor, and keeps the other teams and the squad.
+- Apart from undoing the change that added it, it takes a press of `y` to delete a race. That `D` has
+  asked about that race first is only tested.
 
 **Predictions**
 - A team has a predicted time just when all four legs have runners, and it's exactly the sum of its

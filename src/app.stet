@@ -32,6 +32,8 @@ pub data App {
   held: Spot? = none,
   form: Form? = none,
   is_help_open: Bool = false,
+  // The coach is being asked whether to delete the race at the cursor.
+  is_asking_to_delete: Bool = false,
   // This stays until the next key.
   notice: Notice? = none,
   // Why the board isn't saved. Unlike a notice, this stays until it is.

@@ -11,7 +11,7 @@ test "u undoes any one change" {
       "{right}\r",
       "{right}s",
       "t",
-      "D",
+      "Dy",
       "nOpen\r\r\r",
       "nBoys\rb\r1\r",
       "1d",

@@ -102,7 +102,7 @@ test "an empty race is copied, and with no race N does nothing" {
   var coach = Driver.at_teams(samples.heat_meet())
   expect coach.press("]N{save_form}").contains("Race 3 of 3: Open Girls")
   expect coach.state.race().teams == [Lineup {}]
-  before = coach.press("DDD3")
+  before = coach.press("DyDyDy3")
   expect before.contains("There's no race yet") and coach.press("N") == before
 }
 

@@ -132,7 +132,7 @@ test "c doesn't leave the card of a team that's gone" with scenarios {
     write_file("meet/board.json", board_file.encode(samples.one_team()))
     program = launch()
     press(program, "c", "Saved 1 team card")
-    press(program, "Dc", "there are no cards")
+    press(program, "Dyc", "there are no cards")
     expect read_file("meet/team-cards.txt") == ""
   })
 }
@@ -550,5 +550,18 @@ test "a left arrow that arrives in pieces deletes no race" with scenarios {
     press(program, "u", "Race 2 of 2: Open Girls")
     finish(program, "q")
     expect board_file.decode(read_file("meet/board.json") else "") == samples.example_meet()
+  })
+}
+
+test "Ctrl-L leaves the question open, and Ctrl-C ends the program with the race kept"
+    with scenarios {
+  scenarios.run(main, autostart: false, () => {
+    write_file("meet/board.json", samples.example_file)
+    program = launch()
+    program.type_text("D\x0c")
+    wait(1s)
+    expect screen(program).contains("Delete Class 2 Girls?")
+    finish(program, "\x03")
+    expect program.exit_code() == 130 and read_file("meet/board.json") == samples.example_file
   })
 }

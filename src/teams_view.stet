@@ -72,7 +72,7 @@ fn race_keys(edit state: App) {
   if ui.is_pressed(:char(']')) { state.turn_to_race(1) }
   if ui.is_pressed(:char('e')) { state.edit_race() }
   if ui.is_pressed(:char('N')) { state.copy_race() }
-  if ui.is_pressed(:char('D')) { state.remove_race() }
+  if ui.is_pressed(:char('D')) { state.is_asking_to_delete = true }
 }
 
 // The word "Race" and then the end of the name give way, so that the sex and the class are whole.

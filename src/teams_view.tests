@@ -64,8 +64,8 @@ test "races are added, renamed, turned through and deleted" {
   expect coach.press("3").contains("There's no race yet")
   expect coach.press("nClass 1\r\r\rnClass 2\r\r\r").contains("Race 2 of 2: Class 2")
   expect coach.press("]e{clear_field}Open\r\r\r").contains("Race 1 of 2: Open")
-  expect coach.press("[D").contains("Race 1 of 1: Open")
-  expect coach.press("D").contains("There's no race yet")
+  expect coach.press("[Dy").contains("Race 1 of 1: Open")
+  expect coach.press("Dy").contains("There's no race yet")
 }
 
 test "a race's sex and class are entered, edited, saved and undone" {
@@ -137,7 +137,7 @@ test "d, D and e act on the team or the race at the cursor" {
   races[race_at] += " Girls"
   expect coach.state.board.races.map(entered => "{entered.name}") == races
 
-  _ = coach.press("D")
+  _ = coach.press("Dy")
   _ = races.remove(race_at)
   expect coach.state.board.races.map(entered => "{entered.name}") == races
 }
@@ -186,4 +186,41 @@ test "whatever is pressed, whole or in pieces, a race goes only at a y straight 
       if asked_at is some(at) { expect screen.contains("Delete {races[at]}?") }
     }
   }
+}
+
+test "any key but y closes the question, and does nothing else" {
+  set_time_limit(120s)
+  var events: List<tui.Event> = [:paste("y"), :key(:char('y'), :alt), :key(:char('y'), :ctrl)]
+  for char in "123?DFNY[]cdefnqrstu é".chars { events.push(:key(:char(char), :plain)) }
+  keys: List<tui.Key> = [:enter, :escape, :tab, :backspace, :up, :down, :left, :right, :page_down]
+  for key in keys { events.append([:key(key, :plain), :key(key, :shift)]) }
+
+  var coach = Driver.at_teams(samples.example_meet(), each((80, 24), (72, 15)))
+  before = coach.press("t]]{each("", "\r{down}", "{right}{down}")}")
+  (state, focused) = (copy coach.state, coach.session.focused_name())
+  for event in events {
+    expect coach.press("D").contains("Delete Class 2 Girls?")
+    coach.session.send_event(event)
+    expect coach.press("") == before and coach.state == state
+    expect coach.session.focused_name() == focused and not coach.session.has_quit()
+  }
+}
+
+test "the question names its key whatever the race's name, and offers no other" {
+  var meet = samples.one_team()
+  meet.update_race(0, "Open Girls ".repeat(each(1, 500)), Category {})
+  var coach = Driver.at_teams(meet, (72, 15))
+  screen = coach.press("D")
+  expect screen.contains("Delete Open Girls") and screen.contains("Press y to delete it")
+  expect not screen.contains("quit") and not screen.contains("add team")
+}
+
+test "a y in a window too small to show the question deletes nothing" {
+  var coach = Driver.at_teams(samples.example_meet())
+  _ = coach.press("D")
+  coach.session.resize((60, 20))
+  _ = coach.press("y")
+  coach.session.resize((80, 24))
+  expect coach.press("").contains("Delete Class 2 Girls?")
+  expect coach.state.board == samples.example_meet()
 }

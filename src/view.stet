@@ -1,4 +1,4 @@
-// What every screen has, and the form that opens above it.
+// What every screen has, and the dialogs that open above it.
 import extra/term_ui as ui
 import extra/tui { Style }
 import ./app { App, Screen }
@@ -69,6 +69,7 @@ fn whole_screen(edit state: App, columns: Size) -> Request? {
 
   // A dialog is as wide as the window, so that its edge can't fall inside a time or its label.
   form_dialog(edit state)
+  if state.is_asking_to_delete { delete_dialog(edit state) }
   if state.is_help_open { help_view.show(edit state) }
   if wants_cards { :save_cards } else { none }
 }
@@ -109,8 +110,8 @@ fn current_notice(state: App) -> Notice {
 fn key_lines(state: App) {
   ui.column(height: :fixed(1), () => ui.key_help())
 
-  // In a form, these keys are just typed.
-  if state.form is not none { return ui.label(" ") }
+  // In a form these keys are just typed, and at a question they just close it.
+  if state.form is not none or state.is_asking_to_delete { return ui.label(" ") }
   var keys: List<(Str, Str)> = [
     ("?", "all keys"),
     ("q", "quit"),
@@ -127,6 +128,25 @@ fn key_lines(state: App) {
       })
     },
   )
+}
+
+fn delete_dialog(edit state: App) {
+  ui.dialog("delete", "Delete race", width: :fill, () => {
+    // A very long name is cut, so that the line below it stays in the window.
+    ui.column(height: :at_most(6), () => ui.text("Delete {state.race().name}?"))
+    ui.label("Press y to delete it, or any other key to keep it.")
+    if ui.is_pressed(:char('y')) {
+      state.is_asking_to_delete = false
+      state.remove_race()
+    }
+
+    ui.on_event(event => {
+      // These are left to the terminal, which quits, suspends or redraws.
+      if event is :key(:char('c' | 'z' | 'l'), :ctrl) { return false }
+      state.is_asking_to_delete = false
+      true
+    })
+  })
 }
 
 fn form_dialog(edit state: App) {

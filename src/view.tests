@@ -53,7 +53,8 @@ fn check_lines(lines: [Text], meet: Board, runners: Lineup, wanted: Category) {
 fn check_screen(edit coach: Driver) -> Int {
   text = coach.frame().text()
   state = coach.state
-  if state.screen != :teams or state.form is not none or state.is_help_open { return 0 }
+  has_dialog = state.form is not none or state.is_help_open or state.is_asking_to_delete
+  if state.screen != :teams or has_dialog { return 0 }
   lines = text.lines().map(line => "{line.split_text("│").get(1) else ""}")
   var count = 0
   for at, line in lines {
@@ -115,6 +116,7 @@ const keystrokes: List<Text> = [
   "2",
   "?",
   "D",
+  "Dy",
   "nOpen\r\r\r",
   "N\x13",
   "N\r\r\x151\r",
@@ -218,7 +220,7 @@ test "the mark for running up cuts no time or label, whatever the name and the w
 
 test "a window that's too small says so" {
   var coach = Driver.at_teams(samples.one_team(), each((71, 24), (80, 14)))
-  expect coach.press("D").contains("at least 72 by 15") and coach.state.board.races.size == 1
+  expect coach.press("Dy").contains("at least 72 by 15") and coach.state.board.races.size == 1
   _ = coach.press("q")
   expect coach.session.has_quit()
 }
@@ -320,6 +322,7 @@ test "no dialog on any screen leaves part of a time, or a time without its label
     ("?", "Keys"),
     ("n", "New race"),
     ("N", "Copy race"),
+    ("D", "Delete race"),
     ("{down}\r", "Brianna Campbell to"),
     ("1?", "Keys"),
     ("1a", "New athlete"),
@@ -392,6 +395,7 @@ test "a spell in a small window changes nothing, whatever is open or pressed" (s
     right,
     "\r{down}",
     "?",
+    "D",
   )
   var coach = Driver.at_teams(samples.example_meet())
   var steady = Driver.at_teams(samples.example_meet())
