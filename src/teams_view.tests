@@ -115,6 +115,14 @@ test "teams are added and deleted, but a race keeps one" {
   expect samples.names(coach.state.board, 0, 0) == "Ann Bev Cas Dee"
 }
 
+test "d does nothing in the reserves, and deletes a team at once among the teams" {
+  var coach = Driver.at_teams(samples.example_meet())
+  before = coach.press(right)
+  expect coach.press("d") == before and coach.state.board == samples.example_meet()
+  expect coach.press("{left}d").contains("Deleted Team A.")
+  expect coach.state.race().teams == samples.example_meet().races[0].teams[1..]
+}
+
 test "d, D and e act on the team or the race at the cursor" {
   var meet = samples.empty_teams()
   for name in ["Class 3", "Open"] { meet.add_race(name) }
