@@ -1,7 +1,8 @@
 import random
 import ./athlete { Athlete }
 import ./cards
-import ./driver { Driver, down, right }
+import ./driver { Driver, down, right, shift_tab }
+import ./race { Spot }
 import ./samples
 
 test "a reserve's time is whole and has its label, whatever the name and the window" (seed: u64) {
@@ -75,4 +76,36 @@ test "the count of those left out is shown when there are no reserves, or too ma
   var coach = Driver.at_teams(meet, (72, 15))
   _ = coach.press("nBoys\rb\r\r")
   expect coach.reserve_rows().join(" ").ends_with("10 athletes left out for a blank sex or class")
+}
+
+test "no key in the reserves removes a team or a runner, but Enter on the underlined leg" (
+  seed: u64,
+) {
+  set_time_limit(120s)
+  var rng = random.new(seed)
+  meet = samples.random_meet(seed, has_classes: rng.below(2) == 0)
+  fill = ["", "F"][rng.below(2)]  // A fill may leave no reserves to select.
+  way_in = [right, "\t", shift_tab][rng.below(3)]
+  var start = Driver.at_teams(meet)
+  _ = start.press("{fill}{down.repeat(rng.below(14))}{way_in}{down.repeat(rng.below(3))}")
+  expect start.session.focused_name() == "reserves"
+
+  var keys = start.session.active_events().filter(event => event is :key(..))
+  keys.retain(event => event != :key(:char('u'), :plain))
+  for event in keys {
+    var coach = copy start
+    coach.session.send_event(event)
+    _ = coach.frame()
+    for race_at, was in start.state.board.races {
+      now = coach.state.board.races[race_at]
+      expect now.teams.size >= was.teams.size
+      for team in 0..was.teams.size {
+        for leg in Leg.all {
+          spot = Spot { team, leg }
+          is_given = event is :key(:enter, _) and race_at == 0 and spot == start.state.spot()
+          expect was.runner(spot) is none or now.runner(spot) == was.runner(spot) or is_given
+        }
+      }
+    }
+  }
 }
