@@ -36,7 +36,7 @@ you get a team that's 1.11 seconds faster.
 | `r` | Sends a runner to the reserves |
 | `s` | Has a reserve sit this race out, or brings them back |
 | `f` `F` | Fills the open legs of this team, or of each team in the race in turn |
-| `t` `d` | Adds or deletes a team |
+| `t` `d` | Adds a team, or deletes the one at the cursor. In the reserves, `d` does nothing |
 | `n` `e` `D` `[` `]` | Adds, edits or deletes a race, or turns to another. `D` asks first, and only `y` confirms |
 | `N` | Copies this race, with its teams and who sits out |
 | `c` | Saves every team's card, with its pairs to drill, in the folder's team-cards.txt |

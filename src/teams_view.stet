@@ -67,7 +67,6 @@ fn race_keys(edit state: App) {
   if ui.is_pressed(:char('f'), help: "fill team") { state.fill_team() }
   if ui.is_pressed(:char('F')) { state.fill_race() }
   if ui.is_pressed(:char('t'), help: "add team") { state.add_team() }
-  if ui.is_pressed(:char('d')) { state.remove_team() }
   if ui.is_pressed(:char('[')) { state.turn_to_race(-1) }
   if ui.is_pressed(:char(']')) { state.turn_to_race(1) }
   if ui.is_pressed(:char('e')) { state.edit_race() }
@@ -99,6 +98,7 @@ fn race_panel(edit state: App, columns: Size) {
       }
 
       if ui.is_pressed(:char('r'), help: "take off") { state.send_to_reserves() }
+      if ui.is_pressed(:char('d')) { state.remove_team() }
       if ui.is_pressed(:escape) { state.held = none }
       is_tab = ui.is_pressed(:tab) or ui.is_pressed(:tab, mods: :shift)
       if ui.is_pressed(:right, help: "reserves") or is_tab {
