@@ -343,6 +343,17 @@ test "a file with one name spaced in two ways is left alone" with scenarios {
   })
 }
 
+test "a file with a name that can't be seen is left alone" with scenarios {
+  (name, place) = each(("Tiana McKenzie", "athletes[9].name"), ("Open Girls", "races[1].name"))
+  scenarios.run(main, autostart: false, () => {
+    saved = samples.example_file.replace(name, "\u{200b}")
+    write_file("meet/board.json", saved)
+    result = run_command("")
+    expect result.exit_code == 1 and result.stderr.contains("{place}\": a name can't be blank")
+    expect read_file("meet/board.json") == saved
+  })
+}
+
 test "a name with two spaces in the file opens, and is taken" with scenarios {
   scenarios.run(main, autostart: false, () => {
     write_file("meet/board.json", example_with("Zoe  Lee"))

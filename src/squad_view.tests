@@ -50,6 +50,21 @@ test "a mistake keeps the form open, at the field that has it" {
   expect coach.session.focused_name() == field and coach.state.board.squad.athletes.is_empty()
 }
 
+test "a name that can't be seen is refused, for an athlete or a race" {
+  name = each("\u{200b}", "\u{ad} \u{2060}")
+  (opening, rest) = each(("1a", "\r12.5"), ("1\r", ""), ("n", ""), ("e", ""), ("]N", ""))
+  var coach = Driver.at_teams(samples.example_meet())
+  expect coach.press("{opening}{clear_field}\x1b[200~{name}\x1b[201~{rest}{save_form}")
+    .contains("Type a name, in plain text.")
+  expect coach.session.focused_name() == "name" and coach.state.board == samples.example_meet()
+}
+
+test "a name that can be seen may have an invisible character too" {
+  var coach = Driver.new()
+  _ = coach.press("aAnn\u{200b}Lee\r12.5{save_form}")
+  expect coach.state.board.squad.athletes.map((_, runner) => "{runner.name}") == ["Ann\u{200b}Lee"]
+}
+
 test "two athletes can't have one name" {
   var coach = Driver.new()
   _ = coach.press("aAnn\r12{save_form}aBev\r13{save_form}")
