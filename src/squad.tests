@@ -84,3 +84,23 @@ test "the roll is in order of names, however they're spaced" (seed: u64) {
 
   expect team.roll() == ids.reversed()
 }
+
+// Every athlete's and race's name is a Name, whether it comes from a form or from the file.
+test "no space or invisible character makes a name, alone or with others" {
+  var blanks = ""
+  for code in u32(0)..=0x10ffff {
+    char = Char.of(code) else continue
+    if char.is_unsafe_to_print() { continue }
+    is_blank = char.is_space() or unicode.is_default_ignorable(char)
+    expect (athlete.Name.of("{char}") is none) == is_blank
+    if is_blank { blanks.push_char(char) }
+  }
+
+  expect athlete.Name.of(blanks) is none
+}
+
+test "a name is blank just when nothing is left of it to compare" (seed: u64) {
+  var rng = random.new(seed)
+  name = respelled(edit rng, ["", " ", "  ", "A", "陸 上", "Zoë Lee"][rng.below(6)])
+  expect (athlete.Name.of(name) is none) == athlete.name_key(name).is_empty()
+}
