@@ -8,6 +8,9 @@
 - Should typing replace a field's value again after its form is refused? I read "the first thing that
   I do there" as the first since the form opened. So if a limit of 1 is refused and you type 3 without
   erasing it, the field reads 13.
+- Should more characters count as invisible for rule 22? For now they're the same ones as for rule 11,
+  those that Unicode calls default ignorable. So a name of only a blank Braille cell (U+2800), or of
+  an accent with no letter, is accepted, though it may show as nothing.
 
 ## Rules that must always hold
 1. A predicted time is exactly the sum of the parts shown with it, in hundredths of a second.
@@ -37,6 +40,7 @@
 19. One `u` undoes a whole copy.
 20. A save never replaces a board that this window didn't read or save.
 21. `D` deletes a race only once I confirm.
+22. Every athlete and every race has a name that can be seen.
 
 ## Other rules
 - The only relay is the 4 x 100 m.

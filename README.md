@@ -105,6 +105,9 @@ spaces at the ends and invisible characters, such as a zero-width space or a sof
 ignored. A letter with an accent is the same letter whether it's typed as one character or two. A
 board.json that has two athletes of one name is refused and left alone, so mend it by hand.
 
+A name of nothing but spaces and invisible characters is blank, for a race too. A form refuses it. A
+board.json that has one is refused and left alone, even if an older version wrote it.
+
 Names that differ in any other way are two athletes, however alike they look. "AleciaGrant" isn't
 "Alecia Grant", and nor is that name with a Cyrillic A. A child who is entered under both could be
 given two legs in one race.

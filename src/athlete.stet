@@ -13,7 +13,7 @@ pub type ZoneTime = Seconds where 1 <= it <= 20
 pub type Name = Text where is_name(it), "a name can't be blank or have control characters"
 
 fn is_name(text: Str) -> Bool {
-  text.chars.any(char => not char.is_space())
+  text.chars.any(char => not char.is_space() and not unicode.is_default_ignorable(char))
     and not text.chars.any(char => char.is_unsafe_to_print())
 }
 
