@@ -1,10 +1,6 @@
 # Notes
 
 ## Open questions
-- What should `N` do when one of the race's runners has no events left? A copy is one more event for
-  each of them, so it can't both keep every leg and keep rule 4. For now the whole copy is refused,
-  and the form names her. The example meet does this as it comes, for Chantelle Reid. The other
-  choices are to copy with her leg left open, or to count a heat and its final as one event.
 - Should typing replace a field's value again after its form is refused? I read "the first thing that
   I do there" as the first since the form opened. So if a limit of 1 is refused and you type 3 without
   erasing it, the field reads 13.

@@ -74,9 +74,10 @@ there.
 straight after the original, with the same runners on the same legs and the same people sitting out.
 From then on it's a race of its own.
 
-A copy is one more event for each of its runners. It's refused if one of them has no events left,
-isn't of a sex and a class that it takes, or would have legs in two classes. The form says who. In
-the example that's Chantelle Reid, until you take her off her leg or raise her limit.
+A copy is one more event for each of its runners, so a heat and its final are two. The whole copy is
+refused if one of them has no events left, isn't of a sex and a class that it takes, or would have
+legs in two classes. The form says who. In the example that's Chantelle Reid, until you take her off
+her leg or raise her limit.
 
 ## Sex and class
 The forms for an athlete and for a race end with a sex, g or b, and a class from 1 to 4, where 1 is
@@ -126,6 +127,8 @@ The legs already cover the whole lap, so a timed exchange adds only what it lose
 zone, less 20 m at the giver's pace on the straight and 10 m at the receiver's, to the nearest
 hundredth. A very good one gains time. The baton is in the right hand on legs 1 and 3, and in the
 left on 2 and 4.
+
+Time a pair again after either one's straight changes, since what they lose is worked out from it.
 
 ## What's proved
 These hold for a meet of any size. They don't rule out a panic (an internal error), unless they say
