@@ -34,8 +34,6 @@ const time_to_stop = 5s
 // How soon a change is saved, and how often a save that failed is tried again.
 const save_delay = 200ms
 
-const changed_elsewhere = "was changed elsewhere, and is left as it is"
-
 // `saved` is what the file holds. After a failed save that isn't known, and it's none.
 type State { app: App, saved: Board?, own_text: meet_folder.OwnText }
 
@@ -49,7 +47,10 @@ fn State.save(edit self, folder: Path) {
 
 // This leaves out the folder, since a long one would push the reason out of the window.
 fn cant_save(file: Str, problem: io.Error) -> Text {
-  if problem.reason is :changed { return "Can't save: {file} {changed_elsewhere}." }
+  if problem.reason is :changed {
+    return "Can't save: {file} was changed elsewhere, and is left as it is."
+  }
+
   "Can't save {io.Error { ..problem, path: file }.unquoted()}"
 }
 
@@ -107,7 +108,7 @@ fn run(folder: Path) -> u8 {
   if state.is_saved() { return code }
   state.save(folder) catch e {
     Console.print(board_file.encode(state.app.board))
-    reason: LogLine = if e.reason is :changed { "board.json {changed_elsewhere}" } else { "{e}" }
+    reason: LogLine = if e.reason is :changed { "board.json was changed elsewhere" } else { "{e}" }
     return io.report(1, "relay-legs: can't save the board, so it's printed above: {reason}")
   }
 

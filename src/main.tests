@@ -169,6 +169,7 @@ test "a window whose folder was renamed leaves alone the new meet of that name" 
 
     printed = first.stdout().cut_text(leave_full_screen).1 else panic("it left the screen")
     expect team_count(printed[(printed.find('{') else 0)..=(printed.find_last('}') else 0)]) == 3
+    expect first.stderr().contains("printed above: {says_changed}")
     expect saved_names() == ["Ann Lee"]
     expect read_file("meet-old/board.json") == samples.example_file
   })
