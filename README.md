@@ -155,8 +155,8 @@ screen or writing a file after it, are only tested.
 - Timing a pair, or erasing its time, changes only that pair. Having someone sit out, or bringing
   them back, doesn't change who else sits that race out.
 - Deleting a team or a race removes the one at the cursor, and keeps the other teams and the squad.
-- Apart from undoing the change that added it, it takes a press of `y` to delete a race. That `D` has
-  asked about that race first is only tested.
+  For a race, that's done only at a press of `y`. That `D` has asked about that race first is only
+  tested.
 
 **Predictions**
 - A team has a predicted time just when all four legs have runners, and it's exactly the sum of its
@@ -224,6 +224,8 @@ screen or writing a file after it, are only tested.
 - That a sex and a class are shown whole, and that no mark cuts a time or its label.
 - The rest of a card: its title, its marks, who its reserves are, where their lines break, and the
   order and wording of its drills. That `c` replaces the old cards, even if there are now none.
+- When typing replaces a field's value, that any key but `y` just closes `D`'s question, that `d`
+  does nothing in the reserves, and which names count as blank.
 - That a form comes back from a small window as it was, and that `q` doesn't quit while one is open.
 - The forms, undo, the screens of the squad and the exchanges, and that deleting an athlete leaves
   the others on the same legs.
