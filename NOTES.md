@@ -1,42 +1,24 @@
 # Notes
 
-## Open questions
-- Should typing replace a field's value again after its form is refused? I read "the first thing that
-  I do there" as the first since the form opened. So if a limit of 1 is refused and you type 3 without
-  erasing it, the field reads 13.
-- Should more characters count as invisible for rule 22? For now they're the same ones as for rule 11,
-  those that Unicode calls default ignorable. So a name of only a blank Braille cell (U+2800), or of
-  an accent with no letter, is accepted, though it may show as nothing.
-
 ## Rules that must always hold
 1. A predicted time is exactly the sum of the parts shown with it, in hundredths of a second.
-2. An exchange that I haven't timed is always labeled as an estimate, on the screen and on a card.
-3. Nobody runs twice in one race, whether for one team or for two.
+2. Wherever the time of a team, one of its parts or a reserve appears, on the screen or on a card,
+   it's whole and so is its label. It's labeled as an estimate just when it rests on a run or an
+   exchange that I haven't timed.
+3. Nobody has two legs in one race, whether for one team or for two, or a leg in a race that they
+   sit out.
 4. Nobody is entered in more events than their limit.
-5. Filling a team never moves a runner I placed, and gives the fastest team that can be made without
-   running anyone else up.
-6. What I entered is there when I come back, and a file that can't be read is never overwritten.
-7. Wherever a team's predicted time appears, it's whole, and it's labeled as an estimate just when
-   one of its own parts is.
-8. I can read what a move does to both teams before I make it, even when one is left without a time.
-9. Someone who sits a race out never has a leg in it.
-10. A move or a fill keeps the times that I entered, and who sits out.
-11. No two athletes have the same name. Any run of spaces of any kind counts as one space, and case,
-    spaces at the ends and invisible characters are ignored. "Zoë" is one name however it's typed,
-    and "Strauß" is "Strauss". Any other difference makes two names.
-12. Wherever a reserve's time appears, it's whole, and it's labeled just when it's an estimate.
-13. Nobody ever has a leg for which they aren't eligible. A race with a sex takes only that sex, and
-    one with a class takes that class and the next younger, who are running up. A race's blank takes
-    anyone, and an athlete's blank doesn't meet a race that asks.
-14. Nobody ever has legs in two classes. Races with no class don't count.
-15. A fill never runs anyone up.
-16. No mark cuts a time or its label.
-17. Copying a race leaves the original, the other races and my times as they were.
-18. A later move or fill in a race or its copy never changes the other's teams.
-19. One `u` undoes a whole copy.
-20. A save never replaces a board that this window didn't read or save.
-21. `D` deletes a race only once I confirm.
-22. Every athlete and every race has a name that can be seen.
+5. Nobody has a leg for which they aren't eligible by sex and class, or has legs in two classes.
+6. A fill never moves a runner I placed and never runs anyone up. It gives the fastest team that can
+   be made that way.
+7. I can read what a move does to both teams before I make it, even when one is left without a time.
+8. A move, a fill or a copy keeps the times that I entered, who sits out and every other race. A race
+   and its copy are two races, so a change to one's teams never reaches the other.
+9. One `u` undoes a whole copy.
+10. `D` deletes a race only once I confirm.
+11. What I entered is there when I come back. A save never replaces a file that can't be read, or a
+    board that this window didn't read or save.
+12. Every athlete and every race has a name that can be seen, and no two athletes have the same name.
 
 ## Other rules
 - The only relay is the 4 x 100 m.
@@ -61,18 +43,18 @@
   class, which the list calls "barred".
 - Someone who has a leg has to be taken off it before they can sit that race out. Sitting out is
   remembered while a sex or a class hides them from the race.
-- A change of sex or class that would break rule 13 or 14 is refused, with all else in its form. The
+- A change of sex or class that would break rule 5 is refused, with all else in its form. The
   refusal names one such athlete, and the race as it was named before. A change that only makes a
   runner run up is accepted.
-- A copy of a race has every one of its runners, or else isn't made. One that would break rule 4, 13
-  or 14 is refused when its form is saved, and the refusal names one such runner. The original counts
-  for rule 14, so a race that has a class and any runners can't be copied into another class.
+- A copy of a race has every one of its runners, or else isn't made. One that would break rule 4
+  or 5 is refused when its form is saved, and the refusal names one such runner. The original counts
+  for rule 5, so a race that has a class and any runners can't be copied into another class.
 - After a copy the cursor is among the teams, even if `N` was pressed in the reserves. If no copy is
   made, the cursor stays where it was, and a runner who was picked up is still held.
 - A time for 100 m is from 5 to 60 seconds, and one in the zone from 1 to 20, so that a misplaced
   point is caught. A third decimal place is refused, and not rounded.
-- A name is kept as it was typed. Rule 11 also orders the squad, and matches the names in
-  board.json. Invisible characters are those that Unicode calls default ignorable.
+- A name is kept as it was typed. The way that names are compared, in which "Strauß" is "Strauss",
+  also orders the squad and matches the names in board.json.
 - An event limit is 2 unless another is given, and can't be set below the events already entered.
 - The squad shows an event count whole for any limit up to 999. A longer one may end in an ellipsis.
 - A pair has one time. A new one replaces it, and a blank erases it.
@@ -99,7 +81,7 @@
 - Any key but a plain `y` closes `D`'s question and does nothing else, as does a paste. Ctrl-C,
   Ctrl-Z and Ctrl-L do their usual jobs, and aren't an answer.
 - Only one copy of the program can have a meet's folder open.
-- A save that reached board.json and then failed counts as this window's last, for rule 20.
+- A save that reached board.json and then failed counts as this window's last, for rule 11.
 - A save that fails shows NOT SAVED and is tried again. The reason is below the board, except during
   a move's preview, or while the last key's own report is there. If it still fails at the end, the
   board is printed and the exit code is 1.

@@ -55,7 +55,8 @@ and a team that loses its time goes to "open".
 ## Forms
 In any field but a name, typing or pasting replaces the old value if it's the first thing that you
 do there. To mend the old value, begin with Backspace or a move within the field, such as Left or
-End. Passing through a field changes nothing.
+End. Passing through a field changes nothing. A refusal doesn't start a field afresh, so if you type a
+limit of 1, have it refused and type 3, the field reads 13.
 
 ## If board.json is changed elsewhere
 A save replaces board.json only if it holds exactly the text that this window last read or saved, or
@@ -107,7 +108,9 @@ ignored. A letter with an accent is the same letter whether it's typed as one ch
 board.json that has two athletes of one name is refused and left alone, so mend it by hand.
 
 A name of nothing but spaces and invisible characters is blank, for a race too. A form refuses it. A
-board.json that has one is refused and left alone, even if an older version wrote it.
+board.json that has one is refused and left alone, even if an older version wrote it. Only the
+characters that Unicode calls default ignorable count as invisible, so a name of just a blank Braille
+cell (U+2800), or of an accent with no letter, is accepted and may show as nothing.
 
 Names that differ in any other way are two athletes, however alike they look. "AleciaGrant" isn't
 "Alecia Grant", and nor is that name with a Cyrillic A. A child who is entered under both could be
