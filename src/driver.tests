@@ -3,6 +3,7 @@ import extra/term_ui as ui
 import extra/tui
 import ./app { App }
 import ./board { Board }
+import ./form { Field }
 import ./view
 
 pub const up = "\x1b[A"
@@ -15,6 +16,29 @@ pub const shift_tab = "\x1b[Z"
 pub const escape = "\x1b"
 pub const clear_field = "\x15"
 pub const save_form = "\x13"
+
+// The order in which the tests expect Enter to visit the fields.
+const athlete_fields: List<Field> = [
+  :name,
+  :straight,
+  :bend,
+  :start,
+  :hand,
+  :event_limit,
+  :other_events,
+  :sex,
+  :class,
+]
+
+// Returns the presses of Enter that lead to a field of an athlete's form.
+pub fn to_athlete_field(field: Field, from: Field = :name) -> Text {
+  enters_between(athlete_fields, from, field)
+}
+
+fn enters_between(fields: [Field], from: Field, to: Field) -> Text {
+  (some(start), some(end)) = (fields.find(from), fields.find(to)) else panic("it has no such field")
+  "\r".repeat(end - start)
+}
 
 const punctuation = ascii_set("(),.")
 

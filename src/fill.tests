@@ -164,3 +164,11 @@ test "no way to fill the open legs is faster, and it gives up only if there's no
   fill_team(edit meet, 0, 0) catch _ {}
   expect predict(meet.squad, meet.races[0].teams[0]).total?.time == best
 }
+
+test "F fills from a baton too, and then has no open legs left to fill" {
+  var coach = Driver.at_teams(samples.example_meet())
+  _ = coach.press("{down}{page_down}\rF")
+  expect coach.line_below() == "Filled: Team B 53.77 est"
+  _ = coach.press("F")
+  expect coach.line_below() == "This race has no open legs."
+}

@@ -577,3 +577,40 @@ test "Ctrl-L leaves the question open, and Ctrl-C ends the program with the race
     expect program.exit_code() == 130 and read_file("meet/board.json") == samples.example_file
   })
 }
+
+test "c saves the cards over a board.json that was changed, which matters only after a change"
+    with scenarios {
+  is_filled = each(false, true)
+  scenarios.run(main, autostart: false, () => {
+    write_file("meet/board.json", samples.example_file)
+    program = launch()
+    write_file("meet/board.json", "\{")
+    if is_filled { press(program, "F", "NOT SAVED") }
+    press(program, "c", if is_filled { "Saved 2 team cards" } else { "Saved 1 team card" })
+    wait(1s)
+    finish(program, "q")
+    expect program.exit_code() == if is_filled { 1 } else { 0 }
+    expect program.terminal_output().contains("NOT SAVED") == is_filled
+    expect read_file("meet/team-cards.txt")?.count(": Team ") == if is_filled { 2 } else { 1 }
+    expect read_file("meet/board.json") == "\{"
+  })
+}
+
+test "the list of keys takes every key, and q or ? closes it" with scenarios {
+  scenarios.run(main, autostart: false, () => {
+    write_file("meet/board.json", samples.example_file)
+    program = launch()
+    board_screen = screen(program)
+    for closing in ["q", "?"] {
+      press(program, "?", "╭ Keys")
+      list_screen = screen(program)
+      program.type_text("tD")
+      wait(1s)
+      expect screen(program) == list_screen
+      press(program, closing, board_screen)
+    }
+
+    finish(program, "q")
+    expect program.exit_code() == 0 and read_file("meet/board.json") == samples.example_file
+  })
+}

@@ -119,3 +119,23 @@ test "r tells of the team that it breaks up, and so does a move that completes a
   _ = coach.press("\r")
   expect coach.line_below() == times
 }
+
+test "putting a runner back on her own leg is no change, and r takes off the one who is held" {
+  var coach = Driver.at_teams(samples.example_meet())
+  _ = coach.press("\r")
+  expect coach.line_below() == "Move to another leg, and press Enter. Esc cancels."
+  expect coach.press("\ru").contains("There's nothing to undo.")
+  _ = coach.press("\r{down}r")
+  expect names(coach.state.board, 0, 0) == "- Alecia Grant Deandra Williams Chantelle Reid"
+  expect coach.reserve_rows()[0] == "Brianna Campbell 12.48"
+  expect coach.line_below() == "Team A 52.82 est to open"
+}
+
+test "r does nothing on a baton, and Enter there needs a runner on each side" {
+  var coach = Driver.at_teams(samples.example_meet())
+  before = coach.press(down)
+  expect coach.press("r") == before and coach.state.board == samples.example_meet()
+  _ = coach.press("{page_down}\r")
+  expect coach.state.form is none
+  expect coach.line_below() == "Put a runner on each side of this exchange first."
+}

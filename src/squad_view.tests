@@ -1,6 +1,8 @@
 import random
 import ./athlete { Athlete }
-import ./driver { Driver, clear_field, down, escape, save_form, up }
+import ./board_file
+import ./cards
+import ./driver { Driver, clear_field, down, escape, save_form, to_athlete_field, up }
 import ./samples
 
 test "an athlete is entered field by field" {
@@ -140,4 +142,43 @@ test "only a name is cut short in the squad, for any limit up to 999" (runner: A
     .contains(
       " {times.join(" ")} {runner.hand.name} {other_events} of {event_limit} {runner.sex?.name else "-"} {class}"
     )
+}
+
+const select_deandra = "1" + down + down + down
+
+test "an athlete who is renamed keeps her leg and her exchanges" {
+  var coach = Driver.at_teams(samples.example_meet())
+  screen = coach.press("{select_deandra}\r{clear_field}Abigail Williams{save_form}3")
+  for line in ["3 bend Abigail Williams", "baton 4.22 in the zone", "Predicted estimate 52.82"] {
+    expect screen.contains(line)
+  }
+
+  saved = board_file.encode(coach.state.board)
+  expect saved.count(`"giver": "Abigail Williams"`) == 1
+  expect saved.count(`"receiver": "Abigail Williams"`) == 1 and not saved.contains("Deandra")
+}
+
+test "deleting an athlete opens her leg and erases her exchanges, and one u brings them back" {
+  var coach = Driver.at_teams(samples.example_meet())
+  expect coach.press("{select_deandra}d3").contains("Predicted 1 leg open")
+  expect samples.names(coach.state.board, 0, 0) == "Brianna Campbell Alecia Grant - Chantelle Reid"
+  expect board_file.encode(coach.state.board).count("zone_time") == 3
+  expect coach.press("u3").contains("Predicted estimate 52.82")
+  expect board_file.encode(coach.state.board).count("zone_time") == 5
+}
+
+test "a change of hand changes the estimates of her batons, and the order of the drills" {
+  to_hand = "1\r{to_athlete_field(:hand)}"
+  var coach = Driver.at_teams(samples.example_meet())
+  screen = coach.press("{to_hand}RIGHT{save_form}3")
+  batons = screen.lines().filter(line => line.contains("│ baton"))
+  expect batons[0].contains("estimate +0.50") and batons[1].contains("estimate +0.60")
+  expect screen.contains("Predicted estimate 53.02")
+  expect cards.all_cards(coach.state.board)[0].contains("""
+    Pairs to drill
+      [ ] Alecia Grant to Deandra Williams (left hand to right): never practiced
+      [ ] Brianna Campbell to Alecia Grant (right hand to left): never practiced
+      [ ] Deandra Williams to Chantelle Reid (right hand to left): loses 0.44
+    """)
+  expect coach.press("{to_hand}e{save_form}3").contains("Predicted estimate 52.82")
 }
