@@ -1,13 +1,14 @@
 // The state of the interface, and what the coach can do to it. Nothing here draws or uses a port.
 part app_teams
 
-import ./board { Board, LimitTooLow, Refused, WouldBeIneligible }
+import ./board { Board, LimitTooLow, Refused }
 import ./fill
-import ./form { Field, Form, Problem }
+import ./form { Form, Problem }
 import ./lineup { Leg, Lineup, stages }
 import ./moves { Move }
 import ./notice { Notice }
 import ./race { Race, Spot, team_name }
+import ./refusal
 import ./squad { AthleteId, NameTaken, Pair }
 
 pub table Screen | key: Char | title: Str {
@@ -96,8 +97,8 @@ pub fn App.submit_form(edit self) {
         field: :event_limit,
         message: "With relays, that makes {low.events.with_noun("event", "events")}. Free a leg first.",
       }
-      WouldBeIneligible(stranded) => ineligibility(stranded)
-      Refused(refused) => copy_problem(refused)
+      Refused(refused) if filled.subject is :race_copy(_) => refusal.of_copy(refused)
+      Refused(refused) => refusal.of_edit(refused)
     }
 
     @form = Form { ..filled, problem }
@@ -105,26 +106,6 @@ pub fn App.submit_form(edit self) {
   }
 
   @form = none
-}
-
-fn ineligibility(stranded: WouldBeIneligible) -> Problem {
-  field: Field = if stranded.obstacle == :wrong_sex { :sex } else { :class }
-  harm = match stranded.obstacle {
-    :other_class(_) => "would have legs in two classes"
-    else => "wouldn't be eligible for it by {field}"
-  }
-
-  Problem { field, message: "{stranded.name} has a leg in {stranded.race_name}, and {harm}." }
-}
-
-fn copy_problem(refused: Refused) -> Problem {
-  (field, advice): (Field, Str) = match refused.obstacle {
-    :at_limit => (:name, " Free a leg or raise the limit first.")
-    :wrong_sex => (:sex, "")
-    else => (:class, "")
-  }
-
-  Problem { field, message: "{refused.name} {refused.obstacle.reason()}.{advice}" }
 }
 
 fn App.apply(edit self, filled: Form) {

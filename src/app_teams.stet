@@ -77,7 +77,7 @@ pub fn App.make_move(edit self, move: Move) -> Bool {
   race_at = @cursor.race_at
   before = copy @board
   @change((edit next) => move.apply(edit next, race_at)) catch refused {
-    @warn(refusal(refused))
+    @warn(refusal.of_move(refused))
     return false
   }
 
@@ -99,21 +99,12 @@ pub fn App.preview(self, move: Move) -> Notice {
 
   race_at = @cursor.race_at
   var after = copy @board
-  move.apply(edit after, race_at) catch refused { return :message(refusal(refused)) }
+  move.apply(edit after, race_at) catch refused { return :message(refusal.of_move(refused)) }
   id = after.races[race_at].runner(@spot()) else return :message("")
 
   // The name comes last, since it's the end that gives way in a narrow window.
   placing = "Leg {@spot().leg.number} {after.squad.athlete(id).name}"
   :preview(placing, moves.effect(@board, after, race_at))
-}
-
-fn refusal(refused: Refused) -> Text {
-  // The class comes before the name, since it's the end that gives way in a narrow window.
-  if refused.obstacle is :other_class(class) {
-    return "A leg in Class {class} bars {refused.name} from this race."
-  }
-
-  "{refused.name} {refused.obstacle.reason()}."
 }
 
 pub fn App.fill_team(edit self) {
@@ -172,7 +163,7 @@ pub fn App.toggle_sitting_out(edit self, id: AthleteId) {
   race_at = @cursor.race_at
   is_out = not @race().sitting_out.has(id)
   @change((edit next) => next.set_sitting_out(race_at, id, is_out)) catch refused {
-    @warn(refusal(refused))
+    @warn(refusal.of_move(refused))
   }
 }
 

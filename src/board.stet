@@ -124,26 +124,14 @@ pub spec fn able_to_run_up(meet: Board, race_at: Size) -> Int {
     .count(id => can_run(meet, race_at, id) and would_run_up(meet, race_at, id))
 }
 
-// Why an athlete can't be given a leg in a race.
+// Why an athlete can't have a leg in a race. refusal.stet has the words for each.
 pub type Obstacle = running | wrong_sex | wrong_class | sitting_out | at_limit | other_class(Class)
 
-// Follows the athlete's name.
-pub fn Obstacle.reason(self) -> Text {
-  match self {
-    :running => "already runs in this race"
-    :wrong_sex => "isn't of the sex that the race takes"
-    :wrong_class => "isn't of a class that the race takes"
-    :sitting_out => "is sitting this race out"
-    :at_limit => "has no events left"
-    :other_class(class) => "already has a leg in Class {class}"
-  }
-}
+// A change would give this athlete a leg in this race, or leave them with one, that they can't
+// have.
+pub data Refused { name: Text, race_name: Text, obstacle: Obstacle }
 
-pub data Refused { name: Text, obstacle: Obstacle }
 pub data LimitTooLow { events: Int }
-
-// A change would leave this athlete with a leg in this race, for which they aren't eligible.
-pub data WouldBeIneligible { name: Text, race_name: Text, obstacle: Obstacle }
 
 fn mismatch(runner: Athlete, wanted: Category) -> Obstacle? {
   claim (result is none) == is_eligible(runner, wanted)
@@ -270,7 +258,7 @@ pub fn Board.update_athlete(edit self, id: AthleteId, take changed: Athlete) {
   if events > changed.event_limit { fail LimitTooLow { events } }
   for entered in @races {
     if entered.has(id) and mismatch(changed, entered.category) is some(obstacle) {
-      fail WouldBeIneligible { name: @squad.athlete(id).name, race_name: entered.name, obstacle }
+      fail Refused { name: @squad.athlete(id).name, race_name: entered.name, obstacle }
     }
   }
 
@@ -326,7 +314,7 @@ pub fn Board.update_race(edit self, race_at: Size, take name: Name, category: Ca
     if not @races[race_at].has(id) { continue }
     obstacle = mismatch(runner, category)
       else Obstacle.other_class(@other_class(race_at, id, category) else continue)
-    fail WouldBeIneligible { name: runner.name, race_name: @races[race_at].name, obstacle }
+    fail Refused { name: runner.name, race_name: @races[race_at].name, obstacle }
   }
 
   @races[race_at].name = name
@@ -348,7 +336,7 @@ pub fn Board.copy_race(edit self, race_at: Size, take name: Name, category: Cate
 
   for id, runner in @squad.athletes {
     if @races[race_at].has(id) and @obstacle_to_new_race(id, category) is some(obstacle) {
-      fail Refused { name: runner.name, obstacle }
+      fail Refused { name: runner.name, race_name: name, obstacle }
     }
   }
 
@@ -413,7 +401,7 @@ pub fn Board.place(edit self, race_at: Size, spot: Spot, id: AthleteId) {
   claim if fails { identical(self, old self) }
 
   if @obstacle(race_at, id) is some(obstacle) {
-    fail Refused { name: @squad.athlete(id).name, obstacle }
+    fail Refused { name: @squad.athlete(id).name, race_name: @races[race_at].name, obstacle }
   }
 
   @races[race_at].put(spot, id)
@@ -436,7 +424,11 @@ pub fn Board.set_sitting_out(edit self, race_at: Size, id: AthleteId, is_out: Bo
   }
 
   if @races[race_at].has(id) {
-    fail Refused { name: @squad.athlete(id).name, obstacle: :running }
+    fail Refused {
+      name: @squad.athlete(id).name,
+      race_name: @races[race_at].name,
+      obstacle: :running,
+    }
   }
 
   @races[race_at].set_sitting_out(id, is_out)

@@ -19,7 +19,11 @@ test "nobody gets a second leg in one race" {
   var board = meet()
   board.place(0, lead_off, bev)
   spot = Spot { team: each(0..2), leg: each(Leg.all) }
-  expect board.place(0, spot, bev) fails Refused { name: "Bev", obstacle: :running }
+  expect board.place(0, spot, bev) fails Refused {
+    name: "Bev",
+    race_name: "Class 1",
+    obstacle: :running,
+  }
 }
 
 test "relays and other events both count toward the limit" {
@@ -105,7 +109,12 @@ test "a copy is refused for a runner with no events left, and not for such a res
   var board = meet()
   board.place(0, second_team_anchor, ann)
   before = copy board
-  expect board.copy_race(0, "Final", Category {}) fails Refused { name: "Ann", obstacle: :at_limit }
+  expect board.copy_race(0, "Final", Category {}) fails Refused {
+    name: "Ann",
+    race_name: "Final",
+    obstacle: :at_limit,
+  }
+
   expect board == before
   board.copy_race(1, "Final", Category {})
   expect board.races.size == 4

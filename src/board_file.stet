@@ -5,6 +5,7 @@ import ./board { Board }
 import ./category { Category }
 import ./lineup { Leg, Lineup }
 import ./race { Race, Spot }
+import ./refusal
 import ./squad { AthleteId, Pair, Squad }
 
 data SavedBoard {
@@ -77,7 +78,7 @@ pub fn decode(bytes: [u8]) -> Board {
   for exchange in saved.exchanges { enter_exchange(edit meet, ids, exchange) }
   for entered in saved.races {
     enter_race(edit meet, ids, entered) catch board.Refused(refused) {
-      fail Invalid { reason: "in {entered.name}, {refused.name} {refused.obstacle.reason()}" }
+      fail Invalid { reason: refusal.of_file(refused) }
     }
   }
 

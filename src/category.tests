@@ -27,7 +27,7 @@ test "someone of another sex or class, or of none, is no reserve and can't be pl
   id = samples.id_of(meet, name)
   expect not meet.reserves(0).has(id) and not meet.available(0).has(id)
   meet.place(0, Spot { team: 1, leg: :first }, id) catch refused {
-    expect refused == Refused { name, obstacle }
+    expect refused == Refused { name, race_name: "Class 2 Girls", obstacle }
     return
   }
 

@@ -6,6 +6,7 @@ import ./figures
 import ./lineup { Leg }
 import ./notice { Notice }
 import ./prediction
+import ./refusal
 import ./squad { AthleteId, Squad }
 
 pub fn show(edit state: App) {
@@ -46,10 +47,7 @@ fn reserve_row(state: App, id: AthleteId) {
   obstacle = state.board.obstacle(state.cursor.race_at, id)
   note = match obstacle {
     none => time_for_leg(state.board.squad, id, state.spot().leg)
-    some(:sitting_out) => "sits out"
-    some(:at_limit) => "at limit"
-    some(:other_class(_)) => "barred"
-    some(:running | :wrong_sex | :wrong_class) => panic("such an athlete isn't a reserve")
+    some(found) => refusal.reserve_note(found)
   }
 
   ui.row(gap: 1, style: Style { dim: obstacle is not none }, () => {
