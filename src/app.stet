@@ -1,12 +1,13 @@
 // The state of the interface, and what the coach can do to it. Nothing here draws or uses a port.
 part app_teams
 
-import ./board { Board, LimitTooLow, Refused }
+import ./board { Board, LimitTooLow }
 import ./fill
 import ./form { Form, Problem }
 import ./lineup { Leg, Lineup, stages }
 import ./moves { Move }
 import ./notice { Notice }
+import ./obstacle { Refused }
 import ./race { Race, Spot, team_name }
 import ./refusal
 import ./squad { AthleteId, NameTaken, Pair }

@@ -1,6 +1,7 @@
 // The squad and its races at one meet. Every change to a team goes through here.
-import ./athlete { Athlete, Class, Name, ZoneTime }
-import ./category { Category, is_eligible, is_running_up }
+import ./athlete { Athlete, Name, ZoneTime }
+import ./category { Category, are_two_classes, is_eligible, is_running_up }
+import ./obstacle { Obstacle, Refused, find_obstacle, has_other_class, mismatch }
 import ./race { Race, Spot }
 import ./squad { AthleteId, Pair, Squad }
 
@@ -28,10 +29,6 @@ pub type Board { pub readonly squad: Squad = Squad.new(), pub readonly races: Li
       }
     }
   }
-
-spec fn are_two_classes(one: Category, other: Category) -> Bool {
-  one.class is not none and other.class is not none and one.class != other.class
-}
 
 spec fn runners_are_in(entered: Race, team: Squad) -> Bool {
   every id: AthleteId {
@@ -124,21 +121,7 @@ pub spec fn able_to_run_up(meet: Board, race_at: Size) -> Int {
     .count(id => can_run(meet, race_at, id) and would_run_up(meet, race_at, id))
 }
 
-// Why an athlete can't have a leg in a race. refusal.stet has the words for each.
-pub type Obstacle = running | wrong_sex | wrong_class | sitting_out | at_limit | other_class(Class)
-
-// A change would give this athlete a leg in this race, or leave them with one, that they can't
-// have.
-pub data Refused { name: Text, race_name: Text, obstacle: Obstacle }
-
 pub data LimitTooLow { events: Int }
-
-fn mismatch(runner: Athlete, wanted: Category) -> Obstacle? {
-  claim (result is none) == is_eligible(runner, wanted)
-
-  if wanted.takes(runner) { return none }
-  if wanted.takes_sex(runner.sex) { :wrong_class } else { :wrong_sex }
-}
 
 pub fn Board.new() -> Board { Board {} }
 
@@ -150,37 +133,7 @@ pub fn Board.obstacle(self, race_at: Size, id: AthleteId) -> Obstacle? {
   claim (result is none) == can_run(self, race_at, id)
 
   if @races[race_at].has(id) { return :running }
-  if mismatch(@squad.athlete(id), @races[race_at].category) is some(wrong) { return wrong }
-  if @races[race_at].sitting_out.has(id) { return :sitting_out }
-  if @events(id) >= @squad.athlete(id).event_limit { return :at_limit }
-  :other_class(try @other_class(race_at, id, @races[race_at].category))
-}
-
-// Returns the class of a leg in another race that bars the athlete from a race of this category.
-// `race_at` is none for a race that isn't on the board yet.
-fn Board.other_class(self, race_at: Size?, id: AthleteId, wanted: Category) -> Class? {
-  claim (result is not none) == has_other_class(self, race_at, id, wanted)
-  claim if result is some(class) {
-    wanted.class != class and any each in @races { each.has(id) and each.category.class == class }
-  }
-
-  own = try wanted.class
-  for at, entered in @races {
-    if at != race_at
-        and entered.category.class is some(class)
-        and class != own
-        and entered.has(id) {
-      return class
-    }
-  }
-
-  none
-}
-
-spec fn has_other_class(meet: Board, race_at: Size?, id: AthleteId, wanted: Category) -> Bool {
-  any at in 0..meet.races.size {
-    at != race_at and meet.races[at].has(id) and are_two_classes(meet.races[at].category, wanted)
-  }
+  find_obstacle(id, @squad.athlete(id), @races[race_at], others: @races)
 }
 
 // Whether a leg in the race is, or would be, running up for this athlete.
@@ -305,17 +258,16 @@ pub fn Board.update_race(edit self, race_at: Size, take name: Name, category: Ca
   }
 
   // It's refused only for someone who couldn't keep their leg.
+  spec others = (old @races)[..race_at] + (old @races)[race_at + 1..]
   claim fails == any id, runner in old @squad.athletes {
     (old @races)[race_at].has(id)
-      and (not is_eligible(runner, category) or has_other_class(old self, race_at, id, category))
+      and (not is_eligible(runner, category) or has_other_class(others, id, category))
   }
 
-  for id, runner in @squad.athletes {
-    if not @races[race_at].has(id) { continue }
-    obstacle = mismatch(runner, category)
-      else Obstacle.other_class(@other_class(race_at, id, category) else continue)
-    fail Refused { name: runner.name, race_name: @races[race_at].name, obstacle }
-  }
+  // A refusal names the race as it was named before.
+  var changed = copy @races[race_at]
+  changed.category = category
+  check_runners(@squad, changed, others: @races[..race_at] + @races[race_at + 1..])
 
   @races[race_at].name = name
   @races[race_at].category = category
@@ -331,24 +283,20 @@ pub fn Board.copy_race(edit self, race_at: Size, take name: Name, category: Cate
     (old @races)[race_at].has(id)
       and (not is_eligible(runner, category)
         or runner.other_events + (old @races).count(each => each.has(id)) >= runner.event_limit
-        or has_other_class(old self, none, id, category))
-  }
-
-  for id, runner in @squad.athletes {
-    if @races[race_at].has(id) and @obstacle_to_new_race(id, category) is some(obstacle) {
-      fail Refused { name: runner.name, race_name: name, obstacle }
-    }
+        or has_other_class(old @races, id, category))
   }
 
   var added = copy @races[race_at]
   (added.name, added.category) = (name, category)
+  check_runners(@squad, added, others: @races)
+
   prove every id: AthleteId { added.has(id) == @races[race_at].has(id) }
   prove every id, runner in @squad.athletes {
     if added.has(id) { is_eligible(runner, category) }
   }
 
   prove every id, _ in @squad.athletes {
-    if added.has(id) { not has_other_class(self, none, id, category) }
+    if added.has(id) { not has_other_class(@races, id, category) }
   }
 
   prove every each in @races {
@@ -360,10 +308,13 @@ pub fn Board.copy_race(edit self, race_at: Size, take name: Name, category: Cate
   @races.insert(race_at + 1, added)
 }
 
-fn Board.obstacle_to_new_race(self, id: AthleteId, wanted: Category) -> Obstacle? {
-  if mismatch(@squad.athlete(id), wanted) is some(wrong) { return wrong }
-  if @events(id) >= @squad.athlete(id).event_limit { return :at_limit }
-  :other_class(try @other_class(none, id, wanted))
+// Fails for the first of the race's runners who can't have their leg, on top of those in `others`.
+fn check_runners(squad: Squad, race: Race, others: [Race]) {
+  for id, runner in squad.athletes {
+    if race.has(id) and find_obstacle(id, runner, race, others) is some(obstacle) {
+      fail Refused { name: runner.name, race_name: race.name, obstacle }
+    }
+  }
 }
 
 // **A copy adds one race and changes nothing else.** It has the original's teams and who sits out.

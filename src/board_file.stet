@@ -4,6 +4,7 @@ import ./athlete { Athlete, Class, Name, Sex, ZoneTime, name_key }
 import ./board { Board }
 import ./category { Category }
 import ./lineup { Leg, Lineup }
+import ./obstacle { Refused }
 import ./race { Race, Spot }
 import ./refusal
 import ./squad { AthleteId, Pair, Squad }
@@ -77,7 +78,7 @@ pub fn decode(bytes: [u8]) -> Board {
 
   for exchange in saved.exchanges { enter_exchange(edit meet, ids, exchange) }
   for entered in saved.races {
-    enter_race(edit meet, ids, entered) catch board.Refused(refused) {
+    enter_race(edit meet, ids, entered) catch Refused(refused) {
       fail Invalid { reason: refusal.of_file(refused) }
     }
   }

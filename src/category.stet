@@ -16,6 +16,10 @@ pub spec fn is_running_up(runner: Athlete, wanted: Category) -> Bool {
     or (wanted.class == 3 and runner.class == 4)
 }
 
+pub spec fn are_two_classes(one: Category, other: Category) -> Bool {
+  one.class is not none and other.class is not none and one.class != other.class
+}
+
 pub fn Category.takes(self, runner: Athlete) -> Bool {
   claim result == is_eligible(runner, self)
 

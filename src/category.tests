@@ -1,8 +1,9 @@
 import random
-import ./board { Board, Refused }
+import ./board { Board }
 import ./cards
 import ./driver { Driver, clear_field, escape, left, page_down, right, save_form }
 import ./lineup { Leg }
+import ./obstacle { Obstacle, Refused }
 import ./plain_rules { entries, may_run_all }
 import ./race { Spot }
 import ./samples
@@ -16,8 +17,8 @@ test "a race takes its class and the next younger, and its blank takes anyone" {
 }
 
 test "someone of another sex or class, or of none, is no reserve and can't be placed" {
-  (name, obstacle): (Str, board.Obstacle) = each(
-    ("Andre Scott", board.Obstacle.wrong_sex),
+  (name, obstacle): (Str, Obstacle) = each(
+    ("Andre Scott", Obstacle.wrong_sex),
     ("Zoe Lee", :wrong_sex),
     ("Monique Palmer", :wrong_class),
     ("Tiana McKenzie", :wrong_class),

@@ -1,7 +1,7 @@
 // All the words for why someone can't have a leg. No match here has an `else`, so the compiler
 // lists what a new obstacle needs.
-import ./board { Obstacle, Refused }
 import ./form { Field, Problem }
+import ./obstacle { Obstacle, Refused }
 
 // For the line below the board, when a reserve can't be given a leg.
 pub fn of_move(refused: Refused) -> Text {
