@@ -1,4 +1,6 @@
 // The squad and its races at one meet. Every change to a team goes through here.
+part board_reserves, board_spec
+
 import ./athlete { Athlete, Name, ZoneTime }
 import ./category { Category, are_two_classes, is_eligible, is_running_up }
 import ./obstacle { Obstacle, Refused, find_obstacle, has_other_class, mismatch }
@@ -30,97 +32,6 @@ pub type Board { pub readonly squad: Squad = Squad.new(), pub readonly races: Li
     }
   }
 
-spec fn runners_are_in(entered: Race, team: Squad) -> Bool {
-  every id: AthleteId {
-    if entered.has(id) or entered.sitting_out.has(id) { team.athletes.has(id) }
-  }
-}
-
-// Only the runners of one race differ. The athletes, their times, the exchanges, who sits out and
-// the other races are as they were.
-pub spec fn only_runners_differ(before: Board, after: Board, race_at: Size) -> Bool {
-  identical(after.squad, before.squad)
-    and after.races.size == before.races.size
-    and every at, was in before.races {
-      now = after.races[at]
-      now.name == was.name
-        and now.category == was.category
-        and identical(now.sitting_out, was.sitting_out)
-        and now.teams.size == was.teams.size
-        and (at == race_at or now.teams == was.teams)
-    }
-}
-
-pub spec fn only_team_differs(before: Board, after: Board, race_at: Size, team: Size) -> Bool {
-  race_at < before.races.size
-    and only_runners_differ(before, after, race_at)
-    and every other, runners in before.races[race_at].teams {
-      other == team or after.races[race_at].teams[other] == runners
-    }
-}
-
-// **Nobody else is touched.** The others' times and limits, and the exchanges among them, are as
-// they were.
-spec fn only_athlete_differs(before: Squad, after: Squad, id: AthleteId) -> Bool {
-  (every other: AthleteId {
-    other == id or after.athletes.get(other) == before.athletes.get(other)
-  })
-    and every pair: Pair {
-      pair.giver == id
-        or pair.receiver == id
-        or after.zone_times.get(pair) == before.zone_times.get(pair)
-    }
-}
-
-// Whether the rules let this athlete be given a leg in the race.
-pub spec fn can_run(meet: Board, race_at: Size, id: AthleteId) -> Bool {
-  runner = meet.squad.athletes.get(id) else return false
-  entered = meet.races.get(race_at) else return false
-  not entered.has(id)
-    and is_eligible(runner, entered.category)
-    and not entered.sitting_out.has(id)
-    and runner.other_events + meet.races.count(each => each.has(id)) < runner.event_limit
-    and every each in meet.races {
-      not (each.has(id) and are_two_classes(each.category, entered.category))
-    }
-}
-
-pub spec fn would_run_up(meet: Board, race_at: Size, id: AthleteId) -> Bool {
-  runner = meet.squad.athletes.get(id) else return false
-  entered = meet.races.get(race_at) else return false
-  is_running_up(runner, entered.category)
-}
-
-// Whether a fill may use this athlete. Running up is for the coach to decide.
-pub spec fn can_be_picked(meet: Board, race_at: Size, id: AthleteId) -> Bool {
-  can_run(meet, race_at, id) and not would_run_up(meet, race_at, id)
-}
-
-// For someone who had no leg in the race, a change of its runners matters only if it gives them
-// one.
-pub proof fn can_still_run(before: Board, after: Board, race_at: Size) {
-  require race_at < before.races.size and only_runners_differ(before, after, race_at)
-
-  claim every id: AthleteId {
-    before.races[race_at].has(id)
-      or can_run(after, race_at, id)
-        == (can_run(before, race_at, id) and not after.races[race_at].has(id))
-  }
-
-  claim every id: AthleteId {
-    would_run_up(after, race_at, id) == would_run_up(before, race_at, id)
-  }
-}
-
-pub spec fn able_reserves(meet: Board, race_at: Size) -> Int {
-  meet.squad.athletes.keys().count(id => can_be_picked(meet, race_at, id))
-}
-
-pub spec fn able_to_run_up(meet: Board, race_at: Size) -> Int {
-  meet.squad.athletes.keys()
-    .count(id => can_run(meet, race_at, id) and would_run_up(meet, race_at, id))
-}
-
 pub data LimitTooLow { events: Int }
 
 pub fn Board.new() -> Board { Board {} }
@@ -128,67 +39,6 @@ pub fn Board.new() -> Board { Board {} }
 pub fn Board.relays(self, id: AthleteId) -> Size { @races.count(entered => entered.has(id)) }
 
 pub fn Board.events(self, id: AthleteId) -> Int { @squad.athlete(id).other_events + @relays(id) }
-
-pub fn Board.obstacle(self, race_at: Size, id: AthleteId) -> Obstacle? {
-  claim (result is none) == can_run(self, race_at, id)
-
-  if @races[race_at].has(id) { return :running }
-  find_obstacle(id, @squad.athlete(id), @races[race_at], others: @races)
-}
-
-// Whether a leg in the race is, or would be, running up for this athlete.
-pub fn Board.is_up(self, race_at: Size, id: AthleteId) -> Bool {
-  claim result == would_run_up(self, race_at, id)
-
-  @races[race_at].category.is_above(@squad.athlete(id))
-}
-
-// Returns everyone of the race's sex and classes who has no leg in it. Those who would run up come
-// last, and each group is in the order of their names.
-pub fn Board.reserves(self, race_at: Size) -> List<AthleteId> {
-  claim every id: AthleteId { result.has(id) == is_listed(self, race_at, id) }
-
-  listed = @squad.roll().filter(id => @is_reserve(race_at, id))
-  listed.filter(id => not @is_up(race_at, id)) + listed.filter(id => @is_up(race_at, id))
-}
-
-fn Board.is_reserve(self, race_at: Size, id: AthleteId) -> Bool {
-  claim result == is_listed(self, race_at, id)
-
-  not @races[race_at].has(id) and @races[race_at].category.takes(@squad.athlete(id))
-}
-
-spec fn is_listed(meet: Board, race_at: Size, id: AthleteId) -> Bool {
-  runner = meet.squad.athletes.get(id) else return false
-  entered = meet.races.get(race_at) else return false
-  is_eligible(runner, entered.category) and not entered.has(id)
-}
-
-// Counts those who aren't among the race's reserves only because their sex or class is blank.
-pub fn Board.left_out_for_blanks(self, race_at: Size) -> Size {
-  @squad.athletes.count((_, runner) => @races[race_at].category.is_missed_by_blank(runner))
-}
-
-// Returns the reserves who could be given a leg without running up.
-pub fn Board.available(self, race_at: Size) -> List<AthleteId> {
-  claim every id: AthleteId { result.has(id) == can_be_picked(self, race_at, id) }
-  claim result.all_distinct(id => id) and result.size == able_reserves(self, race_at)
-
-  roll = @squad.roll()
-  spec ids = @squad.athletes.keys()
-  proof permutation_distinct(roll, ids, id => id)
-  proof permutation_filter(roll, ids, id => can_be_picked(self, race_at, id))
-  able = roll.filter(id => @obstacle(race_at, id) is none and not @is_up(race_at, id))
-  prove able == roll.filter(id => can_be_picked(self, race_at, id))
-  able
-}
-
-// Counts the reserves who could be given a leg, but only by running up.
-pub fn Board.could_run_up(self, race_at: Size) -> Size {
-  claim result == able_to_run_up(self, race_at)
-
-  @squad.athletes.keys().count(id => @is_up(race_at, id) and @obstacle(race_at, id) is none)
-}
 
 pub fn Board.add_athlete(edit self, take newcomer: Athlete) -> AthleteId {
   claim identical(@races, old @races) and identical(@squad.zone_times, old @squad.zone_times)
@@ -315,19 +165,6 @@ fn check_runners(squad: Squad, race: Race, others: [Race]) {
       fail Refused { name: runner.name, race_name: race.name, obstacle }
     }
   }
-}
-
-// **A copy adds one race and changes nothing else.** It has the original's teams and who sits out.
-spec fn is_copied(before: Board, after: Board, race_at: Size, name: Str, wanted: Category) -> Bool {
-  original = before.races.get(race_at) else return false
-  added = after.races.get(race_at + 1) else return false
-  identical(after.squad, before.squad)
-    and identical(after.races[..race_at + 1], before.races[..race_at + 1])
-    and identical(after.races[race_at + 2..], before.races[race_at + 1..])
-    and added.name == name
-    and added.category == wanted
-    and added.teams == original.teams
-    and identical(added.sitting_out, original.sitting_out)
 }
 
 pub fn Board.remove_race(edit self, race_at: Size) { @races.remove(race_at) }

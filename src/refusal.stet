@@ -1,5 +1,4 @@
-// All the words for why someone can't have a leg. No match here has an `else`, so the compiler
-// lists what a new obstacle needs.
+// All the words for why someone can't have a leg. A new obstacle needs an arm in each match.
 import ./form { Field, Problem }
 import ./obstacle { Obstacle, Refused }
 
