@@ -14,6 +14,8 @@ pub const page_up = "\x1b[5~"
 pub const page_down = "\x1b[6~"
 pub const shift_tab = "\x1b[Z"
 pub const escape = "\x1b"
+pub const backspace = "\x7f"
+pub const start_of_field = "\x01"
 pub const clear_field = "\x15"
 pub const save_form = "\x13"
 

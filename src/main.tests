@@ -2,45 +2,12 @@
 import file_details
 import random
 import sim
-import extra/tui
 import server/scenarios {
-  HostProcess, becomes_true, main_host, power_loss, read_file, remove_file, run_command,
-  start_command, wait, write_file,
+  becomes_true, main_host, power_loss, read_file, remove_file, run_command, wait, write_file,
 }
-import ./driver { down }
+import ./driver { clear_field, down, escape, save_form, start_of_field }
+import ./program { add_ann, finish, launch, leave_full_screen, press, saved_names, screen }
 import ./samples
-
-const leave_full_screen = "\x1b[?1049l"
-const add_ann = "aAnn\r12.5\x13"
-
-fn screen(program: HostProcess) -> Text {
-  var pane = tui.Pane.new(80, 24, 0)
-  _ = pane.push(program.terminal_output().bytes)
-  pane.frame(0).text()
-}
-
-// Types the keys, and waits for the screen to show the text.
-fn press(program: HostProcess, keys: Str, expected: Str) {
-  program.type_text(keys)
-  expect becomes_true(2s, () => screen(program).contains(expected))
-}
-
-fn launch(folder: Str = "") -> HostProcess {
-  program = start_command(folder, has_terminal: true)
-  press(program, "", "Relay Legs")
-  program
-}
-
-// Types the keys, and gives the program time to end.
-fn finish(program: HostProcess, keys: Str) {
-  program.type_text(keys)
-  _ = program.wait_for_exit(3s)
-}
-
-fn saved_names(folder: Str = "meet") -> List<Text> {
-  text = read_file("{folder}/board.json") else return []
-  board_file.decode(text).squad.athletes.map((_, runner) => "{runner.name}")
-}
 
 test "what was entered is there next time, however the program ended" with scenarios {
   ending = each("q", "Ctrl-C", "SIGTERM", "SIGHUP")
@@ -78,7 +45,7 @@ test "a power cut around a save leaves the old board or the new" with scenarios 
     program = launch()
     press(program, add_ann, "12.50")
     wait(1s)
-    program.type_text("aBev\r13\x13")
+    program.type_text("aBev\r13{save_form}")
     wait(delay)
     power_loss()
     expect saved_names() == ["Ann"] or saved_names() == ["Ann", "Bev"]
@@ -105,7 +72,7 @@ test "a copy of a race has its own cards, and is there next time" with scenarios
   scenarios.run(main, autostart: false, () => {
     write_file("meet/board.json", board_file.encode(samples.heat_meet()))
     first = launch()
-    press(first, "N\x15Class 2 Final\x13", "Race 2 of 3: Class 2 Final")
+    press(first, "N{clear_field}Class 2 Final{save_form}", "Race 2 of 3: Class 2 Final")
     press(first, "c", "Saved 4 team cards")
     printed = read_file("meet/team-cards.txt") else panic("there are no cards")
     expect printed.lines().filter(line => line.contains(": Team ")).join(", ")
@@ -160,7 +127,7 @@ test "a window whose folder was renamed leaves alone the new meet of that name" 
     first = launch()
     io.rename("meet", "meet-old")
     second = launch()
-    press(second, "aAnn Lee\r12\x13", "12.00")
+    press(second, "aAnn Lee\r12{save_form}", "12.00")
     wait(1s)
     press(first, "t", "NOT SAVED")
     expect screen(first).contains(says_changed)
@@ -210,7 +177,7 @@ test "a board that turns up behind a link, after the meet opened empty, is left 
     program = launch()
     press(program, "", "Nobody is here yet")
     write_file("meet/real.json", samples.example_file)
-    press(program, "aAnn Lee\r12\x13", "NOT SAVED")
+    press(program, "aAnn Lee\r12{save_form}", "NOT SAVED")
     program.type_text("q")
     expect program.wait_for_exit(10s) == 1
     expect read_file("meet/real.json") == samples.example_file
@@ -276,11 +243,11 @@ test "of two windows that save to one file at once, one is saved and the other s
       operation,
       1s,
       () => finish(first, "{add_ann}q"),
-      _ => finish(second, "aBev\r13\x13q"),
+      _ => finish(second, "aBev\r13{save_form}q"),
     )
 
     if operation == 40 { expect overlap is none }  // So no operation was left out.
-    if overlap is none { finish(second, "aBev\r13\x13q") }
+    if overlap is none { finish(second, "aBev\r13{save_form}q") }
     expect (saved_names(), first.exit_code(), second.exit_code()) is (["Ann"], some(0), some(1))
       | (["Bev"], some(1), some(0))
   })
@@ -321,13 +288,18 @@ test "a save that a signal interrupts isn't taken for a change made elsewhere" w
   })
 }
 
-test "a file that isn't a board is left alone" with scenarios {
+// Starts the program on the text, and expects it to give the reason and leave the file alone.
+fn check_refused(text: Str, reason: Str) {
   scenarios.run(main, autostart: false, () => {
-    write_file("meet/board.json", "shopping list")
+    write_file("meet/board.json", text)
     result = run_command("")
-    expect result.exit_code == 1 and result.stderr.contains("board.json isn't valid")
-    expect read_file("meet/board.json") == "shopping list"
+    expect result.exit_code == 1 and result.stderr.contains(reason)
+    expect read_file("meet/board.json") == text
   })
+}
+
+test "a file that isn't a board is left alone" with scenarios {
+  check_refused("shopping list", "board.json isn't valid")
 }
 
 fn example_with(name: Str) -> Text {
@@ -336,55 +308,32 @@ fn example_with(name: Str) -> Text {
 }
 
 test "a file with one name spaced in two ways is left alone" with scenarios {
-  scenarios.run(main, autostart: false, () => {
-    write_file("meet/board.json", example_with("Alecia  Grant"))
-    result = run_command("")
-    expect result.exit_code == 1 and result.stderr.contains("two athletes are named Alecia  Grant")
-    expect read_file("meet/board.json") == example_with("Alecia  Grant")
-  })
+  check_refused(example_with("Alecia  Grant"), "two athletes are named Alecia  Grant")
 }
 
 test "a file with a name that can't be seen is left alone" with scenarios {
   (name, place) = each(("Tiana McKenzie", "athletes[9].name"), ("Open Girls", "races[1].name"))
-  scenarios.run(main, autostart: false, () => {
-    saved = samples.example_file.replace(name, "\u{200b}")
-    write_file("meet/board.json", saved)
-    result = run_command("")
-    expect result.exit_code == 1 and result.stderr.contains("{place}\": a name can't be blank")
-    expect read_file("meet/board.json") == saved
-  })
+  check_refused(samples.example_file.replace(name, "\u{200b}"), "{place}\": a name can't be blank")
 }
 
 test "a name with two spaces in the file opens, and is taken" with scenarios {
   scenarios.run(main, autostart: false, () => {
     write_file("meet/board.json", example_with("Zoe  Lee"))
-    press(launch(), "1aZoe Lee\r12.31\x13", "The name Zoe Lee is taken.")
+    press(launch(), "1aZoe Lee\r12.31{save_form}", "The name Zoe Lee is taken.")
   })
 }
 
 test "a file with a runner who isn't eligible is left alone" with scenarios {
   name = each("Andre Scott", "Zoe Lee")
-  scenarios.run(main, autostart: false, () => {
-    saved = with_leader(samples.classed_meet(), "Open Girls", name)
-    write_file("meet/board.json", saved)
-    result = run_command("")
-    expect result.exit_code == 1
-      and result.stderr.contains("in Open Girls, {name} isn't of the sex")
-    expect read_file("meet/board.json") == saved
-  })
+  saved = with_leader(samples.classed_meet(), "Open Girls", name)
+  check_refused(saved, "in Open Girls, {name} isn't of the sex")
 }
 
 test "a file with a runner in two classes is left alone" with scenarios {
-  scenarios.run(main, autostart: false, () => {
-    var meet = samples.classed_meet()
-    samples.place(edit meet, 0, 1, :first, "Jodi-Ann Clarke")
-    saved = with_leader(meet, "Class 3 Girls", "Jodi-Ann Clarke")
-    write_file("meet/board.json", saved)
-    result = run_command("")
-    expect result.exit_code == 1
-    expect result.stderr.contains("in Class 3 Girls, Jodi-Ann Clarke already has a leg in Class 2")
-    expect read_file("meet/board.json") == saved
-  })
+  var meet = samples.classed_meet()
+  samples.place(edit meet, 0, 1, :first, "Jodi-Ann Clarke")
+  saved = with_leader(meet, "Class 3 Girls", "Jodi-Ann Clarke")
+  check_refused(saved, "in Class 3 Girls, Jodi-Ann Clarke already has a leg in Class 2")
 }
 
 // Returns the meet's file, with the name written on the first open leg of the race.
@@ -396,7 +345,7 @@ fn with_leader(meet: Board, race_name: Str, name: Str) -> Text {
 }
 
 test "sitting out is remembered while a class hides the athlete, even between runs" with scenarios {
-  edit_class = "1{down.repeat(7)}{"\r".repeat(9)}\x15"
+  edit_class = "1{down.repeat(7)}{"\r".repeat(9)}{clear_field}"
   scenarios.run(main, autostart: false, () => {
     write_file("meet/board.json", board_file.encode(samples.classed_meet()))
     first = launch()
@@ -511,8 +460,8 @@ test "it says so if there's no terminal" with scenarios {
 test "Alt-D in an athlete's form deletes a word, and not the athlete" with scenarios {
   scenarios.run(main, autostart: false, () => {
     program = launch()
-    press(program, "aKerry Ann\r12.5\x13\r", "Edit Kerry Ann")
-    program.type_text("\x01\x1bd\x13")
+    press(program, "aKerry Ann\r12.5{save_form}\r", "Edit Kerry Ann")
+    program.type_text("{start_of_field}{escape}d{save_form}")
     wait(1s)
     expect saved_names() == ["Ann"]
   })
@@ -534,12 +483,12 @@ test "no key with Alt closes a form or changes the board behind it" with scenari
     program = launch()
     press(program, keys, title)
     for byte in u8(0x20)..=0x7f {
-      program.type_text("\x1b{Char(byte)}")
+      program.type_text("{escape}{Char(byte)}")
       wait(1s)
     }
 
     expect screen(program).contains(title)
-    program.type_text("\x1b")
+    program.type_text(escape)
     expect becomes_true(2s, () => not screen(program).contains(title))
     expect read_file("meet/board.json") == saved
   })
@@ -549,7 +498,7 @@ test "a left arrow that arrives in pieces deletes no race" with scenarios {
   scenarios.run(main, autostart: false, () => {
     write_file("meet/board.json", samples.example_file)
     program = launch()
-    program.type_text("\x1b")
+    program.type_text(escape)
     wait(80ms)
     press(program, "[D", "Delete Open Girls?")
     program.type_text("t")
