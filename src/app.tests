@@ -1,4 +1,4 @@
-import ./driver { Driver, clear_field, down, right }
+import ./driver { Driver, athlete_form, clear_field, down, race_form, retyped, right }
 import ./samples
 
 test "u undoes any one change" {
@@ -12,11 +12,11 @@ test "u undoes any one change" {
       "{right}s",
       "t",
       "Dy",
-      "nOpen\r\r\r",
-      "nBoys\rb\r1\r",
+      "n" + race_form(name: "Open"),
+      "n" + race_form(name: "Boys", sex: "b", class: "1"),
       "1d",
-      "1\r\r\r\r\r\r\r\rg\r\r",
-      "1\r\r\r\r\r\r\r\r\r2\r",
+      "1\r" + athlete_form(sex: "g"),
+      "1\r" + athlete_form(class: "2"),
       "2\r\r{clear_field}4\r",
     )
   )
@@ -33,10 +33,11 @@ test "filling a whole race is one change, and a refusal is none" {
 
 test "undo goes back to the screen and the race of the change" {
   var coach = Driver.at_teams(samples.one_team())
-  expect coach.press("nOpen\r\r\rf]1u").contains("Race 2 of 2: Open")
+  expect coach.press("n" + race_form(name: "Open") + "f]1u").contains("Race 2 of 2: Open")
 }
 
 test "a limit that's too low for an athlete's relays is refused" {
   var coach = Driver.at_teams(samples.one_team())
-  expect coach.press("1\r\r\r\r\r\r{clear_field}0\r\r\r\r").contains("that makes 1 event.")
+  expect coach.press("1\r" + athlete_form(event_limit: retyped("0")))
+    .contains("that makes 1 event.")
 }

@@ -1,6 +1,8 @@
 import ./athlete { Athlete }
 import ./category { Category }
-import ./driver { Driver, clear_field, down, escape, page_down, right, save_form }
+import ./driver {
+  Driver, clear_field, down, escape, page_down, race_form, retyped, right, save_form,
+}
 import ./samples
 
 const copy_as_final = "N{clear_field}Class 2 Final{save_form}"
@@ -9,7 +11,7 @@ test "N copies a race with its teams and who sits out, straight after the origin
   start = samples.heat_meet()
   var coach = Driver.at_teams(start)
   expect coach.press("N").contains("╭ Copy race") and coach.press("").contains("Name Class 2 Girls")
-  screen = coach.press("{clear_field}Class 2 Final\r\r\r")
+  screen = coach.press(race_form(name: retyped("Class 2 Final")))
   for text in ["Race 2 of 3: Class 2 Final", "Predicted 51.93", "Latoya Henry sits out"] {
     expect screen.contains(text)
   }
@@ -52,7 +54,7 @@ test "a copy lets go of a runner who was picked up, and one u undoes it" {
 
 test "the cursor goes to the copy's first leg, wherever it was" {
   var coach = Driver.at_teams(samples.heat_meet())
-  _ = coach.press("{each("", down, page_down)}{each("", right)}N{each(save_form, "\r\r\r")}")
+  _ = coach.press("{each("", down, page_down)}{each("", right)}N{each(save_form, race_form())}")
   expect coach.session.focused_name() == "teams" and coach.state.cursor == Cursor { race_at: 1 }
   _ = coach.press("r")
   expect samples.names(coach.state.board, 1, 0)
@@ -63,7 +65,7 @@ test "a copy's form is checked as a new race's is, and Esc leaves all as it was"
   var coach = Driver.at_teams(samples.heat_meet())
   before = coach.press(each("", "\r{down}", "{page_down}{right}"))
   expect coach.press("N{clear_field}{save_form}").contains("Type a name")
-  screen = coach.press("Final\r\r5\r")
+  screen = coach.press(race_form(name: "Final", class: "5"))
   expect screen.contains("Copy race") and screen.contains("Type a class from 1 to 4")
   expect coach.press(escape) == before
   expect coach.state.board == samples.heat_meet() and coach.state.history.is_empty()
@@ -91,7 +93,7 @@ test "a copy marks who is running up by its own class" {
   kept = coach.press(save_form)
   expect kept.contains("2 of 3: Class 2 Girls (girls, Class 2)") and kept.contains(mark)
 
-  erased = coach.press("uN\r\r{clear_field}\r")
+  erased = coach.press("uN" + race_form(class: clear_field))
   expect erased.contains("2 of 3: Class 2 Girls (girls) ") and not erased.contains(" up timed")
   expect coach.state.race().teams == start.races[0].teams
   original = coach.press("[")
@@ -127,6 +129,6 @@ test "a copy is refused if a runner wouldn't be eligible, or would have legs in 
   )
 
   var coach = Driver.at_teams(classed_heat(), (72, 15))
-  expect coach.press("N\r{clear_field}{sex}\r{clear_field}{class}\r").contains(reason)
+  expect coach.press("N" + race_form(sex: retyped(sex), class: retyped(class))).contains(reason)
   expect coach.session.focused_name() == field and coach.state.board == classed_heat()
 }

@@ -1,7 +1,10 @@
 import random
 import ./board { Board }
 import ./cards
-import ./driver { Driver, clear_field, escape, left, page_down, right, save_form }
+import ./driver {
+  Driver, athlete_form, clear_field, escape, left, page_down, race_form, retyped, right, save_form,
+  to_athlete_field,
+}
 import ./lineup { Leg }
 import ./obstacle { Obstacle, Refused }
 import ./plain_rules { entries, may_run_all }
@@ -42,12 +45,13 @@ test "an old meet works as before, and its runners have no class to give their r
   expect coach.times_after("F") == ["B 53.77 est"]
 
   before = copy coach.state.board
-  expect coach.press("e Final\r\r2\r").contains("Alecia Grant has a leg in Class 2 Girls, and")
+  expect coach.press("e" + race_form(name: " Final", class: "2"))
+    .contains("Alecia Grant has a leg in Class 2 Girls, and")
   expect coach.state.board == before and coach.session.focused_name() == "class"
 }
 
 // Opens Alecia's form in the squad, and goes to her class.
-const edit_alecia = "1\r\r\r\r\r\r\r\r\r"
+const edit_alecia = "1\r{to_athlete_field(:class)}"
 
 test "an athlete can't be changed so as to be ineligible for a leg, and none of it is saved" {
   (sex, class, field) = each(
@@ -58,8 +62,9 @@ test "an athlete can't be changed so as to be ineligible for a leg, and none of 
     ("", "2", "sex"),
   )
   var coach = Driver.at_teams(samples.classed_meet(), (72, 15))
-  screen =
-    coach.press("1\r\r{clear_field}12.00\r\r\r\r\r\r{clear_field}{sex}\r{clear_field}{class}\r")
+  screen = coach.press(
+    "1\r" + athlete_form(straight: retyped("12.00"), sex: retyped(sex), class: retyped(class))
+  )
   expect screen.contains("Alecia Grant has a leg in Class 2 Girls, and")
   expect screen.contains("Edit Alecia Grant") and coach.session.focused_name() == field
   expect coach.press(escape).contains("Alecia Grant 12.31")
@@ -162,7 +167,7 @@ test "a race can't be given a class that would put a runner in two" {
   var meet = samples.classed_meet()
   samples.place(edit meet, 1, 0, :first, "Alecia Grant")
   var coach = Driver.at_teams(meet)
-  expect coach.press("]e\r\r1\r")
+  expect coach.press("]e" + race_form(class: "1"))
     .contains("Alecia Grant has a leg in Open Girls, and would have legs in two classes.")
   expect coach.state.board == meet
   expect coach.press("{clear_field}2\r").contains("Open Girls (girls, Class 2)")
@@ -170,7 +175,8 @@ test "a race can't be given a class that would put a runner in two" {
 
 test "a race's own legs don't bar it from another class" {
   var coach = Driver.at_teams(samples.classed_meet())
-  expect coach.press("e\r\r{clear_field}1\r").contains("Class 2 Girls (girls, Class 1)")
+  expect coach.press("e" + race_form(class: retyped("1")))
+    .contains("Class 2 Girls (girls, Class 1)")
 }
 
 test "a placing or a change is refused just when it would break a rule" (seed: u64) {

@@ -32,15 +32,42 @@ const athlete_fields: List<Field> = [
   :class,
 ]
 
+const race_fields: List<Field> = [:name, :sex, :class]
+
 // Returns the presses of Enter that lead to a field of an athlete's form.
 pub fn to_athlete_field(field: Field, from: Field = :name) -> Text {
   enters_between(athlete_fields, from, field)
 }
 
+pub fn to_race_field(field: Field) -> Text { enters_between(race_fields, :name, field) }
+
 fn enters_between(fields: [Field], from: Field, to: Field) -> Text {
   (some(start), some(end)) = (fields.find(from), fields.find(to)) else panic("it has no such field")
   "\r".repeat(end - start)
 }
+
+// Returns the keys for each field of an athlete's form, each followed by Enter, which saves it.
+pub fn athlete_form(
+  name: Str = "",
+  straight: Str = "",
+  bend: Str = "",
+  start: Str = "",
+  hand: Str = "",
+  event_limit: Str = "",
+  other_events: Str = "",
+  sex: Str = "",
+  class: Str = "",
+) -> Text {
+  [name, straight, bend, start, hand, event_limit, other_events, sex, class].join("\r") + "\r"
+}
+
+// The same, for a race's form.
+pub fn race_form(name: Str = "", sex: Str = "", class: Str = "") -> Text {
+  [name, sex, class].join("\r") + "\r"
+}
+
+// Returns the keys that erase a field and type the text in it.
+pub fn retyped(text: Str) -> Text { "{clear_field}{text}" }
 
 const punctuation = ascii_set("(),.")
 

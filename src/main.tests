@@ -5,7 +5,7 @@ import sim
 import server/scenarios {
   becomes_true, main_host, power_loss, read_file, remove_file, run_command, wait, write_file,
 }
-import ./driver { clear_field, down, escape, save_form, start_of_field }
+import ./driver { clear_field, down, escape, save_form, start_of_field, to_athlete_field }
 import ./program { add_ann, finish, launch, leave_full_screen, press, saved_names, screen }
 import ./samples
 
@@ -345,7 +345,7 @@ fn with_leader(meet: Board, race_name: Str, name: Str) -> Text {
 }
 
 test "sitting out is remembered while a class hides the athlete, even between runs" with scenarios {
-  edit_class = "1{down.repeat(7)}{"\r".repeat(9)}{clear_field}"
+  edit_class = "1{down.repeat(7)}\r{to_athlete_field(:class)}{clear_field}"
   scenarios.run(main, autostart: false, () => {
     write_file("meet/board.json", board_file.encode(samples.classed_meet()))
     first = launch()

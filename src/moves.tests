@@ -1,5 +1,5 @@
 import ./athlete { Athlete }
-import ./driver { Driver, down, escape, left, page_down, page_up, right, shift_tab, up }
+import ./driver { Driver, down, escape, left, page_down, page_up, race_form, right, shift_tab, up }
 import ./samples { names }
 
 test "a reserve takes a leg, after a preview, and its runner becomes a reserve" {
@@ -45,7 +45,8 @@ test "a runner who was picked up stays put if the coach turns to something else"
 
 test "a reserve who can't run is refused, with the reason" {
   var coach = Driver.at_teams(samples.one_team())
-  expect coach.press("{right}\rnOpen\r\r\r{right}{down.repeat(4)}").contains("Eve at limit")
+  expect coach.press("{right}\rn" + race_form(name: "Open") + "{right}{down.repeat(4)}")
+    .contains("Eve at limit")
   expect coach.press("\r").contains("Eve has no events left.")
   expect coach.press("{down}s").contains("Fay sits out")
   expect coach.press("\r").contains("Fay is sitting this race out.")

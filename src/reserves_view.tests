@@ -1,7 +1,7 @@
 import random
 import ./athlete { Athlete }
 import ./cards
-import ./driver { Driver, down, right, shift_tab }
+import ./driver { Driver, down, race_form, right, shift_tab }
 import ./race { Spot }
 import ./samples
 
@@ -74,7 +74,7 @@ test "the count of those left out is shown when there are no reserves, or too ma
   }
 
   var coach = Driver.at_teams(meet, (72, 15))
-  _ = coach.press("nBoys\rb\r\r")
+  _ = coach.press("n" + race_form(name: "Boys", sex: "b"))
   expect coach.reserve_rows().join(" ").ends_with("10 athletes left out for a blank sex or class")
 }
 

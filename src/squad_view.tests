@@ -2,14 +2,29 @@ import random
 import ./athlete { Athlete }
 import ./board_file
 import ./cards
-import ./driver { Driver, clear_field, down, escape, save_form, to_athlete_field, up }
+import ./driver {
+  Driver, athlete_form, backspace, clear_field, down, escape, retyped, save_form, to_athlete_field,
+  up,
+}
+import ./form { Field }
 import ./samples
 
 test "an athlete is entered field by field" {
   var coach = Driver.new()
   expect coach.press("").contains("Press a to add an athlete")
-  expect coach.press("aKerry-Ann\r12.5\r12.81\r13\rL\r3\r1\rg\r2\r")
-    .contains("Kerry-Ann 12.50 12.81 13.00 left 1 of 3 girl 2")
+  expect coach.press(
+    "a" + athlete_form(
+      name: "Kerry-Ann",
+      straight: "12.5",
+      bend: "12.81",
+      start: "13",
+      hand: "L",
+      event_limit: "3",
+      other_events: "1",
+      sex: "g",
+      class: "2",
+    )
+  ).contains("Kerry-Ann 12.50 12.81 13.00 left 1 of 3 girl 2")
 }
 
 test "only a name and a straight are needed" {
@@ -21,7 +36,8 @@ test "a sex is g or b in either case, and a class is from 1 to 4" {
   (sex, shown) = each(("g", "girl"), ("G", "girl"), ("b", "boy"), (" B ", "boy"), ("", "-"))
   class = each(1..5)
   var coach = Driver.new()
-  expect coach.press("aAnn\r12\r\r\r\r\r\r{sex}\r{class}\r").contains("0 of 2 {shown} {class}")
+  expect coach.press("a" + athlete_form(name: "Ann", straight: "12", sex: sex, class: "{class}"))
+    .contains("0 of 2 {shown} {class}")
 }
 
 test "any other sex or class is refused" {
@@ -31,21 +47,26 @@ test "any other sex or class is refused" {
   )
 
   var coach = Driver.new(size: (72, 15))
-  expect coach.press("aAnn\r12\r\r\r\r\r\r{keys}{save_form}").contains(message)
+  expect coach.press("a{ann_with(:sex, keys)}{save_form}").contains(message)
   expect coach.session.focused_name() == field and coach.state.board.squad.athletes.is_empty()
 }
 
+// Returns the keys for a name and a straight, and then goes on to type in a later field.
+fn ann_with(field: Field, keys: Str) -> Text {
+  "Ann\r12{to_athlete_field(field, from: :straight)}{keys}"
+}
+
 test "a mistake keeps the form open, at the field that has it" {
-  (keys, field, message) = each(
+  (keys, field, message): (Text, Str, Str) = each(
     (" \r12", "name", "Type a name"),
     ("Ann", "straight", "needs a time for the straight"),
     ("Ann\r12.345", "straight", "at most two decimal places"),
     ("Ann\r4.99", "straight", "from 5 to 60"),
-    ("Ann\r12\r60.01", "bend", "from 5 to 60"),
-    ("Ann\r12\r\rfast", "start", "Type seconds"),
-    ("Ann\r12\r\r\rx", "hand", "r for right"),
-    ("Ann\r12\r\r\r\r-1", "event_limit", "whole number"),
-    ("Ann\r12\r\r\r\r1\r2", "other_events", "over the event limit of 1"),
+    (ann_with(:bend, "60.01"), "bend", "from 5 to 60"),
+    (ann_with(:start, "fast"), "start", "Type seconds"),
+    (ann_with(:hand, "x"), "hand", "r for right"),
+    (ann_with(:event_limit, "-1"), "event_limit", "whole number"),
+    (ann_with(:event_limit, "1\r2"), "other_events", "over the event limit of 1"),
   )
   var coach = Driver.new()
   expect coach.press("a{keys}{save_form}").contains(message)
@@ -98,8 +119,20 @@ test "a name that differs in another way is another athlete's" {
 
 test "the selected athlete is edited or deleted" {
   var coach = Driver.new()
-  _ = coach.press("aBev\r13\r13.3\r14\rr\r4\r1\r\r\raAnn\r12{save_form}")
-  expect coach.press("{down}\r\r{clear_field}12.9{save_form}")
+  _ = coach.press(
+    "a"
+      + athlete_form(
+        name: "Bev",
+        straight: "13",
+        bend: "13.3",
+        start: "14",
+        hand: "r",
+        event_limit: "4",
+        other_events: "1",
+      )
+      + "aAnn\r12{save_form}"
+  )
+  expect coach.press("{down}\r{to_athlete_field(:straight)}{clear_field}12.9{save_form}")
     .contains("Bev 12.90 13.30 14.00 right 1 of 4")
   screen = coach.press("{up}d")
   expect screen.contains("Bev")
@@ -109,7 +142,7 @@ test "the selected athlete is edited or deleted" {
 
 test "a new event limit replaces the old one" {
   var coach = Driver.at_teams(samples.example_meet())
-  to_limit = "\r".repeat(6)
+  to_limit = "\r{to_athlete_field(:event_limit)}"
   expect coach.press("1{down}{down}{to_limit}4{save_form}")
     .contains("Chantelle Reid 12.55 13.02 13.98 left 3 of 4 ")
   expect coach.press("{up}{up}{to_limit}10{save_form}")
@@ -118,13 +151,14 @@ test "a new event limit replaces the old one" {
 
 test "a name is added to, a time is mended after Backspace, and other typing replaces" {
   var coach = Driver.at_teams(samples.example_meet())
-  expect coach.press("1{down}\r-Lee\r\x7f5\r12.7\r\rl{save_form}")
+  to_hand = to_athlete_field(:hand, from: :bend)
+  expect coach.press("1{down}\r-Lee\r{backspace}5\r12.7{to_hand}l{save_form}")
     .contains("Brianna Campbell-Lee 12.45 12.70 13.52 left")
 }
 
 test "an event count is whole under a limit of 100" {
   var coach = Driver.at_teams(samples.example_meet(), (72, 15))
-  expect coach.press("1\r\r\r\r\r\r{clear_field}100\r{clear_field}9\r\r\r")
+  expect coach.press("1\r" + athlete_form(event_limit: retyped("100"), other_events: retyped("9")))
     .contains("Alecia Grant 12.31 12.78 13.95 left 10 of 100")
 }
 

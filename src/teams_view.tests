@@ -1,9 +1,8 @@
 import random
-import extra/tui
 import ./board_file
 import ./cards
 import ./category { Category }
-import ./driver { Driver, clear_field, down, left, page_down, right, save_form }
+import ./driver { Driver, clear_field, down, left, page_down, race_form, retyped, right, save_form }
 import ./samples
 
 test "a team is shown part by part, with its estimates labeled" {
@@ -62,18 +61,21 @@ test "someone is run up by hand after a preview, and her leg is marked on the sc
 test "races are added, renamed, turned through and deleted" {
   var coach = Driver.new()
   expect coach.press("3").contains("There's no race yet")
-  expect coach.press("nClass 1\r\r\rnClass 2\r\r\r").contains("Race 2 of 2: Class 2")
-  expect coach.press("]e{clear_field}Open\r\r\r").contains("Race 1 of 2: Open")
+  expect coach.press("n" + race_form(name: "Class 1") + "n" + race_form(name: "Class 2"))
+    .contains("Race 2 of 2: Class 2")
+  expect coach.press("]e" + race_form(name: retyped("Open"))).contains("Race 1 of 2: Open")
   expect coach.press("[Dy").contains("Race 1 of 1: Open")
   expect coach.press("Dy").contains("There's no race yet")
 }
 
 test "a race's sex and class are entered, edited, saved and undone" {
   var coach = Driver.at_teams(samples.empty_teams())
-  expect coach.press("nFinal\rG\r2\r").contains("Race 2 of 2: Final (girls, Class 2) ─")
+  expect coach.press("n" + race_form(name: "Final", sex: "G", class: "2"))
+    .contains("Race 2 of 2: Final (girls, Class 2) ─")
   expect board_file.decode(board_file.encode(coach.state.board)) == coach.state.board
-  expect coach.press("es\r\r\r").contains("Finals (girls, Class 2) ─")
-  expect coach.press("e\r{clear_field}b\r{clear_field}\r").contains("Finals (boys) ─")
+  expect coach.press("e" + race_form(name: "s")).contains("Finals (girls, Class 2) ─")
+  expect coach.press("e" + race_form(sex: retyped("b"), class: clear_field))
+    .contains("Finals (boys) ─")
   expect coach.press("u").contains("Finals (girls, Class 2) ─")
 }
 
@@ -86,7 +88,8 @@ test "a race's form refuses any other sex or class" {
 
 test "the smallest window has room for a usual name, with its sex and class" {
   var coach = Driver.at_teams(samples.example_meet(), (72, 15))
-  expect coach.press("nClass 3 Girls\rg\r3\r").contains("3 of 3: Class 3 Girls (girls, Class 3) ")
+  expect coach.press("n" + race_form(name: "Class 3 Girls", sex: "g", class: "3"))
+    .contains("3 of 3: Class 3 Girls (girls, Class 3) ")
 }
 
 test "a heading has its sex and class whole, whatever the name and the window" (
@@ -103,7 +106,7 @@ test "a heading has its sex and class whole, whatever the name and the window" (
 
 test "two races may share a name, as a heat and its final do" {
   var coach = Driver.at_teams(samples.one_team())
-  expect coach.press("nClass 2\r\r\r").contains("Race 2 of 2: Class 2")
+  expect coach.press("n" + race_form(name: "Class 2")).contains("Race 2 of 2: Class 2")
   expect board_file.decode(board_file.encode(coach.state.board)) == coach.state.board
 }
 
@@ -141,7 +144,7 @@ test "d, D and e act on the team or the race at the cursor" {
     expect samples.names(coach.state.board, race_at, at) == "{name} - - -"
   }
 
-  _ = coach.press("e Girls\r\r\r")
+  _ = coach.press("e" + race_form(name: " Girls"))
   races[race_at] += " Girls"
   expect coach.state.board.races.map(entered => "{entered.name}") == races
 

@@ -1,13 +1,14 @@
 // These check the rules on what the coach actually sees, by reading the screen's text.
 import random
-import extra/term_ui as ui
-import extra/tui
 import ./athlete
 import ./board { Board }
 import ./board_file
 import ./cards
 import ./category { Category }
-import ./driver { Driver, down, escape, left, page_down, right, save_form, up }
+import ./driver {
+  Driver, athlete_form, backspace, clear_field, down, escape, left, page_down, race_form, retyped,
+  right, save_form, start_of_field, up,
+}
 import ./lineup { Leg, Lineup }
 import ./plain_rules
 import ./prediction
@@ -117,14 +118,14 @@ const keystrokes: List<Text> = [
   "?",
   "D",
   "Dy",
-  "nOpen\r\r\r",
-  "N\x13",
-  "N\r\r\x151\r",
-  "aZed\r11\x13",
-  "\x153.9\r",
-  "3e\r\r\x152\r",
-  "3e\r\x15\r\x153\r",
-  "1\r\r\r\r\r\r\r\r\r\x153\r",
+  "n" + race_form(name: "Open"),
+  "N{save_form}",
+  "N" + race_form(class: retyped("1")),
+  "aZed\r11{save_form}",
+  "{clear_field}3.9\r",
+  "3e" + race_form(class: retyped("2")),
+  "3e" + race_form(sex: clear_field, class: retyped("3")),
+  "1\r" + athlete_form(class: retyped("3")),
 ]
 
 test "whatever is pressed, the rules hold and all of it can be undone" (
@@ -375,8 +376,8 @@ const typing: List<Text> = [
   down,
   left,
   left,
-  "\x01",  // Ctrl-A goes to the start of the field.
-  "\x7f",
+  start_of_field,
+  backspace,
   "\x1b[200~pasted\x1b[201~",
 ]
 
