@@ -32,7 +32,7 @@ Options is cli.Cli { folder as "FOLDER" }
 const time_to_stop = 5s
 
 // How soon a change is saved, and how often a save that failed is tried again.
-const save_delay = 200ms
+pub const save_delay = 200ms
 
 // `saved` is what the file holds. After a failed save that isn't known, and it's none.
 type State { app: App, saved: Board?, own_text: meet_folder.OwnText }
@@ -115,7 +115,7 @@ fn run(folder: Path) -> u8 {
   code
 }
 
-fn main() -> u8 {
+pub fn main() -> u8 {
   options = cli.read<Options>("relay-legs") catch e { return cli.report(e) }
   folder: Path = options.folder?.path() else "meet"
   run(folder) catch e { io.report(1, "relay-legs: {e.message}") }

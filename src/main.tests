@@ -5,7 +5,7 @@ import sim
 import server/scenarios {
   becomes_true, main_host, power_loss, read_file, remove_file, run_command, wait, write_file,
 }
-import ./driver { clear_field, down, escape, save_form, start_of_field, to_athlete_field }
+import ./driver { clear_field, down, save_form, to_athlete_field }
 import ./program { add_ann, finish, launch, leave_full_screen, press, saved_names, screen }
 import ./samples
 
@@ -101,16 +101,6 @@ test "c doesn't leave the card of a team that's gone" with scenarios {
     press(program, "c", "Saved 1 team card")
     press(program, "Dyc", "there are no cards")
     expect read_file("meet/team-cards.txt") == ""
-  })
-}
-
-test "a second copy can't open the same meet" with scenarios {
-  scenarios.run(main, autostart: false, () => {
-    first = launch()
-    second = run_command("meet")
-    expect second.exit_code == 1 and second.stderr.contains("open in another window")
-    press(first, add_ann, "12.50")
-    press(launch("other"), "", "Nobody is here yet")
   })
 }
 
@@ -288,62 +278,6 @@ test "a save that a signal interrupts isn't taken for a change made elsewhere" w
   })
 }
 
-// Starts the program on the text, and expects it to give the reason and leave the file alone.
-fn check_refused(text: Str, reason: Str) {
-  scenarios.run(main, autostart: false, () => {
-    write_file("meet/board.json", text)
-    result = run_command("")
-    expect result.exit_code == 1 and result.stderr.contains(reason)
-    expect read_file("meet/board.json") == text
-  })
-}
-
-test "a file that isn't a board is left alone" with scenarios {
-  check_refused("shopping list", "board.json isn't valid")
-}
-
-fn example_with(name: Str) -> Text {
-  newcomer = "\{\"name\": \"{name}\", \"straight\": 12.31},"
-  samples.example_file.replace(`{"name": "Tiana`, "{newcomer} \{\"name\": \"Tiana")
-}
-
-test "a file with one name spaced in two ways is left alone" with scenarios {
-  check_refused(example_with("Alecia  Grant"), "two athletes are named Alecia  Grant")
-}
-
-test "a file with a name that can't be seen is left alone" with scenarios {
-  (name, place) = each(("Tiana McKenzie", "athletes[9].name"), ("Open Girls", "races[1].name"))
-  check_refused(samples.example_file.replace(name, "\u{200b}"), "{place}\": a name can't be blank")
-}
-
-test "a name with two spaces in the file opens, and is taken" with scenarios {
-  scenarios.run(main, autostart: false, () => {
-    write_file("meet/board.json", example_with("Zoe  Lee"))
-    press(launch(), "1aZoe Lee\r12.31{save_form}", "The name Zoe Lee is taken.")
-  })
-}
-
-test "a file with a runner who isn't eligible is left alone" with scenarios {
-  name = each("Andre Scott", "Zoe Lee")
-  saved = with_leader(samples.classed_meet(), "Open Girls", name)
-  check_refused(saved, "in Open Girls, {name} isn't of the sex")
-}
-
-test "a file with a runner in two classes is left alone" with scenarios {
-  var meet = samples.classed_meet()
-  samples.place(edit meet, 0, 1, :first, "Jodi-Ann Clarke")
-  saved = with_leader(meet, "Class 3 Girls", "Jodi-Ann Clarke")
-  check_refused(saved, "in Class 3 Girls, Jodi-Ann Clarke already has a leg in Class 2")
-}
-
-// Returns the meet's file, with the name written on the first open leg of the race.
-fn with_leader(meet: Board, race_name: Str, name: Str) -> Text {
-  saved = board_file.encode(meet)
-  (before, some(rest)) = saved.cut_text(race_name) else panic("the race is saved")
-  (between, some(after)) = rest.cut_text("null") else panic("it has an open leg")
-  "{before}{race_name}{between}\"{name}\"{after}"
-}
-
 test "sitting out is remembered while a class hides the athlete, even between runs" with scenarios {
   edit_class = "1{down.repeat(7)}\r{to_athlete_field(:class)}{clear_field}"
   scenarios.run(main, autostart: false, () => {
@@ -360,30 +294,6 @@ test "sitting out is remembered while a class hides the athlete, even between ru
     expect not screen(second).contains("Latoya")
     press(second, "{edit_class}2\r3", "sits out")
     expect screen(second).lines().any(line => line.contains("Latoya") and line.contains("sits out"))
-  })
-}
-
-test "a mistake in the file is told in plain text" with scenarios {
-  scenarios.run(main, autostart: false, () => {
-    write_file("meet/board.json", `{"athletes": [{"name": "Ann", "straight": 1.25}]}`)
-    expect run_command("").stderr.contains(`as it is: "athletes[0].straight": must be 5 to 60`)
-
-    // The file's own control characters still don't reach the terminal.
-    write_file("meet/board.json", `{"athletes": [], "\u001b[2J": 1}`)
-    result = run_command("")
-    expect result.stderr.contains("[2J") and not result.stderr.contains("\x1b")
-  })
-}
-
-test "a board that can't be opened isn't taken for an empty one" with scenarios {
-  scenarios.run(main, autostart: false, () => {
-    saved = board_file.encode(samples.one_team())
-    write_file("meet/board.json", saved)
-    main_host().edit_disk(disk => disk.denied = ["meet/board.json"])
-    result = run_command("")
-    expect result.exit_code == 1 and result.stderr.contains("can't read the board")
-    main_host().edit_disk(disk => disk.denied = [])
-    expect read_file("meet/board.json") == saved
   })
 }
 
@@ -454,76 +364,6 @@ test "it says so if there's no terminal" with scenarios {
   scenarios.run(main, autostart: false, () => {
     result = run_command("")
     expect result.exit_code == 1 and result.stderr.contains("can't use the terminal")
-  })
-}
-
-test "Alt-D in an athlete's form deletes a word, and not the athlete" with scenarios {
-  scenarios.run(main, autostart: false, () => {
-    program = launch()
-    press(program, "aKerry Ann\r12.5{save_form}\r", "Edit Kerry Ann")
-    program.type_text("{start_of_field}{escape}d{save_form}")
-    wait(1s)
-    expect saved_names() == ["Ann"]
-  })
-}
-
-test "no key with Alt closes a form or changes the board behind it" with scenarios {
-  (keys, title) = each(
-    ("1a", "New athlete"),
-    ("1\r", "Edit Ann"),
-    ("2\r\r", "Ann to Bev"),
-    ("n", "New race"),
-    ("e", "Edit race"),
-    ("N", "Copy race"),
-  )
-
-  scenarios.run(main, autostart: false, () => {
-    saved = board_file.encode(samples.empty_teams())
-    write_file("meet/board.json", saved)
-    program = launch()
-    press(program, keys, title)
-    for byte in u8(0x20)..=0x7f {
-      program.type_text("{escape}{Char(byte)}")
-      wait(1s)
-    }
-
-    expect screen(program).contains(title)
-    program.type_text(escape)
-    expect becomes_true(2s, () => not screen(program).contains(title))
-    expect read_file("meet/board.json") == saved
-  })
-}
-
-test "a left arrow that arrives in pieces deletes no race" with scenarios {
-  scenarios.run(main, autostart: false, () => {
-    write_file("meet/board.json", samples.example_file)
-    program = launch()
-    program.type_text(escape)
-    wait(80ms)
-    press(program, "[D", "Delete Open Girls?")
-    program.type_text("t")
-    wait(1s)
-    expect not screen(program).contains("Delete")
-    expect read_file("meet/board.json") == samples.example_file
-
-    press(program, "Dy", "Deleted Open Girls.")
-    expect screen(program).contains("Race 1 of 1: Class 2 Girls")
-    press(program, "u", "Race 2 of 2: Open Girls")
-    finish(program, "q")
-    expect board_file.decode(read_file("meet/board.json") else "") == samples.example_meet()
-  })
-}
-
-test "Ctrl-L leaves the question open, and Ctrl-C ends the program with the race kept"
-    with scenarios {
-  scenarios.run(main, autostart: false, () => {
-    write_file("meet/board.json", samples.example_file)
-    program = launch()
-    program.type_text("D\x0c")
-    wait(1s)
-    expect screen(program).contains("Delete Class 2 Girls?")
-    finish(program, "\x03")
-    expect program.exit_code() == 130 and read_file("meet/board.json") == samples.example_file
   })
 }
 
