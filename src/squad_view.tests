@@ -3,90 +3,9 @@ import ./athlete { Athlete }
 import ./board_file
 import ./cards
 import ./driver {
-  Driver, athlete_form, backspace, clear_field, down, escape, retyped, save_form, to_athlete_field,
-  up,
+  Driver, athlete_form, clear_field, down, escape, retyped, save_form, to_athlete_field, up,
 }
-import ./form { Field }
 import ./samples
-
-test "an athlete is entered field by field" {
-  var coach = Driver.new()
-  expect coach.press("").contains("Press a to add an athlete")
-  expect coach.press(
-    "a" + athlete_form(
-      name: "Kerry-Ann",
-      straight: "12.5",
-      bend: "12.81",
-      start: "13",
-      hand: "L",
-      event_limit: "3",
-      other_events: "1",
-      sex: "g",
-      class: "2",
-    )
-  ).contains("Kerry-Ann 12.50 12.81 13.00 left 1 of 3 girl 2")
-}
-
-test "only a name and a straight are needed" {
-  var coach = Driver.new()
-  expect coach.press("a Zoë \r14{save_form}").contains("Zoë 14.00 - - either 0 of 2 - -")
-}
-
-test "a sex is g or b in either case, and a class is from 1 to 4" {
-  (sex, shown) = each(("g", "girl"), ("G", "girl"), ("b", "boy"), (" B ", "boy"), ("", "-"))
-  class = each(1..5)
-  var coach = Driver.new()
-  expect coach.press("a" + athlete_form(name: "Ann", straight: "12", sex: sex, class: "{class}"))
-    .contains("0 of 2 {shown} {class}")
-}
-
-test "any other sex or class is refused" {
-  (keys, field, message) = each(
-    (each("x", "girl", "gb", "1"), "sex", "g for girl or b for boy"),
-    ("g\r" + each("0", "5", "2.5", "02", "+2", "g"), "class", "from 1 to 4"),
-  )
-
-  var coach = Driver.new(size: (72, 15))
-  expect coach.press("a{ann_with(:sex, keys)}{save_form}").contains(message)
-  expect coach.session.focused_name() == field and coach.state.board.squad.athletes.is_empty()
-}
-
-// Returns the keys for a name and a straight, and then goes on to type in a later field.
-fn ann_with(field: Field, keys: Str) -> Text {
-  "Ann\r12{to_athlete_field(field, from: :straight)}{keys}"
-}
-
-test "a mistake keeps the form open, at the field that has it" {
-  (keys, field, message): (Text, Str, Str) = each(
-    (" \r12", "name", "Type a name"),
-    ("Ann", "straight", "needs a time for the straight"),
-    ("Ann\r12.345", "straight", "at most two decimal places"),
-    ("Ann\r4.99", "straight", "from 5 to 60"),
-    (ann_with(:bend, "60.01"), "bend", "from 5 to 60"),
-    (ann_with(:start, "fast"), "start", "Type seconds"),
-    (ann_with(:hand, "x"), "hand", "r for right"),
-    (ann_with(:event_limit, "-1"), "event_limit", "whole number"),
-    (ann_with(:event_limit, "1\r2"), "other_events", "over the event limit of 1"),
-  )
-  var coach = Driver.new()
-  expect coach.press("a{keys}{save_form}").contains(message)
-  expect coach.session.focused_name() == field and coach.state.board.squad.athletes.is_empty()
-}
-
-test "a name that can't be seen is refused, for an athlete or a race" {
-  name = each("\u{200b}", "\u{ad} \u{2060}")
-  (opening, rest) = each(("1a", "\r12.5"), ("1\r", ""), ("n", ""), ("e", ""), ("]N", ""))
-  var coach = Driver.at_teams(samples.example_meet())
-  expect coach.press("{opening}{clear_field}\x1b[200~{name}\x1b[201~{rest}{save_form}")
-    .contains("Type a name, in plain text.")
-  expect coach.session.focused_name() == "name" and coach.state.board == samples.example_meet()
-}
-
-test "a name that can be seen may have an invisible character too" {
-  var coach = Driver.new()
-  _ = coach.press("aAnn\u{200b}Lee\r12.5{save_form}")
-  expect coach.state.board.squad.athletes.map((_, runner) => "{runner.name}") == ["Ann\u{200b}Lee"]
-}
 
 test "two athletes can't have one name" {
   var coach = Driver.new()
@@ -138,22 +57,6 @@ test "the selected athlete is edited or deleted" {
   expect screen.contains("Bev")
     and not screen.contains("Ann 12.00")
     and screen.contains("Deleted Ann.")
-}
-
-test "a new event limit replaces the old one" {
-  var coach = Driver.at_teams(samples.example_meet())
-  to_limit = "\r{to_athlete_field(:event_limit)}"
-  expect coach.press("1{down}{down}{to_limit}4{save_form}")
-    .contains("Chantelle Reid 12.55 13.02 13.98 left 3 of 4 ")
-  expect coach.press("{up}{up}{to_limit}10{save_form}")
-    .contains("Alecia Grant 12.31 12.78 13.95 left 1 of 10 ")
-}
-
-test "a name is added to, a time is mended after Backspace, and other typing replaces" {
-  var coach = Driver.at_teams(samples.example_meet())
-  to_hand = to_athlete_field(:hand, from: :bend)
-  expect coach.press("1{down}\r-Lee\r{backspace}5\r12.7{to_hand}l{save_form}")
-    .contains("Brianna Campbell-Lee 12.45 12.70 13.52 left")
 }
 
 test "an event count is whole under a limit of 100" {

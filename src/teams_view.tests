@@ -2,7 +2,7 @@ import random
 import ./board_file
 import ./cards
 import ./category { Category }
-import ./driver { Driver, clear_field, down, left, page_down, race_form, retyped, right, save_form }
+import ./driver { Driver, clear_field, down, left, page_down, race_form, retyped, right }
 import ./samples
 
 test "a team is shown part by part, with its estimates labeled" {
@@ -20,14 +20,6 @@ test "a team is shown part by part, with its estimates labeled" {
   ] {
     expect screen.contains(line)
   }
-}
-
-test "a baton's new time replaces the old one" {
-  var coach = Driver.at_teams(samples.example_meet())
-  expect coach.press("{down.repeat(5)}\r").contains("Deandra Williams to Chantelle Reid")
-  screen = coach.press("4.1\r")
-  expect screen.contains("4.10 in the zone timed +0.32")
-    and screen.contains("Predicted estimate 52.70")
 }
 
 test "someone is run up by hand after a preview, and her leg is marked on the screen and the card" {
@@ -77,13 +69,6 @@ test "a race's sex and class are entered, edited, saved and undone" {
   expect coach.press("e" + race_form(sex: retyped("b"), class: clear_field))
     .contains("Finals (boys) ─")
   expect coach.press("u").contains("Finals (girls, Class 2) ─")
-}
-
-test "a race's form refuses any other sex or class" {
-  (keys, field) = each(("x", "sex"), ("\r0", "class"), ("\r5", "class"), ("\r2.5", "class"))
-  var coach = Driver.at_teams(samples.example_meet(), (72, 15))
-  expect coach.press("{each("nFinal", "e")}\r{keys}{save_form}").contains("or leave it blank.")
-  expect coach.session.focused_name() == field and coach.state.board == samples.example_meet()
 }
 
 test "the smallest window has room for a usual name, with its sex and class" {

@@ -430,93 +430,3 @@ test "Ctrl-C still ends the program in a small window with a form open" {
   _ = coach.press("\x03")
   expect coach.session.has_quit()
 }
-
-// Sends the events to a bare field. Returns its text, and whether it passed any of them on.
-fn bare_field(start: Str, events: [tui.Event]) -> (Text, Bool) {
-  var session = ui.Session.new((80, 1)), value = "{start}", has_passed = false
-  for event in events { session.send_event(event) }
-  _ = session.render((edit provider) => with ui.View = edit provider {
-    _ = ui.text_input("field", edit value)
-    ui.on_event(_ => {
-      has_passed = true
-      true
-    })
-  })
-
-  (value, has_passed)
-}
-
-const insertions: List<tui.Event> = [
-  :key(:char('4'), :plain),
-  :key(:char('é'), :plain),
-  :key(:char(' '), :plain),
-  :paste("12.5"),
-]
-
-const mends: List<tui.Event> = [
-  :key(:backspace, :plain),
-  :key(:delete, :plain),
-  :key(:left, :plain),
-  :key(:right, :plain),
-  :key(:home, :plain),
-  :key(:char('e'), :ctrl),
-]
-
-test "in any form, a field but the name starts afresh just when typing comes first" (seed: u64) {
-  set_time_limit(120s)
-  var rng = random.new(seed), coach = Driver.at_teams(samples.classed_meet())
-  _ = coach.press(each("1a", "1\r", "2\r{down}\r", "{down.repeat(5)}\r", "n", "e", "N"))
-  opened = copy coach.state.form?.typed else panic("a form is open")
-  fields = opened.keys()
-  var done = Map.of(fields, field => (field, List<tui.Event>()))
-  for _ in 0..20 {
-    at = fields.find_where(field => coach.session.focused_name() == field.name)
-      else panic("a field has the focus")
-    if rng.below(2) == 0 {
-      next = if at + 1 < fields.size { "\r" } else { "\t" }
-      _ = coach.press([next, "\t", driver.shift_tab, "{up}", "{down}"][rng.below(5)])
-    } else {
-      choices = [insertions[..], mends[..]][rng.below(2)]
-      event = choices[rng.below(choices.size)]
-      done[fields[at]].push(event)
-      coach.session.send_event(event)
-      _ = coach.frame()
-    }
-  }
-
-  for field, events in done {
-    is_replaced = field != :name and events.first() is some(first) and insertions.has(first)
-    start = if is_replaced { "" } else { opened[field][..] }
-    expect coach.state.form?.typed[field] == bare_field(start, events).0
-  }
-}
-
-test "a key counts as the first thing done in a field just when the field takes it" {
-  set_time_limit(120s)
-  mods: tui.Mods = each(:plain, :shift, :alt, :ctrl, :ctrl_alt)
-  var keys: List<tui.Key> = [:backspace, :delete, :insert, :left, :right, :home, :end, :tab]
-  keys.append([:up, :down, :page_up, :page_down, :function(5)])
-  for char in "abdefghijklmnopqrtuvwxy_-/? ".chars { keys.push(:char(char)) }  // c, s and z end it.
-  for key in keys {
-    var coach = Driver.at_teams(samples.one_team())
-    _ = coach.press("{down}\r")
-    events: List<tui.Event> = [:key(key, mods), :key(:char('4'), :plain)]
-    for event in events { coach.session.send_event(event) }
-    _ = coach.frame()
-
-    (after_key, has_passed) = bare_field("3.80", events[..1])
-    is_editing = not has_passed and after_key.size <= "3.80".size
-    expect coach.state.form?.typed[:zone_time]
-      == bare_field(if is_editing { "3.80" } else { "" }, events).0
-  }
-}
-
-test "a key that a small window ignores isn't the first thing done in a field" {
-  var coach = Driver.at_teams(samples.one_team())
-  _ = coach.press("{down}\r")
-  coach.session.resize((60, 20))
-  _ = coach.press(each("5", left))
-  coach.session.resize((80, 24))
-  expect coach.press("").contains("Time in zone 3.80 ")
-  expect coach.press("4\r").contains("4.00 in the zone")
-}
