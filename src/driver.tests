@@ -69,6 +69,44 @@ pub fn race_form(name: Str = "", sex: Str = "", class: Str = "") -> Text {
 // Returns the keys that erase a field and type the text in it.
 pub fn retyped(text: Str) -> Text { "{clear_field}{text}" }
 
+// What the tests of random keys choose among.
+pub const keystrokes: List<Text> = [
+  up,
+  down,
+  down,
+  left,
+  right,
+  page_down,
+  "\r",
+  "\r",
+  "\r",
+  "\t",
+  escape,
+  "f",
+  "F",
+  "r",
+  "s",
+  "t",
+  "d",
+  "]",
+  "u",
+  "3",
+  "3",
+  "1",
+  "2",
+  "?",
+  "D",
+  "Dy",
+  "n" + race_form(name: "Open"),
+  "N{save_form}",
+  "N" + race_form(class: retyped("1")),
+  "aZed\r11{save_form}",
+  "{clear_field}3.9\r",
+  "3e" + race_form(class: retyped("2")),
+  "3e" + race_form(sex: clear_field, class: retyped("3")),
+  "1\r" + athlete_form(class: retyped("3")),
+]
+
 const punctuation = ascii_set("(),.")
 
 pub data Driver { state: App, session: ui.Session }

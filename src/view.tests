@@ -5,10 +5,7 @@ import ./board { Board }
 import ./board_file
 import ./cards
 import ./category { Category }
-import ./driver {
-  Driver, athlete_form, backspace, clear_field, down, escape, left, page_down, race_form, retyped,
-  right, save_form, start_of_field, up,
-}
+import ./driver { Driver, down, escape, keystrokes, left, page_down, right, up }
 import ./lineup { Leg, Lineup }
 import ./plain_rules
 import ./prediction
@@ -90,43 +87,6 @@ fn check_entries(meet: Board) {
     expect plain_rules.may_run_all(runner, plain_rules.entries(meet.races, id))
   }
 }
-
-const keystrokes: List<Text> = [
-  up,
-  down,
-  down,
-  left,
-  right,
-  page_down,
-  "\r",
-  "\r",
-  "\r",
-  "\t",
-  escape,
-  "f",
-  "F",
-  "r",
-  "s",
-  "t",
-  "d",
-  "]",
-  "u",
-  "3",
-  "3",
-  "1",
-  "2",
-  "?",
-  "D",
-  "Dy",
-  "n" + race_form(name: "Open"),
-  "N{save_form}",
-  "N" + race_form(class: retyped("1")),
-  "aZed\r11{save_form}",
-  "{clear_field}3.9\r",
-  "3e" + race_form(class: retyped("2")),
-  "3e" + race_form(sex: clear_field, class: retyped("3")),
-  "1\r" + athlete_form(class: retyped("3")),
-]
 
 test "whatever is pressed, the rules hold and all of it can be undone" (
   seed: u64,
@@ -217,216 +177,4 @@ test "the mark for running up cuts no time or label, whatever the name and the w
     label = if runner.start is none { "est " } else { "" }
     expect rows[at].ends_with(" up {label}{prediction.run_part(runner, :start).time}")
   }
-}
-
-test "a window that's too small says so" {
-  var coach = Driver.at_teams(samples.one_team(), each((71, 24), (80, 14)))
-  expect coach.press("Dy").contains("at least 72 by 15") and coach.state.board.races.size == 1
-  _ = coach.press("q")
-  expect coach.session.has_quit()
-}
-
-test "? lists the keys" {
-  var coach = Driver.new()
-  expect coach.press("?").contains("add, edit or delete a race")
-  expect coach.press("").contains("N copy this race, with its teams")
-  expect not coach.press(escape).contains("add, edit or delete a race")
-}
-
-test "a form doesn't leave the end of a total showing" {
-  var coach = Driver.at_teams(samples.one_team(), (350, 24))
-  expect not coach.press("{down}\r").contains("│.90")
-}
-
-test "the list of keys doesn't leave the end of a preview showing" {
-  var coach = Driver.at_teams(samples.example_meet(), (80, 15))
-  _ = coach.press("F\r{page_down}?")
-  expect not coach.line_below().contains("est")
-}
-
-// Returns the screen's lines with blanks for the dialog's box. Every character here takes one
-// column.
-fn lines_around_dialog(screen: Str, title: Str) -> List<Text> {
-  lines = screen.lines()
-  top = lines.find_where(line => line.contains("╭ {title}")) else panic("it isn't open")
-  start = lines[top].cut_text("╭ {title}").0.char_count()
-  width = lines[top].char_list()[start..].find('╮') else panic("it has a corner")
-  var around = lines.map(line => "{line}")
-  for at in top..lines.size {
-    cells = lines[at].char_list()
-    blanked = cells[..start] + List.filled(width + 1, Char(' ')) + cells[start + width + 1..]
-    around[at] = blanked.map(cell => "{cell}").join("")
-    if cells[start] == '╰' { break }
-  }
-
-  around
-}
-
-test "a dialog in a window of any size leaves each time whole or covers all of it" (seed: u64) {
-  var rng = random.new(seed), meet = samples.one_team()
-  for name in ["Eve", "Fay"] { meet.remove_athlete(samples.id_of(meet, name)) }
-  var coach = Driver.at_teams(meet, (72 + rng.below([60, 500][rng.below(2)]), 15 + rng.below(15)))
-  _ = coach.press("\r{down}")
-  (key, title) = [("?", "Keys"), ("n", "New race")][rng.below(2)]
-  coach.session.send_keys(key)
-  lines = lines_around_dialog(coach.frame().text(), title)
-
-  // These are the total and the preview.
-  for (at, whole) in [(10, "estimate  51.90"), (coach.frame().rows - 3, "51.90 est to 52.31 est")] {
-    rest = lines[at].replace("Leg 2", "")
-    expect rest.contains(whole)
-      or not (rest.contains("est") or rest.bytes.any(byte => byte.is_digit()))
-  }
-}
-
-test "a dialog shows all of a reserve's time and its label, or none of it" {
-  (key, title, sizes) = each(
-    ("?", "Keys", [(80, 24), (86, 24), (88, 24), (92, 24)][..]),
-    ("n", "New race", [(72, 15), (76, 15)][..]),
-  )
-
-  var coach = Driver.at_teams(samples.example_meet(), each(sizes))
-  at = coach.press("").lines().find_where(line => line.contains("Shanice"))
-    else panic("she's a reserve")
-  coach.session.send_keys(key)
-  rest = lines_around_dialog(coach.frame().text(), title)[at]
-  expect rest.contains("est 14.45")
-    or not (rest.contains("est") or rest.bytes.any(byte => byte.is_digit()))
-  expect coach.press(escape).contains("Shanice Gordon est 14.45")
-}
-
-const figure_chars = ascii_set("0123456789+-.")
-
-// Returns the columns of each time in the line, along with those of a label that's before it.
-fn times_in(line: Str) -> List<(Size, Size)> {
-  var spans = List<(Size, Size)>(), column = 0, label_at: Size? = none
-  for word in line.split(' ') {
-    end = column + word.char_count()
-    if word.contains(".") and word.trim_chars(figure_chars).is_empty() {
-      spans.push((label_at else column, end))
-    }
-
-    if not word.is_empty() {
-      label_at = if word is "est" | "estimate" | "timed" { column } else { none }
-    }
-
-    column = end + 1
-  }
-
-  spans
-}
-
-test "no dialog on any screen leaves part of a time, or a time without its label" (seed: u64) {
-  var rng = random.new(seed)
-  size = (72 + rng.below([30, 100, 400][rng.below(3)]), 15 + rng.below(15))
-  (keys, title) = each(
-    ("?", "Keys"),
-    ("n", "New race"),
-    ("N", "Copy race"),
-    ("D", "Delete race"),
-    ("{down}\r", "Brianna Campbell to"),
-    ("1?", "Keys"),
-    ("1a", "New athlete"),
-    ("2?", "Keys"),
-    ("2\r\r", "Alecia Grant to"),
-  )
-
-  var coach = Driver.at_teams(samples.example_meet(), size)
-  coach.session.send_keys("F{keys}")
-  covered = coach.frame().text()
-  around = lines_around_dialog(covered, title)
-  coach.session.send_keys(escape)
-  var count = 0
-  for at, line in coach.frame().text().lines() {
-    for (start, end) in times_in(line) {
-      shown = around[at].char_list()[start..end]
-      expect shown == line.char_list()[start..end] or shown.all(cell => cell == ' ')
-      count += 1
-    }
-  }
-
-  expect count > 0
-}
-
-test "a form comes back from a small window with the cursor where it was" {
-  var coach = Driver.at_teams(samples.example_meet())
-  _ = coach.press("1aZoe Lee\r12.")
-  coach.session.resize((60, 20))
-  _ = coach.press(each("", "q"))
-  expect not coach.session.has_quit()
-  coach.session.resize((80, 24))
-  expect coach.press("50{save_form}").contains("Zoe Lee 12.50")
-}
-
-test "q doesn't quit while a form is open, and isn't offered" {
-  var coach = Driver.at_teams(samples.example_meet())
-  _ = coach.press("1aMoni")
-  coach.session.resize(each((60, 20), (80, 24)))
-  screen = coach.press("q")
-  expect not coach.session.has_quit()
-  expect not screen.contains("quit")
-}
-
-const typing: List<Text> = [
-  "Monique Palmer",
-  "12.",
-  "5",
-  "q",
-  "\t",
-  down,
-  left,
-  left,
-  start_of_field,
-  backspace,
-  "\x1b[200~pasted\x1b[201~",
-]
-
-test "a spell in a small window changes nothing, whatever is open or pressed" (seed: u64) {
-  set_time_limit(120s)
-  var rng = random.new(seed)
-  keys = each(
-    "1a",
-    "1{down}\r",
-    "2\r{down}\r",
-    "{down}\r",
-    "{right}n",
-    "{right}N",
-    "e",
-    "r",
-    right,
-    "\r{down}",
-    "?",
-    "D",
-  )
-  var coach = Driver.at_teams(samples.example_meet())
-  var steady = Driver.at_teams(samples.example_meet())
-  _ = coach.press(keys)
-  has_form = coach.state.form is not none
-  typed =
-    List.filled_by(if has_form { rng.below(8) } else { 0 }, _ => typing[rng.below(typing.size)])
-  _ = coach.press(typed.join(""))
-  _ = steady.press(keys + typed.join(""))
-
-  for size in [(rng.below(72), rng.below(30)), (rng.below(100), rng.below(15))] {
-    coach.session.resize(size)
-    for choices in [typing[..], keystrokes[..], [save_form]] {
-      key = choices[rng.below(choices.size)]
-      if has_form or not key.contains("q") { _ = coach.press(key) }
-    }
-  }
-
-  coach.session.resize((80, 24))
-  for key in ["", "7", "\r", escape, down, "\r"] {
-    expect coach.press(key) == steady.press(key) and not coach.session.has_quit()
-    expect coach.frame().cursor == steady.frame().cursor
-    expect ui.highlighted_text(coach.frame()) == ui.highlighted_text(steady.frame())
-  }
-}
-
-test "Ctrl-C still ends the program in a small window with a form open" {
-  var coach = Driver.at_teams(samples.example_meet())
-  _ = coach.press("1a")
-  coach.session.resize((60, 20))
-  _ = coach.press("\x03")
-  expect coach.session.has_quit()
 }
