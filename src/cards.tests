@@ -1,8 +1,7 @@
 import random
-import ./category { Category }
 import ./fill
 import ./plain_rules
-import ./samples { id_of, pair_of }
+import ./samples { id_of, pair_of, with_jodi_ann_up }
 
 test "a card has the parts, the pairs to drill and the reserves who can run" {
   var meet = samples.one_team()
@@ -136,4 +135,13 @@ test "each line of reserves has whole names, in order, and as many as fit" (seed
 fn line_of(names: [Text], first: Size, count: Size) -> Text {
   end = first + count
   "  {names[first..end].join(", ")}{if end < names.size { "," } else { "" }}"
+}
+
+test "someone who is barred isn't on the card" {
+  var meet = with_jodi_ann_up()
+  samples.place(edit meet, 2, 0, :first, "Kemesha Brown")
+  card = all_cards(meet)[2]
+  expect card.starts_with("Class 3 Girls")
+    and card.contains("Tiana")
+    and not card.contains("Jodi-Ann")
 }

@@ -69,6 +69,15 @@ pub fn classed_meet() -> Board {
   meet
 }
 
+pub const jodi_ann = "Jodi-Ann Clarke"
+
+// Jodi-Ann is of Class 3, and leads off Team B of Class 2 Girls.
+pub fn with_jodi_ann_up() -> Board {
+  var meet = classed_meet()
+  place(edit meet, 0, 1, :first, jodi_ann)
+  meet
+}
+
 // Six athletes, and one race with an empty team. Only Ann to Bev has been timed.
 pub fn empty_teams() -> Board {
   var meet = Board.new()

@@ -1,8 +1,15 @@
+// Copying a race with N.
+import random
+import ./app { Cursor }
 import ./athlete { Athlete }
+import ./board { Board }
 import ./category { Category }
 import ./driver {
   Driver, clear_field, down, escape, page_down, race_form, retyped, right, save_form,
 }
+import ./lineup { Lineup }
+import ./plain_rules
+import ./race { Race }
 import ./samples
 
 const copy_as_final = "N{clear_field}Class 2 Final{save_form}"
@@ -131,4 +138,24 @@ test "a copy is refused if a runner wouldn't be eligible, or would have legs in 
   var coach = Driver.at_teams(classed_heat(), (72, 15))
   expect coach.press("N" + race_form(sex: retyped(sex), class: retyped(class))).contains(reason)
   expect coach.session.focused_name() == field and coach.state.board == classed_heat()
+}
+
+test "a copy is refused just when one of its runners couldn't be placed in it by hand" (seed: u64) {
+  var rng = random.new(seed), meet = samples.random_meet(seed, has_classes: each(false, true))
+  for _ in 0..8 {
+    race_at = rng.below(meet.races.size)
+    before = copy meet
+    original = before.races[race_at]
+    category = [original.category, Category {}, samples.random_category(edit rng)][rng.below(3)]
+    empty = Race.new("Copy", category)
+    is_allowed = meet.squad.roll().all(
+      id => not plain_rules.has_leg(original, id) or plain_rules.may_be_placed(before, empty, id)
+    )
+    meet.copy_race(race_at, "Copy", category) catch _ {
+      expect not is_allowed and meet == before
+      continue
+    }
+
+    expect is_allowed and meet.races[race_at + 1].teams == original.teams
+  }
 }
