@@ -3,8 +3,9 @@ import extra/term_ui as ui
 import extra/tui { Style }
 import ./app { App, Screen }
 import ./board
+import ./delete_view
 import ./exchanges_view
-import ./form
+import ./form_view
 import ./help_view
 import ./notice { Notice }
 import ./squad_view
@@ -68,8 +69,8 @@ fn whole_screen(edit state: App, columns: Size) -> Request? {
   key_lines(state)
 
   // A dialog is as wide as the window, so that its edge can't fall inside a time or its label.
-  form_dialog(edit state)
-  if state.is_asking_to_delete { delete_dialog(edit state) }
+  form_view.show(edit state)
+  if state.is_asking_to_delete { delete_view.show(edit state) }
   if state.is_help_open { help_view.show(edit state) }
   if wants_cards { :save_cards } else { none }
 }
@@ -128,76 +129,4 @@ fn key_lines(state: App) {
       })
     },
   )
-}
-
-fn delete_dialog(edit state: App) {
-  ui.dialog("delete", "Delete race", width: :fill, () => {
-    // A very long name is cut, so that the line below it stays in the window.
-    ui.column(height: :at_most(6), () => ui.text("Delete {state.race().name}?"))
-    ui.label("Press y to delete it, or any other key to keep it.")
-    if ui.is_pressed(:char('y')) {
-      state.is_asking_to_delete = false
-      state.remove_race()
-    }
-
-    ui.on_event(event => {
-      // These are left to the terminal, which quits, suspends or redraws.
-      if event is :key(:char('c' | 'z' | 'l'), :ctrl) { return false }
-      state.is_asking_to_delete = false
-      true
-    })
-  })
-}
-
-fn form_dialog(edit state: App) {
-  title = state.form?.title else return
-  ui.dialog("form", title, width: :fill, () => {
-    is_finished = edit state.form is some(open) and form_fields(edit open)
-    if ui.is_pressed(:char('s'), mods: :ctrl) or is_finished {
-      is_copy = state.form?.subject is some(:race_copy(_))
-      state.submit_form()
-      if state.form?.problem is some(problem) {
-        ui.focus(problem.field.name)
-      } else if is_copy {
-        ui.focus("teams")  // The form may have been opened from the reserves.
-      }
-    }
-
-    if ui.is_pressed(:escape) { state.form = none }
-  })
-}
-
-// Returns true when Enter is pressed in the last field.
-fn form_fields(edit open: form.Form) -> Bool {
-  fields = open.typed.keys()
-  ui.intercept_keys(event => {
-    if is_for_field(event)
-        and fields.first_where(field => ui.has_focus(field.name)) is some(field) {
-      open.touch(field, is_typing: event is :paste(_) | :key(:char(_), :plain | :shift))
-    }
-
-    false
-  })
-
-  var is_finished = false
-  for index, field in fields {
-    ui.row(gap: 1, () => {
-      ui.label(field.title, style: Style { bold: true }, align: :right, width: :fixed(13))
-      if ui.text_input(field.name, edit open.typed[field], placeholder: field.hint) {
-        if fields.get(index + 1) is some(next) { ui.focus(next.name) } else { is_finished = true }
-      }
-    })
-  }
-
-  ui.text(open.problem?.message else " ", style: ui.theme().error)
-  ui.label("Enter next, then save   Ctrl-S save   Esc cancel", style: ui.theme().muted)
-  is_finished
-}
-
-// Whether a field edits its text or moves its cursor for this. It takes what an Editor does, apart
-// from the keys for other lines and for history.
-fn is_for_field(event: tui.Event) -> Bool {
-  if event is :key(:enter | :up | :down, _) | :key(:char('j' | 'n' | 'p'), :ctrl) { return false }
-  var editor = tui.Editor.new([])
-  editor.handle_event(event)
 }
