@@ -3,7 +3,7 @@ part app_teams
 
 import ./board { Board, LimitTooLow }
 import ./fill
-import ./form { Form, Problem }
+import ./form { Field, Form, Problem }
 import ./lineup { Leg, Lineup, stages }
 import ./moves { Move }
 import ./notice { Notice }
@@ -17,6 +17,13 @@ pub table Screen | key: Char | title: Str {
   exchanges      | '2'       | "Exchanges"
   teams          | '3'       | "Teams"
 }
+
+// What's open above the screen, and takes its keys. `delete_race` asks about the race at the
+// cursor.
+pub type Dialog = form(Form) | help | delete_race
+
+// Where the keys should go once a form has been submitted.
+pub type Focus = field(Field) | teams | as_before
 
 // The board before a change, and where the coach was when they made it.
 pub data Checkpoint { board: Frozen<Board>, screen: Screen, athlete_row: Size, cursor: Cursor }
@@ -32,10 +39,7 @@ pub data App {
   reserve_row: Size = 0,
   // The leg whose runner has been picked up, to be put down on another.
   held: Spot? = none,
-  form: Form? = none,
-  is_help_open: Bool = false,
-  // The coach is being asked whether to delete the race at the cursor.
-  is_asking_to_delete: Bool = false,
+  dialog: Dialog? = none,
   // This stays until the next key.
   notice: Notice? = none,
   // Why the board isn't saved. Unlike a notice, this stays until it is.
@@ -72,11 +76,13 @@ pub fn App.undo(edit self) {
 
 pub fn App.open(edit self, screen: Screen) { (@screen, @held) = (screen, none) }
 
+pub fn App.close_dialog(edit self) { @dialog = none }
+
 pub fn App.selected_athlete(self) -> AthleteId? { @board.squad.roll().get(@athlete_row) }
 
 pub fn App.edit_athlete(edit self) {
   id = @selected_athlete() else return
-  @form = form.for_athlete(id, @board.squad.athlete(id))
+  @dialog = :form(form.for_athlete(id, @board.squad.athlete(id)))
 }
 
 pub fn App.remove_athlete(edit self) {
@@ -85,12 +91,14 @@ pub fn App.remove_athlete(edit self) {
   @change((edit next) => next.remove_athlete(id))
 }
 
-pub fn App.time_exchange(edit self, pair: Pair) { @form = form.for_exchange(@board.squad, pair) }
+pub fn App.time_exchange(edit self, pair: Pair) {
+  @dialog = :form(form.for_exchange(@board.squad, pair))
+}
 
 // Closes the form if what's in it can be used. If not, it stays open and says why.
-pub fn App.submit_form(edit self) {
-  filled = @form else return
-  @apply(filled) catch e {
+pub fn App.submit_form(edit self) -> Focus {
+  some(:form(filled)) = copy @dialog else return :as_before
+  focus = @apply(filled) catch e {
     problem = match e {
       Problem(problem) => problem
       NameTaken(taken) => Problem { field: :name, message: "The name {taken.name} is taken." }
@@ -102,14 +110,15 @@ pub fn App.submit_form(edit self) {
       Refused(refused) => refusal.of_edit(refused)
     }
 
-    @form = Form { ..filled, problem }
-    return
+    @dialog = :form(Form { ..filled, problem })
+    return :field(problem.field)
   }
 
-  @form = none
+  @close_dialog()
+  focus
 }
 
-fn App.apply(edit self, filled: Form) {
+fn App.apply(edit self, filled: Form) -> Focus {
   match filled.subject {
     :new_athlete => {
       @change((edit next) => { _ = next.add_athlete(filled.athlete()) })
@@ -129,8 +138,11 @@ fn App.apply(edit self, filled: Form) {
     :race_copy(race_at) => {
       @change((edit next) => next.copy_race(race_at, filled.name(), filled.category()))
       @cursor = Cursor { race_at: race_at + 1 }
+      return :teams  // The form may have been opened from the reserves.
     }
   }
+
+  :as_before
 }
 
 fn App.select_athlete(edit self, name: Str) {

@@ -168,11 +168,11 @@ pub fn App.toggle_sitting_out(edit self, id: AthleteId) {
 }
 
 pub fn App.edit_race(edit self) {
-  @form = form.for_race(@cursor.race_at, @race().name, @race().category)
+  @dialog = :form(form.for_race(@cursor.race_at, @race().name, @race().category))
 }
 
 pub fn App.copy_race(edit self) {
-  @form = form.for_race_copy(@cursor.race_at, @race().name, @race().category)
+  @dialog = :form(form.for_race_copy(@cursor.race_at, @race().name, @race().category))
 }
 
 pub fn App.remove_race(edit self) {

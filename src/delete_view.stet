@@ -8,14 +8,14 @@ pub fn show(edit state: App) {
     ui.column(height: :at_most(6), () => ui.text("Delete {state.race().name}?"))
     ui.label("Press y to delete it, or any other key to keep it.")
     if ui.is_pressed(:char('y')) {
-      state.is_asking_to_delete = false
+      state.close_dialog()
       state.remove_race()
     }
 
     ui.on_event(event => {
       // These are left to the terminal, which quits, suspends or redraws.
       if event is :key(:char('c' | 'z' | 'l'), :ctrl) { return false }
-      state.is_asking_to_delete = false
+      state.close_dialog()
       true
     })
   })

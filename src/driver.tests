@@ -3,7 +3,7 @@ import extra/term_ui as ui
 import extra/tui
 import ./app { App }
 import ./board { Board }
-import ./form { Field }
+import ./form { Field, Form }
 import ./view
 
 pub const up = "\x1b[A"
@@ -127,6 +127,11 @@ pub fn Driver.frame(edit self) -> tui.Frame {
 pub fn Driver.press(edit self, keys: Str) -> Text {
   @session.send_keys(keys)
   @frame().text().lines().map(line => line.words().list().join(" ")).join("\n")
+}
+
+// Returns the form that's open.
+pub fn Driver.form(self) -> Form? {
+  if @state.dialog is some(:form(open)) { open } else { none }
 }
 
 // Returns the lines of the reserves' panel that aren't blank.

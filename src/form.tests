@@ -174,7 +174,7 @@ test "in any form, a field but the name starts afresh just when typing comes fir
   set_time_limit(120s)
   var rng = random.new(seed), coach = Driver.at_teams(samples.classed_meet())
   _ = coach.press(each("1a", "1\r", "2\r{down}\r", "{down.repeat(5)}\r", "n", "e", "N"))
-  opened = copy coach.state.form?.typed else panic("a form is open")
+  opened = coach.form()?.typed else panic("a form is open")
   fields = opened.keys()
   var done = Map.of(fields, field => (field, List<tui.Event>()))
   for _ in 0..20 {
@@ -195,7 +195,7 @@ test "in any form, a field but the name starts afresh just when typing comes fir
   for field, events in done {
     is_replaced = field != :name and events.first() is some(first) and insertions.has(first)
     start = if is_replaced { "" } else { opened[field][..] }
-    expect coach.state.form?.typed[field] == bare_field(start, events).0
+    expect coach.form()?.typed[field] == bare_field(start, events).0
   }
 }
 
@@ -214,7 +214,7 @@ test "a key counts as the first thing done in a field just when the field takes 
 
     (after_key, has_passed) = bare_field("3.80", events[..1])
     is_editing = not has_passed and after_key.size <= "3.80".size
-    expect coach.state.form?.typed[:zone_time]
+    expect coach.form()?.typed[:zone_time]
       == bare_field(if is_editing { "3.80" } else { "" }, events).0
   }
 }

@@ -4,21 +4,18 @@ import extra/tui { Style }
 import ./app { App }
 import ./form { Form }
 
-pub fn show(edit state: App) {
-  title = state.form?.title else return
+pub fn show(edit state: App, title: Str) {
   ui.dialog("form", title, width: :fill, () => {
-    is_finished = edit state.form is some(open) and form_fields(edit open)
+    is_finished = edit state.dialog is some(:form(open)) and form_fields(edit open)
     if ui.is_pressed(:char('s'), mods: :ctrl) or is_finished {
-      is_copy = state.form?.subject is some(:race_copy(_))
-      state.submit_form()
-      if state.form?.problem is some(problem) {
-        ui.focus(problem.field.name)
-      } else if is_copy {
-        ui.focus("teams")  // The form may have been opened from the reserves.
+      match state.submit_form() {
+        :field(field) => ui.focus(field.name)
+        :teams => ui.focus("teams")
+        :as_before => {}
       }
     }
 
-    if ui.is_pressed(:escape) { state.form = none }
+    if ui.is_pressed(:escape) { state.close_dialog() }
   })
 }
 

@@ -37,7 +37,7 @@ pub fn show(edit state: App) {
     )
     ui.label("Esc closes this", style: ui.theme().muted)
     if ui.is_pressed(:escape) or ui.is_pressed(:char('?')) or ui.is_pressed(:char('q')) {
-      state.is_help_open = false
+      state.close_dialog()
     }
   })
 }

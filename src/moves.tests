@@ -137,6 +137,6 @@ test "r does nothing on a baton, and Enter there needs a runner on each side" {
   before = coach.press(down)
   expect coach.press("r") == before and coach.state.board == samples.example_meet()
   _ = coach.press("{page_down}\r")
-  expect coach.state.form is none
+  expect coach.state.dialog is none
   expect coach.line_below() == "Put a runner on each side of this exchange first."
 }

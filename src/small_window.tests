@@ -66,7 +66,7 @@ test "a spell in a small window changes nothing, whatever is open or pressed" (s
   var coach = Driver.at_teams(samples.example_meet())
   var steady = Driver.at_teams(samples.example_meet())
   _ = coach.press(keys)
-  has_form = coach.state.form is not none
+  has_form = coach.form() is not none
   typed =
     List.filled_by(if has_form { rng.below(8) } else { 0 }, _ => typing[rng.below(typing.size)])
   _ = coach.press(typed.join(""))

@@ -34,7 +34,7 @@ pub fn show(edit state: App) {
     )
   })
 
-  if ui.is_pressed(:char('a'), help: "add") { state.form = form.for_new_athlete() }
+  if ui.is_pressed(:char('a'), help: "add") { state.dialog = :form(form.for_new_athlete()) }
   if ui.is_pressed(:enter, help: "edit") { state.edit_athlete() }
   if ui.is_pressed(:char('d'), help: "delete") { state.remove_athlete() }
 }

@@ -30,7 +30,7 @@ pub fn show(edit state: App) {
     race_keys(edit state)
   }
 
-  if ui.is_pressed(:char('n')) { state.form = form.for_new_race() }
+  if ui.is_pressed(:char('n')) { state.dialog = :form(form.for_new_race()) }
 }
 
 // Says something about whatever is selected.
@@ -71,7 +71,7 @@ fn race_keys(edit state: App) {
   if ui.is_pressed(:char(']')) { state.turn_to_race(1) }
   if ui.is_pressed(:char('e')) { state.edit_race() }
   if ui.is_pressed(:char('N')) { state.copy_race() }
-  if ui.is_pressed(:char('D')) { state.is_asking_to_delete = true }
+  if ui.is_pressed(:char('D')) { state.dialog = :delete_race }
 }
 
 // The word "Race" and then the end of the name give way, so that the sex and the class are whole.

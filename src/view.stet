@@ -34,7 +34,9 @@ pub fn show(edit state: App) -> Request? {
     })
 
     request = whole_screen(edit state, columns)
-    if is_small { small_window_cover(can_quit: state.form is none) }
+    if is_small {
+      small_window_cover(can_quit: state.dialog is not some(:form(_)))
+    }
   })
 
   request
@@ -64,14 +66,18 @@ fn whole_screen(edit state: App, columns: Size) -> Request? {
   notice_line(state, columns)
   if ui.is_pressed(:char('u')) { state.undo() }
   wants_cards = ui.is_pressed(:char('c'))
-  if ui.is_pressed(:char('?')) { state.is_help_open = true }
+  if ui.is_pressed(:char('?')) { state.dialog = :help }
   if ui.is_pressed(:char('q')) { ui.quit() }
   key_lines(state)
 
   // A dialog is as wide as the window, so that its edge can't fall inside a time or its label.
-  form_view.show(edit state)
-  if state.is_asking_to_delete { delete_view.show(edit state) }
-  if state.is_help_open { help_view.show(edit state) }
+  match state.dialog {
+    some(:form(open)) => form_view.show(edit state, open.title)
+    some(:help) => help_view.show(edit state)
+    some(:delete_race) => delete_view.show(edit state)
+    none => {}
+  }
+
   if wants_cards { :save_cards } else { none }
 }
 
@@ -112,7 +118,7 @@ fn key_lines(state: App) {
   ui.column(height: :fixed(1), () => ui.key_help())
 
   // In a form these keys are just typed, and at a question they just close it.
-  if state.form is not none or state.is_asking_to_delete { return ui.label(" ") }
+  if state.dialog is some(:form(_) | :delete_race) { return ui.label(" ") }
   var keys: List<(Str, Str)> = [
     ("?", "all keys"),
     ("q", "quit"),

@@ -51,8 +51,7 @@ fn check_lines(lines: [Text], meet: Board, runners: Lineup, wanted: Category) {
 fn check_screen(edit coach: Driver) -> Int {
   text = coach.frame().text()
   state = coach.state
-  has_dialog = state.form is not none or state.is_help_open or state.is_asking_to_delete
-  if state.screen != :teams or has_dialog { return 0 }
+  if state.screen != :teams or state.dialog is not none { return 0 }
   lines = text.lines().map(line => "{line.split_text("│").get(1) else ""}")
   var count = 0
   for at, line in lines {
@@ -117,7 +116,7 @@ test "the keys that move and fill leave the times and who sits out alone" (
   var coach = Driver.at_teams(start)
   for choice in choices {
     _ = coach.press(keys[choice % keys.size])
-    if coach.state.form is not none { _ = coach.press(escape) }
+    if coach.form() is not none { _ = coach.press(escape) }
   }
 
   meet = coach.state.board
