@@ -42,8 +42,6 @@ pub data App {
   dialog: Dialog? = none,
   // This stays until the next key.
   notice: Notice? = none,
-  // Why the board isn't saved. Unlike a notice, this stays until it is.
-  save_problem: Text? = none,
 }
 
 pub fn App.new(take meet: Board) -> App {

@@ -109,7 +109,7 @@ pub const keystrokes: List<Text> = [
 
 const punctuation = ascii_set("(),.")
 
-pub data Driver { state: App, session: ui.Session }
+pub data Driver { state: App, session: ui.Session, save_problem: Text? = none }
 
 pub fn Driver.new(take state: App = App {}, size: (Int, Int) = (80, 24)) -> Driver {
   Driver { state, session: ui.Session.new(size) }
@@ -120,7 +120,9 @@ pub fn Driver.at_teams(take meet: Board, size: (Int, Int) = (80, 24)) -> Driver 
 }
 
 pub fn Driver.frame(edit self) -> tui.Frame {
-  @session.render((edit provider) => with ui.View = edit provider { _ = view.show(edit @state) })
+  @session.render((edit provider) => with ui.View = edit provider {
+    _ = view.show(edit @state, @save_problem)
+  })
 }
 
 // Types the keys, and returns the screen with each run of spaces made into one.

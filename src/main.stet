@@ -7,10 +7,10 @@ import screen_io { ScreenIo }
 import terminal
 import extra/term_ui as ui
 import ./app { App }
-import ./board { Board }
 import ./board_file
 import ./cards
 import ./meet_folder
+import ./saving { Saver, save_delay }
 import ./view
 
 // A board that can't be read is never overwritten.
@@ -31,33 +31,11 @@ Options is cli.Cli { folder as "FOLDER" }
 // How long the program has to finish after a signal such as SIGTERM.
 const time_to_stop = 5s
 
-// How soon a change is saved, and how often a save that failed is tried again.
-pub const save_delay = 200ms
-
-// `saved` is what the file holds. After a failed save that isn't known, and it's none.
-type State { app: App, saved: Board?, own_text: meet_folder.OwnText }
-
-fn State.is_saved(self) -> Bool { @saved is some(saved) and saved == @app.board }
-
-fn State.save(edit self, folder: Path) {
-  @saved = none
-  meet_folder.save_board(folder, edit @own_text, @app.board)
-  @saved = @app.board
-}
-
-// This leaves out the folder, since a long one would push the reason out of the window.
-fn cant_save(file: Str, problem: io.Error) -> Text {
-  if problem.reason is :changed {
-    return "Can't save: {file} was changed elsewhere, and is left as it is."
-  }
-
-  "Can't save {io.Error { ..problem, path: file }.unquoted()}"
-}
+type State { app: App, saver: Saver }
 
 fn autosave(folder: Path, edit state: State) {
-  if not state.is_saved() and ui.every("save", save_delay) {
-    state.app.save_problem = none
-    state.save(folder) catch e { state.app.save_problem = cant_save("board.json", e) }
+  if state.saver.needs_save(state.app.board) and ui.every("save", save_delay) {
+    state.saver.save(folder, state.app.board)
   }
 }
 
@@ -68,7 +46,7 @@ fn save_cards(folder: Path, edit state: App) {
 
   written = cards.all_cards(state.board)
   meet_folder.save_cards(folder, written) catch e {
-    return state.warn(cant_save("team-cards.txt", e))
+    return state.warn(saving.Failure.new(e).on_screen("team-cards.txt"))
   }
 
   if written.is_empty() {
@@ -84,7 +62,8 @@ fn run_on_screen(folder: Path, edit state: State) -> ui.Ending {
   options = ui.Options { uses_mouse: false }
   (ending, received) = terminal.full_screen(time_to_stop, screen => with ScreenIo = screen.io() {
     ui.run(edit state, options, (edit draft, edit provider) => with ui.View = edit provider {
-      if view.show(edit draft.app) == :save_cards { save_cards(folder, edit draft.app) }
+      request = view.show(edit draft.app, draft.saver.problem())
+      if request == :save_cards { save_cards(folder, edit draft.app) }
       autosave(folder, edit draft)
     })
   })
@@ -97,7 +76,7 @@ fn run_on_screen(folder: Path, edit state: State) -> ui.Ending {
 fn run(folder: Path) -> u8 {
   _lock = meet_folder.lock(folder)
   (meet, own_text) = meet_folder.load_board(folder)
-  var state = State { app: App.new(meet), saved: meet, own_text }
+  var state = State { app: App.new(meet), saver: Saver.new(meet, own_text) }
   code: u8 = match run_on_screen(folder, edit state) {
     :quit => 0
     :interrupted => 130  // as a shell reports Ctrl-C
@@ -105,14 +84,10 @@ fn run(folder: Path) -> u8 {
     io.report(1, "relay-legs: can't use the terminal: {e}")
   }
 
-  if state.is_saved() { return code }
-  state.save(folder) catch e {
-    Console.print(board_file.encode(state.app.board))
-    reason: LogLine = if e.reason is :changed { "board.json was changed elsewhere" } else { "{e}" }
-    return io.report(1, "relay-legs: can't save the board, so it's printed above: {reason}")
-  }
-
-  code
+  if state.saver.needs_save(state.app.board) { state.saver.save(folder, state.app.board) }
+  failure = state.saver.failure() else return code
+  Console.print(board_file.encode(state.app.board))
+  io.report(1, "relay-legs: can't save the board, so it's printed above: {failure.at_exit()}")
 }
 
 pub fn main() -> u8 {

@@ -59,7 +59,7 @@ fn before_a_move(seed: u64, size: (Int, Int)) -> Driver {
   }
 
   var coach = Driver.at_teams(meet, size)
-  if rng.below(3) == 0 { coach.state.save_problem = "Can't save" }
+  if rng.below(3) == 0 { coach.save_problem = "Can't save" }
   coach.go_to(from)
   _ = coach.press(if rng.below(4) == 0 { right } else { "\r" })
   coach.go_to(to)

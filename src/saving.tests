@@ -1,6 +1,5 @@
 // Saving through power cuts, a full disk and changes that are made to the file elsewhere.
 import file_details
-import io
 import random
 import sim
 import server/scenarios {
@@ -8,7 +7,7 @@ import server/scenarios {
 }
 import ./board_file
 import ./driver { down, save_form }
-import ./main { save_delay }
+import ./main
 import ./program { add_ann, finish, launch, leave_full_screen, press, saved_names, screen }
 import ./samples
 

@@ -19,7 +19,8 @@ const min_rows = 15
 pub type Request = save_cards
 
 // This runs again after every key or timer, so the state is changed only inside handlers.
-pub fn show(edit state: App) -> Request? {
+// `save_problem` is why the board isn't saved, if its last save failed.
+pub fn show(edit state: App, save_problem: Text?) -> Request? {
   // **Confirmed.** On any screen, it takes a press of y to delete a race.
   claim before board.Board.remove_race(_, _) {
     last ui.is_pressed(key, mods, _) returned true and key == :char('y') and mods == :plain
@@ -33,7 +34,7 @@ pub fn show(edit state: App) -> Request? {
       false
     })
 
-    request = whole_screen(edit state, columns)
+    request = whole_screen(edit state, save_problem, columns)
     if is_small {
       small_window_cover(can_quit: state.dialog is not some(:form(_)))
     }
@@ -55,15 +56,15 @@ fn small_window_cover(can_quit: Bool) {
   })
 }
 
-fn whole_screen(edit state: App, columns: Size) -> Request? {
-  title_bar(edit state)
+fn whole_screen(edit state: App, save_problem: Text?, columns: Size) -> Request? {
+  title_bar(edit state, has_failed_save: save_problem is not none)
   ui.component(state.screen.name, () => match state.screen {
     :squad => squad_view.show(edit state)
     :exchanges => exchanges_view.show(edit state)
     :teams => teams_view.show(edit state)
   })
 
-  notice_line(state, columns)
+  notice_line(current_notice(state, save_problem), columns)
   if ui.is_pressed(:char('u')) { state.undo() }
   wants_cards = ui.is_pressed(:char('c'))
   if ui.is_pressed(:char('?')) { state.dialog = :help }
@@ -81,7 +82,7 @@ fn whole_screen(edit state: App, columns: Size) -> Request? {
   if wants_cards { :save_cards } else { none }
 }
 
-fn title_bar(edit state: App) {
+fn title_bar(edit state: App, has_failed_save: Bool) {
   ui.row(gap: 3, () => {
     ui.label(" Relay Legs", style: Style { color: :green, bold: true })
     for screen in Screen.all {
@@ -91,26 +92,25 @@ fn title_bar(edit state: App) {
       if ui.is_pressed(:char(screen.key)) { state.open(screen) }
     }
 
-    if state.save_problem is not none {
+    if has_failed_save {
       ui.label(" NOT SAVED ", style: Style { color: :red, bold: true, reverse: true })
     }
   })
 }
 
-fn notice_line(state: App, columns: Size) {
-  shown = current_notice(state)
+fn notice_line(shown: Notice, columns: Size) {
   style = if shown.is_warning() { ui.theme().error } else { Style {} }
   ui.label(shown.text(columns), style: style)
 }
 
-fn current_notice(state: App) -> Notice {
+fn current_notice(state: App, save_problem: Text?) -> Notice {
   // A move among teams that have no time, before or after, has nothing to report.
   if state.notice is some(latest) and latest != :moved([]) { return latest }
   hint = if state.screen == :teams { teams_view.hint(state) } else { Notice.message("") }
 
   // A failed save doesn't hide a preview, since the title bar still says NOT SAVED.
   if hint is :preview(_, _) { return hint }
-  if state.save_problem is some(problem) { :warning(problem) } else { hint }
+  if save_problem is some(problem) { :warning(problem) } else { hint }
 }
 
 // The first line changes with what's selected. The height doesn't, or the teams would jump about.

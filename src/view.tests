@@ -126,7 +126,7 @@ test "the keys that move and fill leave the times and who sits out alone" (
 
 test "whatever is pressed while a save is failing, the line below isn't blank" (seed: u64) {
   var rng = random.new(seed), coach = Driver.at_teams(samples.random_meet(seed))
-  coach.state.save_problem = "Can't save"
+  coach.save_problem = "Can't save"
   for _ in 0..15 {
     coach.session.send_keys(keystrokes[rng.below(keystrokes.size)])
     expect not coach.line_below().is_empty()
