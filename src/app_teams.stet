@@ -140,23 +140,11 @@ fn App.fill_teams(edit self, first: Size, end: Size) {
   var short: fill.Shortage? = none
   @change((edit next) => short = fill.fill_teams(edit next, race_at, first, end))
   changes = moves.effect(before, @board, race_at)
-  if changes.is_empty() and short is some(found) { return @warn(shortage_text(found)) }
-  @notice = :filled(changes, short.map(found => brief_shortage_text(found)))
-}
-
-fn shortage_text(shortage: fill.Shortage) -> Text {
-  open = shortage.needed.with_noun("open leg", "open legs")
-  able = shortage.available.with_noun("reserve", "reserves")
-  opening = "{team_name(shortage.team)} has {open}"
-  if shortage.could_run_up == 0 { return "{opening}, and {able} can run." }
-  "{opening}, {able} can run, {shortage.could_run_up} more could run up."
-}
-
-// This leaves room in a narrow window to say how many teams were filled.
-fn brief_shortage_text(shortage: fill.Shortage) -> Text {
-  if shortage.could_run_up == 0 { return shortage_text(shortage) }
-  open = shortage.needed.with_noun("open leg", "open legs")
-  "{team_name(shortage.team)}: {open}, {shortage.available} can run, {shortage.could_run_up} more could run up."
+  @notice = if changes.is_empty() and short is some(found) {
+    :unfilled(found)
+  } else {
+    :filled(changes, short)
+  }
 }
 
 pub fn App.toggle_sitting_out(edit self, id: AthleteId) {

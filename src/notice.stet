@@ -1,6 +1,7 @@
 // The line below the board. It's put into words only when the window's width is known, so that a
 // time is never cut off or parted from its label.
 import extra/tui
+import ./fill { Shortage }
 import ./moves { Change }
 import ./prediction { Total }
 import ./race { team_name }
@@ -10,24 +11,22 @@ pub type Notice =
   | warning(Text)
   | preview(placing: Text, changes: List<Change>)
   | moved(List<Change>)
-  | filled(changes: List<Change>, shortage: Text?)
+  | filled(changes: List<Change>, shortage: Shortage?)
+  | unfilled(Shortage)
 
 // A notice that has times fits in the columns. Any other is left for the view to cut.
 pub fn Notice.text(self, columns: Size) -> Text {
   // **Whole times.** Neither a long name nor a shortage cuts into the teams' times.
   claim match self {
-    :message(_) | :warning(_) => true
+    :message(_) | :warning(_) | :unfilled(_) => true
     :preview(_, changes) => result.ends_with(listing(changes, columns))
     :moved(changes) => result == listing(changes, columns)
-    :filled(changes, none) => result == "Filled: " + listing(changes, columns - 8)
-    :filled(changes, some(reason)) => {
-      teams = listing(changes, columns - 10 - reason.size)
-      result
-        == if teams.size + 10 + reason.size <= columns {
-          "Filled: " + teams + ". " + reason
-        } else {
-          reason
-        }
+    :filled(changes, none) => result == "Filled: " + listing(changes, columns - "Filled: ".size)
+    :filled(changes, some(shortage)) => {
+      reason = shortage_text(shortage, is_brief: true)
+      room = columns - "Filled: ".size - ". ".size - reason.size
+      teams = listing(changes, room)
+      result == if teams.size <= room { "Filled: " + teams + ". " + reason } else { reason }
     }
   }
 
@@ -36,10 +35,11 @@ pub fn Notice.text(self, columns: Size) -> Text {
     :preview(placing, changes) => preview_text(placing, listing(changes, columns), columns)
     :moved(changes) => listing(changes, columns)
     :filled(changes, shortage) => fill_text(changes, shortage, columns)
+    :unfilled(shortage) => shortage_text(shortage, is_brief: false)
   }
 }
 
-pub fn Notice.is_warning(self) -> Bool { self is :warning(_) | :filled(_, some(_)) }
+pub fn Notice.is_warning(self) -> Bool { self is :warning(_) | :filled(_, some(_)) | :unfilled(_) }
 
 // The placing has whatever room the times leave.
 fn preview_text(placing: Str, times: Str, columns: Size) -> Text {
@@ -50,11 +50,29 @@ fn preview_text(placing: Str, times: Str, columns: Size) -> Text {
 }
 
 // The teams have whatever room the shortage leaves, which may be too little even to count them.
-fn fill_text(changes: [Change], shortage: Text?, columns: Size) -> Text {
+fn fill_text(changes: [Change], shortage: Shortage?, columns: Size) -> Text {
   heading = "Filled: "
-  ending = if shortage is some(reason) { ". {reason}" } else { "" }
+  short = shortage else return "{heading}{listing(changes, columns - heading.size)}"
+  reason = shortage_text(short, is_brief: true)
+  ending = ". {reason}"
   line = "{heading}{listing(changes, columns - heading.size - ending.size)}{ending}"
-  if shortage is some(reason) and line.size > columns { reason } else { line }
+  if line.size > columns { reason } else { line }
+}
+
+// With a count of those who could run up, it takes the brief wording to leave room in a narrow
+// window to say how many teams were filled.
+fn shortage_text(shortage: Shortage, is_brief: Bool) -> Text {
+  name = team_name(shortage.team)
+  open = shortage.needed.with_noun("open leg", "open legs")
+  able = shortage.available.with_noun("reserve", "reserves")
+  if shortage.could_run_up == 0 { return "{name} has {open}, and {able} can run." }
+  opening = if is_brief {
+    "{name}: {open}, {shortage.available}"
+  } else {
+    "{name} has {open}, {able}"
+  }
+
+  "{opening} can run, {shortage.could_run_up} more could run up."
 }
 
 // Lists as many teams as fit. It's all ASCII, so a byte is a column.
