@@ -32,34 +32,34 @@ pub data Invalid { reason: Text }
 pub fn encode(meet: Board) -> Text {
   claim never panics
 
-  team = meet.squad
+  squad = meet.squad
   saved = SavedBoard {
-    athletes: team.athletes.values(),
-    exchanges: team.zone_times.map((pair, zone_time) => SavedExchange {
-      giver: team.athlete(pair.giver).name,
-      receiver: team.athlete(pair.receiver).name,
+    athletes: squad.athletes.values(),
+    exchanges: squad.zone_times.map((pair, zone_time) => SavedExchange {
+      giver: squad.athlete(pair.giver).name,
+      receiver: squad.athlete(pair.receiver).name,
       zone_time,
     }),
-    races: meet.races.map(entered => saved_race(team, entered)),
+    races: meet.races.map(entered => saved_race(squad, entered)),
   }
 
   "{json.pretty(json.encode(saved))}\n"
 }
 
-fn saved_race(team: Squad, entered: Race) -> SavedRace {
+fn saved_race(squad: Squad, entered: Race) -> SavedRace {
   SavedRace {
     name: entered.name,
     sex: entered.category.sex,
     class: entered.category.class,
-    teams: entered.teams.map(runners => runner_names(team, runners)),
-    sitting_out: entered.sitting_out.map(id => copy team.athlete(id).name),
+    teams: entered.teams.map(runners => runner_names(squad, runners)),
+    sitting_out: entered.sitting_out.map(id => copy squad.athlete(id).name),
   }
 }
 
-fn runner_names(team: Squad, runners: Lineup) -> [Name?; 4] {
+fn runner_names(squad: Squad, runners: Lineup) -> [Name?; 4] {
   var names: [Name?; 4] = [none, none, none, none]
   for leg in Leg.all {
-    if runners.runner(leg) is some(id) { names[Int(leg)] = team.athlete(id).name }
+    if runners.runner(leg) is some(id) { names[Int(leg)] = squad.athlete(id).name }
   }
 
   names

@@ -3,9 +3,9 @@ part of board
 // The terms in which claims speak of a board. Only claims use these, and they're written apart from
 // the code that they check, so that one slip can't change both.
 
-spec fn runners_are_in(entered: Race, team: Squad) -> Bool {
+spec fn runners_are_in(entered: Race, squad: Squad) -> Bool {
   every id: AthleteId {
-    if entered.has(id) or entered.sitting_out.has(id) { team.athletes.has(id) }
+    if entered.has(id) or entered.sitting_out.has(id) { squad.athletes.has(id) }
   }
 }
 

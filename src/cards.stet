@@ -18,19 +18,19 @@ const page_columns = 72
 pub data Drill { pair: Pair, zone: Zone, part: Part }
 
 // Returns the pairs that have never practiced, and then those that lose too much, the worst first.
-pub fn drills(team: Squad, runners: Lineup) -> List<Drill> {
+pub fn drills(squad: Squad, runners: Lineup) -> List<Drill> {
   claim every zone: Zone {
-    result.any(drill => drill.zone == zone) == needs_drill(team, runners, zone)
+    result.any(drill => drill.zone == zone) == needs_drill(squad, runners, zone)
   }
 
   claim every drill in result {
     runners.pair(drill.zone) == drill.pair
-      and figures.stage_figure(team, runners, 2 * Int(drill.zone) + 1) == drill.part.figure()
+      and figures.stage_figure(squad, runners, 2 * Int(drill.zone) + 1) == drill.part.figure()
   }
 
   var found = Zone.all.filter_map(zone => {
     pair = try runners.pair(zone)
-    part = prediction.exchange_part(team, pair, zone)
+    part = prediction.exchange_part(squad, pair, zone)
     if part.basis == :estimate or part.time > acceptable_loss {
       Drill { pair, zone, part }
     } else {
@@ -42,8 +42,8 @@ pub fn drills(team: Squad, runners: Lineup) -> List<Drill> {
   found
 }
 
-spec fn needs_drill(team: Squad, runners: Lineup, zone: Zone) -> Bool {
-  figures.stage_figure(team, runners, 2 * Int(zone) + 1) is some(figure)
+spec fn needs_drill(squad: Squad, runners: Lineup, zone: Zone) -> Bool {
+  figures.stage_figure(squad, runners, 2 * Int(zone) + 1) is some(figure)
     and (figure.is_estimate or figure.hundredths > 20)
 }
 
@@ -76,20 +76,20 @@ fn marked(name: Str, is_up: Bool) -> Text {
   if is_up { "{name} (up)" } else { name }
 }
 
-fn card(team: Squad, title: Str, runners: Lineup, wanted: Category, reserves: [Text]) -> Text {
-  claim result.contains(times(team, runners, wanted))
+fn card(squad: Squad, title: Str, runners: Lineup, wanted: Category, reserves: [Text]) -> Text {
+  claim result.contains(times(squad, runners, wanted))
 
   [
-    "{title}\n{"=".repeat(tui.display_width(title))}\n{times(team, runners, wanted)}",
-    "Pairs to drill\n{drill_list(team, runners)}",
+    "{title}\n{"=".repeat(tui.display_width(title))}\n{times(squad, runners, wanted)}",
+    "Pairs to drill\n{drill_list(squad, runners)}",
     "Reserves\n{name_list(reserves)}",
   ].join("\n")
 }
 
-fn times(team: Squad, runners: Lineup, wanted: Category) -> Text {
-  claim result == rows(sheet.sheet_for(team, runners, wanted)).join("")
+fn times(squad: Squad, runners: Lineup, wanted: Category) -> Text {
+  claim result == rows(sheet.sheet_for(squad, runners, wanted)).join("")
 
-  rows(sheet.sheet_for(team, runners, wanted)).join("")
+  rows(sheet.sheet_for(squad, runners, wanted)).join("")
 }
 
 fn rows(shown: Sheet) -> List<Text> {
@@ -125,17 +125,17 @@ fn hand_note(stage: Stage) -> Text {
   if stage is :leg(leg) { "{leg.hand} hand" } else { "" }
 }
 
-fn drill_list(team: Squad, runners: Lineup) -> Text {
-  needed = drills(team, runners)
+fn drill_list(squad: Squad, runners: Lineup) -> Text {
+  needed = drills(squad, runners)
   if needed.is_empty() {
     return if runners.open_legs() > 0 { "  None so far\n" } else { "  None\n" }
   }
 
-  needed.map(drill => drill_line(team, drill)).join("")
+  needed.map(drill => drill_line(squad, drill)).join("")
 }
 
-fn drill_line(team: Squad, drill: Drill) -> Text {
-  names = "{team.athlete(drill.pair.giver).name} to {team.athlete(drill.pair.receiver).name}"
+fn drill_line(squad: Squad, drill: Drill) -> Text {
+  names = "{squad.athlete(drill.pair.giver).name} to {squad.athlete(drill.pair.receiver).name}"
   hands = "{drill.zone.incoming.hand} hand to {drill.zone.outgoing.hand}"
   why = match drill.part.basis {
     :estimate => "{sheet.never_practiced}"

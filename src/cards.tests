@@ -69,8 +69,8 @@ fn able_names(meet: Board, entered: race.Race) -> List<Text> {
     .map(((is_up, name)) => if is_up { "{name} (up)" } else { name })
 }
 
-fn pair_names(team: Squad, pair: Pair) -> Text {
-  "{team.athlete(pair.giver).name} to {team.athlete(pair.receiver).name}"
+fn pair_names(squad: Squad, pair: Pair) -> Text {
+  "{squad.athlete(pair.giver).name} to {squad.athlete(pair.receiver).name}"
 }
 
 test "each card has its own race, letter, pairs and reserves" (seed: u64) {

@@ -54,14 +54,14 @@ fn receivers(edit state: App, giver: AthleteId, others: [AthleteId]) {
   }
 }
 
-fn cell(team: Squad, pair: Pair, column: Size) {
-  receiver = team.athlete(pair.receiver)
+fn cell(squad: Squad, pair: Pair, column: Size) {
+  receiver = squad.athlete(pair.receiver)
   if column == 0 { return ui.label(receiver.name) }
-  time = team.zone_times.get(pair) else {
+  time = squad.zone_times.get(pair) else {
     note = if column == 1 { sheet.never_practiced } else { "" }
     return ui.label(note, style: Style { color: :yellow }, align: :right)
   }
 
-  loss = prediction.exchange_loss(team.athlete(pair.giver), receiver, time)
+  loss = prediction.exchange_loss(squad.athlete(pair.giver), receiver, time)
   ui.label(if column == 1 { time.text() } else { sheet.signed(loss) }, align: :right)
 }

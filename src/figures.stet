@@ -7,8 +7,8 @@ import ./squad { AthleteId, Pair, Squad }
 pub spec data Figure { hundredths: Int, is_estimate: Bool }
 
 // Legs and zones are counted from 0.
-pub spec fn leg_figure(team: Squad, id: AthleteId, leg: Int) -> Figure {
-  runner = team.athletes.get(id) else return unknown()
+pub spec fn leg_figure(squad: Squad, id: AthleteId, leg: Int) -> Figure {
+  runner = squad.athletes.get(id) else return unknown()
   match leg {
     0 => start_figure(runner)
     2 => bend_figure(runner)
@@ -34,10 +34,10 @@ pub spec fn start_figure(runner: Athlete) -> Figure {
   }
 }
 
-pub spec fn exchange_figure(team: Squad, from: AthleteId, to: AthleteId, zone: Int) -> Figure {
-  giver = team.athletes.get(from) else return unknown()
-  receiver = team.athletes.get(to) else return unknown()
-  if team.zone_times.get(Pair { giver: from, receiver: to }) is some(time) {
+pub spec fn exchange_figure(squad: Squad, from: AthleteId, to: AthleteId, zone: Int) -> Figure {
+  giver = squad.athletes.get(from) else return unknown()
+  receiver = squad.athletes.get(to) else return unknown()
+  if squad.zone_times.get(Pair { giver: from, receiver: to }) is some(time) {
     flying = (20 * giver.straight.units + 10 * receiver.straight.units + 50) / 100
     return Figure { hundredths: time.units - flying, is_estimate: false }
   }
@@ -56,26 +56,26 @@ spec fn hand_loss(preferred: Hand, leg: Int) -> Int {
 spec fn unknown() -> Figure { Figure { hundredths: 0, is_estimate: true } }
 
 // The seven lines alternate between legs and exchanges. One that lacks a runner has no figure.
-pub spec fn stage_figure(team: Squad, runners: Lineup, at: Int) -> Figure? {
+pub spec fn stage_figure(squad: Squad, runners: Lineup, at: Int) -> Figure? {
   id = try (try runners.runners.get(at / 2))
-  if at % 2 == 0 { return leg_figure(team, id, at / 2) }
-  exchange_figure(team, id, try (try runners.runners.get(at / 2 + 1)), at / 2)
+  if at % 2 == 0 { return leg_figure(squad, id, at / 2) }
+  exchange_figure(squad, id, try (try runners.runners.get(at / 2 + 1)), at / 2)
 }
 
-pub spec fn team_figure(team: Squad, runners: Lineup) -> Figure? {
+pub spec fn team_figure(squad: Squad, runners: Lineup) -> Figure? {
   first = try runners.runners[0]
   second = try runners.runners[1]
   third = try runners.runners[2]
   fourth = try runners.runners[3]
   front = plus(
-    plus(leg_figure(team, first, 0), exchange_figure(team, first, second, 0)),
-    leg_figure(team, second, 1),
+    plus(leg_figure(squad, first, 0), exchange_figure(squad, first, second, 0)),
+    leg_figure(squad, second, 1),
   )
   back = plus(
-    plus(leg_figure(team, third, 2), exchange_figure(team, third, fourth, 2)),
-    leg_figure(team, fourth, 3),
+    plus(leg_figure(squad, third, 2), exchange_figure(squad, third, fourth, 2)),
+    leg_figure(squad, fourth, 3),
   )
-  plus(plus(front, exchange_figure(team, second, third, 1)), back)
+  plus(plus(front, exchange_figure(squad, second, third, 1)), back)
 }
 
 spec fn plus(one: Figure, other: Figure) -> Figure {

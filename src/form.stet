@@ -78,11 +78,11 @@ fn class_text(class: Class?) -> Text {
   if class is some(number) { "{number}" } else { "" }
 }
 
-pub fn for_exchange(team: Squad, pair: Pair) -> Form {
+pub fn for_exchange(squad: Squad, pair: Pair) -> Form {
   Form {
-    title: "{team.athlete(pair.giver).name} to {team.athlete(pair.receiver).name}",
+    title: "{squad.athlete(pair.giver).name} to {squad.athlete(pair.receiver).name}",
     subject: :exchange(pair),
-    typed: Map.of_pairs([(Field.zone_time, team.zone_times.get(pair)?.text() else "")]),
+    typed: Map.of_pairs([(Field.zone_time, squad.zone_times.get(pair)?.text() else "")]),
   }
 }
 

@@ -82,13 +82,13 @@ pub fn effect(before: Board, after: Board, race_at: Size) -> List<Change> {
 
 // **Which teams and times.** There's a change for just those teams that differ and have a time
 // before or after. They're in order, each with its own time and label from before and after.
-pub spec fn is_effect(changes: [Change], team: Squad, before: [Lineup], after: [Lineup]) -> Bool {
+pub spec fn is_effect(changes: [Change], squad: Squad, before: [Lineup], after: [Lineup]) -> Bool {
   before.size == after.size
     and (every change in changes {
       change.team < after.size
         and after[change.team] != before[change.team]
-        and change.before?.figure() == team_figure(team, before[change.team])
-        and change.after?.figure() == team_figure(team, after[change.team])
+        and change.before?.figure() == team_figure(squad, before[change.team])
+        and change.after?.figure() == team_figure(squad, after[change.team])
         and (change.before is not none or change.after is not none)
     })
     and (every at in 1..changes.size { changes[at - 1].team < changes[at].team })

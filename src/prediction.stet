@@ -36,7 +36,7 @@ pub Total is Shown {
 // `parts` has one for each of the `stages`, or none where a runner is missing.
 pub data Prediction { parts: [Part?; 7], total: Total? }
 
-pub fn predict(team: Squad, runners: Lineup) -> Prediction {
+pub fn predict(squad: Squad, runners: Lineup) -> Prediction {
   // **Exact sum.** There's a total just when every leg has a runner, and it's the sum of the parts.
   claim (result.total is none) == runners.runners.has(none)
   claim if result.total is some(total) {
@@ -49,7 +49,7 @@ pub fn predict(team: Squad, runners: Lineup) -> Prediction {
   claim every zone in 0..3 {
     if runners.runners[zone] is some(giver) and runners.runners[zone + 1] is some(receiver) {
       result.parts[2 * zone + 1] is some(part)
-        and (part.basis == :estimate) == not team.zone_times.has(Pair { giver, receiver })
+        and (part.basis == :estimate) == not squad.zone_times.has(Pair { giver, receiver })
     }
   }
 
@@ -60,13 +60,13 @@ pub fn predict(team: Squad, runners: Lineup) -> Prediction {
 
   // **Each part.** Its size and its label follow from what the coach has timed.
   claim every at in 0..7 {
-    result.parts[at]?.figure() == figures.stage_figure(team, runners, at)
+    result.parts[at]?.figure() == figures.stage_figure(squad, runners, at)
   }
 
-  claim result.total?.figure() == figures.team_figure(team, runners)
+  claim result.total?.figure() == figures.team_figure(squad, runners)
 
   var parts: [Part?; 7] = [none; 7]
-  for at, stage in stages { parts[at] = stage_part(team, runners, stage) }
+  for at, stage in stages { parts[at] = stage_part(squad, runners, stage) }
   Prediction { parts, total: total_of(parts) }
 }
 
@@ -76,10 +76,10 @@ fn total_of(parts: [Part?; 7]) -> Total? {
   Total { time, is_estimate: parts.any(part => part?.basis == :estimate) }
 }
 
-fn stage_part(team: Squad, runners: Lineup, stage: Stage) -> Part? {
+fn stage_part(squad: Squad, runners: Lineup, stage: Stage) -> Part? {
   match stage {
-    :leg(leg) => run_part(team.athlete(try runners.runner(leg)), leg.run)
-    :exchange(zone) => exchange_part(team, try runners.pair(zone), zone)
+    :leg(leg) => run_part(squad.athlete(try runners.runner(leg)), leg.run)
+    :exchange(zone) => exchange_part(squad, try runners.pair(zone), zone)
   }
 }
 
@@ -104,12 +104,12 @@ fn timed_or(timed: Seconds?, estimate: Seconds) -> Part {
 }
 
 // Hands count only in an estimate, since a real time already shows how the pair copes.
-pub fn exchange_part(team: Squad, pair: Pair, zone: Zone) -> Part {
-  claim result.figure() == figures.exchange_figure(team, pair.giver, pair.receiver, Int(zone))
+pub fn exchange_part(squad: Squad, pair: Pair, zone: Zone) -> Part {
+  claim result.figure() == figures.exchange_figure(squad, pair.giver, pair.receiver, Int(zone))
 
-  giver = team.athlete(pair.giver)
-  receiver = team.athlete(pair.receiver)
-  if team.zone_times.get(pair) is some(time) {
+  giver = squad.athlete(pair.giver)
+  receiver = squad.athlete(pair.receiver)
+  if squad.zone_times.get(pair) is some(time) {
     return Part { time: exchange_loss(giver, receiver, time), basis: :timed }
   }
 

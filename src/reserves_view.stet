@@ -57,11 +57,11 @@ fn reserve_row(state: App, id: AthleteId) {
   })
 }
 
-fn time_for_leg(team: Squad, id: AthleteId, leg: Leg) -> Text {
-  spec figure = figures.leg_figure(team, id, Int(leg))
+fn time_for_leg(squad: Squad, id: AthleteId, leg: Leg) -> Text {
+  spec figure = figures.leg_figure(squad, id, Int(leg))
   claim result
     == (if figure.is_estimate { "est " } else { "" }) + fixed_point_text(figure.hundredths, 2)
 
-  part = prediction.run_part(team.athlete(id), leg.run)
+  part = prediction.run_part(squad.athlete(id), leg.run)
   "{if part.basis == :estimate { "est " } else { "" }}{part.time}"
 }

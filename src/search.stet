@@ -26,8 +26,8 @@ data Best { runners: Lineup, time: Seconds }
 
 // Gives the open legs to athletes from `available`, none of whom may be in `fixed`. Returns none if
 // there are too few.
-pub fn fastest(team: Squad, fixed: Lineup, available: [AthleteId]) -> Lineup? {
-  proved require are_apart(fixed, available) and are_in(team, fixed, available)
+pub fn fastest(squad: Squad, fixed: Lineup, available: [AthleteId]) -> Lineup? {
+  proved require are_apart(fixed, available) and are_in(squad, fixed, available)
 
   claim never panics
   claim (result is none) == (available.size < fixed.open_legs())
@@ -36,38 +36,38 @@ pub fn fastest(team: Squad, fixed: Lineup, available: [AthleteId]) -> Lineup? {
   // **The fastest.** If there's any way to complete the team, it finds one that's no slower.
   claim every other: Lineup {
     if completes(other, fixed, available) {
-      result is some(runners) and is_as_fast(team, runners, other)
+      result is some(runners) and is_as_fast(squad, runners, other)
     }
   }
 
-  fronts = best_halves(team, fixed, available, :first)
-  backs = best_halves(team, fixed, available, :third)
+  fronts = best_halves(squad, fixed, available, :first)
+  backs = best_halves(squad, fixed, available, :third)
   var best: Best? = none
   for second, openings in fronts {
-    invariant is_true_best(best, team, fixed, available)
+    invariant is_true_best(best, squad, fixed, available)
     invariant every one, firsts in fronts {
       _rest.has(one)
-        or every other, lasts in backs { has_tried(best, team, firsts, one, other, lasts) }
+        or every other, lasts in backs { has_tried(best, squad, firsts, one, other, lasts) }
     }
 
     spec earlier = best
     for third, finishes in backs {
-      invariant is_true_best(best, team, fixed, available) and is_no_worse(best, earlier)
+      invariant is_true_best(best, squad, fixed, available) and is_no_worse(best, earlier)
       invariant every other, lasts in backs {
-        _rest.has(other) or has_tried(best, team, openings, second, other, lasts)
+        _rest.has(other) or has_tried(best, squad, openings, second, other, lasts)
       }
 
-      prove team.athletes.has(second) and team.athletes.has(third)
-      try_ends(edit best, team, openings, second, third, finishes)
+      prove squad.athletes.has(second) and squad.athletes.has(third)
+      try_ends(edit best, squad, openings, second, third, finishes)
     }
   }
 
   prove every other: Lineup {
     if completes(other, fixed, available) {
-      best is some(found) and is_as_fast(team, found.runners, other)
+      best is some(found) and is_as_fast(squad, found.runners, other)
     }
   } by {
-    none_is_faster(best, team, fixed, available, fronts, backs, other)
+    none_is_faster(best, squad, fixed, available, fronts, backs, other)
   }
 
   proof enough_can_complete(fixed, available)
@@ -78,9 +78,9 @@ pub fn fastest(team: Squad, fixed: Lineup, available: [AthleteId]) -> Lineup? {
   best?.runners
 }
 
-pub spec fn are_in(team: Squad, fixed: Lineup, available: [AthleteId]) -> Bool {
-  (every id in available { team.athletes.has(id) }) and every leg in 0..4 {
-    if fixed.runners[leg] is some(id) { team.athletes.has(id) }
+pub spec fn are_in(squad: Squad, fixed: Lineup, available: [AthleteId]) -> Bool {
+  (every id in available { squad.athletes.has(id) }) and every leg in 0..4 {
+    if fixed.runners[leg] is some(id) { squad.athletes.has(id) }
   }
 }
 
@@ -112,35 +112,35 @@ spec fn choices(fixed: Lineup, available: [AthleteId], leg: Int) -> [AthleteId] 
   if fixed.runners.get(leg) is some(some(placed)) { [placed] } else { available }
 }
 
-pub spec fn is_as_fast(team: Squad, runners: Lineup, other: Lineup) -> Bool {
-  team_figure(team, runners) is some(own)
-    and team_figure(team, other) is some(rival)
+pub spec fn is_as_fast(squad: Squad, runners: Lineup, other: Lineup) -> Bool {
+  team_figure(squad, runners) is some(own)
+    and team_figure(squad, other) is some(rival)
     and own.hundredths <= rival.hundredths
 }
 
 // Tries each first runner and each last one around the middle pair.
 fn try_ends(
   edit best: Best?,
-  team: Squad,
+  squad: Squad,
   openings: [Half],
   second: AthleteId,
   third: AthleteId,
   finishes: [Half],
 ) {
-  proved require team.athletes.has(second) and team.athletes.has(third)
+  proved require squad.athletes.has(second) and squad.athletes.has(third)
 
   claim never panics
-  claim is_no_worse(best, old best) and has_tried(best, team, openings, second, third, finishes)
-  claim best == old best or is_made_of(best, team, openings, second, third, finishes)
+  claim is_no_worse(best, old best) and has_tried(best, squad, openings, second, third, finishes)
+  claim best == old best or is_made_of(best, squad, openings, second, third, finishes)
 
   if second == third { return }
-  exchange = exchange_part(team, Pair { giver: second, receiver: third }, :second).time
+  exchange = exchange_part(squad, Pair { giver: second, receiver: third }, :second).time
   for front_at, front in openings {
     for back in finishes {
       // The best so far is a real team, and none with an earlier opening is faster.
       invariant is_no_worse(best, old best)
-        and has_tried(best, team, openings[..front_at], second, third, finishes)
-      invariant best == old best or is_made_of(best, team, openings, second, third, finishes)
+        and has_tried(best, squad, openings[..front_at], second, third, finishes)
+      invariant best == old best or is_made_of(best, squad, openings, second, third, finishes)
 
       if front.outer == third or back.outer == second or front.outer == back.outer { continue }
       time = front.time + exchange + back.time
@@ -152,16 +152,16 @@ fn try_ends(
 
 // Returns the fastest halves around the first or the third zone, for each choice of middle runner.
 fn best_halves(
-  team: Squad,
+  squad: Squad,
   fixed: Lineup,
   available: [AthleteId],
   zone: Zone,
 ) -> Map<AthleteId, List<Half>> {
   proved require available.all_distinct(id => id) and zone != :second
-  proved require are_in(team, fixed, available)
+  proved require are_in(squad, fixed, available)
 
   claim never panics
-  claim are_best_halves(result, team, fixed, available, zone == :first)
+  claim are_best_halves(result, squad, fixed, available, zone == :first)
 
   is_front = zone == :first
   (outer_leg, middle_leg) = if is_front {
@@ -173,29 +173,29 @@ fn best_halves(
   outers = candidates(fixed, available, outer_leg)
   var best = Map<AthleteId, List<Half>>()
   for middle in candidates(fixed, available, middle_leg) {
-    best[middle] = best_partners(team, outers, middle, zone)
+    best[middle] = best_partners(squad, outers, middle, zone)
   }
 
   best
 }
 
-fn best_partners(team: Squad, outers: [AthleteId], middle: AthleteId, zone: Zone) -> List<Half> {
+fn best_partners(squad: Squad, outers: [AthleteId], middle: AthleteId, zone: Zone) -> List<Half> {
   proved require outers.all_distinct(id => id) and zone != :second
-  proved require team.athletes.has(middle) and every id in outers { team.athletes.has(id) }
+  proved require squad.athletes.has(middle) and every id in outers { squad.athletes.has(id) }
 
   claim never panics
-  claim are_best_partners(result, team, outers, middle, zone == :first)
+  claim are_best_partners(result, squad, outers, middle, zone == :first)
 
   var halves = outers.filter(outer => outer != middle).map(outer => {
     (giver, receiver) = if zone == :first { (outer, middle) } else { (middle, outer) }
-    Half { outer, time: half_time(team, Pair { giver, receiver }, zone) }
+    Half { outer, time: half_time(squad, Pair { giver, receiver }, zone) }
   })
 
   prove halves.all_distinct(half => half.outer)
   prove every half in halves {
     half.outer != middle
       and outers.has(half.outer)
-      and half.time.units == half_hundredths(team, half.outer, middle, zone == :first)
+      and half.time.units == half_hundredths(squad, half.outer, middle, zone == :first)
   }
 
   halves.sort_by(half => half.time)
@@ -209,8 +209,8 @@ fn candidates(fixed: Lineup, available: [AthleteId], leg: Leg) -> List<AthleteId
   if fixed.runner(leg) is some(id) { [id] } else { copy available }
 }
 
-fn half_time(team: Squad, pair: Pair, zone: Zone) -> HalfTime {
-  run_part(team.athlete(pair.giver), zone.incoming.run).time
-    + exchange_part(team, pair, zone).time
-    + run_part(team.athlete(pair.receiver), zone.outgoing.run).time
+fn half_time(squad: Squad, pair: Pair, zone: Zone) -> HalfTime {
+  run_part(squad.athlete(pair.giver), zone.incoming.run).time
+    + exchange_part(squad, pair, zone).time
+    + run_part(squad.athlete(pair.receiver), zone.outgoing.run).time
 }

@@ -22,41 +22,41 @@ pub data Line {
 // There's a line for each of the `stages`.
 pub data Sheet { lines: List<Line>, total: Line }
 
-pub fn sheet_for(team: Squad, runners: Lineup, wanted: Category) -> Sheet {
-  claim is_sheet_of(result, team, runners)
+pub fn sheet_for(squad: Squad, runners: Lineup, wanted: Category) -> Sheet {
+  claim is_sheet_of(result, squad, runners)
 
   // **The mark** is on just the legs of those who are running up.
   claim not result.total.is_up and every at in 0..7 {
     result.lines[at].is_up
       == (at % 2 == 0
         and runners.runners[at / 2] is some(id)
-        and team.athletes.get(id) is some(runner)
+        and squad.athletes.get(id) is some(runner)
         and is_running_up(runner, wanted))
   }
 
-  predicted = prediction.predict(team, runners)
+  predicted = prediction.predict(squad, runners)
   Sheet {
     lines: List.filled_by(
       stages.size,
-      at => stage_line(team, runners, wanted, stages[at], predicted.parts[at]),
+      at => stage_line(squad, runners, wanted, stages[at], predicted.parts[at]),
     ),
     total: total_line(predicted, runners),
   }
 }
 
 // **What's printed.** Each line has its own figure and label, and the last has their sum.
-pub spec fn is_sheet_of(shown: Sheet, team: Squad, runners: Lineup) -> Bool {
+pub spec fn is_sheet_of(shown: Sheet, squad: Squad, runners: Lineup) -> Bool {
   shown.lines.size == 7
-    and (every at in 0..7 { is_stage_line(shown.lines[at], team, runners, at) })
-    and has_figure(shown.total, figures.team_figure(team, runners), plus: "", if_timed: "")
+    and (every at in 0..7 { is_stage_line(shown.lines[at], squad, runners, at) })
+    and has_figure(shown.total, figures.team_figure(squad, runners), plus: "", if_timed: "")
 }
 
-spec fn is_stage_line(line: Line, team: Squad, runners: Lineup, at: Int) -> Bool {
-  figure = figures.stage_figure(team, runners, at)
+spec fn is_stage_line(line: Line, squad: Squad, runners: Lineup, at: Int) -> Bool {
+  figure = figures.stage_figure(squad, runners, at)
   if at % 2 == 0 {
     has_figure(line, figure, plus: "", if_timed: "timed")
       and if runners.runners.get(at / 2) is some(some(id)) {
-        team.athletes.get(id) is some(runner) and line.detail == runner.name
+        squad.athletes.get(id) is some(runner) and line.detail == runner.name
       }
   } else {
     has_figure(line, figure, plus: "+", if_timed: "timed")
@@ -72,11 +72,11 @@ spec fn has_figure(line: Line, figure: Figure?, plus: Str, if_timed: Str) -> Boo
     and line.is_estimate == is_estimate
 }
 
-fn stage_line(team: Squad, runners: Lineup, wanted: Category, stage: Stage, part: Part?) -> Line {
+fn stage_line(squad: Squad, runners: Lineup, wanted: Category, stage: Stage, part: Part?) -> Line {
   (title, detail, time) = match stage {
-    :leg(leg) => ("{leg.number} {leg.run}", runner_name(team, runners, leg), part?.time.text())
+    :leg(leg) => ("{leg.number} {leg.run}", runner_name(squad, runners, leg), part?.time.text())
     :exchange(zone) =>
-      ("  baton", practice(team, runners, zone), part.map(known => signed(known.time)))
+      ("  baton", practice(squad, runners, zone), part.map(known => signed(known.time)))
   }
 
   Line {
@@ -87,17 +87,17 @@ fn stage_line(team: Squad, runners: Lineup, wanted: Category, stage: Stage, part
     is_estimate: part?.basis == :estimate,
     is_up: stage is :leg(leg)
       and runners.runner(leg) is some(id)
-      and wanted.is_above(team.athlete(id)),
+      and wanted.is_above(squad.athlete(id)),
   }
 }
 
-fn runner_name(team: Squad, runners: Lineup, leg: Leg) -> Text {
-  team.athlete(runners.runner(leg) else return "(open)").name
+fn runner_name(squad: Squad, runners: Lineup, leg: Leg) -> Text {
+  squad.athlete(runners.runner(leg) else return "(open)").name
 }
 
-fn practice(team: Squad, runners: Lineup, zone: lineup.Zone) -> Text {
+fn practice(squad: Squad, runners: Lineup, zone: lineup.Zone) -> Text {
   pair = runners.pair(zone) else return ""
-  time = team.zone_times.get(pair) else return never_practiced
+  time = squad.zone_times.get(pair) else return never_practiced
   "{time} in the zone"
 }
 

@@ -40,22 +40,22 @@ fn file_of(names: [Str], runner: Str) -> Text {
 }
 
 fn check_names(one: Text, other: Text, are_same: Bool) {
-  var team = Squad.new()
-  _ = team.add(Athlete { name: one, straight: 12 })
-  bev = team.add(Athlete { name: "Bev", straight: 12 })
+  var squad = Squad.new()
+  _ = squad.add(Athlete { name: one, straight: 12 })
+  bev = squad.add(Athlete { name: "Bev", straight: 12 })
   twin = Athlete { name: other, straight: 13 }
   if are_same {
-    expect team.add(twin) fails NameTaken { .. }
-    expect team.update(bev, twin) fails NameTaken { .. }
+    expect squad.add(twin) fails NameTaken { .. }
+    expect squad.update(bev, twin) fails NameTaken { .. }
     expect board_file.decode(file_of([one, other], one)) fails board_file.Invalid {
       reason: "two athletes are named {other}",
     }
 
     expect board_file.decode(file_of([one], other)) == board_file.decode(file_of([one], one))
   } else {
-    team.update(bev, twin)
-    team.remove(bev)
-    _ = team.add(twin)
+    squad.update(bev, twin)
+    squad.remove(bev)
+    _ = squad.add(twin)
     expect board_file.decode(file_of([one, other], one)).squad.athletes.size == 2
     expect board_file.decode(file_of([one], other)) fails board_file.Invalid { .. }
   }
@@ -76,13 +76,13 @@ test "any other character, or a space inside a word, makes another name" (extra:
 }
 
 test "the roll is in order of names, however they're spaced" (seed: u64) {
-  var rng = random.new(seed), team = Squad.new()
-  ids = ["Jo Reid", "Jo Lee", "Ann Lee"].map(name => team.add(Athlete {
+  var rng = random.new(seed), squad = Squad.new()
+  ids = ["Jo Reid", "Jo Lee", "Ann Lee"].map(name => squad.add(Athlete {
     name: respelled(edit rng, name),
     straight: 12,
   }))
 
-  expect team.roll() == ids.reversed()
+  expect squad.roll() == ids.reversed()
 }
 
 // Every athlete's and race's name is a Name, whether it comes from a form or from the file.

@@ -2,17 +2,17 @@ part of search
 
 // Why keeping three partners for each middle runner never loses the fastest team.
 
-spec fn half_hundredths(team: Squad, outer: AthleteId, middle: AthleteId, is_front: Bool) -> Int {
+spec fn half_hundredths(squad: Squad, outer: AthleteId, middle: AthleteId, is_front: Bool) -> Int {
   (giver, receiver, zone) = if is_front { (outer, middle, 0) } else { (middle, outer, 2) }
-  leg_figure(team, giver, zone).hundredths
-    + exchange_figure(team, giver, receiver, zone).hundredths
-    + leg_figure(team, receiver, zone + 1).hundredths
+  leg_figure(squad, giver, zone).hundredths
+    + exchange_figure(squad, giver, receiver, zone).hundredths
+    + leg_figure(squad, receiver, zone + 1).hundredths
 }
 
 // Each half has its true time, and a partner is left out only for three others who are no slower.
 spec fn are_best_partners(
   halves: [Half],
-  team: Squad,
+  squad: Squad,
   outers: [AthleteId],
   middle: AthleteId,
   is_front: Bool,
@@ -21,20 +21,20 @@ spec fn are_best_partners(
     and (every half in halves {
       half.outer != middle
         and outers.has(half.outer)
-        and half.time.units == half_hundredths(team, half.outer, middle, is_front)
+        and half.time.units == half_hundredths(squad, half.outer, middle, is_front)
     })
     and every outer in outers {
       outer == middle
         or (any half in halves { half.outer == outer })
         or (halves.size >= 3 and every half in halves {
-          half.time.units <= half_hundredths(team, outer, middle, is_front)
+          half.time.units <= half_hundredths(squad, outer, middle, is_front)
         })
     }
 }
 
 spec fn are_best_halves(
   best: Map<AthleteId, List<Half>>,
-  team: Squad,
+  squad: Squad,
   fixed: Lineup,
   available: [AthleteId],
   is_front: Bool,
@@ -44,14 +44,14 @@ spec fn are_best_halves(
     best.has(id) == choices(fixed, available, middle_leg).has(id)
   })
     and every middle, halves in best {
-      are_best_partners(halves, team, choices(fixed, available, outer_leg), middle, is_front)
+      are_best_partners(halves, squad, choices(fixed, available, outer_leg), middle, is_front)
     }
 }
 
-spec fn is_true_best(best: Best?, team: Squad, fixed: Lineup, available: [AthleteId]) -> Bool {
+spec fn is_true_best(best: Best?, squad: Squad, fixed: Lineup, available: [AthleteId]) -> Bool {
   found = best else return true
   completes(found.runners, fixed, available)
-    and team_figure(team, found.runners)?.hundredths == found.time.units
+    and team_figure(squad, found.runners)?.hundredths == found.time.units
 }
 
 spec fn is_no_worse(best: Best?, earlier: Best?) -> Bool {
@@ -64,43 +64,43 @@ spec fn clashes(front: Half, second: AthleteId, third: AthleteId, back: Half) ->
 }
 
 spec fn joined_time(
-  team: Squad,
+  squad: Squad,
   front: Half,
   second: AthleteId,
   third: AthleteId,
   back: Half,
 ) -> Int {
-  front.time.units + exchange_figure(team, second, third, 1).hundredths + back.time.units
+  front.time.units + exchange_figure(squad, second, third, 1).hundredths + back.time.units
 }
 
 spec fn is_matched(
   best: Best?,
-  team: Squad,
+  squad: Squad,
   front: Half,
   second: AthleteId,
   third: AthleteId,
   back: Half,
 ) -> Bool {
   clashes(front, second, third, back)
-    or (best is some(found) and found.time.units <= joined_time(team, front, second, third, back))
+    or (best is some(found) and found.time.units <= joined_time(squad, front, second, third, back))
 }
 
 spec fn has_tried(
   best: Best?,
-  team: Squad,
+  squad: Squad,
   openings: [Half],
   second: AthleteId,
   third: AthleteId,
   finishes: [Half],
 ) -> Bool {
   every front in openings {
-    every back in finishes { is_matched(best, team, front, second, third, back) }
+    every back in finishes { is_matched(best, squad, front, second, third, back) }
   }
 }
 
 spec fn is_made_of(
   best: Best?,
-  team: Squad,
+  squad: Squad,
   openings: [Half],
   second: AthleteId,
   third: AthleteId,
@@ -110,7 +110,7 @@ spec fn is_made_of(
     any back in finishes {
       not clashes(front, second, third, back)
         and found.runners == Lineup { runners: [front.outer, second, third, back.outer] }
-        and found.time.units == joined_time(team, front, second, third, back)
+        and found.time.units == joined_time(squad, front, second, third, back)
     }
   }
 }
@@ -118,7 +118,7 @@ spec fn is_made_of(
 // Whichever two athletes are taken, a partner that was kept can stand in for any other.
 proof fn has_stand_in(
   halves: [Half],
-  team: Squad,
+  squad: Squad,
   outers: [AthleteId],
   middle: AthleteId,
   is_front: Bool,
@@ -126,46 +126,46 @@ proof fn has_stand_in(
   one: AthleteId,
   other: AthleteId,
 ) {
-  require are_best_partners(halves, team, outers, middle, is_front)
+  require are_best_partners(halves, squad, outers, middle, is_front)
   require outers.has(outer) and outer != middle and outer != one and outer != other
 
   claim any half in halves {
     half.outer != one
       and half.outer != other
-      and half.time.units <= half_hundredths(team, outer, middle, is_front)
+      and half.time.units <= half_hundredths(squad, outer, middle, is_front)
   }
 }
 
 // In any team, the first runner and then the last can be replaced by one that was tried.
 proof fn none_is_faster(
   best: Best?,
-  team: Squad,
+  squad: Squad,
   fixed: Lineup,
   available: [AthleteId],
   fronts: Map<AthleteId, List<Half>>,
   backs: Map<AthleteId, List<Half>>,
   rival: Lineup,
 ) {
-  require are_best_halves(fronts, team, fixed, available, true)
-  require are_best_halves(backs, team, fixed, available, false)
-  require is_true_best(best, team, fixed, available) and completes(rival, fixed, available)
+  require are_best_halves(fronts, squad, fixed, available, true)
+  require are_best_halves(backs, squad, fixed, available, false)
+  require is_true_best(best, squad, fixed, available) and completes(rival, fixed, available)
   require every second, openings in fronts {
-    every third, finishes in backs { has_tried(best, team, openings, second, third, finishes) }
+    every third, finishes in backs { has_tried(best, squad, openings, second, third, finishes) }
   }
 
-  claim best is some(found) and is_as_fast(team, found.runners, rival)
+  claim best is some(found) and is_as_fast(squad, found.runners, rival)
 
   [some(first), some(second), some(third), some(fourth)] = rival.runners else return
   (openings, finishes) = (fronts[second], backs[third])
-  has_stand_in(openings, team, choices(fixed, available, 0), second, true, first, third, fourth)
-  front_time = half_hundredths(team, first, second, true)
-  back_time = half_hundredths(team, fourth, third, false)
+  has_stand_in(openings, squad, choices(fixed, available, 0), second, true, first, third, fourth)
+  front_time = half_hundredths(squad, first, second, true)
+  back_time = half_hundredths(squad, fourth, third, false)
   if openings.first_where(
     half => half.outer != third and half.outer != fourth and half.time.units <= front_time
   ) is some(front) {
     has_stand_in(
       finishes,
-      team,
+      squad,
       choices(fixed, available, 3),
       third,
       false,
@@ -176,7 +176,7 @@ proof fn none_is_faster(
     if finishes.first_where(
       half => half.outer != second and half.outer != front.outer and half.time.units <= back_time
     ) is some(back) {
-      prove is_matched(best, team, front, second, third, back)
+      prove is_matched(best, squad, front, second, third, back)
     }
   }
 }
