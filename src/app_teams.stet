@@ -119,7 +119,7 @@ pub fn App.fill_team(edit self) {
 pub fn App.fill_race(edit self) {
   claim fill.are_filled(old @board, @board, old @cursor.race_at, 0, (old self).race().teams.size)
 
-  if @race().teams.all(team => team.open_legs() == 0) {
+  if @race().teams.all(lineup => lineup.open_legs() == 0) {
     return @tell("This race has no open legs.")
   }
 

@@ -51,15 +51,15 @@ fn saved_race(squad: Squad, entered: Race) -> SavedRace {
     name: entered.name,
     sex: entered.category.sex,
     class: entered.category.class,
-    teams: entered.teams.map(runners => runner_names(squad, runners)),
+    teams: entered.teams.map(lineup => runner_names(squad, lineup)),
     sitting_out: entered.sitting_out.map(id => copy squad.athlete(id).name),
   }
 }
 
-fn runner_names(squad: Squad, runners: Lineup) -> [Name?; 4] {
+fn runner_names(squad: Squad, lineup: Lineup) -> [Name?; 4] {
   var names: [Name?; 4] = [none, none, none, none]
   for leg in Leg.all {
-    if runners.runner(leg) is some(id) { names[Int(leg)] = squad.athlete(id).name }
+    if lineup.runner(leg) is some(id) { names[Int(leg)] = squad.athlete(id).name }
   }
 
   names

@@ -27,8 +27,8 @@ pub spec fn only_runners_differ(before: Board, after: Board, race_at: Size) -> B
 pub spec fn only_team_differs(before: Board, after: Board, race_at: Size, team: Size) -> Bool {
   race_at < before.races.size
     and only_runners_differ(before, after, race_at)
-    and every other, runners in before.races[race_at].teams {
-      other == team or after.races[race_at].teams[other] == runners
+    and every other, lineup in before.races[race_at].teams {
+      other == team or after.races[race_at].teams[other] == lineup
     }
 }
 

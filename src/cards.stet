@@ -18,18 +18,18 @@ const page_columns = 72
 pub data Drill { pair: Pair, zone: Zone, part: Part }
 
 // Returns the pairs that have never practiced, and then those that lose too much, the worst first.
-pub fn drills(squad: Squad, runners: Lineup) -> List<Drill> {
+pub fn drills(squad: Squad, lineup: Lineup) -> List<Drill> {
   claim every zone: Zone {
-    result.any(drill => drill.zone == zone) == needs_drill(squad, runners, zone)
+    result.any(drill => drill.zone == zone) == needs_drill(squad, lineup, zone)
   }
 
   claim every drill in result {
-    runners.pair(drill.zone) == drill.pair
-      and figures.stage_figure(squad, runners, 2 * Int(drill.zone) + 1) == drill.part.figure()
+    lineup.pair(drill.zone) == drill.pair
+      and figures.stage_figure(squad, lineup, 2 * Int(drill.zone) + 1) == drill.part.figure()
   }
 
   var found = Zone.all.filter_map(zone => {
-    pair = try runners.pair(zone)
+    pair = try lineup.pair(zone)
     part = prediction.exchange_part(squad, pair, zone)
     if part.basis == :estimate or part.time > acceptable_loss {
       Drill { pair, zone, part }
@@ -42,17 +42,17 @@ pub fn drills(squad: Squad, runners: Lineup) -> List<Drill> {
   found
 }
 
-spec fn needs_drill(squad: Squad, runners: Lineup, zone: Zone) -> Bool {
-  figures.stage_figure(squad, runners, 2 * Int(zone) + 1) is some(figure)
+spec fn needs_drill(squad: Squad, lineup: Lineup, zone: Zone) -> Bool {
+  figures.stage_figure(squad, lineup, 2 * Int(zone) + 1) is some(figure)
     and (figure.is_estimate or figure.hundredths > 20)
 }
 
 // There's a card for each team that has any runners.
 pub fn all_cards(meet: Board) -> List<Text> {
   claim every entered in meet.races {
-    every runners in entered.teams {
-      runners == Lineup {} or any printed in result {
-        printed.contains(times(meet.squad, runners, entered.category))
+    every lineup in entered.teams {
+      lineup == Lineup {} or any printed in result {
+        printed.contains(times(meet.squad, lineup, entered.category))
       }
     }
   }
@@ -62,10 +62,10 @@ pub fn all_cards(meet: Board) -> List<Text> {
     reserves = meet.reserves(race_at)
       .filter(id => meet.obstacle(race_at, id) is none)
       .map(id => marked(meet.squad.athlete(id).name, meet.is_up(race_at, id)))
-    for team, runners in entered.teams {
-      if runners == Lineup {} { continue }
+    for team, lineup in entered.teams {
+      if lineup == Lineup {} { continue }
       title = "{entered.name}: {team_name(team)}{entered.category.suffix()}"
-      cards.push(card(meet.squad, title, runners, entered.category, reserves))
+      cards.push(card(meet.squad, title, lineup, entered.category, reserves))
     }
   }
 
@@ -76,20 +76,20 @@ fn marked(name: Str, is_up: Bool) -> Text {
   if is_up { "{name} (up)" } else { name }
 }
 
-fn card(squad: Squad, title: Str, runners: Lineup, wanted: Category, reserves: [Text]) -> Text {
-  claim result.contains(times(squad, runners, wanted))
+fn card(squad: Squad, title: Str, lineup: Lineup, wanted: Category, reserves: [Text]) -> Text {
+  claim result.contains(times(squad, lineup, wanted))
 
   [
-    "{title}\n{"=".repeat(tui.display_width(title))}\n{times(squad, runners, wanted)}",
-    "Pairs to drill\n{drill_list(squad, runners)}",
+    "{title}\n{"=".repeat(tui.display_width(title))}\n{times(squad, lineup, wanted)}",
+    "Pairs to drill\n{drill_list(squad, lineup)}",
     "Reserves\n{name_list(reserves)}",
   ].join("\n")
 }
 
-fn times(squad: Squad, runners: Lineup, wanted: Category) -> Text {
-  claim result == rows(sheet.sheet_for(squad, runners, wanted)).join("")
+fn times(squad: Squad, lineup: Lineup, wanted: Category) -> Text {
+  claim result == rows(sheet.sheet_for(squad, lineup, wanted)).join("")
 
-  rows(sheet.sheet_for(squad, runners, wanted)).join("")
+  rows(sheet.sheet_for(squad, lineup, wanted)).join("")
 }
 
 fn rows(shown: Sheet) -> List<Text> {
@@ -125,10 +125,10 @@ fn hand_note(stage: Stage) -> Text {
   if stage is :leg(leg) { "{leg.hand} hand" } else { "" }
 }
 
-fn drill_list(squad: Squad, runners: Lineup) -> Text {
-  needed = drills(squad, runners)
+fn drill_list(squad: Squad, lineup: Lineup) -> Text {
+  needed = drills(squad, lineup)
   if needed.is_empty() {
-    return if runners.open_legs() > 0 { "  None so far\n" } else { "  None\n" }
+    return if lineup.open_legs() > 0 { "  None so far\n" } else { "  None\n" }
   }
 
   needed.map(drill => drill_line(squad, drill)).join("")

@@ -85,8 +85,8 @@ test "each card has its own race, letter, pairs and reserves" (seed: u64) {
   var printed = all_cards(meet)
   for entered in meet.races {
     able = able_names(meet, entered)
-    for team, runners in entered.teams {
-      if runners.open_legs() == 4 { continue }
+    for team, lineup in entered.teams {
+      if lineup.open_legs() == 4 { continue }
       text = printed.remove(0)
       [top, pairs, reserves] = text.split_text("\n\n").list() else panic("a card has three parts")
       expect top.starts_with(
@@ -94,7 +94,7 @@ test "each card has its own race, letter, pairs and reserves" (seed: u64) {
       )
       expect pairs.lines()
           .filter_map(line => "{(try line.strip_prefix("  [ ] ")).cut_text(" (").0}")
-        == drills(meet.squad, runners).map(drill => pair_names(meet.squad, drill.pair))
+        == drills(meet.squad, lineup).map(drill => pair_names(meet.squad, drill.pair))
       expect reserves.words().list().join(" ")
         == "Reserves {if able.is_empty() { "None" } else { able.join(", ") }}"
     }

@@ -56,17 +56,17 @@ spec fn hand_loss(preferred: Hand, leg: Int) -> Int {
 spec fn unknown() -> Figure { Figure { hundredths: 0, is_estimate: true } }
 
 // The seven lines alternate between legs and exchanges. One that lacks a runner has no figure.
-pub spec fn stage_figure(squad: Squad, runners: Lineup, at: Int) -> Figure? {
-  id = try (try runners.runners.get(at / 2))
+pub spec fn stage_figure(squad: Squad, lineup: Lineup, at: Int) -> Figure? {
+  id = try (try lineup.runners.get(at / 2))
   if at % 2 == 0 { return leg_figure(squad, id, at / 2) }
-  exchange_figure(squad, id, try (try runners.runners.get(at / 2 + 1)), at / 2)
+  exchange_figure(squad, id, try (try lineup.runners.get(at / 2 + 1)), at / 2)
 }
 
-pub spec fn team_figure(squad: Squad, runners: Lineup) -> Figure? {
-  first = try runners.runners[0]
-  second = try runners.runners[1]
-  third = try runners.runners[2]
-  fourth = try runners.runners[3]
+pub spec fn team_figure(squad: Squad, lineup: Lineup) -> Figure? {
+  first = try lineup.runners[0]
+  second = try lineup.runners[1]
+  third = try lineup.runners[2]
+  fourth = try lineup.runners[3]
   front = plus(
     plus(leg_figure(squad, first, 0), exchange_figure(squad, first, second, 0)),
     leg_figure(squad, second, 1),

@@ -59,11 +59,11 @@ pub spec fn are_filled(before: Board, after: Board, race_at: Size, first: Int, e
   race_at < before.races.size
     and only_runners_differ(before, after, race_at)
     and runs_nobody_up(before, after, race_at)
-    and every team, runners in after.races[race_at].teams {
+    and every team, lineup in after.races[race_at].teams {
       if first <= team < end {
         had_its_pick(before, race_at, team, after.races[race_at].teams)
       } else {
-        runners == before.races[race_at].teams[team]
+        lineup == before.races[race_at].teams[team]
       }
     }
 }
@@ -84,20 +84,20 @@ spec fn runs_nobody_up(before: Board, after: Board, race_at: Size) -> Bool {
 // without the runners of the teams before it, then it's complete, and no such way is faster.
 spec fn had_its_pick(before: Board, race_at: Size, team: Int, teams: [Lineup]) -> Bool {
   opaque
-  runners = teams.get(team) else return false
-  (before.races.get(race_at)?.teams.get(team) == runners
-      or could_fill(before, race_at, team, runners))
+  lineup = teams.get(team) else return false
+  (before.races.get(race_at)?.teams.get(team) == lineup
+      or could_fill(before, race_at, team, lineup))
     and every other: Lineup {
       if could_fill(before, race_at, team, other) and shares_nobody(other, teams[..team]) {
-        search.is_as_fast(before.squad, runners, other)
+        search.is_as_fast(before.squad, lineup, other)
       }
     }
 }
 
-spec fn shares_nobody(runners: Lineup, teams: [Lineup]) -> Bool {
+spec fn shares_nobody(lineup: Lineup, teams: [Lineup]) -> Bool {
   every other in teams {
     every leg in 0..4 {
-      every other_leg in 0..4 { runners.runners[leg] != other.runners[other_leg] }
+      every other_leg in 0..4 { lineup.runners[leg] != other.runners[other_leg] }
     }
   }
 }
@@ -185,15 +185,15 @@ spec fn keeps_every_leg(before: Board, after: Board) -> Bool {
 
 // The runners are four different athletes: the team's own on their legs, and on each open leg a
 // reserve who can run without running up.
-pub spec fn could_fill(meet: Board, race_at: Size, team: Int, runners: Lineup) -> Bool {
+pub spec fn could_fill(meet: Board, race_at: Size, team: Int, lineup: Lineup) -> Bool {
   fixed = meet.races.get(race_at)?.teams.get(team) else return false
   every leg in 0..4 {
-    runners.runners[leg] is some(id)
+    lineup.runners[leg] is some(id)
       and (if fixed.runners[leg] is some(placed) {
         id == placed
       } else {
         can_be_picked(meet, race_at, id)
       })
-      and every other in 0..leg { runners.runners[other] != id }
+      and every other in 0..leg { lineup.runners[other] != id }
   }
 }

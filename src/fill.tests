@@ -144,9 +144,9 @@ test "the reason is whole at 72 columns after any number of teams were filled" {
 // Tries everyone who wouldn't run up on every open leg of the first team, and returns the best
 // time.
 fn best_by_trying_all(meet: Board) -> Seconds? {
-  runners = meet.races[0].teams[0]
-  open = Leg.all.first_where(leg => runners.runner(leg) is none)
-    else return predict(meet.squad, runners).total?.time
+  lineup = meet.races[0].teams[0]
+  open = Leg.all.first_where(leg => lineup.runner(leg) is none)
+    else return predict(meet.squad, lineup).total?.time
 
   meet.squad.roll()
     .filter_map(id => {

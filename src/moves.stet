@@ -68,11 +68,11 @@ pub fn effect(before: Board, after: Board, race_at: Size) -> List<Change> {
   }
 
   var changes = List<Change>()
-  for team, runners in after.races[race_at].teams {
+  for team, lineup in after.races[race_at].teams {
     earlier = before.races[race_at].teams[team]
-    if runners == earlier { continue }
+    if lineup == earlier { continue }
     was = predict(before.squad, earlier).total
-    now = predict(after.squad, runners).total
+    now = predict(after.squad, lineup).total
     if was is none and now is none { continue }
     changes.push(Change { team, before: was, after: now })
   }
@@ -92,9 +92,9 @@ pub spec fn is_effect(changes: [Change], squad: Squad, before: [Lineup], after: 
         and (change.before is not none or change.after is not none)
     })
     and (every at in 1..changes.size { changes[at - 1].team < changes[at].team })
-    and every at, runners in after {
-      runners == before[at]
-        or (before[at].runners.has(none) and runners.runners.has(none))
+    and every at, lineup in after {
+      lineup == before[at]
+        or (before[at].runners.has(none) and lineup.runners.has(none))
         or any change in changes { change.team == at }
     }
 }

@@ -10,9 +10,9 @@ import ./squad { Pair }
 
 // What the coach should read for a team. Its label is worked out from what they have timed.
 fn expected_time(meet: Board, team: Size) -> Text? {
-  runners = meet.races[0].teams[team]
-  if runners.open_legs() > 0 { return none }
-  ids = runners.runners.filter_map(runner => runner)
+  lineup = meet.races[0].teams[team]
+  if lineup.open_legs() > 0 { return none }
+  ids = lineup.runners.filter_map(runner => runner)
   is_timed = meet.squad.athlete(ids[0]).start is not none
     and meet.squad.athlete(ids[2]).bend is not none
     and [0, 1, 2].all(at => meet.squad.zone_times.has(Pair {
@@ -20,7 +20,7 @@ fn expected_time(meet: Board, team: Size) -> Text? {
       receiver: ids[at + 1],
     }))
 
-  time = predict(meet.squad, runners).parts.sum(part => part?.time else panic("it's complete"))
+  time = predict(meet.squad, lineup).parts.sum(part => part?.time else panic("it's complete"))
   "{letter(team)} {time}{if is_timed { "" } else { " est" }}"
 }
 
@@ -30,8 +30,8 @@ fn letter(team: Size) -> Text { team_name(team).trim_prefix("Team ") }
 // no time before or after is left out.
 fn expected_times(before: Board, after: Board) -> List<Text> {
   var times = List<Text>()
-  for team, runners in after.races[0].teams {
-    if runners == before.races[0].teams[team] { continue }
+  for team, lineup in after.races[0].teams {
+    if lineup == before.races[0].teams[team] { continue }
     now = expected_time(after, team)
     if expected_time(before, team) is some(was) {
       times.append([was, now else "{letter(team)} open"])

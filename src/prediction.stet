@@ -36,9 +36,9 @@ pub Total is Shown {
 // `parts` has one for each of the `stages`, or none where a runner is missing.
 pub data Prediction { parts: [Part?; 7], total: Total? }
 
-pub fn predict(squad: Squad, runners: Lineup) -> Prediction {
+pub fn predict(squad: Squad, lineup: Lineup) -> Prediction {
   // **Exact sum.** There's a total just when every leg has a runner, and it's the sum of the parts.
-  claim (result.total is none) == runners.runners.has(none)
+  claim (result.total is none) == lineup.runners.has(none)
   claim if result.total is some(total) {
     result.parts.all(part => part is not none)
       and total.time.units == result.parts.sum(part => part?.time.units else 0)
@@ -47,7 +47,7 @@ pub fn predict(squad: Squad, runners: Lineup) -> Prediction {
   // **Honest estimates.** An exchange is an estimate just when that pair has no time, in that
   // order.
   claim every zone in 0..3 {
-    if runners.runners[zone] is some(giver) and runners.runners[zone + 1] is some(receiver) {
+    if lineup.runners[zone] is some(giver) and lineup.runners[zone + 1] is some(receiver) {
       result.parts[2 * zone + 1] is some(part)
         and (part.basis == :estimate) == not squad.zone_times.has(Pair { giver, receiver })
     }
@@ -60,13 +60,13 @@ pub fn predict(squad: Squad, runners: Lineup) -> Prediction {
 
   // **Each part.** Its size and its label follow from what the coach has timed.
   claim every at in 0..7 {
-    result.parts[at]?.figure() == figures.stage_figure(squad, runners, at)
+    result.parts[at]?.figure() == figures.stage_figure(squad, lineup, at)
   }
 
-  claim result.total?.figure() == figures.team_figure(squad, runners)
+  claim result.total?.figure() == figures.team_figure(squad, lineup)
 
   var parts: [Part?; 7] = [none; 7]
-  for at, stage in stages { parts[at] = stage_part(squad, runners, stage) }
+  for at, stage in stages { parts[at] = stage_part(squad, lineup, stage) }
   Prediction { parts, total: total_of(parts) }
 }
 
@@ -76,10 +76,10 @@ fn total_of(parts: [Part?; 7]) -> Total? {
   Total { time, is_estimate: parts.any(part => part?.basis == :estimate) }
 }
 
-fn stage_part(squad: Squad, runners: Lineup, stage: Stage) -> Part? {
+fn stage_part(squad: Squad, lineup: Lineup, stage: Stage) -> Part? {
   match stage {
-    :leg(leg) => run_part(squad.athlete(try runners.runner(leg)), leg.run)
-    :exchange(zone) => exchange_part(squad, try runners.pair(zone), zone)
+    :leg(leg) => run_part(squad.athlete(try lineup.runner(leg)), leg.run)
+    :exchange(zone) => exchange_part(squad, try lineup.pair(zone), zone)
   }
 }
 

@@ -4,7 +4,7 @@ import ./category { Category }
 import ./lineup { Leg, Lineup }
 import ./squad { AthleteId }
 
-// One leg of one of a race's teams.
+// One leg of one of a race's teams. A `team` is always a position among them, counted from 0.
 pub data Spot { team: Size, leg: Leg }
 
 pub type Race {
@@ -20,8 +20,8 @@ pub type Race {
   claim has_no_repeats(@teams)
 
   // **Sitting out.** Nobody who sits the race out has a leg in it.
-  claim every team in @teams {
-    every runner in team.runners { not (runner is some(id) and @sitting_out.has(id)) }
+  claim every lineup in @teams {
+    every runner in lineup.runners { not (runner is some(id) and @sitting_out.has(id)) }
   }
 
 spec fn has_no_repeats(teams: [Lineup]) -> Bool {
@@ -52,7 +52,7 @@ pub fn Race.has(self, id: AthleteId) -> Bool {
     any leg in 0..4 { @teams[team].runners[leg] == some(id) }
   }
 
-  @teams.any(team => team.runners.has(some(id)))
+  @teams.any(lineup => lineup.runners.has(some(id)))
 }
 
 // Whoever had the leg leaves the race.
@@ -83,7 +83,7 @@ pub fn Race.withdraw(edit self, id: AthleteId) {
     @sitting_out.has(other) == (other != id and (old @sitting_out).has(other))
   }
 
-  @teams = @teams.map(team => team.without(id))
+  @teams = @teams.map(lineup => lineup.without(id))
   _ = @sitting_out.swap_remove(id)
 }
 

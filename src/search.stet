@@ -22,7 +22,7 @@ data Half { outer: AthleteId, time: HalfTime }
 type HalfTime = Seconds where -1000 <= it <= 1000
 
 // The fastest team so far.
-data Best { runners: Lineup, time: Seconds }
+data Best { lineup: Lineup, time: Seconds }
 
 // Gives the open legs to athletes from `available`, none of whom may be in `fixed`. Returns none if
 // there are too few.
@@ -31,12 +31,12 @@ pub fn fastest(squad: Squad, fixed: Lineup, available: [AthleteId]) -> Lineup? {
 
   claim never panics
   claim (result is none) == (available.size < fixed.open_legs())
-  claim if result is some(runners) { completes(runners, fixed, available) }
+  claim if result is some(lineup) { completes(lineup, fixed, available) }
 
   // **The fastest.** If there's any way to complete the team, it finds one that's no slower.
   claim every other: Lineup {
     if completes(other, fixed, available) {
-      result is some(runners) and is_as_fast(squad, runners, other)
+      result is some(lineup) and is_as_fast(squad, lineup, other)
     }
   }
 
@@ -64,7 +64,7 @@ pub fn fastest(squad: Squad, fixed: Lineup, available: [AthleteId]) -> Lineup? {
 
   prove every other: Lineup {
     if completes(other, fixed, available) {
-      best is some(found) and is_as_fast(squad, found.runners, other)
+      best is some(found) and is_as_fast(squad, found.lineup, other)
     }
   } by {
     none_is_faster(best, squad, fixed, available, fronts, backs, other)
@@ -72,10 +72,10 @@ pub fn fastest(squad: Squad, fixed: Lineup, available: [AthleteId]) -> Lineup? {
 
   proof enough_can_complete(fixed, available)
   prove best is none or available.size >= fixed.open_legs() by {
-    if best is some(found) { too_few_cannot_complete(found.runners, fixed, available) }
+    if best is some(found) { too_few_cannot_complete(found.lineup, fixed, available) }
   }
 
-  best?.runners
+  best?.lineup
 }
 
 pub spec fn are_in(squad: Squad, fixed: Lineup, available: [AthleteId]) -> Bool {
@@ -94,8 +94,8 @@ pub spec fn are_apart(fixed: Lineup, available: [AthleteId]) -> Bool {
 }
 
 // Four different athletes, with the fixed ones on their legs and available ones on the rest.
-pub spec fn completes(runners: Lineup, fixed: Lineup, available: [AthleteId]) -> Bool {
-  [some(first), some(second), some(third), some(fourth)] = runners.runners else return false
+pub spec fn completes(lineup: Lineup, fixed: Lineup, available: [AthleteId]) -> Bool {
+  [some(first), some(second), some(third), some(fourth)] = lineup.runners else return false
   choices(fixed, available, 0).has(first)
     and choices(fixed, available, 1).has(second)
     and choices(fixed, available, 2).has(third)
@@ -112,8 +112,8 @@ spec fn choices(fixed: Lineup, available: [AthleteId], leg: Int) -> [AthleteId] 
   if fixed.runners.get(leg) is some(some(placed)) { [placed] } else { available }
 }
 
-pub spec fn is_as_fast(squad: Squad, runners: Lineup, other: Lineup) -> Bool {
-  team_figure(squad, runners) is some(own)
+pub spec fn is_as_fast(squad: Squad, lineup: Lineup, other: Lineup) -> Bool {
+  team_figure(squad, lineup) is some(own)
     and team_figure(squad, other) is some(rival)
     and own.hundredths <= rival.hundredths
 }
@@ -145,7 +145,7 @@ fn try_ends(
       if front.outer == third or back.outer == second or front.outer == back.outer { continue }
       time = front.time + exchange + back.time
       if best is some(found) and found.time <= time { continue }
-      best = Best { time, runners: Lineup { runners: [front.outer, second, third, back.outer] } }
+      best = Best { time, lineup: Lineup { runners: [front.outer, second, third, back.outer] } }
     }
   }
 }

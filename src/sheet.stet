@@ -2,7 +2,7 @@
 import ./athlete { Seconds }
 import ./category { Category, is_running_up }
 import ./figures { Figure }
-import ./lineup { Leg, Lineup, Stage, stages }
+import ./lineup { Leg, Lineup, Stage, Zone, stages }
 import ./prediction { Part, Prediction, Total }
 import ./squad { Squad }
 
@@ -22,40 +22,40 @@ pub data Line {
 // There's a line for each of the `stages`.
 pub data Sheet { lines: List<Line>, total: Line }
 
-pub fn sheet_for(squad: Squad, runners: Lineup, wanted: Category) -> Sheet {
-  claim is_sheet_of(result, squad, runners)
+pub fn sheet_for(squad: Squad, lineup: Lineup, wanted: Category) -> Sheet {
+  claim is_sheet_of(result, squad, lineup)
 
   // **The mark** is on just the legs of those who are running up.
   claim not result.total.is_up and every at in 0..7 {
     result.lines[at].is_up
       == (at % 2 == 0
-        and runners.runners[at / 2] is some(id)
+        and lineup.runners[at / 2] is some(id)
         and squad.athletes.get(id) is some(runner)
         and is_running_up(runner, wanted))
   }
 
-  predicted = prediction.predict(squad, runners)
+  predicted = prediction.predict(squad, lineup)
   Sheet {
     lines: List.filled_by(
       stages.size,
-      at => stage_line(squad, runners, wanted, stages[at], predicted.parts[at]),
+      at => stage_line(squad, lineup, wanted, stages[at], predicted.parts[at]),
     ),
-    total: total_line(predicted, runners),
+    total: total_line(predicted, lineup),
   }
 }
 
 // **What's printed.** Each line has its own figure and label, and the last has their sum.
-pub spec fn is_sheet_of(shown: Sheet, squad: Squad, runners: Lineup) -> Bool {
+pub spec fn is_sheet_of(shown: Sheet, squad: Squad, lineup: Lineup) -> Bool {
   shown.lines.size == 7
-    and (every at in 0..7 { is_stage_line(shown.lines[at], squad, runners, at) })
-    and has_figure(shown.total, figures.team_figure(squad, runners), plus: "", if_timed: "")
+    and (every at in 0..7 { is_stage_line(shown.lines[at], squad, lineup, at) })
+    and has_figure(shown.total, figures.team_figure(squad, lineup), plus: "", if_timed: "")
 }
 
-spec fn is_stage_line(line: Line, squad: Squad, runners: Lineup, at: Int) -> Bool {
-  figure = figures.stage_figure(squad, runners, at)
+spec fn is_stage_line(line: Line, squad: Squad, lineup: Lineup, at: Int) -> Bool {
+  figure = figures.stage_figure(squad, lineup, at)
   if at % 2 == 0 {
     has_figure(line, figure, plus: "", if_timed: "timed")
-      and if runners.runners.get(at / 2) is some(some(id)) {
+      and if lineup.runners.get(at / 2) is some(some(id)) {
         squad.athletes.get(id) is some(runner) and line.detail == runner.name
       }
   } else {
@@ -72,11 +72,11 @@ spec fn has_figure(line: Line, figure: Figure?, plus: Str, if_timed: Str) -> Boo
     and line.is_estimate == is_estimate
 }
 
-fn stage_line(squad: Squad, runners: Lineup, wanted: Category, stage: Stage, part: Part?) -> Line {
+fn stage_line(squad: Squad, lineup: Lineup, wanted: Category, stage: Stage, part: Part?) -> Line {
   (title, detail, time) = match stage {
-    :leg(leg) => ("{leg.number} {leg.run}", runner_name(squad, runners, leg), part?.time.text())
+    :leg(leg) => ("{leg.number} {leg.run}", runner_name(squad, lineup, leg), part?.time.text())
     :exchange(zone) =>
-      ("  baton", practice(squad, runners, zone), part.map(known => signed(known.time)))
+      ("  baton", practice(squad, lineup, zone), part.map(known => signed(known.time)))
   }
 
   Line {
@@ -86,25 +86,25 @@ fn stage_line(squad: Squad, runners: Lineup, wanted: Category, stage: Stage, par
     time: time else "",
     is_estimate: part?.basis == :estimate,
     is_up: stage is :leg(leg)
-      and runners.runner(leg) is some(id)
+      and lineup.runner(leg) is some(id)
       and wanted.is_above(squad.athlete(id)),
   }
 }
 
-fn runner_name(squad: Squad, runners: Lineup, leg: Leg) -> Text {
-  squad.athlete(runners.runner(leg) else return "(open)").name
+fn runner_name(squad: Squad, lineup: Lineup, leg: Leg) -> Text {
+  squad.athlete(lineup.runner(leg) else return "(open)").name
 }
 
-fn practice(squad: Squad, runners: Lineup, zone: lineup.Zone) -> Text {
-  pair = runners.pair(zone) else return ""
+fn practice(squad: Squad, lineup: Lineup, zone: Zone) -> Text {
+  pair = lineup.pair(zone) else return ""
   time = squad.zone_times.get(pair) else return never_practiced
   "{time} in the zone"
 }
 
-fn total_line(predicted: Prediction, runners: Lineup) -> Line {
+fn total_line(predicted: Prediction, lineup: Lineup) -> Line {
   title = "Predicted"
   Total { time, is_estimate } = predicted.total else {
-    detail = "{runners.open_legs().with_noun("leg", "legs")} open"
+    detail = "{lineup.open_legs().with_noun("leg", "legs")} open"
     return Line { title, detail, basis: "", time: "", is_estimate: false }
   }
 

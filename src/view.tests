@@ -14,16 +14,16 @@ import ./samples
 import ./squad { Pair }
 
 // Adds up a team's seven lines as they're printed, and compares that with the eighth.
-fn check_lines(lines: [Text], meet: Board, runners: Lineup, wanted: Category) {
+fn check_lines(lines: [Text], meet: Board, lineup: Lineup, wanted: Category) {
   words = lines.map(line => line.words().list())
   expect words[7][0] == "Predicted"
   for zone in 0..3 {
-    [some(giver), some(receiver)] = runners.runners[zone..zone + 2] else continue
+    [some(giver), some(receiver)] = lineup.runners[zone..zone + 2] else continue
     is_timed = meet.squad.zone_times.has(Pair { giver, receiver })
     expect words[2 * zone + 1].has("estimate") == not is_timed
   }
 
-  for leg, on in runners.runners {
+  for leg, on in lineup.runners {
     runner = meet.squad.athlete(on else continue)
     is_marked = words[2 * leg].has("up") or words[2 * leg].has("(up)")
     expect is_marked == plain_rules.is_up(runner, wanted)
@@ -37,10 +37,10 @@ fn check_lines(lines: [Text], meet: Board, runners: Lineup, wanted: Category) {
   }
 
   has_estimate = words[..7].any(line => line.has("estimate"))
-  expect words[7].has("estimate") == (has_estimate and not runners.runners.has(none))
+  expect words[7].has("estimate") == (has_estimate and not lineup.runners.has(none))
 
   hundredths = words.map(line => line[line.size - 1].replace(".", "").to_int())
-  if runners.runners.has(none) {
+  if lineup.runners.has(none) {
     expect hundredths[7] is none
   } else {
     expect hundredths[7] == hundredths[..7].sum(part => part else panic("a part isn't shown"))
@@ -68,7 +68,9 @@ fn check_screen(edit coach: Driver) -> Int {
 
 fn check_cards(meet: Board) {
   teams = meet.races.flat_map(
-    entered => entered.teams.filter(team => team != Lineup {}).map(team => (team, entered.category))
+    entered => entered.teams
+      .filter(lineup => lineup != Lineup {})
+      .map(lineup => (lineup, entered.category))
   )
   printed = cards.all_cards(meet)
   expect printed.size == teams.size
@@ -80,7 +82,8 @@ fn check_cards(meet: Board) {
 // Counts legs directly, without the board's own helpers.
 fn check_entries(meet: Board) {
   for id, runner in meet.squad.athletes {
-    legs = meet.races.map(entered => entered.teams.sum(team => team.runners.count(on => on == id)))
+    legs =
+      meet.races.map(entered => entered.teams.sum(lineup => lineup.runners.count(on => on == id)))
     expect legs.all(count => count <= 1) and legs.sum() + runner.other_events <= runner.event_limit
     for at, entered in meet.races { expect legs[at] == 0 or not entered.sitting_out.has(id) }
     expect plain_rules.may_run_all(runner, plain_rules.entries(meet.races, id))

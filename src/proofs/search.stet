@@ -50,8 +50,8 @@ spec fn are_best_halves(
 
 spec fn is_true_best(best: Best?, squad: Squad, fixed: Lineup, available: [AthleteId]) -> Bool {
   found = best else return true
-  completes(found.runners, fixed, available)
-    and team_figure(squad, found.runners)?.hundredths == found.time.units
+  completes(found.lineup, fixed, available)
+    and team_figure(squad, found.lineup)?.hundredths == found.time.units
 }
 
 spec fn is_no_worse(best: Best?, earlier: Best?) -> Bool {
@@ -109,7 +109,7 @@ spec fn is_made_of(
   best is some(found) and any front in openings {
     any back in finishes {
       not clashes(front, second, third, back)
-        and found.runners == Lineup { runners: [front.outer, second, third, back.outer] }
+        and found.lineup == Lineup { runners: [front.outer, second, third, back.outer] }
         and found.time.units == joined_time(squad, front, second, third, back)
     }
   }
@@ -153,7 +153,7 @@ proof fn none_is_faster(
     every third, finishes in backs { has_tried(best, squad, openings, second, third, finishes) }
   }
 
-  claim best is some(found) and is_as_fast(squad, found.runners, rival)
+  claim best is some(found) and is_as_fast(squad, found.lineup, rival)
 
   [some(first), some(second), some(third), some(fourth)] = rival.runners else return
   (openings, finishes) = (fronts[second], backs[third])
@@ -202,8 +202,8 @@ spec fn in_order(fixed: Lineup, available: [AthleteId]) -> Lineup {
   }
 }
 
-proof fn too_few_cannot_complete(runners: Lineup, fixed: Lineup, available: [AthleteId]) {
-  require completes(runners, fixed, available)
+proof fn too_few_cannot_complete(lineup: Lineup, fixed: Lineup, available: [AthleteId]) {
+  require completes(lineup, fixed, available)
 
   claim available.size >= fixed.open_legs()
 }
