@@ -9,17 +9,17 @@ import ./squad { AthleteId, Pair, Squad }
 
 pub type Board { pub readonly squad: Squad = Squad.new(), pub readonly races: List<Race> = [] }
   // Whoever has a leg or sits a race out is in the squad.
-  claim every entered in @races { runners_are_in(entered, @squad) }
+  claim every race in @races { runners_are_in(race, @squad) }
 
   // **Event limits.** Nobody's relays and other events add up to more than their limit.
   claim every id, runner in @squad.athletes {
-    runner.other_events + @races.count(entered => entered.has(id)) <= runner.event_limit
+    runner.other_events + @races.count(race => race.has(id)) <= runner.event_limit
   }
 
   // **Eligibility.** Everyone who has a leg is of a sex and a class that the race takes.
-  claim every entered in @races {
+  claim every race in @races {
     every id, runner in @squad.athletes {
-      if entered.has(id) { is_eligible(runner, entered.category) }
+      if race.has(id) { is_eligible(runner, race.category) }
     }
   }
 
@@ -36,7 +36,7 @@ pub data LimitTooLow { events: Int }
 
 pub fn Board.new() -> Board { Board {} }
 
-pub fn Board.relays(self, id: AthleteId) -> Size { @races.count(entered => entered.has(id)) }
+pub fn Board.relays(self, id: AthleteId) -> Size { @races.count(race => race.has(id)) }
 
 pub fn Board.events(self, id: AthleteId) -> Int { @squad.athlete(id).other_events + @relays(id) }
 
@@ -59,9 +59,9 @@ pub fn Board.update_athlete(edit self, id: AthleteId, take changed: Athlete) {
 
   events = changed.other_events + @relays(id)
   if events > changed.event_limit { fail LimitTooLow { events } }
-  for entered in @races {
-    if entered.has(id) and mismatch(changed, entered.category) is some(obstacle) {
-      fail Refused { name: @squad.athlete(id).name, race_name: entered.name, obstacle }
+  for race in @races {
+    if race.has(id) and mismatch(changed, race.category) is some(obstacle) {
+      fail Refused { name: @squad.athlete(id).name, race_name: race.name, obstacle }
     }
   }
 
@@ -72,10 +72,10 @@ pub fn Board.update_athlete(edit self, id: AthleteId, take changed: Athlete) {
 pub fn Board.remove_athlete(edit self, id: AthleteId) {
   claim not @squad.athletes.has(id) and only_athlete_differs(old @squad, @squad, id)
 
-  for at, edit entered in @races {
+  for at, edit race in @races {
     invariant every done in @races[..at] { not done.has(id) and not done.sitting_out.has(id) }
 
-    entered.withdraw(id)
+    race.withdraw(id)
   }
 
   @squad.remove(id)
@@ -132,7 +132,7 @@ pub fn Board.copy_race(edit self, race_at: Size, take name: Name, category: Cate
   claim fails == any id, runner in old @squad.athletes {
     (old @races)[race_at].has(id)
       and (not is_eligible(runner, category)
-        or runner.other_events + (old @races).count(each => each.has(id)) >= runner.event_limit
+        or runner.other_events + (old @races).count(race => race.has(id)) >= runner.event_limit
         or has_other_class(old @races, id, category))
   }
 

@@ -40,19 +40,19 @@ pub fn encode(meet: Board) -> Text {
       receiver: squad.athlete(pair.receiver).name,
       zone_time,
     }),
-    races: meet.races.map(entered => saved_race(squad, entered)),
+    races: meet.races.map(race => saved_race(squad, race)),
   }
 
   "{json.pretty(json.encode(saved))}\n"
 }
 
-fn saved_race(squad: Squad, entered: Race) -> SavedRace {
+fn saved_race(squad: Squad, race: Race) -> SavedRace {
   SavedRace {
-    name: entered.name,
-    sex: entered.category.sex,
-    class: entered.category.class,
-    teams: entered.teams.map(lineup => runner_names(squad, lineup)),
-    sitting_out: entered.sitting_out.map(id => copy squad.athlete(id).name),
+    name: race.name,
+    sex: race.category.sex,
+    class: race.category.class,
+    teams: race.teams.map(lineup => runner_names(squad, lineup)),
+    sitting_out: race.sitting_out.map(id => copy squad.athlete(id).name),
   }
 }
 
@@ -77,8 +77,8 @@ pub fn decode(bytes: [u8]) -> Board {
   }
 
   for exchange in saved.exchanges { enter_exchange(edit meet, ids, exchange) }
-  for entered in saved.races {
-    enter_race(edit meet, ids, entered) catch Refused(refused) {
+  for race in saved.races {
+    enter_race(edit meet, ids, race) catch Refused(refused) {
       fail Invalid { reason: refusal.of_file(refused) }
     }
   }

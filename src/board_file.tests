@@ -66,6 +66,6 @@ test "an athlete is checked as in the form, and nothing is rounded or dropped" {
 
 test "a race's sex and class are checked as in the form" {
   (field, value) = each(("sex", `"x"`), ("class", "0"), ("class", "5"), ("class", "2.5"))
-  entered = "\{\"name\": \"Open\", \"teams\": [], \"{field}\": {value}}"
-  expect problem_with_races(entered).contains("races[0].{field}")
+  race = "\{\"name\": \"Open\", \"teams\": [], \"{field}\": {value}}"
+  expect problem_with_races(race).contains("races[0].{field}")
 }

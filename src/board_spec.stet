@@ -3,9 +3,9 @@ part of board
 // The terms in which claims speak of a board. Only claims use these, and they're written apart from
 // the code that they check, so that one slip can't change both.
 
-spec fn runners_are_in(entered: Race, squad: Squad) -> Bool {
+spec fn runners_are_in(race: Race, squad: Squad) -> Bool {
   every id: AthleteId {
-    if entered.has(id) or entered.sitting_out.has(id) { squad.athletes.has(id) }
+    if race.has(id) or race.sitting_out.has(id) { squad.athletes.has(id) }
   }
 }
 
@@ -60,27 +60,27 @@ spec fn is_copied(before: Board, after: Board, race_at: Size, name: Str, wanted:
 
 spec fn is_listed(meet: Board, race_at: Size, id: AthleteId) -> Bool {
   runner = meet.squad.athletes.get(id) else return false
-  entered = meet.races.get(race_at) else return false
-  is_eligible(runner, entered.category) and not entered.has(id)
+  race = meet.races.get(race_at) else return false
+  is_eligible(runner, race.category) and not race.has(id)
 }
 
 // Whether the rules let this athlete be given a leg in the race.
 pub spec fn can_run(meet: Board, race_at: Size, id: AthleteId) -> Bool {
   runner = meet.squad.athletes.get(id) else return false
-  entered = meet.races.get(race_at) else return false
-  not entered.has(id)
-    and is_eligible(runner, entered.category)
-    and not entered.sitting_out.has(id)
+  race = meet.races.get(race_at) else return false
+  not race.has(id)
+    and is_eligible(runner, race.category)
+    and not race.sitting_out.has(id)
     and runner.other_events + meet.races.count(each => each.has(id)) < runner.event_limit
     and every each in meet.races {
-      not (each.has(id) and are_two_classes(each.category, entered.category))
+      not (each.has(id) and are_two_classes(each.category, race.category))
     }
 }
 
 pub spec fn would_run_up(meet: Board, race_at: Size, id: AthleteId) -> Bool {
   runner = meet.squad.athletes.get(id) else return false
-  entered = meet.races.get(race_at) else return false
-  is_running_up(runner, entered.category)
+  race = meet.races.get(race_at) else return false
+  is_running_up(runner, race.category)
 }
 
 // Whether a fill may use this athlete. Running up is for the coach to decide.

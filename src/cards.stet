@@ -49,23 +49,22 @@ spec fn needs_drill(squad: Squad, lineup: Lineup, zone: Zone) -> Bool {
 
 // There's a card for each team that has any runners.
 pub fn all_cards(meet: Board) -> List<Text> {
-  claim every entered in meet.races {
-    every lineup in entered.teams {
-      lineup == Lineup {} or any printed in result {
-        printed.contains(times(meet.squad, lineup, entered.category))
-      }
+  claim every race in meet.races {
+    every lineup in race.teams {
+      lineup == Lineup {}
+        or any printed in result { printed.contains(times(meet.squad, lineup, race.category)) }
     }
   }
 
   var cards = List<Text>()
-  for race_at, entered in meet.races {
+  for race_at, race in meet.races {
     reserves = meet.reserves(race_at)
       .filter(id => meet.obstacle(race_at, id) is none)
       .map(id => marked(meet.squad.athlete(id).name, meet.is_up(race_at, id)))
-    for team, lineup in entered.teams {
+    for team, lineup in race.teams {
       if lineup == Lineup {} { continue }
-      title = "{entered.name}: {team_name(team)}{entered.category.suffix()}"
-      cards.push(card(meet.squad, title, lineup, entered.category, reserves))
+      title = "{race.name}: {team_name(team)}{race.category.suffix()}"
+      cards.push(card(meet.squad, title, lineup, race.category, reserves))
     }
   }
 

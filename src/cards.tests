@@ -1,6 +1,7 @@
 import random
 import ./fill
 import ./plain_rules
+import ./race { Race, Spot }
 import ./samples { id_of, pair_of, with_jodi_ann_up }
 
 test "a card has the parts, the pairs to drill and the reserves who can run" {
@@ -48,22 +49,22 @@ test "a card's title has its race's sex and class" {
   var meet = Board.new()
   id = meet.add_athlete(athlete.Athlete { name: "Ann", straight: 12, sex: :girl, class: 2 })
   meet.add_race("Final", Category { sex: :girl, class: 2 })
-  meet.place(0, race.Spot { team: 0, leg: :first }, id)
+  meet.place(0, Spot { team: 0, leg: :first }, id)
   expect all_cards(meet)[0].starts_with("Final: Team A (girls, Class 2)\n{"=".repeat(30)}\n")
 }
 
 test "an unfinished team has a card, with no total" {
   var meet = samples.one_team()
-  meet.open_leg(0, race.Spot { team: 0, leg: :third })
+  meet.open_leg(0, Spot { team: 0, leg: :third })
   expect all_cards(meet)[0].contains("Predicted   1 leg open\n\nPairs to drill\n  None so far\n")
 }
 
 // Works out who could be given a leg, without the board's own helpers.
-fn able_names(meet: Board, entered: race.Race) -> List<Text> {
+fn able_names(meet: Board, race: Race) -> List<Text> {
   meet.squad.athletes
     .filter_map((id, runner) => {
-      if not plain_rules.may_be_placed(meet, entered, id) { return none }
-      (plain_rules.is_up(runner, entered.category), "{runner.name}")
+      if not plain_rules.may_be_placed(meet, race, id) { return none }
+      (plain_rules.is_up(runner, race.category), "{runner.name}")
     })
     .sorted()
     .map(((is_up, name)) => if is_up { "{name} (up)" } else { name })
@@ -83,15 +84,13 @@ test "each card has its own race, letter, pairs and reserves" (seed: u64) {
   }
 
   var printed = all_cards(meet)
-  for entered in meet.races {
-    able = able_names(meet, entered)
-    for team, lineup in entered.teams {
+  for race in meet.races {
+    able = able_names(meet, race)
+    for team, lineup in race.teams {
       if lineup.open_legs() == 4 { continue }
       text = printed.remove(0)
       [top, pairs, reserves] = text.split_text("\n\n").list() else panic("a card has three parts")
-      expect top.starts_with(
-        "{entered.name}: Team {["A", "B", "C"][team]}{entered.category.suffix()}\n"
-      )
+      expect top.starts_with("{race.name}: Team {["A", "B", "C"][team]}{race.category.suffix()}\n")
       expect pairs.lines()
           .filter_map(line => "{(try line.strip_prefix("  [ ] ")).cut_text(" (").0}")
         == drills(meet.squad, lineup).map(drill => pair_names(meet.squad, drill.pair))

@@ -17,13 +17,13 @@ test "whatever is pressed, whole or in pieces, a race goes only at a y straight 
     } else {
       key.chars.map(char => "{char}")[..]
     } {
-      var races = coach.state.board.races.map(entered => "{entered.name}")
+      var races = coach.state.board.races.map(race => "{race.name}")
       if asked_at is some(at) and piece == "y" { _ = races.remove(at) }
       is_asking = asked_at is none and piece == "D" and not races.is_empty()
       asked_at = if is_asking { coach.state.cursor.race_at } else { none }
 
       screen = coach.press(piece)
-      expect coach.state.board.races.map(entered => "{entered.name}") == races
+      expect coach.state.board.races.map(race => "{race.name}") == races
       expect screen.contains("Delete ") == is_asking
       if asked_at is some(at) { expect screen.contains("Delete {races[at]}?") }
     }

@@ -53,8 +53,8 @@ spec fn runner_after(move: Move, before: Race, team: Int, leg: Leg) -> AthleteId
   }
 }
 
-spec fn runner_at(entered: Race, team: Int, leg: Leg) -> AthleteId? {
-  (try entered.teams.get(team)).runner(leg)
+spec fn runner_at(race: Race, team: Int, leg: Leg) -> AthleteId? {
+  (try race.teams.get(team)).runner(leg)
 }
 
 // A team's time before and after its runners changed. It has none while a leg is open.
@@ -100,6 +100,6 @@ pub spec fn is_effect(changes: [Change], squad: Squad, before: [Lineup], after: 
 }
 
 pub spec fn is_effect_of(changes: [Change], move: Move, meet: Board, race_at: Size) -> Bool {
-  meet.races.get(race_at) is some(entered)
-    and is_effect(changes, meet.squad, entered.teams, teams_after(move, entered))
+  meet.races.get(race_at) is some(race)
+    and is_effect(changes, meet.squad, race.teams, teams_after(move, race))
 }

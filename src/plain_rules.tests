@@ -14,13 +14,13 @@ pub fn fits(runner: Athlete, wanted: Category) -> Bool {
   wanted.class is none or wanted.class == runner.class or is_up(runner, wanted)
 }
 
-pub fn has_leg(entered: Race, id: AthleteId) -> Bool {
-  entered.teams.any(team => team.runners.has(some(id)))
+pub fn has_leg(race: Race, id: AthleteId) -> Bool {
+  race.teams.any(team => team.runners.has(some(id)))
 }
 
 // The category of each race in which the athlete has a leg.
 pub fn entries(races: [Race], id: AthleteId) -> List<Category> {
-  races.filter(entered => has_leg(entered, id)).map(entered => entered.category)
+  races.filter(race => has_leg(race, id)).map(race => race.category)
 }
 
 pub fn may_run_all(runner: Athlete, categories: [Category]) -> Bool {
@@ -28,11 +28,11 @@ pub fn may_run_all(runner: Athlete, categories: [Category]) -> Bool {
     and Set.of(categories.filter_map(wanted => wanted.class)).size <= 1
 }
 
-pub fn may_be_placed(meet: Board, entered: Race, id: AthleteId) -> Bool {
+pub fn may_be_placed(meet: Board, race: Race, id: AthleteId) -> Bool {
   runner = meet.squad.athlete(id)
   so_far = entries(meet.races, id)
-  not entered.sitting_out.has(id)
-    and not has_leg(entered, id)
+  not race.sitting_out.has(id)
+    and not has_leg(race, id)
     and runner.other_events + so_far.size < runner.event_limit
-    and may_run_all(runner, so_far + [entered.category])
+    and may_run_all(runner, so_far + [race.category])
 }

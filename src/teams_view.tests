@@ -131,11 +131,11 @@ test "d, D and e act on the team or the race at the cursor" {
 
   _ = coach.press("e" + race_form(name: " Girls"))
   races[race_at] += " Girls"
-  expect coach.state.board.races.map(entered => "{entered.name}") == races
+  expect coach.state.board.races.map(race => "{race.name}") == races
 
   _ = coach.press("Dy")
   _ = races.remove(race_at)
-  expect coach.state.board.races.map(entered => "{entered.name}") == races
+  expect coach.state.board.races.map(race => "{race.name}") == races
 }
 
 test "the page of teams follows the cursor" {

@@ -58,8 +58,8 @@ fn check_screen(edit coach: Driver) -> Int {
     // A heading is "Team B   2 of 3", or just "Team A" if that's the only one.
     heading = (line.strip_prefix(" Team ") else continue).words().list()
     number = if heading.size == 1 { 1 } else { heading[1].to_int() else panic("it has no number") }
-    entered = state.race()
-    check_lines(lines[at + 1..at + 9], state.board, entered.teams[number - 1], entered.category)
+    race = state.race()
+    check_lines(lines[at + 1..at + 9], state.board, race.teams[number - 1], race.category)
     count += 1
   }
 
@@ -68,9 +68,7 @@ fn check_screen(edit coach: Driver) -> Int {
 
 fn check_cards(meet: Board) {
   teams = meet.races.flat_map(
-    entered => entered.teams
-      .filter(lineup => lineup != Lineup {})
-      .map(lineup => (lineup, entered.category))
+    race => race.teams.filter(lineup => lineup != Lineup {}).map(lineup => (lineup, race.category))
   )
   printed = cards.all_cards(meet)
   expect printed.size == teams.size
@@ -82,10 +80,9 @@ fn check_cards(meet: Board) {
 // Counts legs directly, without the board's own helpers.
 fn check_entries(meet: Board) {
   for id, runner in meet.squad.athletes {
-    legs =
-      meet.races.map(entered => entered.teams.sum(lineup => lineup.runners.count(on => on == id)))
+    legs = meet.races.map(race => race.teams.sum(lineup => lineup.runners.count(on => on == id)))
     expect legs.all(count => count <= 1) and legs.sum() + runner.other_events <= runner.event_limit
-    for at, entered in meet.races { expect legs[at] == 0 or not entered.sitting_out.has(id) }
+    for at, race in meet.races { expect legs[at] == 0 or not race.sitting_out.has(id) }
     expect plain_rules.may_run_all(runner, plain_rules.entries(meet.races, id))
   }
 }
@@ -124,7 +121,7 @@ test "the keys that move and fill leave the times and who sits out alone" (
 
   meet = coach.state.board
   expect meet.squad == start.squad
-  for at, entered in meet.races { expect entered.sitting_out == start.races[at].sitting_out }
+  for at, race in meet.races { expect race.sitting_out == start.races[at].sitting_out }
 }
 
 test "whatever is pressed while a save is failing, the line below isn't blank" (seed: u64) {
