@@ -78,7 +78,7 @@ pub fn App.close_dialog(edit self) { @dialog = none }
 
 pub fn App.selected_athlete(self) -> AthleteId? { @board.squad.roll().get(@athlete_row) }
 
-pub fn App.edit_athlete(edit self) {
+pub fn App.open_athlete_form(edit self) {
   id = @selected_athlete() else return
   @dialog = :form(form.for_athlete(id, @board.squad.athlete(id)))
 }
@@ -89,7 +89,7 @@ pub fn App.remove_athlete(edit self) {
   @change((edit next) => next.remove_athlete(id))
 }
 
-pub fn App.time_exchange(edit self, pair: Pair) {
+pub fn App.open_exchange_form(edit self, pair: Pair) {
   @dialog = :form(form.for_exchange(@board.squad, pair))
 }
 

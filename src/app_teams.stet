@@ -42,7 +42,7 @@ pub fn App.act_at_cursor(edit self) -> Bool {
     _ = @make_move(:swap(from, @spot()))
   } else if stages[@cursor.stage_at] is :exchange(zone) {
     if @lineup().pair(zone) is some(pair) {
-      @time_exchange(pair)
+      @open_exchange_form(pair)
     } else {
       @warn("Put a runner on each side of this exchange first.")
     }
@@ -155,11 +155,11 @@ pub fn App.toggle_sitting_out(edit self, id: AthleteId) {
   }
 }
 
-pub fn App.edit_race(edit self) {
+pub fn App.open_race_form(edit self) {
   @dialog = :form(form.for_race(@cursor.race_at, @race().name, @race().category))
 }
 
-pub fn App.copy_race(edit self) {
+pub fn App.open_copy_form(edit self) {
   @dialog = :form(form.for_race_copy(@cursor.race_at, @race().name, @race().category))
 }
 

@@ -13,7 +13,7 @@ pub fn Board.obstacle(self, race_at: Size, id: AthleteId) -> Obstacle? {
 pub fn Board.is_up(self, race_at: Size, id: AthleteId) -> Bool {
   claim result == would_run_up(self, race_at, id)
 
-  @races[race_at].category.is_above(@squad.athlete(id))
+  category.is_up(@squad.athlete(id), @races[race_at].category)
 }
 
 // Returns everyone of the race's sex and classes who has no leg in it. Those who would run up come

@@ -27,10 +27,10 @@ pub fn Category.takes(self, runner: Athlete) -> Bool {
 }
 
 // Whether the athlete would be running up in such a race.
-pub fn Category.is_above(self, runner: Athlete) -> Bool {
-  claim result == is_running_up(runner, self)
+pub fn is_up(runner: Athlete, wanted: Category) -> Bool {
+  claim result == is_running_up(runner, wanted)
 
-  @class is some(oldest) and runner.class is some(own) and own == oldest + 1
+  wanted.class is some(oldest) and runner.class is some(own) and own == oldest + 1
 }
 
 // Whether the race doesn't take the athlete, but could once their blanks were filled in.

@@ -50,7 +50,7 @@ fn receivers(edit state: App, giver: AthleteId, others: [AthleteId]) {
 
   if ui.is_pressed(:left, help: "givers") { ui.focus("givers") }
   if ui.is_pressed(:enter, help: "time it") {
-    state.time_exchange(Pair { giver, receiver: others[state.receiver_row] })
+    state.open_exchange_form(Pair { giver, receiver: others[state.receiver_row] })
   }
 }
 

@@ -87,7 +87,7 @@ fn stage_line(squad: Squad, lineup: Lineup, wanted: Category, stage: Stage, part
     is_estimate: part?.basis == :estimate,
     is_up: stage is :leg(leg)
       and lineup.runner(leg) is some(id)
-      and wanted.is_above(squad.athlete(id)),
+      and category.is_up(squad.athlete(id), wanted),
   }
 }
 

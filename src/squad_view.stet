@@ -35,7 +35,7 @@ pub fn show(edit state: App) {
   })
 
   if ui.is_pressed(:char('a'), help: "add") { state.dialog = :form(form.for_new_athlete()) }
-  if ui.is_pressed(:enter, help: "edit") { state.edit_athlete() }
+  if ui.is_pressed(:enter, help: "edit") { state.open_athlete_form() }
   if ui.is_pressed(:char('d'), help: "delete") { state.remove_athlete() }
 }
 

@@ -69,8 +69,8 @@ fn race_keys(edit state: App) {
   if ui.is_pressed(:char('t'), help: "add team") { state.add_team() }
   if ui.is_pressed(:char('[')) { state.turn_to_race(-1) }
   if ui.is_pressed(:char(']')) { state.turn_to_race(1) }
-  if ui.is_pressed(:char('e')) { state.edit_race() }
-  if ui.is_pressed(:char('N')) { state.copy_race() }
+  if ui.is_pressed(:char('e')) { state.open_race_form() }
+  if ui.is_pressed(:char('N')) { state.open_copy_form() }
   if ui.is_pressed(:char('D')) { state.dialog = :delete_race }
 }
 
