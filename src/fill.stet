@@ -112,22 +112,20 @@ pub fn fill_team(edit meet: Board, race_at: Size, team: Size) {
   claim never panics
   claim fails == (able_reserves(old meet, race_at) < open)
   claim if fails { identical(meet, old meet) }
-  claim if succeeds {
-    every leg in 0..4 { meet.races[race_at].teams[team].runners[leg] is not none }
-  }
 
-  // **The coach decides.** Everyone who had a leg, in any race, still has it.
-  claim keeps_every_leg(old meet, meet) and runs_nobody_up(old meet, meet, race_at)
-
-  // **Nothing else changes:** no other team's open leg, no time, and nobody's sitting out.
-  claim only_team_differs(old meet, meet, race_at, team)
-
-  // **The fastest team** that could be made from the runners who were placed and those who can run
-  // without running up.
+  // **The coach decides.** The team's runners keep their legs, each open leg gets a reserve, and
+  // nobody is run up.
   claim if succeeds {
     could_fill(old meet, race_at, team, meet.races[race_at].teams[team])
   }
 
+  claim runs_nobody_up(old meet, meet, race_at)
+
+  // **Nothing else changes:** no other team in any race, no time, and nobody's sitting out.
+  claim only_team_differs(old meet, meet, race_at, team)
+
+  // **The fastest team** that could be made from the runners who were placed and those who can run
+  // without running up.
   claim every other: Lineup {
     if could_fill(old meet, race_at, team, other) {
       succeeds and search.is_as_fast(meet.squad, meet.races[race_at].teams[team], other)
@@ -168,18 +166,6 @@ fn place_all(edit meet: Board, race_at: Size, team: Size, proposed: Lineup) {
     meet.place(race_at, Spot { team, leg }, id) catch _ {
       panic("the search uses each available athlete at most once")
     }
-  }
-}
-
-spec fn keeps_every_leg(before: Board, after: Board) -> Bool {
-  after.races.size == before.races.size and every race_at in 0..before.races.size {
-    after.races[race_at].teams.size == before.races[race_at].teams.size
-      and every team, earlier in before.races[race_at].teams {
-        every leg in 0..4 {
-          earlier.runners[leg] is none
-            or after.races[race_at].teams[team].runners[leg] == earlier.runners[leg]
-        }
-      }
   }
 }
 
