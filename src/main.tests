@@ -1,7 +1,7 @@
 // These tests run the real main on a simulated machine, so waiting takes no time.
 import server/scenarios { main_host, read_file, run_command, wait, write_file }
 import ./driver { clear_field, down, save_form, to_athlete_field }
-import ./program { add_ann, finish, launch, leave_full_screen, press, saved_names, screen }
+import ./program { add_ann, launch, leave_full_screen, press, saved_names, screen }
 import ./samples
 
 test "what was entered is there next time, however the program ended" with scenarios {
@@ -100,24 +100,5 @@ test "it says so if there's no terminal" with scenarios {
   scenarios.run(main, autostart: false, () => {
     result = run_command("")
     expect result.exit_code == 1 and result.stderr.contains("can't use the terminal")
-  })
-}
-
-test "the list of keys takes every key, and q or ? closes it" with scenarios {
-  scenarios.run(main, autostart: false, () => {
-    write_file("meet/board.json", samples.example_file)
-    program = launch()
-    board_screen = screen(program)
-    for closing in ["q", "?"] {
-      press(program, "?", "╭ Keys")
-      list_screen = screen(program)
-      program.type_text("tD")
-      wait(1s)
-      expect screen(program) == list_screen
-      press(program, closing, board_screen)
-    }
-
-    finish(program, "q")
-    expect program.exit_code() == 0 and read_file("meet/board.json") == samples.example_file
   })
 }

@@ -15,7 +15,7 @@ pub fn fits(runner: Athlete, wanted: Category) -> Bool {
 }
 
 pub fn has_leg(race: Race, id: AthleteId) -> Bool {
-  race.teams.any(team => team.runners.has(some(id)))
+  race.teams.any(lineup => lineup.runners.has(some(id)))
 }
 
 // The category of each race in which the athlete has a leg.
