@@ -38,7 +38,12 @@ pub fn Board.new() -> Board { Board {} }
 
 pub fn Board.relays(self, id: AthleteId) -> Size { @races.count(race => race.has(id)) }
 
-pub fn Board.events(self, id: AthleteId) -> Int { @squad.athlete(id).other_events + @relays(id) }
+pub fn Board.events(self, id: AthleteId) -> Int {
+  claim @squad.athletes.get(id) is some(runner)
+    and result == runner.other_events + @races.count(race => race.has(id))
+
+  @squad.athlete(id).other_events + @relays(id)
+}
 
 pub fn Board.add_athlete(edit self, take newcomer: Athlete) -> AthleteId {
   claim identical(@races, old @races) and identical(@squad.zone_times, old @squad.zone_times)
