@@ -1,8 +1,49 @@
 // These tests run the real main on a simulated machine, so waiting takes no time.
 import server/scenarios { main_host, read_file, run_command, wait, write_file }
-import ./driver { clear_field, down, save_form, to_athlete_field }
-import ./program { add_ann, launch, leave_full_screen, press, saved_names, screen }
+import ./driver { clear_field, down, left, right, save_form, to_athlete_field, up }
+import ./program { add_ann, finish, launch, leave_full_screen, press, saved_names, screen }
 import ./samples
+
+test "README.md's first team comes out as it shows" with scenarios {
+  scenarios.run(main, autostart: false, () => {
+    program = launch("practice")
+    for row in [
+      ["Ann", "12.00", "12.30", "13.10", "r"],
+      ["Bev", "12.55", "", "", "r"],
+      ["Cas", "13.00", "13.11", "", "l"],
+      ["Dee", "11.90", "", "", ""],
+      ["Eve", "13.20", "13.40", "14.00", ""],
+    ] {
+      press(program, "a{row.join("\r")}\r{save_form}", row[1])
+    }
+
+    press(program, "2{up.repeat(4)}\r\r", "Ann to Bev")
+    press(program, "3.80\r3nOpen Girls{save_form}f", "Filled: Team A 51.69 est")
+    press(program, right, "Leg 1 Cas: Team A 51.69 est to 51.80 est")
+    finish(program, "{left}cq")
+    expect program.exit_code() == 0
+    expect read_file("practice/team-cards.txt") == """
+      Open Girls: Team A
+      ==================
+      1 start     Eve               right hand     timed  14.00
+        baton     never practiced               estimate  +0.40
+      2 straight  Dee               left hand      timed  11.90
+        baton     never practiced               estimate  +0.40
+      3 bend      Ann               right hand     timed  12.30
+        baton     3.80 in the zone                 timed  +0.14
+      4 straight  Bev               left hand      timed  12.55
+      Predicted                                 estimate  51.69
+
+      Pairs to drill
+        [ ] Eve to Dee (right hand to left): never practiced
+        [ ] Dee to Ann (left hand to right): never practiced
+
+      Reserves
+        Cas
+
+      """
+  })
+}
 
 test "what was entered is there next time, however the program ended" with scenarios {
   ending = each("q", "Ctrl-C", "SIGTERM", "SIGHUP")
