@@ -21,57 +21,48 @@
 12. Every athlete and every race has a name that can be seen, and no two athletes have the same name.
 
 ## Other rules
-- The only relay is the 4 x 100 m.
 - Two races may share a name, which suits a heat and a final.
-- The coach times three runs of 100 m (a flying straight, a flying bend, and a bend from a standing
-  start), and the baton's time through the 30 m exchange zone.
-- Estimates have the sizes in README.md, which are judgment, and not fitted to any data.
-- An exchange counts as practiced once it has a time. Ann to Bev is not Bev to Ann, but one time
-  serves for a pair in all three zones.
-- An athlete's events are each relay race in which they have a leg, plus the other events that the
-  coach enters for them. Being a reserve doesn't count.
-- The coach can't break a limit by hand. The rules for suggested teams hold for every team.
-- A sex is typed as g or b, in either case, and a class as 1, 2, 3 or 4. Anything else, even "girl"
-  or "02", is refused. Neither is ever guessed from a name.
+- The sizes of the estimates are judgment, and aren't fitted to any data.
+- An exchange counts as practiced once it has a time. Ann to Bev is not Bev to Ann. A pair has one
+  time, which serves in all three zones. A new one replaces it, and a blank erases it.
+- A sex may be typed in either case. Any other spelling of a sex or a class, even "girl" or "02", is
+  refused. Neither is ever guessed from a name.
 - The squad, a race's heading and its cards show a sex and a class whole. A heading that's too long
   loses the word "Race", and then the end of the race's name.
-- A race's reserves are everyone of its sex and classes who has no leg in it. Those who would run up
-  come last and are marked "up", even if they can't run now. Each group is in order of name.
+- Reserves who would run up keep their place and their mark even if they can't run now. They and the
+  others are each in order of name.
 - The count of those left out for a blank has everyone whom filling in blanks could put in that
   list, even if they sit out or are at their limit. A boy with no class isn't counted for girls.
 - A reserve who can't run has one reason: sitting out, or else the limit, or else a leg in another
   class, which the list calls "barred".
 - Someone who has a leg has to be taken off it before they can sit that race out. Sitting out is
   remembered while a sex or a class hides them from the race.
-- A change of sex or class that would break rule 5 is refused, with all else in its form. The
-  refusal names one such athlete, and the race as it was named before. A change that only makes a
-  runner run up is accepted.
-- A copy of a race has every one of its runners, or else isn't made. One that would break rule 4
-  or 5 is refused when its form is saved, and the refusal names one such runner. The original counts
-  for rule 5, so a race that has a class and any runners can't be copied into another class.
+- When a change of sex or class is refused, so is all else in its form. The refusal names one athlete
+  who would break rule 5, and the race as it was named before. A change that only makes a runner run
+  up is accepted.
+- The original counts against its copy for rule 5, so a race that has a class and any runners can't
+  be copied into another class.
 - After a copy the cursor is among the teams, even if `N` was pressed in the reserves. If no copy is
   made, the cursor stays where it was, and a runner who was picked up is still held.
 - A time for 100 m is from 5 to 60 seconds, and one in the zone from 1 to 20, so that a misplaced
   point is caught. A third decimal place is refused, and not rounded.
 - A name is kept as it was typed. The way that names are compared, in which "Strauß" is "Strauss",
   also orders the squad and matches the names in board.json.
-- An event limit is 2 unless another is given, and can't be set below the events already entered.
+- An event limit can't be set below the events already entered.
 - The squad shows an event count whole for any limit up to 999. A longer one may end in an ellipsis.
-- A pair has one time. A new one replaces it, and a blank erases it.
-- A move's preview and its report give each team that it changes, in order: the old time if there
-  was one, and then the new time or "open". A team with no time before or after is left out. The
-  athlete's name is shortened to make room. `r` has a report, and no preview.
+- A move's preview and its report give each team that it changes, in order, with its old time if it
+  had one. A team with no time before or after is left out. The athlete's name is shortened to make
+  room.
 - A fill's report gives as many teams as fit the window, in order, and says how many more there are.
   If a team couldn't be completed, the reason follows, and is the first to be given room. It names
   the first such team, and counts the reserves that a fill could still use, and then any more who
   could run up now. That longer reason is worded more briefly after teams that were filled, and has
   the line to itself if even their count wouldn't fit beside it.
-- A team with too few reserves to complete it isn't partly filled, and `F` goes on to the next.
-- `F` makes Team A as fast as it can be, then Team B, and doesn't keep anyone back for another race.
-  So fill the race that matters most first.
-- A card's pairs to drill are those that never practiced, then those that lose more than 0.20, the
-  worst first. Its reserves are those who could be given a leg, in the screen's order and with its
-  marks. A team with no runners has no card.
+- `F` goes on past a team that it can't complete, and doesn't keep anyone back for another race. So
+  fill the race that matters most first.
+- A card drills the pairs that never practiced before the others, and the worst of each kind first.
+  Its reserves are those who could be given a leg, in the screen's order and with its marks. A team
+  with no runners has no card.
 - A card's reserves are broken into lines of 72 columns, only between names. A name that's too long
   for a line gets one to itself.
 - The cards are replaced each time `c` is pressed, and not when the board changes. If there are
@@ -82,7 +73,7 @@
   Ctrl-Z and Ctrl-L do their usual jobs, and aren't an answer.
 - Only one copy of the program can have a meet's folder open.
 - A save that reached board.json and then failed counts as this window's last, for rule 11.
-- A save that fails shows NOT SAVED and is tried again. The reason is below the board, except during
+- Any save that fails shows NOT SAVED and is tried again. The reason is below the board, except during
   a move's preview, or while the last key's own report is there. If it still fails at the end, the
   board is printed and the exit code is 1.
 - A dialog is as wide as the window, so it covers all of any time and its label, or none of them.
@@ -91,6 +82,5 @@
 - The window has to be at least 72 by 15. A smaller one ignores what's typed, apart from `q` and the
   terminal's own keys such as Ctrl-C. When it grows, the cursor, any form and any report are as they
   were.
-- A field's old value is replaced at most once while its form is open. After any typing, erasing or
-  move in it, typing goes in at the cursor, even if the coach has left it or the form was refused.
+- Leaving a field and coming back doesn't make typing replace its value a second time.
 - While a form is open, `q` doesn't quit at any size, and the board's keys aren't offered.
